@@ -1,0 +1,63 @@
+// Handles, and how their three fields share one word.
+
+// Refers to an object of type T. Copy it and keep it anywhere: once the object is gone, the handle
+// finds nothing. `word` is there for passing it to a script, a GPU or other code that only takes
+// numbers.
+pub type Handle<T> { pub readonly word: u64 }
+
+Handle is Equal
+
+// Any word is safe to look up. It only finds an object if it's exactly that object's handle.
+pub fn Handle.from_word(word: u64) -> Handle<T> { Handle { word } }
+
+pub type Width = Int where 0 <= it <= 64
+
+// The widths of a handle's fields. The slot has the lowest bits, the generation is above it and the
+// owner above that, so widths that add up to 32 give words that fit in a u32.
+//
+// A store has 2^slot_bits slots, each slot holds 2^generation_bits objects in turn, and a registry
+// makes 2^owner_bits stores.
+pub data Layout { slot_bits: Width = 24, generation_bits: Width = 24, owner_bits: Width = 16 }
+  where slot_bits + generation_bits + owner_bits <= 64, "the fields must fit in 64 bits"
+
+pub data Fields { slot: u64, generation: u64, owner: u64 }
+
+// Takes a handle apart, as for a log or a debugger.
+pub fn Layout.fields<T>(self, handle: Handle<T>) -> Fields {
+  Fields {
+    slot: handle.word & low_mask(@slot_bits),
+    generation: shift_down(handle.word, @slot_bits) & low_mask(@generation_bits),
+    owner: shift_down(handle.word, @slot_bits + @generation_bits),
+  }
+}
+
+// The words that one store may hand out. The owner is the top field, so they are a plain range, and
+// no other owner's range overlaps it.
+internal data Span { first: u64, last: u64, slot_mask: u64 }
+
+internal fn Layout.last_owner(self) -> u64 { low_mask(@owner_bits) }
+
+internal fn Layout.span(self, owner: u64) -> Span {
+  require owner <= @last_owner()
+
+  owner_shift = @slot_bits + @generation_bits
+  first = if owner_shift == 64 { 0 } else { owner << owner_shift }
+  Span { first, last: first | low_mask(owner_shift), slot_mask: low_mask(@slot_bits) }
+}
+
+internal inline fn Span.slot(self, word: u64) -> u64 { word & @slot_mask }
+
+// Returns the word for the same slot in its next generation, or none if that has run out.
+internal inline fn Span.successor(self, word: u64) -> u64? {
+  require word <= @last
+
+  if @last - word > @slot_mask { word + @slot_mask + 1 } else { none }
+}
+
+fn low_mask(bits: Width) -> u64 {
+  if bits == 64 { u64.max_value() } else { (u64(1) << bits) - 1 }
+}
+
+fn shift_down(word: u64, bits: Width) -> u64 {
+  if bits == 64 { 0 } else { word >> bits }
+}
