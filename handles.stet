@@ -4,8 +4,14 @@
 pub module
 
 import ./layout
+import ./store
 
 pub type Handle<T> = layout.Handle<T>
 pub type Layout = layout.Layout
 pub type Width = layout.Width
 pub type Fields = layout.Fields
+
+pub type Registry = store.Registry
+pub type OutOfIdentities = store.OutOfIdentities
+pub type Store<T: Owned> = store.Store<T>
+pub type Full = store.Full

@@ -1,0 +1,126 @@
+// The store, and the registry that gives each store its identity.
+
+import ./layout { Handle, Layout, Span }
+
+// Makes stores that can't mistake each other's handles. Two registries know nothing of each other,
+// so make all the stores for one type of object from the same one. It's unique because a copy would
+// give out the same identities again.
+pub unique type Registry { pub readonly layout: Layout, next_owner: u64? }
+
+pub data OutOfIdentities { owner_bits: Int }
+
+OutOfIdentities is Shown {
+  fn text(self) -> Text {
+    "the registry has made every store that {@owner_bits} owner bits allow"
+  }
+}
+
+pub fn Registry.new(layout: Layout = Layout {}) -> Registry { Registry { layout, next_owner: 0 } }
+
+// An identity is never reused, even after its store is dropped, since handles can outlive a store.
+pub fn Registry.new_store<T: Owned>(edit self) -> Store<T> fails OutOfIdentities {
+  owner = @next_owner else fail OutOfIdentities { owner_bits: @layout.owner_bits }
+  @next_owner = if owner < @layout.last_owner() { owner + 1 } else { none }
+  Store { span: @layout.span(owner), objects: [], roster: [], usable: 0, links: [] }
+}
+
+// Keeps objects side by side, with no gaps, and finds them by handle. It's unique because a copy
+// would share its identity, and would still find what the original had removed.
+//
+// The roster has one handle for each slot that has ever been used, in three runs:
+//
+//     0 .. objects.size        live: the handle of the object at the same position
+//     objects.size .. usable   vacant: the handle that the slot will hand out next
+//     usable .. roster.size    retired: the last handle that the slot handed out
+//
+// A slot's link is its handle in the roster, xor that handle's position. So a link xor the same
+// handle gives the position back. Any other handle for that slot differs above the slot's bits, and
+// gives a number too large to be a position. One bounds check on `objects` therefore tests the
+// generation, the owner and that the slot is live.
+pub unique type Store<T: Owned> {
+  span: Span,
+  objects: List<T>,
+  roster: List<Handle<T>>,
+  usable: Size,
+  links: List<u64>,
+}
+
+pub data Full {}
+
+Full is Shown {
+  fn text(self) -> Text { "the store is full: every slot is in use or retired" }
+}
+
+pub fn Store.size(self) -> Size { @objects.size }
+
+pub fn Store.is_empty(self) -> Bool { @objects.is_empty() }
+
+// The number of slots whose generations have run out.
+pub fn Store.retired_count(self) -> Size { @roster.size - @usable }
+
+pub fn Store.is_full(self) -> Bool { not @has_room_for(1) }
+
+// Whether this many inserts in a row would succeed.
+pub fn Store.has_room_for(self, count: Size) -> Bool {
+  count == 0 or @size() + @retired_count() + count - 1 <= @span.slot_mask
+}
+
+// Returns the object itself, so `if edit store.get(handle) is some(object)` changes it in place.
+pub fn Store.get(self, handle: Handle<T>) -> edit T? { @objects[try @position(handle)] }
+
+pub fn Store.has(self, handle: Handle<T>) -> Bool { @position(handle) is not none }
+
+// Returns a handle that has never been handed out before. A refused object is dropped, so ask
+// `is_full` first if it's your only copy.
+pub fn Store.insert(edit self, take object: T) -> Handle<T> fails Full {
+  if @objects.size == @usable { @add_slot() }
+  handle = @roster[@objects.size]
+  @objects.push(object)
+  handle
+}
+
+// Returns the object, or none if the handle finds nothing. The last object takes its position.
+pub fn Store.remove(edit self, handle: Handle<T>) -> T? { @remove_at(try @position(handle)) }
+
+inline fn Store.position(self, handle: Handle<T>) -> Size? {
+  slot = @span.slot(handle.word)
+  if slot >= @links.size { return none }
+  position = @links[slot] ^ handle.word
+  if position < @objects.size { Int(position) } else { none }
+}
+
+// Adds a slot that has never been used to the end of the vacant run.
+fn Store.add_slot(edit self) fails Full {
+  slot = @links.size
+  if slot > @span.slot_mask { fail Full {} }
+
+  @roster.push(Handle.from_word(@span.first | u64(slot)))
+  @links.push(0)
+  @exchange(slot, @usable)  // The first retired slot, if there is one, makes way.
+  @usable += 1
+}
+
+fn Store.remove_at(edit self, position: Size) -> T {
+  word = @roster[position].word
+  last = @objects.size - 1
+  @exchange(position, last)
+  if @span.successor(word) is some(next) {
+    @place(Handle.from_word(next), last)
+  } else {
+    @usable -= 1
+    @exchange(last, @usable)
+  }
+
+  @objects.swap_remove(position)
+}
+
+inline fn Store.exchange(edit self, a: Size, b: Size) {
+  (from_a, from_b) = (@roster[a], @roster[b])
+  @place(from_b, a)
+  @place(from_a, b)
+}
+
+inline fn Store.place(edit self, handle: Handle<T>, position: Size) {
+  @roster[position] = handle
+  @links[@span.slot(handle.word)] = handle.word ^ u64(position)
+}
