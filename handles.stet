@@ -15,3 +15,4 @@ pub type Registry = store.Registry
 pub type OutOfIdentities = store.OutOfIdentities
 pub type Store<T: Owned> = store.Store<T>
 pub type Full = store.Full
+pub type Entries<T: Owned> = store.Entries<T>

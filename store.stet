@@ -82,6 +82,46 @@ pub fn Store.insert(edit self, take object: T) -> Handle<T> fails Full {
 // Returns the object, or none if the handle finds nothing. The last object takes its position.
 pub fn Store.remove(edit self, handle: Handle<T>) -> T? { @remove_at(try @position(handle)) }
 
+// Removes every object. The slots keep their generations, so the old handles stay stale.
+pub fn Store.clear(edit self) {
+  for position in reverse 0..@objects.size { _ = @remove_at(position) }
+}
+
+// The live objects, side by side. They're in the order they were inserted, until one is removed.
+pub fn Store.objects(self) -> [T] { @objects }
+
+// The live handles, in the same order as `objects`.
+pub fn Store.handles(self) -> [Handle<T>] { @roster[..@objects.size] }
+
+// For `for (handle, object) in store.entries()`.
+pub fn Store.entries(self) -> Entries<T> { Entries { handles: @handles(), objects: @objects } }
+
+pub type Entries<T: Owned> { handles: [Handle<T>], objects: [T], position: Size = 0 }
+  where handles.size == objects.size
+
+pub Entries<T> is Iterator {
+  fn next(edit self) -> (Handle<T>, read T)? {
+    position = @position
+    if position >= @objects.size { return none }
+    @position += 1
+    (@handles[position], @objects[position])
+  }
+}
+
+// Lets `visit` change each object in place. It stops at the first call that fails.
+pub fn Store.edit_each<T: Owned, E>(edit self, visit: fn(Handle<T>, edit T) fails E) fails E {
+  for position, edit object in @objects { visit(@roster[position], edit object) }
+}
+
+// Lets `keep` change each object, and removes those for which it returns false. It stops at the
+// first call that fails, and what it had removed stays removed.
+pub fn Store.retain<T: Owned, E>(edit self, keep: fn(Handle<T>, edit T) -> Bool fails E) fails E {
+  // Going backward, a removal only ever shifts an object that has already been visited.
+  for position in reverse 0..@objects.size {
+    if not keep(@roster[position], edit @objects[position]) { _ = @remove_at(position) }
+  }
+}
+
 inline fn Store.position(self, handle: Handle<T>) -> Size? {
   slot = @span.slot(handle.word)
   if slot >= @links.size { return none }

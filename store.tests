@@ -118,3 +118,59 @@ test "a store can hold objects that can't be copied" {
   handle = tickets.insert(Ticket { number: 4 })
   expect tickets.remove(handle) is some(ticket) and ticket.number == 4
 }
+
+test "iteration lists the live objects, each beside its handle" {
+  var names = store_with<Text>()
+  ash = names.insert("ash")
+  elm = names.insert("elm")
+  oak = names.insert("oak")
+  _ = names.remove(ash)
+  expect names.handles() == [oak, elm] and names.objects() == ["oak", "elm"]
+
+  var visited = List<(Handle<Text>, Text)>()
+  for (handle, name) in names.entries() { visited.push((handle, name)) }
+  expect visited == [(oak, "oak"), (elm, "elm")]
+}
+
+test "retain visits each object once, whichever of them it removes" {
+  kept_bits = each(0..32)
+  var store = store_with<Int>(Layout { generation_bits: each(0, 1) }), visits = List<Int>()
+  handles = List.filled_by(5, n => store.insert(n))
+  store.retain((handle, edit n) => {
+    expect handle == handles[n]
+    visits.push(n)
+    (kept_bits >> n) & 1 == 1
+  })
+
+  expect visits.sorted() == [0, 1, 2, 3, 4]
+  for n, handle in handles {
+    expect store.get(handle) == if (kept_bits >> n) & 1 == 1 { some(n) } else { none }
+  }
+}
+
+data TooLarge { number: Int }
+
+test "a visitor's failure stops the walk and leaves a sound store" {
+  var store = store_with<Int>()
+  handles = [1, 20, 3].map(n => store.insert(n))
+  expect store.edit_each((_, edit number) => {
+    if number > 9 { fail TooLarge { number } }
+    number += 1
+  }) fails TooLarge { number: 20 }
+
+  expect store.retain((_, edit number) => {
+    if number > 9 { fail TooLarge { number } }
+    false
+  }) fails TooLarge { number: 20 }
+
+  expect store.get(handles[0]) == 2 and store.get(handles[1]) == 20 and not store.has(handles[2])
+}
+
+test "clearing a store doesn't bring its old handles back" {
+  var store = store_with<Int>()
+  stale = [1, 2, 3].map(n => store.insert(n))
+  store.clear()
+  expect store.is_empty()
+  for n in 0..4 { _ = store.insert(n) }
+  expect not stale.any(handle => store.has(handle))
+}
