@@ -1,0 +1,154 @@
+// Runs random steps on two stores and on a plain model, and compares them after each step. The
+// model is written from the spec, and just remembers every handle that was ever handed out. The
+// layouts are tiny, so that slots are soon reused, retired and exhausted.
+import handles { Full, Handle, Layout, Registry, Store }
+
+type Bits = Int where 0 <= it <= 2
+type Side = Int where 0 <= it <= 1
+
+// A pick chooses among all the handles so far: live, stale or the other store's.
+type Step =
+  | insert(Side, u8)
+  | churn(Side)
+  | remove(Side, u8)
+  | overwrite(Side, u8, u8)
+  | invert_all(Side)
+  | keep_even(Side)
+  | clear(Side)
+
+data Issued { handle: Handle<u8>, side: Side, object: u8? }
+
+type Model { slots: Int, generations: Int, issued: List<Issued> = [] }
+
+fn Model.object(self, side: Side, handle: Handle<u8>) -> u8? {
+  (try @issued.first_where(each => each.side == side and each.handle == handle)).object
+}
+
+fn Model.set(edit self, side: Side, handle: Handle<u8>, object: u8?) {
+  for edit each in @issued {
+    if each.side == side and each.handle == handle and each.object is not none {
+      each.object = object
+    }
+  }
+}
+
+fn Model.live(self, side: Side) -> List<(u64, u8)> {
+  @issued.filter(each => each.side == side).filter_map(each => (each.handle.word, try each.object))
+}
+
+// A slot is free unless it holds an object or has had all its generations.
+fn Model.free_slots(self, side: Side) -> Size {
+  var free = 0
+  for slot in 0..@slots {
+    uses = @issued.filter(each => each.side == side and Int(each.handle.word) % @slots == slot)
+    if uses.size < @generations and uses.all(each => each.object is none) { free += 1 }
+  }
+
+  free
+}
+
+// Notes a new handle, which has to hold its store's identity and its slot's next generation.
+fn Model.issue(edit self, side: Side, handle: Handle<u8>, object: u8) {
+  expect not @issued.any(each => each.handle == handle)
+  word = Int(handle.word)
+  uses =
+    @issued.count(each => each.side == side and Int(each.handle.word) % @slots == word % @slots)
+  expect word / @slots % @generations == uses and word / @slots / @generations == side
+  @issued.push(Issued { handle, side, object })
+}
+
+fn Model.picked(self, pick: u8) -> Handle<u8> {
+  if @issued.is_empty() { Handle.from_word(pick) } else { @issued[Int(pick) % @issued.size].handle }
+}
+
+type World { stores: List<Store<u8>>, model: Model }
+
+fn World.new(slot_bits: Bits, generation_bits: Bits) -> World {
+  var registry = Registry(Layout { slot_bits, generation_bits, owner_bits: 1 })
+  World {
+    stores: List.filled_by(2, _ => registry.new_store<u8>()),
+    model: Model { slots: 2.pow(slot_bits), generations: 2.pow(generation_bits) },
+  }
+}
+
+fn World.insert(edit self, side: Side, object: u8) -> Handle<u8>? {
+  if @model.free_slots(side) == 0 {
+    expect @stores[side].insert(object) fails Full {}
+    return none
+  }
+
+  handle = @stores[side].insert(object)
+  @model.issue(side, handle, object)
+  handle
+}
+
+fn World.remove(edit self, side: Side, handle: Handle<u8>) {
+  expect @stores[side].remove(handle) == @model.object(side, handle)
+  @model.set(side, handle, none)
+}
+
+fn World.apply(edit self, step: Step) {
+  match step {
+    :insert(side, object) => _ = @insert(side, object)
+    :churn(side) => if @insert(side, 0) is some(handle) { @remove(side, handle) }
+    :remove(side, pick) => @remove(side, @model.picked(pick))
+    :overwrite(side, pick, new_object) => {
+      handle = @model.picked(pick)
+      if edit @stores[side].get(handle) is some(object) { object = new_object }
+      @model.set(side, handle, new_object)
+    }
+    :invert_all(side) => {
+      var visited = List<(u64, u8)>()
+      @stores[side].edit_each((handle, edit object) => {
+        visited.push((handle.word, object))
+        object = ~object
+      })
+
+      expect visited.sorted() == @model.live(side).sorted()
+      for (word, object) in visited { @model.set(side, Handle.from_word(word), ~object) }
+    }
+    :keep_even(side) => {
+      var visited = List<(u64, u8)>()
+      @stores[side].retain((handle, edit object) => {
+        visited.push((handle.word, object))
+        object % 2 == 0
+      })
+
+      expect visited.sorted() == @model.live(side).sorted()
+      for (word, object) in visited {
+        if object % 2 == 1 { @model.set(side, Handle.from_word(word), none) }
+      }
+    }
+    :clear(side) => {
+      @stores[side].clear()
+      for (word, _) in @model.live(side) { @model.set(side, Handle.from_word(word), none) }
+    }
+  }
+}
+
+fn World.expect_agreement(self, side: Side) {
+  store = @stores[side]
+
+  // This tries every word that the layout has, and as many that it doesn't.
+  for word in 0..4 * @model.slots * @model.generations {
+    handle = Handle<u8>.from_word(u64(word))
+    expect store.get(handle) == @model.object(side, handle)
+  }
+
+  var visited = List<(u64, u8)>()
+  for (handle, object) in store.entries() { visited.push((handle.word, object)) }
+  expect visited.sorted() == @model.live(side).sorted() and store.size() == visited.size
+
+  free = @model.free_slots(side)
+  expect store.is_full() == (free == 0)
+  expect store.has_room_for(free) and not store.has_room_for(free + 1)
+  expect store.retired_count() == @model.slots - free - visited.size
+}
+
+test "stores agree with the model" (slot_bits: Bits, generation_bits: Bits, steps: List<Step>) {
+  var world = World(slot_bits, generation_bits)
+  for step in steps {
+    world.apply(step)
+    for side in 0..2 { world.expect_agreement(side) }
+  }
+}
