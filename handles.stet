@@ -4,6 +4,7 @@
 pub module
 
 import ./layout
+import ./side_table
 import ./store
 
 pub type Handle<T> = layout.Handle<T>
@@ -16,3 +17,6 @@ pub type OutOfIdentities = store.OutOfIdentities
 pub type Store<T: Owned> = store.Store<T>
 pub type Full = store.Full
 pub type Entries<T: Owned> = store.Entries<T>
+
+pub type SideTable<T: Owned, V: Owned> = side_table.SideTable<T, V>
+pub type NoSuchObject = side_table.NoSuchObject

@@ -38,7 +38,7 @@ pub fn Registry.new_store<T: Owned>(edit self) -> Store<T> fails OutOfIdentities
 // gives a number too large to be a position. One bounds check on `objects` therefore tests the
 // generation, the owner and that the slot is live.
 pub unique type Store<T: Owned> {
-  span: Span,
+  internal readonly span: Span,
   objects: List<T>,
   roster: List<Handle<T>>,
   usable: Size,

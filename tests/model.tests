@@ -1,7 +1,7 @@
 // Runs random steps on two stores and on a plain model, and compares them after each step. The
 // model is written from the spec, and just remembers every handle that was ever handed out. The
 // layouts are tiny, so that slots are soon reused, retired and exhausted.
-import handles { Full, Handle, Layout, Registry, Store }
+import handles { Full, Handle, Layout, NoSuchObject, Registry, SideTable, Store }
 
 type Bits = Int where 0 <= it <= 2
 type Side = Int where 0 <= it <= 1
@@ -15,10 +15,18 @@ type Step =
   | invert_all(Side)
   | keep_even(Side)
   | clear(Side)
+  | tag(Side, u8, u8)
+  | untag(Side, u8)
+  | sweep(Side)
 
 data Issued { handle: Handle<u8>, side: Side, object: u8? }
 
-type Model { slots: Int, generations: Int, issued: List<Issued> = [] }
+type Model {
+  slots: Int,
+  generations: Int,
+  issued: List<Issued> = [],
+  tags: Map<Handle<u8>, u8> = Map(),
+}
 
 fn Model.object(self, side: Side, handle: Handle<u8>) -> u8? {
   (try @issued.first_where(each => each.side == side and each.handle == handle)).object
@@ -30,6 +38,10 @@ fn Model.set(edit self, side: Side, handle: Handle<u8>, object: u8?) {
       each.object = object
     }
   }
+}
+
+fn Model.tag(self, side: Side, handle: Handle<u8>) -> u8? {
+  if @object(side, handle) is none { none } else { @tags.get(handle) }
 }
 
 fn Model.live(self, side: Side) -> List<(u64, u8)> {
@@ -61,12 +73,15 @@ fn Model.picked(self, pick: u8) -> Handle<u8> {
   if @issued.is_empty() { Handle.from_word(pick) } else { @issued[Int(pick) % @issued.size].handle }
 }
 
-type World { stores: List<Store<u8>>, model: Model }
+type World { stores: List<Store<u8>>, tags: List<SideTable<u8, u8>>, model: Model }
 
 fn World.new(slot_bits: Bits, generation_bits: Bits) -> World {
   var registry = Registry(Layout { slot_bits, generation_bits, owner_bits: 1 })
+  stores = List.filled_by(2, _ => registry.new_store<u8>())
+  tags = stores.map(store => SideTable<u8, u8>.new(store))
   World {
-    stores: List.filled_by(2, _ => registry.new_store<u8>()),
+    stores,
+    tags,
     model: Model { slots: 2.pow(slot_bits), generations: 2.pow(generation_bits) },
   }
 }
@@ -123,6 +138,21 @@ fn World.apply(edit self, step: Step) {
       @stores[side].clear()
       for (word, _) in @model.live(side) { @model.set(side, Handle.from_word(word), none) }
     }
+    :tag(side, pick, tag) => {
+      handle = @model.picked(pick)
+      if @model.object(side, handle) is none {
+        expect @tags[side].set(@stores[side], handle, tag) fails NoSuchObject {}
+      } else {
+        @tags[side].set(@stores[side], handle, tag)
+        @model.tags[handle] = tag
+      }
+    }
+    :untag(side, pick) => {
+      handle = @model.picked(pick)
+      expect @tags[side].remove(@stores[side], handle) == @model.tag(side, handle)
+      if @model.object(side, handle) is not none { _ = @model.tags.swap_remove(handle) }
+    }
+    :sweep(side) => @tags[side].sweep(@stores[side])
   }
 }
 
@@ -133,7 +163,14 @@ fn World.expect_agreement(self, side: Side) {
   for word in 0..4 * @model.slots * @model.generations {
     handle = Handle<u8>.from_word(u64(word))
     expect store.get(handle) == @model.object(side, handle)
+    expect @tags[side].get(store, handle) == @model.tag(side, handle)
   }
+
+  var tagged = List<(u64, u8)>()
+  @tags[side].each(store, (handle, tag) => tagged.push((handle.word, tag)))
+  expect tagged.sorted() == @model.live(side)
+    .sorted()
+    .filter_map(((word, _)) => (word, try @model.tag(side, Handle.from_word(word))))
 
   var visited = List<(u64, u8)>()
   for (handle, object) in store.entries() { visited.push((handle.word, object)) }

@@ -1,0 +1,87 @@
+// Extra values that are attached to a store's objects by handle.
+
+import ./layout { Handle, Span }
+import ./store { Store }
+
+// Holds at most one V for each object of one store. Each call is given that store, so that a value
+// can't be found once its object is gone, and the store needn't know who has attached what. Passing
+// another store is a bug, and panics.
+pub type SideTable<T: Owned, V: Owned> { span: Span, rows: List<Row<T, V>?> }
+
+// A slot's row. It may be left over from an earlier object in that slot, which `handle` shows.
+type Row<T, V: Owned> { handle: Handle<T>, value: V }
+
+pub data NoSuchObject {}
+
+NoSuchObject is Shown {
+  fn text(self) -> Text { "the handle doesn't refer to an object in this store" }
+}
+
+pub fn SideTable.new(store: Store<T>) -> SideTable<T, V> {
+  SideTable { span: store.span, rows: [] }
+}
+
+pub fn SideTable.is_for(self, store: Store<T>) -> Bool { @span.first == store.span.first }
+
+// Returns the value itself, so it can be changed in place.
+pub fn SideTable.get(self, store: Store<T>, handle: Handle<T>) -> edit V? {
+  require @is_for(store)
+
+  if not store.has(handle) { return none }
+  edit row = try @rows[try @index(handle)]
+  row.value
+}
+
+// Attaches a value to a live object, in place of any that it had.
+pub fn SideTable.set(edit self, store: Store<T>, handle: Handle<T>, take value: V)
+    fails NoSuchObject {
+  require @is_for(store)
+
+  // A stale handle mustn't overwrite the value of the object that has its slot now.
+  if not store.has(handle) { fail NoSuchObject {} }
+  slot = @span.slot(handle.word)
+  while @rows.size <= slot { @rows.push(none) }
+  @rows[slot] = Row { handle, value }
+}
+
+// Detaches a live object's value and returns it.
+pub fn SideTable.remove(edit self, store: Store<T>, handle: Handle<T>) -> V? {
+  require @is_for(store)
+
+  if store.has(handle) { @take_value(handle) } else { none }
+}
+
+// Calls `visit` once for each live object that has a value. It stops at the first call that fails.
+pub fn SideTable.each<T: Owned, V: Owned, E>(self, store: Store<T>, visit: fn(Handle<T>, V) fails E)
+    fails E {
+  require @is_for(store)
+
+  for entry in @rows {
+    if entry is some(row) and store.has(row.handle) { visit(row.handle, row.value) }
+  }
+}
+
+// Drops the values of removed objects. That only frees what they hold: they can't be found anyway,
+// and each is dropped when the next object in its slot is given a value.
+pub fn SideTable.sweep(edit self, store: Store<T>) {
+  require @is_for(store)
+
+  for edit entry in @rows {
+    if entry is some(row) and not store.has(row.handle) { entry = none }
+  }
+}
+
+// Finds the row that was set with this very handle, whether or not its object is still there.
+inline fn SideTable.index(self, handle: Handle<T>) -> Size? {
+  slot = @span.slot(handle.word)
+  if slot < @rows.size and @rows[slot] is some(row) and row.handle.word == handle.word {
+    Int(slot)
+  } else {
+    none
+  }
+}
+
+fn SideTable.take_value(edit self, handle: Handle<T>) -> V? {
+  row = try @rows[try @index(handle)].take()
+  row.value
+}

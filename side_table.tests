@@ -1,0 +1,82 @@
+import sim
+import tasks
+import ./layout { Layout }
+import ./store { Registry }
+
+fn new_store() -> Store<Text> {
+  var registry = Registry()
+  registry.new_store<Text>()
+}
+
+test "a value can be attached, edited, replaced and detached" {
+  var trees = new_store(), heights = SideTable<Text, Int>.new(trees)
+  ash = trees.insert("ash")
+  elm = trees.insert("elm")
+  heights.set(trees, elm, 10)
+  if edit heights.get(trees, elm) is some(height) { height += 1 }
+  expect heights.get(trees, elm) == 11 and heights.get(trees, ash) is none
+  heights.set(trees, elm, 20)
+  expect heights.remove(trees, elm) == 20 and heights.get(trees, elm) is none
+}
+
+test "a removed object's value is found by neither its handle nor its slot's next one" {
+  var trees = new_store(), heights = SideTable<Text, Int>.new(trees)
+  ash = trees.insert("ash")
+  heights.set(trees, ash, 10)
+  _ = trees.remove(ash)
+  expect heights.get(trees, ash) is none and heights.remove(trees, ash) is none
+  elm = trees.insert("elm")
+  expect heights.get(trees, elm) is none and heights.remove(trees, elm) is none
+}
+
+test "a stale handle can't overwrite its successor's value" {
+  var trees = new_store(), heights = SideTable<Text, Int>.new(trees)
+  ash = trees.insert("ash")
+  _ = trees.remove(ash)
+  elm = trees.insert("elm")
+  heights.set(trees, elm, 20)
+  expect heights.set(trees, ash, 10) fails NoSuchObject {}
+  expect heights.get(trees, elm) == 20
+}
+
+test "each skips the values of removed objects, and sweep drops them" {
+  var trees = new_store(), heights = SideTable<Text, Int>.new(trees)
+  handles = ["ash", "elm", "oak"].map(name => trees.insert(name))
+  for height, handle in handles { heights.set(trees, handle, height) }
+  _ = trees.remove(handles[1])
+
+  var visited = List<(Handle<Text>, Int)>()
+  heights.each(trees, (handle, height) => visited.push((handle, height)))
+  expect visited == [(handles[0], 0), (handles[2], 2)]
+
+  heights.sweep(trees)
+  expect heights.rows.map(row => row is not none) == [true, false, true]
+}
+
+test "another store's handle is refused" {
+  var registry = Registry()
+  var trees = registry.new_store<Text>(), shrubs = registry.new_store<Text>()
+  var heights = SideTable<Text, Int>.new(trees)
+  _ = trees.insert("ash")
+  expect heights.set(trees, shrubs.insert("box"), 1) fails NoSuchObject {}
+}
+
+test "using a table with another store panics" {
+  sim.allow_panics(1)
+  expect tasks.isolated(() => {
+    var registry = Registry()
+    var trees = registry.new_store<Text>(), shrubs = registry.new_store<Text>()
+    var heights = SideTable<Text, Int>.new(trees)
+    box = shrubs.insert("box")
+    heights.set(shrubs, box, 1)
+  }) fails tasks.StopReport { reason: :panic, .. }
+}
+
+unique type Texture { id: Int }
+
+test "a table can hold values that can't be copied" {
+  var trees = new_store(), textures = SideTable<Text, Texture>.new(trees)
+  ash = trees.insert("ash")
+  textures.set(trees, ash, Texture { id: 3 })
+  expect textures.remove(trees, ash) is some(texture) and texture.id == 3
+}
