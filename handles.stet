@@ -4,6 +4,7 @@
 pub module
 
 import ./layout
+import ./replacements
 import ./side_table
 import ./store
 
@@ -17,6 +18,9 @@ pub type OutOfIdentities = store.OutOfIdentities
 pub type Store<T: Owned> = store.Store<T>
 pub type Full = store.Full
 pub type Entries<T: Owned> = store.Entries<T>
+
+pub type Replacements<T> = replacements.Replacements<T>
+pub type MoveError = store.MoveError
 
 pub type SideTable<T: Owned, V: Owned> = side_table.SideTable<T, V>
 pub type NoSuchObject = side_table.NoSuchObject

@@ -45,6 +45,10 @@ internal fn Layout.span(self, owner: u64) -> Span {
   Span { first, last: first | low_mask(owner_shift), slot_mask: low_mask(@slot_bits) }
 }
 
+internal fn Span.overlaps(self, other: Span) -> Bool {
+  @first <= other.last and other.first <= @last
+}
+
 internal inline fn Span.slot(self, word: u64) -> u64 { word & @slot_mask }
 
 // Returns the word for the same slot in its next generation, or none if that has run out.

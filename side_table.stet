@@ -1,6 +1,7 @@
 // Extra values that are attached to a store's objects by handle.
 
 import ./layout { Handle, Span }
+import ./replacements { Replacements }
 import ./store { Store }
 
 // Holds at most one V for each object of one store. Each call is given that store, so that a value
@@ -39,9 +40,7 @@ pub fn SideTable.set(edit self, store: Store<T>, handle: Handle<T>, take value: 
 
   // A stale handle mustn't overwrite the value of the object that has its slot now.
   if not store.has(handle) { fail NoSuchObject {} }
-  slot = @span.slot(handle.word)
-  while @rows.size <= slot { @rows.push(none) }
-  @rows[slot] = Row { handle, value }
+  @put_value(handle, value)
 }
 
 // Detaches a live object's value and returns it.
@@ -71,6 +70,24 @@ pub fn SideTable.sweep(edit self, store: Store<T>) {
   }
 }
 
+// Lets the values follow their objects after a move, into `target`, which is a table for
+// `target_store`. Call it before the next `set` or `sweep` on this table, since to those the moved
+// objects look removed.
+pub fn SideTable.move_to(
+  edit self,
+  edit target: SideTable<T, V>,
+  target_store: Store<T>,
+  moved: Replacements<T>,
+) {
+  require target.is_for(target_store)
+  require moved.source.first == @span.first and moved.target.first == target.span.first
+
+  moved.each((old_handle, new_handle) => {
+    value = @take_value(old_handle) else return
+    if target_store.has(new_handle) { target.put_value(new_handle, value) }
+  })
+}
+
 // Finds the row that was set with this very handle, whether or not its object is still there.
 inline fn SideTable.index(self, handle: Handle<T>) -> Size? {
   slot = @span.slot(handle.word)
@@ -79,6 +96,12 @@ inline fn SideTable.index(self, handle: Handle<T>) -> Size? {
   } else {
     none
   }
+}
+
+fn SideTable.put_value(edit self, handle: Handle<T>, take value: V) {
+  slot = @span.slot(handle.word)
+  while @rows.size <= slot { @rows.push(none) }
+  @rows[slot] = Row { handle, value }
 }
 
 fn SideTable.take_value(edit self, handle: Handle<T>) -> V? {

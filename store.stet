@@ -1,6 +1,7 @@
 // The store, and the registry that gives each store its identity.
 
 import ./layout { Handle, Layout, Span }
+import ./replacements { Replacements }
 
 // Makes stores that can't mistake each other's handles. Two registries know nothing of each other,
 // so make all the stores for one type of object from the same one. It's unique because a copy would
@@ -120,6 +121,45 @@ pub fn Store.retain<T: Owned, E>(edit self, keep: fn(Handle<T>, edit T) -> Bool 
   for position in reverse 0..@objects.size {
     if not keep(@roster[position], edit @objects[position]) { _ = @remove_at(position) }
   }
+}
+
+// `no_such_object` has the position in the list of the first handle that finds nothing.
+pub type MoveError = no_such_object(Size) | target_full | same_identity
+
+MoveError is Shown {
+  fn text(self) -> Text {
+    match self {
+      :no_such_object(index) => "handle {index} of the move doesn't refer to an object in the store"
+      :target_full => "the target store doesn't have room for every object of the move"
+      :same_identity => "the stores come from different registries, and their handles could clash"
+    }
+  }
+}
+
+// Moves these objects to `target`, in this order, and their old handles go stale. A handle that's
+// listed twice moves once. Either all of the objects move, or it fails and changes nothing.
+pub fn Store.move_to(edit self, edit target: Store<T>, handles: [Handle<T>]) -> Replacements<T>
+    fails MoveError {
+  // Otherwise an old handle that was left somewhere could find the wrong object in the target.
+  if @span.overlaps(target.span) { fail :same_identity }
+
+  var new_handles = Map<Handle<T>, Handle<T>>()
+  for index, handle in handles {
+    if not @has(handle) { fail :no_such_object(index) }
+    new_handles[handle] = handle
+  }
+
+  if not target.has_room_for(new_handles.size) { fail :target_full }
+  for old_handle, edit new_handle in new_handles {
+    object = @remove(old_handle) else panic("each handle was found, and is removed once")
+    new_handle = target.insert(object) catch _ { panic("the target had room for every object") }
+  }
+
+  Replacements { source: @span, target: target.span, new_handles }
+}
+
+pub fn Store.move_all_to(edit self, edit target: Store<T>) -> Replacements<T> fails MoveError {
+  @move_to(edit target, copy @handles())
 }
 
 inline fn Store.position(self, handle: Handle<T>) -> Size? {

@@ -1,7 +1,9 @@
 // Runs random steps on two stores and on a plain model, and compares them after each step. The
 // model is written from the spec, and just remembers every handle that was ever handed out. The
 // layouts are tiny, so that slots are soon reused, retired and exhausted.
-import handles { Full, Handle, Layout, NoSuchObject, Registry, SideTable, Store }
+import handles {
+  Full, Handle, Layout, MoveError, NoSuchObject, Registry, Replacements, SideTable, Store,
+}
 
 type Bits = Int where 0 <= it <= 2
 type Side = Int where 0 <= it <= 1
@@ -18,6 +20,8 @@ type Step =
   | tag(Side, u8, u8)
   | untag(Side, u8)
   | sweep(Side)
+  | move_any(Side, List<u8>)
+  | move_live(Side, List<u8>)
 
 data Issued { handle: Handle<u8>, side: Side, object: u8? }
 
@@ -57,6 +61,14 @@ fn Model.free_slots(self, side: Side) -> Size {
   }
 
   free
+}
+
+fn Model.refusal(self, side: Side, moving: [Handle<u8>]) -> MoveError? {
+  if moving.find_where(handle => @object(side, handle) is none) is some(index) {
+    return :no_such_object(index)
+  }
+
+  if Set.of(moving).size > @free_slots(1 - side) { :target_full } else { none }
 }
 
 // Notes a new handle, which has to hold its store's identity and its slot's next generation.
@@ -100,6 +112,32 @@ fn World.insert(edit self, side: Side, object: u8) -> Handle<u8>? {
 fn World.remove(edit self, side: Side, handle: Handle<u8>) {
   expect @stores[side].remove(handle) == @model.object(side, handle)
   @model.set(side, handle, none)
+}
+
+fn World.move(edit self, side: Side, handles: [Handle<u8>]) {
+  other = 1 - side
+  var moved: Replacements<u8>? = none, refusal: MoveError? = none
+  @stores.edit_two(side, other, (edit source, edit target) => {
+    moved = source.move_to(edit target, handles) catch error {
+      refusal = error
+      return
+    }
+  })
+
+  expect refusal == @model.refusal(side, handles)
+  replacements = moved else return
+  @tags.edit_two(side, other, (edit source, edit target) => {
+    source.move_to(edit target, @stores[other], replacements)
+  })
+
+  moving = Set.of(handles)
+  expect replacements.size() == moving.size
+  for handle in moving {
+    new_handle = replacements.get(handle) else panic("a moved object has no replacement")
+    @model.issue(other, new_handle, @model.object(side, handle) else panic("a dead object moved"))
+    if @model.tag(side, handle) is some(tag) { @model.tags[new_handle] = tag }
+    @model.set(side, handle, none)
+  }
 }
 
 fn World.apply(edit self, step: Step) {
@@ -153,6 +191,11 @@ fn World.apply(edit self, step: Step) {
       if @model.object(side, handle) is not none { _ = @model.tags.swap_remove(handle) }
     }
     :sweep(side) => @tags[side].sweep(@stores[side])
+    :move_any(side, picks) => @move(side, picks.map(pick => @model.picked(pick)))
+    :move_live(side, picks) => {
+      live = @model.live(side).map(((word, _)) => Handle<u8>.from_word(word))
+      if not live.is_empty() { @move(side, picks.map(pick => live[Int(pick) % live.size])) }
+    }
   }
 }
 
