@@ -91,7 +91,7 @@ pub fn SideTable.move_to(
 // Finds the row that was set with this very handle, whether or not its object is still there.
 inline fn SideTable.index(self, handle: Handle<T>) -> Size? {
   slot = @span.slot(handle.word)
-  if slot < @rows.size and @rows[slot] is some(row) and row.handle.word == handle.word {
+  if slot < u64(@rows.size) and @rows[slot] is some(row) and row.handle.word == handle.word {
     Int(slot)
   } else {
     none
@@ -100,7 +100,7 @@ inline fn SideTable.index(self, handle: Handle<T>) -> Size? {
 
 fn SideTable.put_value(edit self, handle: Handle<T>, take value: V) {
   slot = @span.slot(handle.word)
-  while @rows.size <= slot { @rows.push(none) }
+  while u64(@rows.size) <= slot { @rows.push(none) }
   @rows[slot] = Row { handle, value }
 }
 

@@ -81,11 +81,13 @@ pub fn Store.insert(edit self, take object: T) -> Handle<T> fails Full {
 }
 
 // Returns the object, or none if the handle finds nothing. The last object takes its position.
-pub fn Store.remove(edit self, handle: Handle<T>) -> T? { @remove_at(try @position(handle)) }
+pub fn Store.remove(edit self, handle: Handle<T>) -> T? {
+  @remove_at(try @position(handle), handle)
+}
 
 // Removes every object. The slots keep their generations, so the old handles stay stale.
 pub fn Store.clear(edit self) {
-  for position in reverse 0..@objects.size { _ = @remove_at(position) }
+  for position in reverse 0..@objects.size { _ = @remove_at(position, @roster[position]) }
 }
 
 // The live objects, side by side. They're in the order they were inserted, until one is removed.
@@ -119,7 +121,9 @@ pub fn Store.edit_each<T: Owned, E>(edit self, visit: fn(Handle<T>, edit T) fail
 pub fn Store.retain<T: Owned, E>(edit self, keep: fn(Handle<T>, edit T) -> Bool fails E) fails E {
   // Going backward, a removal only ever shifts an object that has already been visited.
   for position in reverse 0..@objects.size {
-    if not keep(@roster[position], edit @objects[position]) { _ = @remove_at(position) }
+    if not keep(@roster[position], edit @objects[position]) {
+      _ = @remove_at(position, @roster[position])
+    }
   }
 }
 
@@ -164,9 +168,9 @@ pub fn Store.move_all_to(edit self, edit target: Store<T>) -> Replacements<T> fa
 
 inline fn Store.position(self, handle: Handle<T>) -> Size? {
   slot = @span.slot(handle.word)
-  if slot >= @links.size { return none }
+  if slot >= u64(@links.size) { return none }
   position = @links[slot] ^ handle.word
-  if position < @objects.size { Int(position) } else { none }
+  if position < u64(@objects.size) { Int(position) } else { none }
 }
 
 // Adds a slot that has never been used to the end of the vacant run.
@@ -180,13 +184,15 @@ fn Store.add_slot(edit self) fails Full {
   @usable += 1
 }
 
-fn Store.remove_at(edit self, position: Size) -> T {
-  word = @roster[position].word
+// The handle is the roster's at that position. It's passed in because reading it would often miss
+// the cache.
+fn Store.remove_at(edit self, position: Size, handle: Handle<T>) -> T {
   last = @objects.size - 1
-  @exchange(position, last)
-  if @span.successor(word) is some(next) {
+  @place(@roster[last], position)
+  if @span.successor(handle.word) is some(next) {
     @place(Handle.from_word(next), last)
   } else {
+    @place(handle, last)
     @usable -= 1
     @exchange(last, @usable)
   }
