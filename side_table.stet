@@ -19,10 +19,10 @@ NoSuchObject is Shown {
 }
 
 pub fn SideTable.new(store: Store<T>) -> SideTable<T, V> {
-  SideTable { span: store.span, rows: [] }
+  SideTable { span: store.span(), rows: [] }
 }
 
-pub fn SideTable.is_for(self, store: Store<T>) -> Bool { @span.first == store.span.first }
+pub fn SideTable.is_for(self, store: Store<T>) -> Bool { @span.first == store.span().first }
 
 // Returns the value itself, so it can be changed in place.
 pub fn SideTable.get(self, store: Store<T>, handle: Handle<T>) -> edit V? {

@@ -2,6 +2,7 @@
 
 import ./layout { Handle, Layout, Span }
 import ./replacements { Replacements }
+import ./roster { Roster }
 
 // Makes stores that can't mistake each other's handles. Two registries know nothing of each other,
 // so make all the stores for one type of object from the same one. It's unique because a copy would
@@ -22,7 +23,7 @@ pub fn Registry.new(layout: Layout = Layout {}) -> Registry { Registry { layout,
 pub fn Registry.new_store<T: Owned>(edit self) -> Store<T> fails OutOfIdentities {
   owner = @next_owner else fail OutOfIdentities { owner_bits: @layout.owner_bits }
   @next_owner = if owner < @layout.last_owner() { owner + 1 } else { none }
-  Store { span: @layout.span(owner), objects: [], roster: [], usable: 0, links: [] }
+  Store { objects: [], roster: Roster(@layout.span(owner)), usable: 0 }
 }
 
 // Keeps objects side by side, with no gaps, and finds them by handle. It's unique because a copy
@@ -33,18 +34,7 @@ pub fn Registry.new_store<T: Owned>(edit self) -> Store<T> fails OutOfIdentities
 //     0 .. objects.size        live: the handle of the object at the same position
 //     objects.size .. usable   vacant: the handle that the slot will hand out next
 //     usable .. roster.size    retired: the last handle that the slot handed out
-//
-// A slot's link is its handle in the roster, xor that handle's position. So a link xor the same
-// handle gives the position back. Any other handle for that slot differs above the slot's bits, and
-// gives a number too large to be a position. One bounds check on `objects` therefore tests the
-// generation, the owner and that the slot is live.
-pub unique type Store<T: Owned> {
-  internal readonly span: Span,
-  objects: List<T>,
-  roster: List<Handle<T>>,
-  usable: Size,
-  links: List<u64>,
-}
+pub unique type Store<T: Owned> { objects: List<T>, roster: Roster<T>, usable: Size }
 
 pub data Full {}
 
@@ -57,13 +47,13 @@ pub fn Store.size(self) -> Size { @objects.size }
 pub fn Store.is_empty(self) -> Bool { @objects.is_empty() }
 
 // The number of slots whose generations have run out.
-pub fn Store.retired_count(self) -> Size { @roster.size - @usable }
+pub fn Store.retired_count(self) -> Size { @roster.handles.size - @usable }
 
 pub fn Store.is_full(self) -> Bool { not @has_room_for(1) }
 
 // Whether this many inserts in a row would succeed.
 pub fn Store.has_room_for(self, count: Size) -> Bool {
-  count == 0 or @size() + @retired_count() + count - 1 <= @span.slot_mask
+  count == 0 or @size() + @retired_count() + count - 1 <= @span().slot_mask
 }
 
 // Returns the object itself, so `if edit store.get(handle) is some(object)` changes it in place.
@@ -75,7 +65,7 @@ pub fn Store.has(self, handle: Handle<T>) -> Bool { @position(handle) is not non
 // `is_full` first if it's your only copy.
 pub fn Store.insert(edit self, take object: T) -> Handle<T> fails Full {
   if @objects.size == @usable { @add_slot() }
-  handle = @roster[@objects.size]
+  handle = @roster.handles[@objects.size]
   @objects.push(object)
   handle
 }
@@ -87,14 +77,14 @@ pub fn Store.remove(edit self, handle: Handle<T>) -> T? {
 
 // Removes every object. The slots keep their generations, so the old handles stay stale.
 pub fn Store.clear(edit self) {
-  for position in reverse 0..@objects.size { _ = @remove_at(position, @roster[position]) }
+  for position in reverse 0..@objects.size { _ = @remove_at(position, @roster.handles[position]) }
 }
 
 // The live objects, side by side. They're in the order they were inserted, until one is removed.
 pub fn Store.objects(self) -> [T] { @objects }
 
 // The live handles, in the same order as `objects`.
-pub fn Store.handles(self) -> [Handle<T>] { @roster[..@objects.size] }
+pub fn Store.handles(self) -> [Handle<T>] { @roster.handles[..@objects.size] }
 
 // For `for (handle, object) in store.entries()`.
 pub fn Store.entries(self) -> Entries<T> { Entries { handles: @handles(), objects: @objects } }
@@ -113,7 +103,7 @@ pub Entries<T> is Iterator {
 
 // Lets `visit` change each object in place. It stops at the first call that fails.
 pub fn Store.edit_each<T: Owned, E>(edit self, visit: fn(Handle<T>, edit T) fails E) fails E {
-  for position, edit object in @objects { visit(@roster[position], edit object) }
+  for position, edit object in @objects { visit(@roster.handles[position], edit object) }
 }
 
 // Lets `keep` change each object, and removes those for which it returns false. It stops at the
@@ -121,8 +111,8 @@ pub fn Store.edit_each<T: Owned, E>(edit self, visit: fn(Handle<T>, edit T) fail
 pub fn Store.retain<T: Owned, E>(edit self, keep: fn(Handle<T>, edit T) -> Bool fails E) fails E {
   // Going backward, a removal only ever shifts an object that has already been visited.
   for position in reverse 0..@objects.size {
-    if not keep(@roster[position], edit @objects[position]) {
-      _ = @remove_at(position, @roster[position])
+    if not keep(@roster.handles[position], edit @objects[position]) {
+      _ = @remove_at(position, @roster.handles[position])
     }
   }
 }
@@ -145,7 +135,7 @@ MoveError is Shown {
 pub fn Store.move_to(edit self, edit target: Store<T>, handles: [Handle<T>]) -> Replacements<T>
     fails MoveError {
   // Otherwise an old handle that was left somewhere could find the wrong object in the target.
-  if @span.overlaps(target.span) { fail :same_identity }
+  if @span().overlaps(target.span()) { fail :same_identity }
 
   var new_handles = Map<Handle<T>, Handle<T>>()
   for index, handle in handles {
@@ -159,28 +149,24 @@ pub fn Store.move_to(edit self, edit target: Store<T>, handles: [Handle<T>]) -> 
     new_handle = target.insert(object) catch _ { panic("the target had room for every object") }
   }
 
-  Replacements { source: @span, target: target.span, new_handles }
+  Replacements { source: @span(), target: target.span(), new_handles }
 }
 
 pub fn Store.move_all_to(edit self, edit target: Store<T>) -> Replacements<T> fails MoveError {
   @move_to(edit target, copy @handles())
 }
 
-inline fn Store.position(self, handle: Handle<T>) -> Size? {
-  slot = @span.slot(handle.word)
-  if slot >= u64(@links.size) { return none }
-  position = @links[slot] ^ handle.word
-  if position < u64(@objects.size) { Int(position) } else { none }
-}
+internal inline fn Store.span(self) -> Span { @roster.span }
+
+inline fn Store.position(self, handle: Handle<T>) -> Size? { @roster.find(handle, @objects.size) }
 
 // Adds a slot that has never been used to the end of the vacant run.
 fn Store.add_slot(edit self) fails Full {
-  slot = @links.size
-  if slot > @span.slot_mask { fail Full {} }
+  end = @roster.handles.size
+  if u64(end) > @span().slot_mask { fail Full {} }
 
-  @roster.push(Handle.from_word(@span.first | u64(slot)))
-  @links.push(0)
-  @exchange(slot, @usable)  // The first retired slot, if there is one, makes way.
+  handle = @roster.add_slot()
+  @roster.shift(handle, end, @usable)  // The first retired slot, if there is one, makes way.
   @usable += 1
 }
 
@@ -188,25 +174,13 @@ fn Store.add_slot(edit self) fails Full {
 // the cache.
 fn Store.remove_at(edit self, position: Size, handle: Handle<T>) -> T {
   last = @objects.size - 1
-  @place(@roster[last], position)
-  if @span.successor(handle.word) is some(next) {
-    @place(Handle.from_word(next), last)
+  if @span().successor(handle.word) is some(next) {
+    @roster.shift(Handle.from_word(next), position, last)
   } else {
-    @place(handle, last)
     @usable -= 1
-    @exchange(last, @usable)
+    @roster.shift(handle, position, last)
+    @roster.shift(handle, last, @usable)
   }
 
   @objects.swap_remove(position)
-}
-
-inline fn Store.exchange(edit self, a: Size, b: Size) {
-  (from_a, from_b) = (@roster[a], @roster[b])
-  @place(from_b, a)
-  @place(from_a, b)
-}
-
-inline fn Store.place(edit self, handle: Handle<T>, position: Size) {
-  @roster[position] = handle
-  @links[@span.slot(handle.word)] = handle.word ^ u64(position)
 }

@@ -105,7 +105,7 @@ test "a slot is retired before a 64-bit generation can wrap around" {
   var store = store_with<Int>(Layout { slot_bits: 0, generation_bits: 64, owner_bits: 0 })
   first = store.insert(1)
   _ = store.remove(first)
-  store.place(Handle.from_word(u64.max_value()), 0)
+  store.roster.shift(Handle.from_word(u64.max_value()), 0, 0)
   last = store.insert(2)
   expect last.word == u64.max_value() and store.remove(last) == 2
   expect store.is_full() and not store.has(first) and not store.has(last)
