@@ -33,7 +33,13 @@ pub fn Layout.fields<T>(self, handle: Handle<T>) -> Fields {
 
 // The words that one store may hand out. The owner is the top field, so they are a plain range, and
 // no other owner's range overlaps it.
-internal data Span { first: u64, last: u64, slot_mask: u64 }
+internal type Span {
+  internal readonly first: u64,
+  internal readonly last: u64,
+  internal readonly slot_mask: u64,
+}
+  claim @slot_mask & (@slot_mask +% 1) == 0
+  claim @first <= @last and @first & @slot_mask == 0 and @last & @slot_mask == @slot_mask
 
 internal fn Layout.last_owner(self) -> u64 { low_mask(@owner_bits) }
 
@@ -54,8 +60,23 @@ internal inline fn Span.slot(self, word: u64) -> u64 { word & @slot_mask }
 // Returns the word for the same slot in its next generation, or none if that has run out.
 internal inline fn Span.successor(self, word: u64) -> u64? {
   require word <= @last
+  claim if result is some(next) { word < next <= @last and @slot(next) == @slot(word) }
+
+  // No generation is wasted.
+  claim every later: u64 {
+    if word < later <= @last and @slot(later) == @slot(word) {
+      result is some(next) and next <= later
+    }
+  }
 
   if @last - word > @slot_mask { word + @slot_mask + 1 } else { none }
+}
+
+// Two owners have no word in common.
+internal proof fn spans_are_apart(layout: Layout, lower: u64, higher: u64) {
+  require lower < higher <= layout.last_owner()
+
+  claim layout.span(lower).last < layout.span(higher).first
 }
 
 fn low_mask(bits: Width) -> u64 {

@@ -9,33 +9,84 @@ internal type Roster<T> {
   internal readonly span: Span,
   internal readonly handles: List<Handle<T>>,
   links: List<u64>,
+  positions: ProofOnly<List<Size>>,
 }
+  claim @links.size == @handles.size and @positions.size == @handles.size
+  claim @handles.size <= @span.slot_mask + 1
+  claim every position, handle in @handles {
+    @span.first <= handle.word <= @span.last
+      and @span.slot(handle.word) < @positions.size
+      and @positions[@span.slot(handle.word)] == position
+  }
+  claim every slot, position in @positions {
+    position < @handles.size
+      and @span.slot(@handles[position].word) == slot
+      and @links[slot] == @handles[position].word ^ u64(position)
+  }
 
-internal fn Roster.new(span: Span) -> Roster<T> { Roster { span, handles: [], links: [] } }
+internal fn Roster.new(span: Span) -> Roster<T> {
+  Roster { span, handles: [], links: [], positions: proof_only([]) }
+}
 
 // Returns the handle's position, if it's among the first `count`.
 internal inline fn Roster.find(self, handle: Handle<T>, count: Size) -> Size? {
+  proved require count <= @handles.size
+  claim if result is some(position) { position < count and @handles[position] == handle }
+  claim every position in 0..count {
+    if @handles[position] == handle { result == position }
+  }
+
   slot = @span.slot(handle.word)
   if slot >= u64(@links.size) { return none }
+  proof link_gives_position(
+    @span,
+    @handles[@positions[slot]].word,
+    u64(@positions[slot]),
+    handle.word,
+  )
   position = @links[slot] ^ handle.word
   if position < u64(count) { Int(position) } else { none }
 }
 
 // Adds a slot that has never been used, at the end, and returns its first handle.
 internal fn Roster.add_slot(edit self) -> Handle<T> {
+  proved require @handles.size <= @span.slot_mask
+  claim @handles == old @handles + [result] and @span == old @span
+  claim @span.slot(result.word) == old @handles.size
+
   slot = u64(@links.size)
   handle = Handle<T>.from_word(@span.first | slot)
   @handles.push(handle)
   @links.push(handle.word ^ slot)
+  @positions = proof_only(@positions + [Int(slot)])
   handle
 }
 
 // Swaps the slots at two positions. The one that leaves `origin` gets `handle`, which has to be one
 // of its own: the same one, or a later one.
 internal inline fn Roster.shift(edit self, handle: Handle<T>, origin: Size, destination: Size) {
+  proved require origin < @handles.size and destination < @handles.size
+  proved require @span.slot(handle.word) == @span.slot(@handles[origin].word)
+  proved require @handles[origin].word <= handle.word <= @span.last
+
   displaced = @handles[destination]
   @handles[origin] = displaced
   @links[@span.slot(displaced.word)] = displaced.word ^ u64(origin)
   @handles[destination] = handle
   @links[@span.slot(handle.word)] = handle.word ^ u64(destination)
+  @positions = proof_only(
+    @positions
+      .with_item_at(Int(@span.slot(displaced.word)), origin)
+      .with_item_at(Int(@span.slot(handle.word)), destination)
+  )
+}
+
+proof fn link_gives_position(span: Span, held: u64, position: u64, asked: u64) {
+  require span.slot(held) == span.slot(asked) and position <= span.slot_mask
+
+  claim if held == asked {
+    (held ^ position) ^ asked == position
+  } else {
+    (held ^ position) ^ asked > span.slot_mask
+  } by bits
 }

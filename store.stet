@@ -35,6 +35,7 @@ pub fn Registry.new_store<T: Owned>(edit self) -> Store<T> fails OutOfIdentities
 //     objects.size .. usable   vacant: the handle that the slot will hand out next
 //     usable .. roster.size    retired: the last handle that the slot handed out
 pub unique type Store<T: Owned> { objects: List<T>, roster: Roster<T>, usable: Size }
+  claim @objects.size <= @usable <= @roster.handles.size
 
 pub data Full {}
 
@@ -173,6 +174,8 @@ fn Store.add_slot(edit self) fails Full {
 // The handle is the roster's at that position. It's passed in because reading it would often miss
 // the cache.
 fn Store.remove_at(edit self, position: Size, handle: Handle<T>) -> T {
+  proved require position < @objects.size and @roster.handles[position] == handle
+
   last = @objects.size - 1
   if @span().successor(handle.word) is some(next) {
     @roster.shift(Handle.from_word(next), position, last)
