@@ -81,6 +81,12 @@ internal inline fn Roster.shift(edit self, handle: Handle<T>, origin: Size, dest
   )
 }
 
+// Where a handle's slot is in the roster, whichever handle the slot has now.
+internal spec fn Roster.position_of_slot(self, handle: Handle<T>) -> Size? {
+  slot = @span.slot(handle.word)
+  if slot < @positions.size { @positions[slot] } else { none }
+}
+
 proof fn link_gives_position(span: Span, held: u64, position: u64, asked: u64) {
   require span.slot(held) == span.slot(asked) and position <= span.slot_mask
 

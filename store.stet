@@ -8,6 +8,7 @@ import ./roster { Roster }
 // so make all the stores for one type of object from the same one. It's unique because a copy would
 // give out the same identities again.
 pub unique type Registry { pub readonly layout: Layout, next_owner: u64? }
+  claim if @next_owner is some(owner) { owner <= @layout.last_owner() }
 
 pub data OutOfIdentities { owner_bits: Int }
 
@@ -21,6 +22,10 @@ pub fn Registry.new(layout: Layout = Layout {}) -> Registry { Registry { layout,
 
 // An identity is never reused, even after its store is dropped, since handles can outlive a store.
 pub fn Registry.new_store<T: Owned>(edit self) -> Store<T> fails OutOfIdentities {
+  claim fails == (old @next_owner is none) and @layout == old @layout
+  claim if succeeds { result.is_empty() and result.retired_count() == 0 }
+  claim if succeeds { result.span().slot_mask + 1 == 1 << @layout.slot_bits }
+
   owner = @next_owner else fail OutOfIdentities { owner_bits: @layout.owner_bits }
   @next_owner = if owner < @layout.last_owner() { owner + 1 } else { none }
   Store { objects: [], roster: Roster(@layout.span(owner)), usable: 0 }
@@ -36,6 +41,12 @@ pub fn Registry.new_store<T: Owned>(edit self) -> Store<T> fails OutOfIdentities
 //     usable .. roster.size    retired: the last handle that the slot handed out
 pub unique type Store<T: Owned> { objects: List<T>, roster: Roster<T>, usable: Size }
   claim @objects.size <= @usable <= @roster.handles.size
+  // A slot is only retired when its generation has run out.
+  claim every position in @usable..@roster.handles.size {
+    @roster.span.last - @roster.handles[position].word <= @roster.span.slot_mask
+  }
+  claim every method except [get] { @span() == (old self).span() }
+  claim every method except [get] { @keeps_spent(old self) }
 
 pub data Full {}
 
@@ -50,7 +61,11 @@ pub fn Store.is_empty(self) -> Bool { @objects.is_empty() }
 // The number of slots whose generations have run out.
 pub fn Store.retired_count(self) -> Size { @roster.handles.size - @usable }
 
-pub fn Store.is_full(self) -> Bool { not @has_room_for(1) }
+pub fn Store.is_full(self) -> Bool {
+  claim result == (@size() + @retired_count() == @span().slot_mask + 1)
+
+  not @has_room_for(1)
+}
 
 // Whether this many inserts in a row would succeed.
 pub fn Store.has_room_for(self, count: Size) -> Bool {
@@ -60,11 +75,36 @@ pub fn Store.has_room_for(self, count: Size) -> Bool {
 // Returns the object itself, so `if edit store.get(handle) is some(object)` changes it in place.
 pub fn Store.get(self, handle: Handle<T>) -> edit T? { @objects[try @position(handle)] }
 
-pub fn Store.has(self, handle: Handle<T>) -> Bool { @position(handle) is not none }
+pub fn Store.has(self, handle: Handle<T>) -> Bool {
+  claim result == (@get(handle) is not none)
+  claim if result {
+    not @is_spent(handle) and @span().first <= handle.word <= @span().last
+  }
+
+  @position(handle) is not none
+}
 
 // Returns a handle that has never been handed out before. A refused object is dropped, so ask
 // `is_full` first if it's your only copy.
 pub fn Store.insert(edit self, take object: T) -> Handle<T> fails Full {
+  claim fails == (old self).is_full()
+  claim if fails { identical(self, old self) }
+  claim if succeeds {
+    identical(@get(result), some(old object)) and @size() == (old self).size() + 1
+  }
+
+  claim if succeeds {
+    not (old self).has(result) and not (old self).is_spent(result)
+  }
+
+  claim if succeeds {
+    every other: Handle<T> {
+      other == result or identical(@get(other), (old self).get(other))
+    }
+  }
+
+  claim @retired_count() == (old self).retired_count()
+
   if @objects.size == @usable { @add_slot() }
   handle = @roster.handles[@objects.size]
   @objects.push(object)
@@ -73,19 +113,51 @@ pub fn Store.insert(edit self, take object: T) -> Handle<T> fails Full {
 
 // Returns the object, or none if the handle finds nothing. The last object takes its position.
 pub fn Store.remove(edit self, handle: Handle<T>) -> T? {
+  claim identical(result, (old self).get(handle))
+  claim if result is none {
+    identical(self, old self)
+  } else {
+    @is_spent(handle) and @size() == (old self).size() - 1
+  }
+
+  claim every other: Handle<T> {
+    other == handle or identical(@get(other), (old self).get(other))
+  }
+
   @remove_at(try @position(handle), handle)
 }
 
 // Removes every object. The slots keep their generations, so the old handles stay stale.
 pub fn Store.clear(edit self) {
-  for position in reverse 0..@objects.size { _ = @remove_at(position, @roster.handles[position]) }
+  claim @is_empty()
+  claim every handle: Handle<T> {
+    if (old self).has(handle) { @is_spent(handle) }
+  }
+
+  for position in reverse 0..@objects.size {
+    invariant @objects.size == position and @keeps_spent(old self)
+    invariant every handle: Handle<T> {
+      if (old self).has(handle) { @has(handle) or @is_spent(handle) }
+    }
+
+    _ = @remove_at(position, @roster.handles[position])
+  }
 }
 
 // The live objects, side by side. They're in the order they were inserted, until one is removed.
 pub fn Store.objects(self) -> [T] { @objects }
 
 // The live handles, in the same order as `objects`.
-pub fn Store.handles(self) -> [Handle<T>] { @roster.handles[..@objects.size] }
+pub fn Store.handles(self) -> [Handle<T>] {
+  claim result.size == @objects().size
+  claim every handle: Handle<T> { result.has(handle) == @has(handle) }
+  claim every position, handle in result { identical(@get(handle), some(@objects()[position])) }
+  claim every later in 0..result.size {
+    every earlier in 0..later { result[earlier] != result[later] }
+  }
+
+  @roster.handles[..@objects.size]
+}
 
 // For `for (handle, object) in store.entries()`.
 pub fn Store.entries(self) -> Entries<T> { Entries { handles: @handles(), objects: @objects } }
@@ -175,6 +247,11 @@ fn Store.add_slot(edit self) fails Full {
 // the cache.
 fn Store.remove_at(edit self, position: Size, handle: Handle<T>) -> T {
   proved require position < @objects.size and @roster.handles[position] == handle
+  claim identical(some(result), (old self).get(handle)) and @is_spent(handle)
+  claim @objects.size == old @objects.size - 1
+  claim every other: Handle<T> {
+    other == handle or identical(@get(other), (old self).get(other))
+  }
 
   last = @objects.size - 1
   if @span().successor(handle.word) is some(next) {
@@ -186,4 +263,19 @@ fn Store.remove_at(edit self, position: Size, handle: Handle<T>) -> T {
   }
 
   @objects.swap_remove(position)
+}
+
+// Whether the handle's slot has moved on to a later generation, or has been retired. Such a handle
+// finds nothing, isn't handed out, and stays spent.
+pub spec fn Store.is_spent(self, handle: Handle<T>) -> Bool {
+  position = @roster.position_of_slot(handle) else return false
+  current = @roster.handles[position]
+  handle.word < current.word or (handle == current and position >= @usable)
+}
+
+// Whether every handle that was spent in an earlier state of the store still is.
+pub spec fn Store.keeps_spent(self, earlier: Store<T>) -> Bool {
+  every handle: Handle<T> {
+    if earlier.is_spent(handle) { @is_spent(handle) }
+  }
 }
