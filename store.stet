@@ -1,6 +1,6 @@
 // The store, and the registry that gives each store its identity.
 
-import ./layout { Handle, Layout, Span }
+import ./layout { Handle, Layout, Span, spans_are_apart }
 import ./replacements { Replacements }
 import ./roster { Roster }
 
@@ -25,8 +25,15 @@ pub fn Registry.new_store<T: Owned>(edit self) -> Store<T> fails OutOfIdentities
   claim fails == (old @next_owner is none) and @layout == old @layout
   claim if succeeds { result.is_empty() and result.retired_count() == 0 }
   claim if succeeds { result.span().slot_mask + 1 == 1 << @layout.slot_bits }
+  claim if succeeds { @has_made(result.span()) }
+  claim if succeeds {
+    every span: Span {
+      if (old self).has_made(span) { @has_made(span) and span.last < result.span().first }
+    }
+  }
 
   owner = @next_owner else fail OutOfIdentities { owner_bits: @layout.owner_bits }
+  proof if owner < @layout.last_owner() { spans_are_apart(@layout, owner, owner + 1) }
   @next_owner = if owner < @layout.last_owner() { owner + 1 } else { none }
   Store { objects: [], roster: Roster(@layout.span(owner)), usable: 0 }
 }
@@ -46,7 +53,7 @@ pub unique type Store<T: Owned> { objects: List<T>, roster: Roster<T>, usable: S
     @roster.span.last - @roster.handles[position].word <= @roster.span.slot_mask
   }
   claim every method except [get] { @span() == (old self).span() }
-  claim every method except [get] { @keeps_spent(old self) }
+  claim every method except [get] { @follows(old self) }
 
 pub data Full {}
 
@@ -135,10 +142,7 @@ pub fn Store.clear(edit self) {
   }
 
   for position in reverse 0..@objects.size {
-    invariant @objects.size == position and @keeps_spent(old self)
-    invariant every handle: Handle<T> {
-      if (old self).has(handle) { @has(handle) or @is_spent(handle) }
-    }
+    invariant @objects.size == position and @follows(old self)
 
     _ = @remove_at(position, @roster.handles[position])
   }
@@ -273,9 +277,20 @@ pub spec fn Store.is_spent(self, handle: Handle<T>) -> Bool {
   handle.word < current.word or (handle == current and position >= @usable)
 }
 
-// Whether every handle that was spent in an earlier state of the store still is.
-pub spec fn Store.keeps_spent(self, earlier: Store<T>) -> Bool {
+// Whether this can be a later state of a store: a live handle may have become spent, and a spent
+// one has stayed so.
+pub spec fn Store.follows(self, earlier: Store<T>) -> Bool {
   every handle: Handle<T> {
-    if earlier.is_spent(handle) { @is_spent(handle) }
+    if earlier.is_spent(handle) {
+      @is_spent(handle)
+    } else if earlier.has(handle) {
+      @has(handle) or @is_spent(handle)
+    }
   }
+}
+
+// Whether a span's words are all below those of the stores that the registry has yet to make.
+internal spec fn Registry.has_made(self, span: Span) -> Bool {
+  owner = @next_owner else return true
+  span.last < @layout.span(owner).first
 }

@@ -1,0 +1,86 @@
+// Laws about several calls. This file is only here for its proofs, and users can't import it.
+import ./layout { Handle }
+import ./side_table { SideTable }
+import ./store { Registry, Store }
+
+pub type Change =
+  | insert(Text)
+  | remove(Handle<Text>)
+  | append(Handle<Text>, Text)
+  | keep_short
+  | clear
+
+// Returns the new handle, if the change made one.
+fn apply(edit store: Store<Text>, change: Change) -> Handle<Text>? {
+  match change {
+    :insert(text) => return store.insert(text) catch _ { return none }
+    :remove(handle) => _ = store.remove(handle)
+    :append(handle, more) => if edit store.get(handle) is some(text) { text.add(more) }
+    :keep_short => store.retain((_, edit text) => text.size < 5)
+    :clear => store.clear()
+  }
+
+  none
+}
+
+// A removed object's handle finds nothing, in the store or in any side table, whatever comes later.
+pub fn removed_stays_gone(
+  edit store: Store<Text>,
+  handle: Handle<Text>,
+  changes: [Change],
+  table: SideTable<Text, Int>,
+) {
+  claim if (old store).has(handle) { store.get(handle) is none }
+  claim if (old store).has(handle) and table.is_for(store) { table.get(store, handle) is none }
+
+  if store.remove(handle) is none { return }
+  for change in changes {
+    invariant store.is_spent(handle)
+
+    _ = apply(edit store, change)
+  }
+}
+
+// No insert returns a handle that has been in use before, whatever came between.
+pub fn never_handed_out_twice(
+  edit store: Store<Text>,
+  handle: Handle<Text>,
+  changes: [Change],
+) -> Bool {
+  claim result
+
+  if not store.has(handle) { return true }
+  for change in changes {
+    invariant store.has(handle) or store.is_spent(handle)
+
+    if apply(edit store, change) == handle { return false }
+  }
+
+  true
+}
+
+// No handle finds something in two stores of a registry, however many were made between them.
+pub fn stores_share_no_handle(
+  edit registry: Registry,
+  between: Size,
+  changes: [(Bool, Change)],
+  handle: Handle<Text>,
+) -> Bool {
+  claim if succeeds { result }
+
+  var earlier = registry.new_store<Text>()
+  for _ in 0..between {
+    invariant registry.has_made(earlier.span())
+
+    _ = registry.new_store<Text>()
+  }
+
+  var later = registry.new_store<Text>()
+  for (is_for_earlier, change) in changes {
+    invariant earlier.span().last < later.span().first
+
+    _ = if is_for_earlier { apply(edit earlier, change) } else { apply(edit later, change) }
+  }
+
+  not (earlier.has(handle) and later.has(handle))
+}
