@@ -41,6 +41,8 @@ internal type Span {
   claim @slot_mask & (@slot_mask +% 1) == 0
   claim @first <= @last and @first & @slot_mask == 0 and @last & @slot_mask == @slot_mask
 
+Span is Equal
+
 internal fn Layout.last_owner(self) -> u64 { low_mask(@owner_bits) }
 
 internal fn Layout.span(self, owner: u64) -> Span {

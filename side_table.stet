@@ -22,7 +22,7 @@ pub fn SideTable.new(store: Store<T>) -> SideTable<T, V> {
   SideTable { span: store.span(), rows: [] }
 }
 
-pub fn SideTable.is_for(self, store: Store<T>) -> Bool { @span.first == store.span().first }
+pub fn SideTable.is_for(self, store: Store<T>) -> Bool { @span == store.span() }
 
 // Returns the value itself, so it can be changed in place.
 pub fn SideTable.get(self, store: Store<T>, handle: Handle<T>) -> edit V? {
@@ -37,6 +37,16 @@ pub fn SideTable.get(self, store: Store<T>, handle: Handle<T>) -> edit V? {
 pub fn SideTable.set(edit self, store: Store<T>, handle: Handle<T>, take value: V)
     fails NoSuchObject {
   require @is_for(store)
+  claim fails == not store.has(handle)
+  claim if succeeds {
+    identical(@get(store, handle), some(old value))
+  } else {
+    identical(self, old self)
+  }
+
+  claim every other: Handle<T> {
+    other == handle or identical(@get(store, other), (old self).get(store, other))
+  }
 
   // A stale handle mustn't overwrite the value of the object that has its slot now.
   if not store.has(handle) { fail NoSuchObject {} }
@@ -46,6 +56,10 @@ pub fn SideTable.set(edit self, store: Store<T>, handle: Handle<T>, take value: 
 // Detaches a live object's value and returns it.
 pub fn SideTable.remove(edit self, store: Store<T>, handle: Handle<T>) -> V? {
   require @is_for(store)
+  claim identical(result, (old self).get(store, handle)) and @get(store, handle) is none
+  claim every other: Handle<T> {
+    other == handle or identical(@get(store, other), (old self).get(store, other))
+  }
 
   if store.has(handle) { @take_value(handle) } else { none }
 }
@@ -80,7 +94,7 @@ pub fn SideTable.move_to(
   moved: Replacements<T>,
 ) {
   require target.is_for(target_store)
-  require moved.source.first == @span.first and moved.target.first == target.span.first
+  require moved.source == @span and moved.target == target.span
 
   moved.each((old_handle, new_handle) => {
     value = @take_value(old_handle) else return

@@ -76,6 +76,8 @@ pub fn Store.is_full(self) -> Bool {
 
 // Whether this many inserts in a row would succeed.
 pub fn Store.has_room_for(self, count: Size) -> Bool {
+  claim result == (@size() + @retired_count() + count <= @span().slot_mask + 1)
+
   count == 0 or @size() + @retired_count() + count - 1 <= @span().slot_mask
 }
 
@@ -83,6 +85,7 @@ pub fn Store.has_room_for(self, count: Size) -> Bool {
 pub fn Store.get(self, handle: Handle<T>) -> edit T? { @objects[try @position(handle)] }
 
 pub fn Store.has(self, handle: Handle<T>) -> Bool {
+  claim never panics
   claim result == (@get(handle) is not none)
   claim if result {
     not @is_spent(handle) and @span().first <= handle.word <= @span().last
@@ -211,17 +214,71 @@ MoveError is Shown {
 // listed twice moves once. Either all of the objects move, or it fails and changes nothing.
 pub fn Store.move_to(edit self, edit target: Store<T>, handles: [Handle<T>]) -> Replacements<T>
     fails MoveError {
+  claim fails
+    == (@span().overlaps(target.span())
+      or handles.any(handle => not (old self).has(handle))
+      or not (old target).has_room_for(distinct_count(handles)))
+  claim if fails { identical(self, old self) and identical(target, old target) }
+  claim target.span() == (old target).span()
+    and target.follows(old target)
+    and target.keeps_objects_of(old target)
+  claim @size() + target.size() == (old self).size() + (old target).size()
+  claim if succeeds {
+    every handle: Handle<T> { (result.get(handle) is not none) == handles.has(handle) }
+  }
+
+  claim if succeeds {
+    every handle: Handle<T> {
+      if result.get(handle) is some(new_handle) {
+        @is_spent(handle)
+          and not (old target).has(new_handle)
+          and identical(target.get(new_handle), (old self).get(handle))
+      } else {
+        identical(@get(handle), (old self).get(handle))
+      }
+    }
+  }
+
+  claim if succeeds {
+    every a, new_a in result.new_handles {
+      every b, new_b in result.new_handles { a == b or new_a != new_b }
+    }
+  }
+
   // Otherwise an old handle that was left somewhere could find the wrong object in the target.
   if @span().overlaps(target.span()) { fail :same_identity }
 
   var new_handles = Map<Handle<T>, Handle<T>>()
   for index, handle in handles {
+    invariant every key: Handle<T> { new_handles.has(key) == handles[..index].has(key) }
+    invariant every key, _ in new_handles { @has(key) }
+    invariant new_handles.size == distinct_count(handles[..index])
+
     if not @has(handle) { fail :no_such_object(index) }
     new_handles[handle] = handle
   }
 
   if not target.has_room_for(new_handles.size) { fail :target_full }
   for old_handle, edit new_handle in new_handles {
+    invariant @follows(old self) and @span() == (old self).span()
+    invariant target.follows(old target) and target.span() == (old target).span()
+    invariant @size() + target.size() == (old self).size() + (old target).size()
+    invariant every handle: Handle<T> {
+      if new_handles.get(handle) is some(replacement) and not _rest.has(handle) {
+        @is_spent(handle)
+          and target.has(replacement)
+          and not (old target).has(replacement)
+          and identical(target.get(replacement), (old self).get(handle))
+      } else {
+        identical(@get(handle), (old self).get(handle))
+      }
+    }
+
+    invariant target.keeps_objects_of(old target)
+    invariant every a, new_a in new_handles {
+      every b, new_b in new_handles { _rest.has(a) or _rest.has(b) or a == b or new_a != new_b }
+    }
+
     object = @remove(old_handle) else panic("each handle was found, and is removed once")
     new_handle = target.insert(object) catch _ { panic("the target had room for every object") }
   }
@@ -289,8 +346,23 @@ pub spec fn Store.follows(self, earlier: Store<T>) -> Bool {
   }
 }
 
+// Whether every object of an earlier state is still there, unchanged, under the same handle.
+pub spec fn Store.keeps_objects_of(self, earlier: Store<T>) -> Bool {
+  every handle: Handle<T> {
+    if earlier.has(handle) { identical(@get(handle), earlier.get(handle)) }
+  }
+}
+
 // Whether a span's words are all below those of the stores that the registry has yet to make.
 internal spec fn Registry.has_made(self, span: Span) -> Bool {
   owner = @next_owner else return true
   span.last < @layout.span(owner).first
+}
+
+pub spec fn distinct_count<T: Exact>(items: [T]) -> Int {
+  claim 0 <= result <= items.size
+
+  last = items.last() else return 0
+  earlier = items[..items.size - 1]
+  distinct_count(earlier) + if earlier.has(last) { 0 } else { 1 }
 }
