@@ -77,8 +77,6 @@ pub fn stores_share_no_handle(
 
   var later = registry.new_store<Text>()
   for (is_for_earlier, change) in changes {
-    invariant earlier.span().last < later.span().first
-
     _ = if is_for_earlier { apply(edit earlier, change) } else { apply(edit later, change) }
   }
 

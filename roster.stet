@@ -9,7 +9,7 @@ internal type Roster<T> {
   internal readonly span: Span,
   internal readonly handles: List<Handle<T>>,
   links: List<u64>,
-  positions: ProofOnly<List<Size>>,
+  positions: ProofOnly<List<Size>>,  // Each slot's position, which the code keeps only in its link.
 }
   claim @links.size == @handles.size and @positions.size == @handles.size
   claim @handles.size <= @span.slot_mask + 1

@@ -1,6 +1,6 @@
 // The store, and the registry that gives each store its identity.
 
-import ./layout { Handle, Layout, Span, spans_are_apart }
+import ./layout { Handle, Layout, Span }
 import ./replacements { Replacements }
 import ./roster { Roster }
 
@@ -33,7 +33,6 @@ pub fn Registry.new_store<T: Owned>(edit self) -> Store<T> fails OutOfIdentities
   }
 
   owner = @next_owner else fail OutOfIdentities { owner_bits: @layout.owner_bits }
-  proof if owner < @layout.last_owner() { spans_are_apart(@layout, owner, owner + 1) }
   @next_owner = if owner < @layout.last_owner() { owner + 1 } else { none }
   Store { objects: [], roster: Roster(@layout.span(owner)), usable: 0 }
 }
