@@ -12,3 +12,13 @@
 5. The store says that it's full exactly when every slot is in use or retired, and a refused insert changes nothing.
 6. Iteration visits every live object exactly once, and nothing else.
 7. A move loses nothing and duplicates nothing: each object ends up in just one store, under the handle that the table of replacements gives. A refused move changes nothing.
+
+## Other rules
+- The slot is the word's lowest field and the owner its highest. The word 0 is a real handle, the first of a registry's first store, so "no handle" is `none`.
+- An insert uses a vacant slot if there is one, and only otherwise a new one.
+- Objects iterate in the order they were inserted until one is removed, when the last takes its position. `retain` visits them from last to first.
+- A refused insert drops the object that it was given.
+- A visitor's failure stops the walk, and what it had already changed or removed stays so.
+- A move takes objects in the order they're listed, and one that's listed twice moves once.
+- A move between stores of different registries is refused if any handle could belong to both.
+- A side table refuses to set a value for a handle that finds nothing.
