@@ -1,7 +1,6 @@
 // Fills a store to its last slot, times each operation on it, and checks the answers. Its argument
 // is the number of slot bits, which is the default layout's if it's left out.
 import handles { Handle, Layout, Registry, SideTable, Store, Width }
-import hint
 import random
 
 data WrongAnswer { stage: Text }
@@ -21,7 +20,6 @@ fn stage(name: Str, count: Size, work: fn() -> Bool) {
 }
 
 fn sum_of_found(store: Store<Int>, handles: [Handle<Int>]) -> Int {
-  hint.no_inline()
   var sum = 0
   for handle in handles {
     if store.get(handle) is some(number) { sum += number }
