@@ -48,7 +48,7 @@ demo/main.stet is a longer example, in which references and a side table follow 
 **Choose the widths for the program's whole life.** A store holds 2^slot_bits objects at once, and accepts 2^(slot_bits + generation_bits) inserts in all. A registry makes 2^owner_bits stores, and never reuses an identity. Each slot that has been used costs 16 bytes until the store is dropped, even once it's retired.
 
 ## Speed
-`stet build bench/main.stet -o tmp/bench && tmp/bench 16` fills a store of 2^16 slots with Ints, and times it. These are nanoseconds for each object, from one run on a shared machine. The large store's are mostly cache misses.
+`stet build bench/main.stet -o tmp/bench && tmp/bench 16` fills a store of 2^16 slots with Ints, and times it. These are nanoseconds for each object, from one run on a shared machine, where they were several times higher when it was busy. The large store's are mostly cache misses.
 
 | | 65,536 objects | 16,777,216 objects |
 |-|-:|-:|
