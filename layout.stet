@@ -37,11 +37,15 @@ internal type Span {
   internal readonly first: u64,
   internal readonly last: u64,
   internal readonly slot_mask: u64,
+  generation_shift: Shift,
+  generation_mask: u64,
 }
   claim @slot_mask & (@slot_mask +% 1) == 0
   claim @first <= @last and @first & @slot_mask == 0 and @last & @slot_mask == @slot_mask
 
 Span is Equal
+
+type Shift = Int where 0 <= it < 64
 
 internal fn Layout.last_owner(self) -> u64 { low_mask(@owner_bits) }
 
@@ -50,7 +54,13 @@ internal fn Layout.span(self, owner: u64) -> Span {
 
   owner_shift = @slot_bits + @generation_bits
   first = if owner_shift == 64 { 0 } else { owner << owner_shift }
-  Span { first, last: first | low_mask(owner_shift), slot_mask: low_mask(@slot_bits) }
+  Span {
+    first,
+    last: first | low_mask(owner_shift),
+    slot_mask: low_mask(@slot_bits),
+    generation_shift: if @generation_bits == 0 { 0 } else { @slot_bits },
+    generation_mask: low_mask(@generation_bits),
+  }
 }
 
 internal fn Span.overlaps(self, other: Span) -> Bool {
@@ -58,6 +68,14 @@ internal fn Span.overlaps(self, other: Span) -> Bool {
 }
 
 internal inline fn Span.slot(self, word: u64) -> u64 { word & @slot_mask }
+
+internal inline fn Span.generation(self, word: u64) -> u64 {
+  (word >> @generation_shift) & @generation_mask
+}
+
+internal inline fn Span.word(self, slot: u64, generation: u64) -> u64 {
+  @first | (generation << @generation_shift) | slot
+}
 
 // Returns the word for the same slot in its next generation, or none if that has run out.
 internal inline fn Span.successor(self, word: u64) -> u64? {
