@@ -1,17 +1,21 @@
 // A list of handles, one for each slot, in which any handle's position is found in one read.
 
 import ./layout { Handle, Span }
+import ./links { Links }
 
 // A slot's link is its handle xor that handle's position. So a link xor the same handle gives the
 // position back. Any other handle for that slot differs above the slot's bits, and gives a number
 // too large to be a position. One bounds check therefore tests the generation and the owner too.
+//
+// A word whose slot has never been used reads either a spare link, which has no slot bits set, or
+// the link of a lower slot. Either way, the xor leaves at least the number of slots in use.
 internal type Roster<T> {
   internal readonly span: Span,
   internal readonly handles: List<Handle<T>>,
-  links: List<u64>,
+  links: Links,
   positions: ProofOnly<List<Size>>,  // Each slot's position, which the code keeps only in its link.
 }
-  claim @links.size == @handles.size and @positions.size == @handles.size
+  claim @links.size() >= @handles.size and @positions.size == @handles.size
   claim @handles.size <= @span.slot_mask + 1
   claim every position, handle in @handles {
     @span.first <= handle.word <= @span.last
@@ -21,30 +25,22 @@ internal type Roster<T> {
   claim every slot, position in @positions {
     position < @handles.size
       and @span.slot(@handles[position].word) == slot
-      and @links[slot] == @handles[position].word ^ u64(position)
+      and @links.get(u64(slot)) == @handles[position].word ^ u64(position)
   }
 
 internal fn Roster.new(span: Span) -> Roster<T> {
-  Roster { span, handles: [], links: [], positions: proof_only([]) }
+  Roster { span, handles: [], links: Links(span.first), positions: proof_only([]) }
 }
 
 // Returns the handle's position, if it's among the first `count`.
 internal inline fn Roster.find(self, handle: Handle<T>, count: Size) -> Size? {
   proved require count <= @handles.size
-  claim if result is some(position) { position < count and @handles[position] == handle }
-  claim every position in 0..count {
+  tested claim if result is some(position) { position < count and @handles[position] == handle }
+  tested claim every position in 0..count {
     if @handles[position] == handle { result == position }
   }
 
-  slot = @span.slot(handle.word)
-  if slot >= u64(@links.size) { return none }
-  proof link_gives_position(
-    @span,
-    @handles[@positions[slot]].word,
-    u64(@positions[slot]),
-    handle.word,
-  )
-  position = @links[slot] ^ handle.word
+  position = @links.get(handle.word) ^ handle.word
   if position < u64(count) { Int(position) } else { none }
 }
 
@@ -54,10 +50,11 @@ internal fn Roster.add_slot(edit self) -> Handle<T> {
   claim @handles == old @handles + [result] and @span == old @span
   claim @span.slot(result.word) == old @handles.size
 
-  slot = u64(@links.size)
+  slot = u64(@handles.size)
+  if @handles.size == @links.size() { @links.double() }
   handle = Handle<T>.from_word(@span.first | slot)
   @handles.push(handle)
-  @links.push(handle.word ^ slot)
+  @links.set(slot, handle.word ^ slot)
   @positions = proof_only(@positions + [Int(slot)])
   handle
 }
@@ -71,9 +68,9 @@ internal inline fn Roster.shift(edit self, handle: Handle<T>, origin: Size, dest
 
   displaced = @handles[destination]
   @handles[origin] = displaced
-  @links[@span.slot(displaced.word)] = displaced.word ^ u64(origin)
+  @links.set(@span.slot(displaced.word), displaced.word ^ u64(origin))
   @handles[destination] = handle
-  @links[@span.slot(handle.word)] = handle.word ^ u64(destination)
+  @links.set(@span.slot(handle.word), handle.word ^ u64(destination))
   @positions = proof_only(
     @positions
       .with_item_at(Int(@span.slot(displaced.word)), origin)

@@ -28,8 +28,8 @@ internal fn Rows.new(span: Span) -> Rows<T, V> {
 }
 
 // Finds the value that was set with this very handle, whether or not its object is still there.
-// `slot` is the handle's, which a lookup in the store has already worked out.
-internal inline fn Rows.get(self, slot: u64, handle: Handle<T>) -> edit V? {
+internal inline fn Rows.get(self, handle: Handle<T>) -> edit V? {
+  slot = @span.slot(handle.word)
   generation = @span.generation(handle.word)
   if slot >= u64(@dense.size) {
     hint.cold_path()
@@ -67,7 +67,7 @@ internal inline fn Rows.put(edit self, handle: Handle<T>, take value: V) {
 // Takes out the value that `get` would find.
 internal inline fn Rows.remove(edit self, handle: Handle<T>) -> V? {
   slot = @span.slot(handle.word)
-  if @get(slot, handle) is none { return none }
+  if @get(handle) is none { return none }
   if slot >= u64(@dense.size) { return (try @sparse.remove(slot - u64(@dense.size))).value }
   match replace(edit @dense[slot], :empty) {
     :young(_, value) | :aged(value) => value

@@ -25,7 +25,7 @@ pub fn SideTable.get(self, store: Store<T>, handle: Handle<T>) -> edit V? {
   require @is_for(store)
 
   if not store.has(handle) { return none }
-  @rows.get(store.span().slot(handle.word), handle)
+  @rows.get(handle)
 }
 
 // Attaches a value to a live object, in place of any that it had.

@@ -50,7 +50,7 @@ test "each skips the values of removed objects, and sweep drops them" {
   expect visited == [(handles[0], 0), (handles[2], 2)]
 
   heights.sweep(trees)
-  expect handles.map(handle => heights.rows.remove(handle) is not none) == [true, false, true]
+  expect handles.map(handle => heights.rows.get(handle) is not none) == [true, false, true]
 }
 
 test "another store's handle is refused" {
