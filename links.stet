@@ -1,7 +1,5 @@
 // A table of one 64-bit link for each slot, which takes four bytes a slot for as long as it can.
 
-import hint
-
 // A link is the xor of an item of each list, and one of the lists has a single item, which every
 // slot shares. At first that's `wide`, with the bits that all of a store's words have in common.
 // Once a link differs from those above its low 32 bits, `wide` takes over and `narrow` is [0].
@@ -44,7 +42,6 @@ internal fn Links.double(edit self) {
 }
 
 fn Links.widen(edit self) {
-  hint.no_inline()
   @wide = @narrow.map(short => @wide[0] ^ u64(short))
   @narrow = [0]
   @is_wide = true

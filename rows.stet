@@ -1,6 +1,5 @@
 // How a side table keeps its values: at most one for each slot, with the handle it was set for.
 
-import hint
 import ./layout { Handle, Span }
 import ./sparse_list { SparseList }
 
@@ -32,7 +31,6 @@ internal inline fn Rows.get(self, handle: Handle<T>) -> edit V? {
   slot = @span.slot(handle.word)
   generation = @span.generation(handle.word)
   if slot >= u64(@dense.size) {
-    hint.cold_path()
     edit row = try @sparse.get(slot - u64(@dense.size))
     if row.handle != handle { return none }
     return row.value
@@ -43,7 +41,6 @@ internal inline fn Rows.get(self, handle: Handle<T>) -> edit V? {
     return value
   }
 
-  hint.cold_path()
   if edit @dense[slot] is :aged(value) and @aged_generations[slot] == generation { return value }
   none
 }
