@@ -63,6 +63,11 @@ internal fn Layout.span(self, owner: u64) -> Span {
   }
 }
 
+// This is `==` as one test, which a loop can work out once. The other fields follow from these.
+internal inline fn Span.is_same(self, other: Span) -> Bool {
+  (@first ^ other.first) | (@last ^ other.last) | (@slot_mask ^ other.slot_mask) == 0
+}
+
 internal fn Span.overlaps(self, other: Span) -> Bool {
   @first <= other.last and other.first <= @last
 }

@@ -19,6 +19,19 @@ test "in every layout, an owner's span runs from its first handle to its last" {
   }
 }
 
+test "is_same agrees with ==" {
+  var spans = List<Span>()
+  for slot_bits in [0, 1, 2, 32] {
+    for generation_bits in [0, 1, 2, 31] {
+      for owner in [u64(0), 1] {
+        spans.push(Layout { slot_bits, generation_bits, owner_bits: 1 }.span(owner))
+      }
+    }
+  }
+
+  expect spans.all(a => spans.all(b => a.is_same(b) == (a == b)))
+}
+
 test "a successor differs only by one more generation" (layout: Layout, bits: u64) {
   span = layout.span(layout.last_owner())
   word = span.first | (bits & (span.last - span.first))

@@ -72,6 +72,18 @@ test "using a table with another store panics" {
   }) fails tasks.StopReport { reason: :panic, .. }
 }
 
+test "a lookup with another store panics, whether or not that store has the handle" {
+  sim.allow_panics(1)
+  is_live = each(false, true)
+  expect tasks.isolated(() => {
+    var registry = Registry()
+    var trees = registry.new_store<Text>(), shrubs = registry.new_store<Text>()
+    box = shrubs.insert("box")
+    if not is_live { _ = shrubs.remove(box) }
+    SideTable<Text, Int>.new(trees).get(shrubs, box) is none
+  }) fails tasks.StopReport { reason: :panic, .. }
+}
+
 unique type Texture { id: Int }
 
 test "a table can hold values that can't be copied" {
