@@ -1,19 +1,33 @@
 // The table of replacements that a move returns.
 
 import ./layout { Handle, Span }
+import ./sieve { Sieve }
 
 // Gives the new handle of each object that a move took to another store. It's a record of that
 // move, so a new handle in it goes stale like any other.
 pub type Replacements<T> {
-  internal source: Span,
-  internal target: Span,
-  internal new_handles: Map<Handle<T>, Handle<T>>,
+  internal readonly source: Span,
+  internal readonly target: Span,
+  internal readonly new_handles: Map<Handle<T>, Handle<T>>,
+  old_words: Sieve,  // Most handles that are asked about didn't move, and this spares them the Map.
+}
+
+internal fn Replacements.new(
+  source: Span,
+  target: Span,
+  take new_handles: Map<Handle<T>, Handle<T>>,
+) -> Replacements<T> {
+  var old_words = Sieve(new_handles.size)
+  for old_handle, _ in new_handles { old_words.add(old_handle.word) }
+  Replacements { source, target, new_handles, old_words }
 }
 
 pub fn Replacements.size(self) -> Size { @new_handles.size }
 
 // Returns the new handle, or none if this move didn't take the handle's object.
-pub fn Replacements.get(self, handle: Handle<T>) -> Handle<T>? { @new_handles.get(handle) }
+pub fn Replacements.get(self, handle: Handle<T>) -> Handle<T>? {
+  if @old_words.may_have(handle.word) { @new_handles.get(handle) } else { none }
+}
 
 // Returns the new handle if its object moved, and otherwise the same handle. Pass every stored
 // reference through this after a move.

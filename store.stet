@@ -282,7 +282,7 @@ pub fn Store.move_to(edit self, edit target: Store<T>, handles: [Handle<T>]) -> 
     new_handle = target.insert(object) catch _ { panic("the target had room for every object") }
   }
 
-  Replacements { source: @span(), target: target.span(), new_handles }
+  Replacements(@span(), target.span(), new_handles)
 }
 
 pub fn Store.move_all_to(edit self, edit target: Store<T>) -> Replacements<T> fails MoveError {
