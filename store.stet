@@ -182,8 +182,17 @@ pub Entries<T> is Iterator {
 
 // Lets `visit` change each object in place. It stops at the first call that fails.
 pub fn Store.edit_each<T: Owned, E>(edit self, visit: fn(Handle<T>, edit T) fails E) fails E {
-  for position, edit object in @objects { visit(@roster.handles[position], edit object) }
+  handles = @roster.handles[..@objects.size]
+  for start in 0..handles.size by objects_per_prefetch {
+    @objects.prefetch(start + 16 * objects_per_prefetch)
+    for position in start..min(start + objects_per_prefetch, handles.size) {
+      visit(handles[position], edit @objects[position])
+    }
+  }
 }
+
+// A prefetch for every object would slow a walk over very small or very large ones.
+const objects_per_prefetch = 8
 
 // Lets `keep` change each object, and removes those for which it returns false. It stops at the
 // first call that fails, and what it had removed stays removed.

@@ -132,6 +132,17 @@ test "iteration lists the live objects, each beside its handle" {
   expect visited == [(oak, "oak"), (elm, "elm")]
 }
 
+test "edit_each visits each object once, in order, however many there are" {
+  var store = store_with<Int>(), visited = List<Handle<Int>>()
+  handles = List.filled_by(each(0..20), n => store.insert(n))
+  store.edit_each((handle, edit n) => {
+    visited.push(handle)
+    n += 100
+  })
+
+  expect visited == handles and store.objects() == List.filled_by(handles.size, n => n + 100)
+}
+
 test "retain visits each object once, whichever of them it removes" {
   kept_bits = each(0..32)
   var store = store_with<Int>(Layout { generation_bits: each(0, 1) }), visits = List<Int>()
