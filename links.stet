@@ -23,6 +23,11 @@ internal inline fn Links.get(self, word: u64) -> u64 {
   @wide[word & u64(@wide.size - 1)] ^ u64(@narrow[word & u64(@narrow.size - 1)])
 }
 
+internal inline fn Links.prefetch(self, word: u64) {
+  index = Int(word & u64(@size() - 1))
+  if @is_wide { @wide.prefetch(index) } else { @narrow.prefetch(index) }
+}
+
 internal inline fn Links.set(edit self, slot: u64, link: u64) {
   if not @is_wide {
     if u32.of(link ^ @wide[0]) is some(short) {

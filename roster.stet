@@ -44,6 +44,8 @@ internal inline fn Roster.find(self, handle: Handle<T>, count: Size) -> Size? {
   if position < u64(count) { Int(position) } else { none }
 }
 
+internal inline fn Roster.prefetch(self, handle: Handle<T>) { @links.prefetch(handle.word) }
+
 // Adds a slot that has never been used, at the end, and returns its first handle.
 internal fn Roster.add_slot(edit self) -> Handle<T> {
   proved require @handles.size <= @span.slot_mask

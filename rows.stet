@@ -45,6 +45,11 @@ internal inline fn Rows.get(self, handle: Handle<T>) -> edit V? {
   none
 }
 
+internal inline fn Rows.prefetch(self, handle: Handle<T>) {
+  slot = @span.slot(handle.word)
+  if slot < u64(@dense.size) { @dense.prefetch(Int(slot)) }
+}
+
 // Stores a value, and drops any that the handle's slot had.
 internal inline fn Rows.put(edit self, handle: Handle<T>, take value: V) {
   slot = @span.slot(handle.word)

@@ -3,7 +3,7 @@
 import ./layout { Handle }
 import ./replacements { Replacements }
 import ./rows { Rows }
-import ./store { Store }
+import ./store { Store, lookahead }
 
 // Holds at most one V for each object of one store. Each call is given that store, so that a value
 // can't be found once its object is gone, and the store needn't know who has attached what. Passing
@@ -96,8 +96,15 @@ pub fn SideTable.move_to(
   require target.is_for(target_store)
   require moved.source == @rows.span and moved.target == target.rows.span
 
-  moved.each((old_handle, new_handle) => {
-    value = @rows.remove(old_handle) else return
+  pairs = moved.new_handles
+  for index in 0..pairs.size {
+    if index + lookahead < pairs.size {
+      @rows.prefetch(pairs.key_at(index + lookahead))
+      target.rows.prefetch(pairs.value_at(index + lookahead))
+    }
+
+    value = @rows.remove(pairs.key_at(index)) else continue
+    new_handle = pairs.value_at(index)
     if target_store.has(new_handle) { target.rows.put(new_handle, value) }
-  })
+  }
 }

@@ -257,16 +257,19 @@ pub fn Store.move_to(edit self, edit target: Store<T>, handles: [Handle<T>]) -> 
   if @span().overlaps(target.span()) { fail :same_identity }
 
   var new_handles = Map<Handle<T>, Handle<T>>()
+  new_handles.reserve(min(handles.size, @size()))
   for index, handle in handles {
     invariant every key: Handle<T> { new_handles.has(key) == handles[..index].has(key) }
     invariant every key, _ in new_handles { @has(key) }
     invariant new_handles.size == distinct_count(handles[..index])
 
+    if handles.get(index + lookahead) is some(later) { @roster.prefetch(later) }
     if not @has(handle) { fail :no_such_object(index) }
     new_handles[handle] = handle
   }
 
   if not target.has_room_for(new_handles.size) { fail :target_full }
+  var done = 0
   for old_handle, edit new_handle in new_handles {
     invariant @follows(old self) and @span() == (old self).span()
     invariant target.follows(old target) and target.span() == (old target).span()
@@ -287,6 +290,8 @@ pub fn Store.move_to(edit self, edit target: Store<T>, handles: [Handle<T>]) -> 
       every b, new_b in new_handles { _rest.has(a) or _rest.has(b) or a == b or new_a != new_b }
     }
 
+    @prefetch_removals(handles, done)
+    done += 1
     object = @remove(old_handle) else panic("each handle was found, and is removed once")
     new_handle = target.insert(object) catch _ { panic("the target had room for every object") }
   }
@@ -301,6 +306,18 @@ pub fn Store.move_all_to(edit self, edit target: Store<T>) -> Replacements<T> fa
 internal inline fn Store.span(self) -> Span { @roster.span }
 
 inline fn Store.position(self, handle: Handle<T>) -> Size? { @roster.find(handle, @objects.size) }
+
+// How many handles ahead a move asks for the memory that it will need.
+internal const lookahead = 16
+
+// Asks for one later handle's link, and for what a nearer one's link leads to.
+inline fn Store.prefetch_removals(self, handles: [Handle<T>], index: Size) {
+  if handles.get(index + lookahead) is some(later) { @roster.prefetch(later) }
+  if handles.get(index + lookahead / 2) is some(sooner) and @position(sooner) is some(position) {
+    @objects.prefetch(position)
+    @roster.handles.prefetch(position)
+  }
+}
 
 // Adds a slot that has never been used to the end of the vacant run.
 fn Store.add_slot(edit self) fails Full {
