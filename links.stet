@@ -7,6 +7,8 @@
 // Both sizes are powers of two, so `get` has no branch and no bounds check. That lets the compiler
 // share one read between a store's lookup and a side table's.
 internal type Links { narrow: NonEmpty<u32>, wide: NonEmpty<u64>, is_wide: Bool }
+  claim is_mask(@mask())
+  claim if @is_wide { @narrow.size == 1 and @narrow[0] == 0 } else { @wide.size == 1 }
 
 type NonEmpty<Item> = List<Item> where it.size > 0
 
@@ -18,17 +20,36 @@ internal inline fn Links.size(self) -> Size {
   if @is_wide { @wide.size } else { @narrow.size }
 }
 
+internal inline fn Links.mask(self) -> u64 { u64(@size() - 1) }
+
+// A slot's link, for claims.
+internal spec fn Links.at(self, slot: Int) -> u64 {
+  if slot < 0 or slot >= @size() { return 0 }
+  if @is_wide { @wide[slot] } else { @wide[0] ^ u64(@narrow[slot]) }
+}
+
+// The link that `double` gives each new slot.
+internal spec fn Links.spare(self) -> u64 {
+  if @is_wide { 0 } else { @wide[0] }
+}
+
 // Returns the link at `word` modulo the size.
 internal inline fn Links.get(self, word: u64) -> u64 {
+  claim result == @at(Int(word & @mask()))
+
   @wide[word & u64(@wide.size - 1)] ^ u64(@narrow[word & u64(@narrow.size - 1)])
 }
 
 internal inline fn Links.prefetch(self, word: u64) {
-  index = Int(word & u64(@size() - 1))
+  index = Int(word & @mask())
   if @is_wide { @wide.prefetch(index) } else { @narrow.prefetch(index) }
 }
 
 internal inline fn Links.set(edit self, slot: u64, link: u64) {
+  claim @size() == (old self).size() and (@spare() == (old self).spare() or @spare() == 0)
+  claim slot < @size() and @at(Int(slot)) == link
+  claim every other in 0..@size() { other == slot or @at(other) == (old self).at(other) }
+
   if not @is_wide {
     if u32.of(link ^ @wide[0]) is some(short) {
       @narrow[slot] = short
@@ -41,12 +62,19 @@ internal inline fn Links.set(edit self, slot: u64, link: u64) {
   @wide[slot] = link
 }
 
-// The new slots' links have the common bits, or none.
 internal fn Links.double(edit self) {
+  claim @size() == 2 * (old self).size() and @spare() == (old self).spare()
+  claim every slot in 0..@size() {
+    @at(slot) == if slot < (old self).size() { (old self).at(slot) } else { @spare() }
+  }
+
+  proof doubling_keeps_mask(@mask())
   if @is_wide { @wide = doubled(@wide, 0) } else { @narrow = doubled(@narrow, 0) }
 }
 
 fn Links.widen(edit self) {
+  proved require not @is_wide
+
   @wide = @narrow.map(short => @wide[0] ^ u64(short))
   @narrow = [0]
   @is_wide = true
@@ -57,4 +85,13 @@ inline fn doubled<Item: Plain>(items: [Item], zero: Item) -> List<Item> {
   var longer = List.filled(2 * items.size, zero)
   longer[..items.size].copy_from(items)
   longer
+}
+
+// Whether a number is one less than a power of two.
+internal inline fn is_mask(bits: u64) -> Bool { bits & (bits +% 1) == 0 }
+
+proof fn doubling_keeps_mask(mask: u64) {
+  require is_mask(mask), mask < 1 << 62
+
+  claim is_mask(2 * mask + 1) by bits
 }

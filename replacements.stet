@@ -11,14 +11,22 @@ pub type Replacements<T> {
   internal readonly new_handles: Map<Handle<T>, Handle<T>>,
   old_words: Sieve,  // Most handles that are asked about didn't move, and this spares them the Map.
 }
+  claim every old_handle, _ in @new_handles { @old_words.may_have(old_handle.word) }
 
 internal fn Replacements.new(
   source: Span,
   target: Span,
   take new_handles: Map<Handle<T>, Handle<T>>,
 ) -> Replacements<T> {
+  claim identical(result.new_handles, old new_handles)
+
   var old_words = Sieve(new_handles.size)
-  for old_handle, _ in new_handles { old_words.add(old_handle.word) }
+  for old_handle, _ in new_handles {
+    invariant every key, _ in new_handles { _rest.has(key) or old_words.may_have(key.word) }
+
+    old_words.add(old_handle.word)
+  }
+
   Replacements { source, target, new_handles, old_words }
 }
 
@@ -26,6 +34,8 @@ pub fn Replacements.size(self) -> Size { @new_handles.size }
 
 // Returns the new handle, or none if this move didn't take the handle's object.
 pub fn Replacements.get(self, handle: Handle<T>) -> Handle<T>? {
+  claim result == @new_handles.get(handle)
+
   if @old_words.may_have(handle.word) { @new_handles.get(handle) } else { none }
 }
 

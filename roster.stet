@@ -1,7 +1,7 @@
 // A list of handles, one for each slot, in which any handle's position is found in one read.
 
 import ./layout { Handle, Span }
-import ./links { Links }
+import ./links { Links, is_mask }
 
 // A slot's link is its handle xor that handle's position. So a link xor the same handle gives the
 // position back. Any other handle for that slot differs above the slot's bits, and gives a number
@@ -16,7 +16,9 @@ internal type Roster<T> {
   positions: ProofOnly<List<Size>>,  // Each slot's position, which the code keeps only in its link.
 }
   claim @links.size() >= @handles.size and @positions.size == @handles.size
-  claim @handles.size <= @span.slot_mask + 1
+  claim @handles.size <= @span.slot_mask + 1 and @links.mask() <= @span.slot_mask
+  claim @span.slot(@links.spare()) == 0
+  claim every slot in @handles.size..@links.size() { @span.slot(@links.at(slot)) == 0 }
   claim every position, handle in @handles {
     @span.first <= handle.word <= @span.last
       and @span.slot(handle.word) < @positions.size
@@ -25,7 +27,7 @@ internal type Roster<T> {
   claim every slot, position in @positions {
     position < @handles.size
       and @span.slot(@handles[position].word) == slot
-      and @links.get(u64(slot)) == @handles[position].word ^ u64(position)
+      and @links.at(slot) == @handles[position].word ^ u64(position)
   }
 
 internal fn Roster.new(span: Span) -> Roster<T> {
@@ -35,9 +37,31 @@ internal fn Roster.new(span: Span) -> Roster<T> {
 // Returns the handle's position, if it's among the first `count`.
 internal inline fn Roster.find(self, handle: Handle<T>, count: Size) -> Size? {
   proved require count <= @handles.size
-  tested claim if result is some(position) { position < count and @handles[position] == handle }
-  tested claim every position in 0..count {
+  claim if result is some(position) { position < count and @handles[position] == handle }
+  claim every position in 0..count {
     if @handles[position] == handle { result == position }
+  }
+
+  spec index = Int(handle.word & @links.mask())
+  proof small_slot_is_index(@span, @links.mask(), handle.word)
+  prove if index >= @handles.size { @links.at(index) ^ handle.word >= index } by {
+    spare_link_gives_no_position(@span, @links.mask(), @links.at(index), handle.word)
+  }
+
+  prove if index < @handles.size {
+    if @handles[@positions[index]] == handle {
+      @links.at(index) ^ handle.word == @positions[index]
+    } else {
+      @links.at(index) ^ handle.word > @links.mask()
+    }
+  } by {
+    small_slot_is_index(@span, @links.mask(), @handles[@positions[index]].word)
+    link_gives_position(
+      @links.mask(),
+      @handles[@positions[index]].word,
+      u64(@positions[index]),
+      handle.word,
+    )
   }
 
   position = @links.get(handle.word) ^ handle.word
@@ -53,7 +77,11 @@ internal fn Roster.add_slot(edit self) -> Handle<T> {
   claim @span.slot(result.word) == old @handles.size
 
   slot = u64(@handles.size)
-  if @handles.size == @links.size() { @links.double() }
+  if @handles.size == @links.size() {
+    proof doubled_mask_fits(@span, @links.mask())
+    @links.double()
+  }
+
   handle = Handle<T>.from_word(@span.first | slot)
   @handles.push(handle)
   @links.set(slot, handle.word ^ slot)
@@ -86,12 +114,30 @@ internal spec fn Roster.position_of_slot(self, handle: Handle<T>) -> Size? {
   if slot < @positions.size { @positions[slot] } else { none }
 }
 
-proof fn link_gives_position(span: Span, held: u64, position: u64, asked: u64) {
-  require span.slot(held) == span.slot(asked) and position <= span.slot_mask
+proof fn link_gives_position(mask: u64, held: u64, position: u64, asked: u64) {
+  require is_mask(mask), held & mask == asked & mask, position <= mask
 
   claim if held == asked {
     (held ^ position) ^ asked == position
   } else {
-    (held ^ position) ^ asked > span.slot_mask
+    (held ^ position) ^ asked > mask
   } by bits
+}
+
+proof fn spare_link_gives_no_position(span: Span, mask: u64, link: u64, asked: u64) {
+  require is_mask(span.slot_mask), is_mask(mask), mask <= span.slot_mask, span.slot(link) == 0
+
+  claim link ^ asked >= asked & mask by bits
+}
+
+proof fn small_slot_is_index(span: Span, mask: u64, word: u64) {
+  require is_mask(span.slot_mask), is_mask(mask), mask <= span.slot_mask
+
+  claim if span.slot(word) <= mask { word & mask == span.slot(word) } by bits
+}
+
+proof fn doubled_mask_fits(span: Span, mask: u64) {
+  require is_mask(span.slot_mask), is_mask(mask), mask < span.slot_mask
+
+  claim mask <= span.slot_mask >> 1 and span.slot_mask & 1 == 1 by bits
 }

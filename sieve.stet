@@ -12,7 +12,14 @@ internal fn Sieve.new(count: Size) -> Sieve {
   Sieve { blocks: List.filled(1 << (count / most_words_per_block).bit_width(), 0) }
 }
 
-internal inline fn Sieve.add(edit self, word: u64) { @blocks[@block_of(word)] |= bits_of(word) }
+internal inline fn Sieve.add(edit self, word: u64) {
+  claim @may_have(word)
+  claim every other: u64 {
+    if (old self).may_have(other) { @may_have(other) }
+  }
+
+  @blocks[@block_of(word)] |= bits_of(word)
+}
 
 // This is true of every word that was added, and of a few others.
 internal inline fn Sieve.may_have(self, word: u64) -> Bool {
