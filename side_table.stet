@@ -39,13 +39,9 @@ inline fn SideTable.check_store(self, store: Store<T>) { require @is_for(store) 
 pub fn SideTable.set(edit self, store: Store<T>, handle: Handle<T>, take value: V)
     fails NoSuchObject {
   require @is_for(store)
-  tested claim fails == not store.has(handle)
-  tested claim if succeeds {
-    identical(@get(store, handle), some(old value))
-  } else {
-    identical(self, old self)
-  }
-
+  claim fails == not store.has(handle)
+  claim if fails { identical(self, old self) }
+  tested claim if succeeds { identical(@get(store, handle), some(old value)) }
   tested claim every other: Handle<T> {
     other == handle or identical(@get(store, other), (old self).get(store, other))
   }
