@@ -20,20 +20,15 @@ pub fn SideTable.new(store: Store<T>) -> SideTable<T, V> { SideTable { rows: Row
 
 pub fn SideTable.is_for(self, store: Store<T>) -> Bool { @rows.span.is_same(store.span()) }
 
-// Returns the value itself, so it can be changed in place.
+// Returns the value itself, so it can be changed in place. It panics unless `@is_for(store)`.
 pub fn SideTable.get(self, store: Store<T>, handle: Handle<T>) -> edit V? {
   // With the check inside each branch, a caller that has just asked the store about this handle
   // branches once on the answer, and not twice.
-  if store.has(handle) {
-    @check_store(store)
-    @rows.get(handle)
-  } else {
-    @check_store(store)
-    none
-  }
-}
+  require if store.has(handle) { @is_for(store) } else { @is_for(store) }
 
-inline fn SideTable.check_store(self, store: Store<T>) { require @is_for(store) }
+  if not store.has(handle) { return none }
+  @rows.get(handle)
+}
 
 // Attaches a value to a live object, in place of any that it had.
 pub fn SideTable.set(edit self, store: Store<T>, handle: Handle<T>, take value: V)

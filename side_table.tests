@@ -63,12 +63,34 @@ test "another store's handle is refused" {
 
 test "using a table with another store panics" {
   sim.allow_panics(1)
+  call = each("set", "remove", "each", "sweep")
   expect tasks.isolated(() => {
     var registry = Registry()
     var trees = registry.new_store<Text>(), shrubs = registry.new_store<Text>()
     var heights = SideTable<Text, Int>.new(trees)
     box = shrubs.insert("box")
-    heights.set(shrubs, box, 1)
+    match call {
+      "set" => heights.set(shrubs, box, 1)
+      "remove" => _ = heights.remove(shrubs, box)
+      "each" => heights.each(shrubs, (_, _) => {})
+      else => heights.sweep(shrubs)
+    }
+  }) fails tasks.StopReport { reason: :panic, .. }
+}
+
+test "values can only follow a move between their own tables' stores" {
+  sim.allow_panics(1)
+
+  // The move is from store 0 to store 1, so each of these has something wrong.
+  (source_of, target_of, given) = each((2, 1, 1), (0, 2, 2), (0, 1, 2))
+  expect tasks.isolated(() => {
+    var registry = Registry()
+    var nursery = registry.new_store<Text>(), park = registry.new_store<Text>()
+    moved = nursery.move_all_to(edit park)
+    stores = [nursery, park, registry.new_store<Text>()]
+    var source = SideTable<Text, Int>.new(stores[source_of])
+    var target = SideTable<Text, Int>.new(stores[target_of])
+    source.move_to(edit target, stores[given], moved)
   }) fails tasks.StopReport { reason: :panic, .. }
 }
 
