@@ -1,5 +1,7 @@
 // Handles, and how their three fields share one word.
 
+part proofs/layout
+
 // Refers to an object of type T. Copy it and keep it anywhere: once the object is gone, the handle
 // finds nothing. `word` is there for passing it to a script, a GPU or other code that only takes
 // numbers.
@@ -24,6 +26,12 @@ pub data Fields { slot: u64, generation: u64, owner: u64 }
 
 // Takes a handle apart, as for a log or a debugger.
 pub fn Layout.fields<T>(self, handle: Handle<T>) -> Fields {
+  claim result.slot < 1 << @slot_bits and result.generation < 1 << @generation_bits
+  claim handle.word
+    == result.slot
+      + (result.generation << @slot_bits)
+      + (result.owner << (@slot_bits + @generation_bits))
+
   Fields {
     slot: handle.word & low_mask(@slot_bits),
     generation: shift_down(handle.word, @slot_bits) & low_mask(@generation_bits),
@@ -40,17 +48,31 @@ internal type Span {
   generation_shift: Shift,
   generation_mask: u64,
 }
-  claim @slot_mask & (@slot_mask +% 1) == 0
+  claim is_mask(@slot_mask)
   claim @first <= @last and @first & @slot_mask == 0 and @last & @slot_mask == @slot_mask
+  // The generation has just the bits between the slot's and those that all the words share.
+  claim is_mask(@first ^ @last) and @first & (@first ^ @last) == 0
+  claim if @first ^ @last == @slot_mask {
+    @generation_shift == 0 and @generation_mask == 0
+  } else {
+    @slot_mask == low_mask(@generation_shift)
+      and @generation_mask == (@first ^ @last) >> @generation_shift
+  }
 
 Span is Equal
 
 type Shift = Int where 0 <= it < 64
 
-internal fn Layout.last_owner(self) -> u64 { low_mask(@owner_bits) }
+internal fn Layout.last_owner(self) -> u64 {
+  claim result + 1 == 1 << @owner_bits
+
+  low_mask(@owner_bits)
+}
 
 internal fn Layout.span(self, owner: u64) -> Span {
   require owner <= @last_owner()
+  claim result.slot_mask + 1 == 1 << @slot_bits
+    and result.generation_mask + 1 == 1 << @generation_bits
 
   owner_shift = @slot_bits + @generation_bits
   first = if owner_shift == 64 { 0 } else { owner << owner_shift }
@@ -65,10 +87,18 @@ internal fn Layout.span(self, owner: u64) -> Span {
 
 // This is `==` as one test, which a loop can work out once. The other fields follow from these.
 internal inline fn Span.is_same(self, other: Span) -> Bool {
+  claim result == (self == other)
+
   (@first ^ other.first) | (@last ^ other.last) | (@slot_mask ^ other.slot_mask) == 0
 }
 
+internal spec fn Span.has(self, word: u64) -> Bool { @first <= word <= @last }
+
 internal fn Span.overlaps(self, other: Span) -> Bool {
+  claim result == any word: u64 { @has(word) and other.has(word) }
+
+  spec lowest = max(@first, other.first)
+  prove if @first <= other.last and other.first <= @last { @has(lowest) and other.has(lowest) }
   @first <= other.last and other.first <= @last
 }
 
@@ -97,12 +127,13 @@ internal inline fn Span.successor(self, word: u64) -> u64? {
   if @last - word > @slot_mask { word + @slot_mask + 1 } else { none }
 }
 
-// Two owners have no word in common.
-internal proof fn spans_are_apart(layout: Layout, lower: u64, higher: u64) {
-  require lower < higher <= layout.last_owner()
-
-  claim layout.span(lower).last < layout.span(higher).first
+// Whether a word of the span has this slot and this generation.
+internal spec fn Span.has_fields(self, slot: Int, generation: u64) -> Bool {
+  0 <= slot <= @slot_mask and generation <= @generation_mask
 }
+
+// Whether a number is one less than a power of two.
+internal inline fn is_mask(bits: u64) -> Bool { bits & (bits +% 1) == 0 }
 
 fn low_mask(bits: Width) -> u64 {
   if bits == 64 { u64.max_value() } else { (u64(1) << bits) - 1 }

@@ -1,5 +1,7 @@
 // A table of one 64-bit link for each slot, which takes four bytes a slot for as long as it can.
 
+import ./layout { is_mask }
+
 // A link is the xor of an item of each list, and one of the lists has a single item, which every
 // slot shares. At first that's `wide`, with the bits that all of a store's words have in common.
 // Once a link differs from those above its low 32 bits, `wide` takes over and `narrow` is [0].
@@ -86,9 +88,6 @@ inline fn doubled<Item: Plain>(items: [Item], zero: Item) -> List<Item> {
   longer[..items.size].copy_from(items)
   longer
 }
-
-// Whether a number is one less than a power of two.
-internal inline fn is_mask(bits: u64) -> Bool { bits & (bits +% 1) == 0 }
 
 proof fn doubling_keeps_mask(mask: u64) {
   require is_mask(mask), mask < 1 << 62

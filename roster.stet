@@ -1,7 +1,7 @@
 // A list of handles, one for each slot, in which any handle's position is found in one read.
 
-import ./layout { Handle, Span }
-import ./links { Links, is_mask }
+import ./layout { Handle, Span, is_mask }
+import ./links { Links }
 
 // A slot's link is its handle xor that handle's position. So a link xor the same handle gives the
 // position back. Any other handle for that slot differs above the slot's bits, and gives a number
@@ -83,6 +83,7 @@ internal fn Roster.add_slot(edit self) -> Handle<T> {
   }
 
   handle = Handle<T>.from_word(@span.first | slot)
+  proof first_word_of_slot(@span, slot)
   @handles.push(handle)
   @links.set(slot, handle.word ^ slot)
   @positions = proof_only(@positions + [Int(slot)])
@@ -140,4 +141,10 @@ proof fn doubled_mask_fits(span: Span, mask: u64) {
   require is_mask(span.slot_mask), is_mask(mask), mask < span.slot_mask
 
   claim mask <= span.slot_mask >> 1 and span.slot_mask & 1 == 1 by bits
+}
+
+proof fn first_word_of_slot(span: Span, slot: u64) {
+  require slot <= span.slot_mask
+
+  claim span.has(span.first | slot) and span.slot(span.first | slot) == slot
 }

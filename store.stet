@@ -18,13 +18,19 @@ OutOfIdentities is Shown {
   }
 }
 
-pub fn Registry.new(layout: Layout = Layout {}) -> Registry { Registry { layout, next_owner: 0 } }
+pub fn Registry.new(layout: Layout = Layout {}) -> Registry {
+  claim result.layout == layout and result.made_count() == 0
+
+  Registry { layout, next_owner: 0 }
+}
 
 // An identity is never reused, even after its store is dropped, since handles can outlive a store.
 pub fn Registry.new_store<T: Owned>(edit self) -> Store<T> fails OutOfIdentities {
-  claim fails == (old @next_owner is none) and @layout == old @layout
+  claim fails == ((old self).made_count() == 1 << @layout.owner_bits) and @layout == old @layout
   claim if succeeds { result.is_empty() and result.retired_count() == 0 }
   claim if succeeds { result.span().slot_mask + 1 == 1 << @layout.slot_bits }
+  claim if succeeds { result.span() == @layout.span(u64((old self).made_count())) }
+  claim @made_count() == (old self).made_count() + Int(succeeds)
   claim if succeeds { @has_made(result.span()) }
   claim if succeeds {
     every span: Span {
@@ -376,6 +382,11 @@ pub spec fn Store.keeps_objects_of(self, earlier: Store<T>) -> Bool {
   every handle: Handle<T> {
     if earlier.has(handle) { identical(@get(handle), earlier.get(handle)) }
   }
+}
+
+// The number of stores that the registry has made, which is also the next one's identity.
+pub spec fn Registry.made_count(self) -> Int {
+  if @next_owner is some(owner) { owner } else { @layout.last_owner() + 1 }
 }
 
 // Whether a span's words are all below those of the stores that the registry has yet to make.
