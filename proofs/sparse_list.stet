@@ -1,0 +1,89 @@
+// Lemmas about a sparse list, and about the bits of its pages.
+
+part of sparse_list
+
+internal proof fn get_finds_item<Item: Owned>(list: SparseList<Item>, index: u64) {
+  claim identical(list.get(index), list.at(index))
+}
+
+// The number of bits that are set below a place.
+spec fn ones_below(bits: u64, place: Int) -> Int {
+  opaque
+
+  claim 0 <= result
+
+  if place <= 0 { return 0 }
+  if place >= page_size { bits.count_ones() } else { (bits & (bit_of(place) - 1)).count_ones() }
+}
+
+proof fn ones_step(bits: u64, place: Place) {
+  claim ones_below(bits, place + 1) == ones_below(bits, place) + Int(has_bit(bits, place)) by {
+    unfold ones_below(bits, place + 1)
+    unfold ones_below(bits, place)
+    cases place
+  }
+}
+
+proof fn ones_rise(bits: u64, lower: Place, higher: Int) {
+  require lower < higher <= page_size
+  decreases higher
+
+  claim ones_below(bits, lower) + Int(has_bit(bits, lower)) <= ones_below(bits, higher)
+
+  ones_step(bits, higher - 1)
+  if lower < higher - 1 { ones_rise(bits, lower, higher - 1) }
+}
+
+// The items of the places below this one come before its rank, and the others don't.
+proof fn ranks_are_in_order(bits: u64, place: Place) {
+  claim every lower in 0..place {
+    ones_below(bits, lower) + Int(has_bit(bits, lower)) <= ones_below(bits, place)
+  } by {
+    ones_rise(bits, lower, place)
+  }
+
+  claim every higher in place + 1..page_size {
+    ones_below(bits, place) + Int(has_bit(bits, place)) <= ones_below(bits, higher)
+  } by {
+    ones_rise(bits, place, higher)
+  }
+}
+
+// Setting a bit adds one to the rank of each place above it.
+proof fn one_more_bit(fewer: u64, more: u64, place: Place) {
+  require not has_bit(fewer, place), more == fewer | bit_of(place)
+
+  claim more.count_ones() == fewer.count_ones() + 1
+  claim every other in 0..page_size {
+    has_bit(more, other) == (has_bit(fewer, other) or other == place)
+  }
+
+  claim every other in 0..page_size {
+    ones_below(more, other) == ones_below(fewer, other) + Int(place < other)
+  } by {
+    one_more_below(fewer, more, place, other)
+  }
+}
+
+proof fn one_more_below(fewer: u64, more: u64, place: Place, other: Place) {
+  require not has_bit(fewer, place), more == fewer | bit_of(place)
+  decreases other
+
+  claim ones_below(more, other) == ones_below(fewer, other) + Int(place < other)
+
+  if other > 0 {
+    one_more_below(fewer, more, place, other - 1)
+    ones_step(fewer, other - 1)
+    ones_step(more, other - 1)
+    prove has_bit(more, other - 1) == (has_bit(fewer, other - 1) or other - 1 == place)
+  }
+}
+
+proof fn lowest_bit_is_cleared(bits: u64) {
+  require bits != 0
+
+  claim has_bit(bits, bits.trailing_zeros())
+  claim every place in 0..page_size {
+    has_bit(bits & (bits - 1), place) == (has_bit(bits, place) and place != bits.trailing_zeros())
+  }
+}
