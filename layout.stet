@@ -92,7 +92,7 @@ internal inline fn Span.is_same(self, other: Span) -> Bool {
   (@first ^ other.first) | (@last ^ other.last) | (@slot_mask ^ other.slot_mask) == 0
 }
 
-internal spec fn Span.has(self, word: u64) -> Bool { @first <= word <= @last }
+internal inline fn Span.has(self, word: u64) -> Bool { @first <= word <= @last }
 
 internal fn Span.overlaps(self, other: Span) -> Bool {
   claim result == any word: u64 { @has(word) and other.has(word) }
@@ -109,7 +109,20 @@ internal inline fn Span.generation(self, word: u64) -> u64 {
 }
 
 internal inline fn Span.word(self, slot: u64, generation: u64) -> u64 {
+  claim result == @word_with(slot, generation) by { unfold @word_with(slot, generation) }
+
   @first | (generation << @generation_shift) | slot
+}
+
+// The word that has these fields, for claims. `fields_are_read_back` says what it is.
+internal spec fn Span.word_with(self, slot: Int, generation: u64) -> u64 {
+  opaque
+
+  if 0 <= slot <= u64.max_value() {
+    @first | (generation <<% @generation_shift) | u64(slot)
+  } else {
+    0
+  }
 }
 
 // Returns the word for the same slot in its next generation, or none if that has run out.

@@ -12,13 +12,25 @@ pub type Replacements<T> {
   old_words: Sieve,  // Most handles that are asked about didn't move, and this spares them the Map.
 }
   claim every old_handle, _ in @new_handles { @old_words.may_have(old_handle.word) }
+  claim are_replacements(@source, @target, @new_handles)
+
+// Whether each pair leads from one store's handle to the other's, and no two lead to the same one.
+spec fn are_replacements<T>(source: Span, target: Span, pairs: Map<Handle<T>, Handle<T>>) -> Bool {
+  every a, new_a in pairs {
+    source.has(a.word)
+      and target.has(new_a.word)
+      and every b, new_b in pairs { a == b or new_a != new_b }
+  }
+}
 
 internal fn Replacements.new(
   source: Span,
   target: Span,
   take new_handles: Map<Handle<T>, Handle<T>>,
 ) -> Replacements<T> {
+  proved require are_replacements(source, target, new_handles)
   claim identical(result.new_handles, old new_handles)
+  claim result.source == source and result.target == target
 
   var old_words = Sieve(new_handles.size)
   for old_handle, _ in new_handles {

@@ -2,8 +2,8 @@
 
 import ./layout { Handle }
 import ./replacements { Replacements }
-import ./rows { Rows }
-import ./store { Store, lookahead }
+import ./rows { Rows, get_finds_value }
+import ./store { Store, live_handles_differ_in_slot, lookahead }
 
 // Holds at most one V for each object of one store. Each call is given that store, so that a value
 // can't be found once its object is gone, and the store needn't know who has attached what. Passing
@@ -36,25 +36,32 @@ pub fn SideTable.set(edit self, store: Store<T>, handle: Handle<T>, take value: 
   require @is_for(store)
   claim fails == not store.has(handle)
   claim if fails { identical(self, old self) }
-  tested claim if succeeds { identical(@get(store, handle), some(old value)) }
-  tested claim every other: Handle<T> {
+  claim if succeeds { identical(@get(store, handle), some(old value)) }
+  claim every other: Handle<T> {
     other == handle or identical(@get(store, other), (old self).get(store, other))
   }
 
   // A stale handle mustn't overwrite the value of the object that has its slot now.
   if not store.has(handle) { fail NoSuchObject {} }
+  proof live_handles_differ_in_slot(store, handle)
+  proof lookups_follow_rows(self, store)
   @rows.put(handle, value)
+  proof lookups_follow_rows(self, store)
 }
 
 // Detaches a live object's value and returns it.
 pub fn SideTable.remove(edit self, store: Store<T>, handle: Handle<T>) -> V? {
   require @is_for(store)
-  tested claim identical(result, (old self).get(store, handle)) and @get(store, handle) is none
-  tested claim every other: Handle<T> {
+  claim identical(result, (old self).get(store, handle)) and @get(store, handle) is none
+  claim every other: Handle<T> {
     other == handle or identical(@get(store, other), (old self).get(store, other))
   }
 
-  if store.has(handle) { @rows.remove(handle) } else { none }
+  if not store.has(handle) { return none }
+  proof lookups_follow_rows(self, store)
+  value = @rows.remove(handle)
+  proof lookups_follow_rows(self, store)
+  value
 }
 
 // Calls `visit` once for each live object that has a value. It stops at the first call that fails.
@@ -97,5 +104,18 @@ pub fn SideTable.move_to(
     value = @rows.remove(pairs.key_at(index)) else continue
     new_handle = pairs.value_at(index)
     if target_store.has(new_handle) { target.rows.put(new_handle, value) }
+  }
+}
+
+proof fn lookups_follow_rows<T: Owned, V: Owned>(table: SideTable<T, V>, store: Store<T>) {
+  require table.is_for(store)
+
+  claim every handle: Handle<T> {
+    identical(
+      table.get(store, handle),
+      if store.has(handle) { table.rows.value_of(handle) } else { none },
+    )
+  } by {
+    if store.has(handle) { get_finds_value(table.rows, handle) }
   }
 }

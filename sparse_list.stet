@@ -30,6 +30,16 @@ internal spec fn SparseList.at(self, index: Int) -> Item? {
   }
 }
 
+// The items, in the order of their indexes.
+internal spec fn SparseList.items(self) -> [Item] { @items_below(@pages.size * page_size) }
+
+internal spec fn SparseList.items_below(self, end: Int) -> [Item] {
+  opaque
+
+  if end <= 0 { return [] }
+  if @at(end - 1) is some(item) { @items_below(end - 1) + [item] } else { @items_below(end - 1) }
+}
+
 // Every item's index is below this.
 internal fn SparseList.extent(self) -> u64 { u64(@pages.size) * page_size }
 
@@ -73,10 +83,21 @@ internal fn SparseList.remove(edit self, index: u64) -> Item? {
 
 // Visits the items in the order of their indexes.
 internal fn SparseList.each<Item: Owned, E>(self, visit: fn(Item) fails E) fails E {
+  spec var done = 0
   for number, page in @pages {
+    invariant done == @items_below(number * page_size).size
+
+    proof page_is_listed(self, number)
+
     // Each page's items are a block of their own, so the processor can't guess which is next.
     if @pages.get(number + 16) is some(later) { later.items.prefetch(0) }
-    for item in page.items { visit(item) }
+    for rank, item in page.items {
+      invariant done == @items_below(number * page_size).size + rank
+
+      prove done < @items().size and identical(@items()[done], item)
+      visit(item)
+      spec done += 1
+    }
   }
 }
 
@@ -123,8 +144,19 @@ spec fn kept<Item: Owned>(item: Item?, keep: fn(Item) -> Bool) -> Item? {
 
 // Hands over the items in the order of their indexes.
 internal fn SparseList.drain(take self, receive: fn(take Item)) {
-  for page in take @pages {
-    for item in take page.items { receive(item) }
+  spec list = self
+  spec var done = 0
+  for number, page in take @pages {
+    invariant done == list.items_below(number * page_size).size
+
+    proof page_is_listed(list, number)
+    for rank, item in take page.items {
+      invariant done == list.items_below(number * page_size).size + rank
+
+      prove done < list.items().size and identical(list.items()[done], item)
+      receive(item)
+      spec done += 1
+    }
   }
 }
 

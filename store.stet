@@ -253,12 +253,6 @@ pub fn Store.move_to(edit self, edit target: Store<T>, handles: [Handle<T>]) -> 
     }
   }
 
-  claim if succeeds {
-    every a, new_a in result.new_handles {
-      every b, new_b in result.new_handles { a == b or new_a != new_b }
-    }
-  }
-
   // Otherwise an old handle that was left somewhere could find the wrong object in the target.
   if @span().overlaps(target.span()) { fail :same_identity }
 
@@ -300,6 +294,10 @@ pub fn Store.move_to(edit self, edit target: Store<T>, handles: [Handle<T>]) -> 
     done += 1
     object = @remove(old_handle) else panic("each handle was found, and is removed once")
     new_handle = target.insert(object) catch _ { panic("the target had room for every object") }
+  }
+
+  prove every old_handle, new_handle in new_handles {
+    (old self).has(old_handle) and target.has(new_handle)
   }
 
   Replacements(@span(), target.span(), new_handles)
@@ -401,4 +399,14 @@ pub spec fn distinct_count<T: Exact>(items: [T]) -> Int {
   last = items.last() else return 0
   earlier = items[..items.size - 1]
   distinct_count(earlier) + if earlier.has(last) { 0 } else { 1 }
+}
+
+internal proof fn live_handles_differ_in_slot<T: Owned>(store: Store<T>, handle: Handle<T>) {
+  require store.has(handle)
+
+  claim every other: Handle<T> {
+    if store.has(other) and store.span().slot(other.word) == store.span().slot(handle.word) {
+      other == handle
+    }
+  }
 }

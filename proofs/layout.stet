@@ -7,16 +7,19 @@ internal proof fn word_is_rebuilt(span: Span, word: u64) {
   require span.has(word)
 
   claim span.has_fields(span.slot(word), span.generation(word))
-  claim span.word(span.slot(word), span.generation(word)) == word
+  claim span.word_with(span.slot(word), span.generation(word)) == word
+
+  unfold span.word_with(span.slot(word), span.generation(word))
 }
 
 internal proof fn fields_are_read_back(span: Span, slot: u64, generation: u64) {
   require span.has_fields(slot, generation)
 
-  spec word = span.word(slot, generation)
+  spec word = span.word_with(slot, generation)
 
-  claim span.word(slot, generation) returns _
   claim span.has(word) and span.slot(word) == slot and span.generation(word) == generation
+  unfold span.word_with(slot, generation)
+  cases span.generation_shift
 }
 
 // An owner's span has just the words with that owner, and reads them as `fields` does.

@@ -6,6 +6,54 @@ internal proof fn get_finds_item<Item: Owned>(list: SparseList<Item>, index: u64
   claim identical(list.get(index), list.at(index))
 }
 
+// A page's items come next in the list, after those of the pages before it.
+proof fn page_is_listed<Item: Owned>(list: SparseList<Item>, number: Int) {
+  require 0 <= number < list.pages.size
+
+  spec page = list.pages[number]
+  spec earlier = list.items_below(number * page_size)
+  spec so_far = list.items_below((number + 1) * page_size)
+
+  claim so_far.size == earlier.size + page.items.size and so_far.size <= list.items().size
+  claim every rank, item in page.items { identical(list.items()[earlier.size + rank], item) }
+  places_are_listed(list, number, page_size)
+  unfold ones_below(page.filled, page_size)
+  prove identical(so_far, earlier + page.items)
+  lower_items_come_first(list, (number + 1) * page_size, list.pages.size * page_size)
+}
+
+proof fn places_are_listed<Item: Owned>(list: SparseList<Item>, number: Int, end: Int) {
+  require 0 <= number < list.pages.size, 0 <= end <= page_size
+  decreases end
+
+  spec page = list.pages[number]
+  spec start = number * page_size
+
+  claim ones_below(page.filled, end) <= page.items.size
+  claim identical(
+    list.items_below(start + end),
+    list.items_below(start) + page.items[..ones_below(page.filled, end)],
+  )
+  unfold ones_below(page.filled, 0)
+  unfold ones_below(page.filled, page_size)
+  if end > 0 {
+    places_are_listed(list, number, end - 1)
+    ones_step(page.filled, end - 1)
+    ones_rise(page.filled, end - 1, page_size)
+    prove identical(list.at(start + end - 1), page.at(end - 1))
+  }
+}
+
+proof fn lower_items_come_first<Item: Owned>(list: SparseList<Item>, lower: Int, higher: Int) {
+  require lower <= higher
+  decreases higher - lower
+
+  claim list.items_below(lower).size <= list.items_below(higher).size
+  claim identical(list.items_below(higher)[..list.items_below(lower).size], list.items_below(lower))
+
+  if lower < higher { lower_items_come_first(list, lower, higher - 1) }
+}
+
 // The number of bits that are set below a place.
 spec fn ones_below(bits: u64, place: Int) -> Int {
   opaque
