@@ -60,3 +60,8 @@ pub fn Replacements.updated(self, handle: Handle<T>) -> Handle<T> { @get(handle)
 pub fn Replacements.each<T, E>(self, visit: fn(Handle<T>, Handle<T>) fails E) fails E {
   for old_handle, new_handle in @new_handles { visit(old_handle, new_handle) }
 }
+
+// Whether this is one of the new handles.
+pub spec fn Replacements.leads_to(self, handle: Handle<T>) -> Bool {
+  any _, new_handle in @new_handles { new_handle == handle }
+}

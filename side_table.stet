@@ -9,6 +9,7 @@ import ./store { Store, live_handles_differ_in_slot, lookahead }
 // can't be found once its object is gone, and the store needn't know who has attached what. Passing
 // another store is a bug, and panics.
 pub type SideTable<T: Owned, V: Owned> { rows: Rows<T, V> }
+  claim every method except [get] { @rows.span == old @rows.span }
 
 pub data NoSuchObject {}
 
@@ -16,7 +17,11 @@ NoSuchObject is Shown {
   fn text(self) -> Text { "the handle doesn't refer to an object in this store" }
 }
 
-pub fn SideTable.new(store: Store<T>) -> SideTable<T, V> { SideTable { rows: Rows(store.span()) } }
+pub fn SideTable.new(store: Store<T>) -> SideTable<T, V> {
+  claim result.is_for(store) and every handle: Handle<T> { result.kept_for(handle) is none }
+
+  SideTable { rows: Rows(store.span()) }
+}
 
 pub fn SideTable.is_for(self, store: Store<T>) -> Bool { @rows.span.is_same(store.span()) }
 
@@ -43,9 +48,8 @@ pub fn SideTable.set(edit self, store: Store<T>, handle: Handle<T>, take value: 
 
   // A stale handle mustn't overwrite the value of the object that has its slot now.
   if not store.has(handle) { fail NoSuchObject {} }
-  proof live_handles_differ_in_slot(store, handle)
   proof lookups_follow_rows(self, store)
-  @rows.put(handle, value)
+  @attach(store, handle, value)
   proof lookups_follow_rows(self, store)
 }
 
@@ -59,7 +63,7 @@ pub fn SideTable.remove(edit self, store: Store<T>, handle: Handle<T>) -> V? {
 
   if not store.has(handle) { return none }
   proof lookups_follow_rows(self, store)
-  value = @rows.remove(handle)
+  value = @detach(handle)
   proof lookups_follow_rows(self, store)
   value
 }
@@ -78,8 +82,15 @@ pub fn SideTable.each<T: Owned, V: Owned, E>(self, store: Store<T>, visit: fn(Ha
 // and each is dropped when the next object in its slot is given a value.
 pub fn SideTable.sweep(edit self, store: Store<T>) {
   require @is_for(store)
+  claim every handle: Handle<T> {
+    identical(@get(store, handle), (old self).get(store, handle))
+  }
 
+  claim every handle: Handle<T> { store.has(handle) or @kept_for(handle) is none }
+
+  proof lookups_follow_rows(self, store)
   @rows.retain(handle => store.has(handle))
+  proof lookups_follow_rows(self, store)
 }
 
 // Lets the values follow their objects after a move, into `target`, which is a table for
@@ -93,18 +104,107 @@ pub fn SideTable.move_to(
 ) {
   require target.is_for(target_store)
   require moved.source == @rows.span and moved.target == target.rows.span
+  claim target.is_for(target_store)
 
+  // This table gives up the moved objects' values, and no others.
+  claim every handle: Handle<T> {
+    identical(
+      @kept_for(handle),
+      if moved.get(handle) is none { (old self).kept_for(handle) } else { none },
+    )
+  }
+
+  // The target gets each of them, unless its object has since been removed, and keeps its others.
+  claim every old_handle, new_handle in moved.new_handles {
+    if target_store.has(new_handle) {
+      identical(
+        target.get(target_store, new_handle),
+        (old self).kept_for(old_handle) else (old target).get(target_store, new_handle),
+      )
+    }
+  }
+
+  claim every handle: Handle<T> {
+    moved.leads_to(handle)
+      or identical(target.get(target_store, handle), (old target).get(target_store, handle))
+  }
+
+  proof lookups_follow_rows(target, target_store)
   pairs = moved.new_handles
+  spec entries = pairs.entry_list()
   for index in 0..pairs.size {
+    invariant @rows.span == old @rows.span and target.rows.span == old target.rows.span
+    invariant every at, entry in entries {
+      identical(
+        @kept_for(entry.key),
+        if at < index { none } else { (old self).kept_for(entry.key) },
+      )
+    }
+
+    invariant every handle: Handle<T> {
+      pairs.has(handle) or identical(@kept_for(handle), (old self).kept_for(handle))
+    }
+
+    invariant every at, entry in entries {
+      if target_store.has(entry.value) {
+        identical(
+          target.kept_for(entry.value),
+          if at < index {
+            (old self).kept_for(entry.key) else (old target).kept_for(entry.value)
+          } else {
+            (old target).kept_for(entry.value)
+          },
+        )
+      }
+    }
+
+    invariant every handle: Handle<T> {
+      if target_store.has(handle) and not moved.leads_to(handle) {
+        identical(target.kept_for(handle), (old target).kept_for(handle))
+      }
+    }
+
     if index + lookahead < pairs.size {
       @rows.prefetch(pairs.key_at(index + lookahead))
       target.rows.prefetch(pairs.value_at(index + lookahead))
     }
 
-    value = @rows.remove(pairs.key_at(index)) else continue
+    value = @detach(pairs.key_at(index)) else continue
     new_handle = pairs.value_at(index)
-    if target_store.has(new_handle) { target.rows.put(new_handle, value) }
+    if target_store.has(new_handle) { target.attach(target_store, new_handle, value) }
   }
+
+  proof lookups_follow_rows(target, target_store)
+}
+
+inline fn SideTable.attach(edit self, store: Store<T>, handle: Handle<T>, take value: V) {
+  proved require @is_for(store) and store.has(handle)
+  claim identical(@kept_for(handle), some(old value))
+  claim every other: Handle<T> {
+    other == handle
+      or identical(@kept_for(other), (old self).kept_for(other))
+      or (not store.has(other) and @kept_for(other) is none)
+  }
+
+  proof live_handles_differ_in_slot(store, handle)
+  @rows.put(handle, value)
+}
+
+inline fn SideTable.detach(edit self, handle: Handle<T>) -> V? {
+  proved require @rows.span.has(handle.word)
+  claim identical(result, (old self).kept_for(handle)) and @kept_for(handle) is none
+  claim every other: Handle<T> {
+    other == handle or identical(@kept_for(other), (old self).kept_for(other))
+  }
+
+  @rows.remove(handle)
+}
+
+// The value that the table still holds for a handle, even if its object has been removed or moved.
+pub spec fn SideTable.kept_for(self, handle: Handle<T>) -> V? {
+  opaque
+
+  @rows.value_of(handle)
 }
 
 proof fn lookups_follow_rows<T: Owned, V: Owned>(table: SideTable<T, V>, store: Store<T>) {
@@ -113,7 +213,7 @@ proof fn lookups_follow_rows<T: Owned, V: Owned>(table: SideTable<T, V>, store: 
   claim every handle: Handle<T> {
     identical(
       table.get(store, handle),
-      if store.has(handle) { table.rows.value_of(handle) } else { none },
+      if store.has(handle) { table.kept_for(handle) } else { none },
     )
   } by {
     if store.has(handle) { get_finds_value(table.rows, handle) }
