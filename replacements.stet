@@ -53,7 +53,11 @@ pub fn Replacements.get(self, handle: Handle<T>) -> Handle<T>? {
 
 // Returns the new handle if its object moved, and otherwise the same handle. Pass every stored
 // reference through this after a move.
-pub fn Replacements.updated(self, handle: Handle<T>) -> Handle<T> { @get(handle) else handle }
+pub fn Replacements.updated(self, handle: Handle<T>) -> Handle<T> {
+  claim result == (@new_handles.get(handle) else handle)
+
+  @get(handle) else handle
+}
 
 // Calls `visit` with each old handle and its new one, in the order that the objects moved. It stops
 // at the first call that fails.

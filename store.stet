@@ -237,21 +237,13 @@ pub fn Store.move_to(edit self, edit target: Store<T>, handles: [Handle<T>]) -> 
     and target.follows(old target)
     and target.keeps_objects_of(old target)
   claim @size() + target.size() == (old self).size() + (old target).size()
+  claim if succeeds { result.source == @span() and result.target == target.span() }
+  claim if succeeds { result.size() == (old self).size() - @size() }
   claim if succeeds {
     every handle: Handle<T> { (result.get(handle) is not none) == handles.has(handle) }
   }
 
-  claim if succeeds {
-    every handle: Handle<T> {
-      if result.get(handle) is some(new_handle) {
-        @is_spent(handle)
-          and not (old target).has(new_handle)
-          and identical(target.get(new_handle), (old self).get(handle))
-      } else {
-        identical(@get(handle), (old self).get(handle))
-      }
-    }
-  }
+  claim if succeeds { has_moved(old self, self, old target, target, result) }
 
   // Otherwise an old handle that was left somewhere could find the wrong object in the target.
   if @span().overlaps(target.span()) { fail :same_identity }
@@ -269,16 +261,51 @@ pub fn Store.move_to(edit self, edit target: Store<T>, handles: [Handle<T>]) -> 
   }
 
   if not target.has_room_for(new_handles.size) { fail :target_full }
+  @hand_over(edit target, handles, edit new_handles)
+  Replacements(@span(), target.span(), new_handles)
+}
+
+// Moves the object of each key, and makes its new handle that key's value. `handles` only says what
+// to prefetch.
+inline fn Store.hand_over(
+  edit self,
+  edit target: Store<T>,
+  handles: [Handle<T>],
+  edit new_handles: Map<Handle<T>, Handle<T>>,
+) {
+  proved require every key, _ in new_handles { @has(key) }
+  claim target.span() == (old target).span()
+    and target.follows(old target)
+    and target.keeps_objects_of(old target)
+  claim new_handles.keys() == (old new_handles).keys()
+  claim @size() == (old self).size() - new_handles.size
+    and target.size() == (old target).size() + new_handles.size
+  claim every handle: Handle<T> {
+    new_handles.has(handle) or identical(@get(handle), (old self).get(handle))
+  }
+
+  claim every old_handle, new_handle in new_handles {
+    @is_spent(old_handle)
+      and target.has(new_handle)
+      and not (old target).has_issued(new_handle)
+      and identical(target.get(new_handle), (old self).get(old_handle))
+  }
+
+  claim every a, new_a in new_handles {
+    every b, new_b in new_handles { a == b or new_a != new_b }
+  }
+
   var done = 0
   for old_handle, edit new_handle in new_handles {
     invariant @follows(old self) and @span() == (old self).span()
     invariant target.follows(old target) and target.span() == (old target).span()
-    invariant @size() + target.size() == (old self).size() + (old target).size()
+    invariant done == new_handles.size - _rest.size()
+    invariant @size() == (old self).size() - done and target.size() == (old target).size() + done
     invariant every handle: Handle<T> {
       if new_handles.get(handle) is some(replacement) and not _rest.has(handle) {
         @is_spent(handle)
           and target.has(replacement)
-          and not (old target).has(replacement)
+          and not (old target).has_issued(replacement)
           and identical(target.get(replacement), (old self).get(handle))
       } else {
         identical(@get(handle), (old self).get(handle))
@@ -295,15 +322,28 @@ pub fn Store.move_to(edit self, edit target: Store<T>, handles: [Handle<T>]) -> 
     object = @remove(old_handle) else panic("each handle was found, and is removed once")
     new_handle = target.insert(object) catch _ { panic("the target had room for every object") }
   }
-
-  prove every old_handle, new_handle in new_handles {
-    (old self).has(old_handle) and target.has(new_handle)
-  }
-
-  Replacements(@span(), target.span(), new_handles)
 }
 
+// Moves every object to `target`, in the order that they iterate.
 pub fn Store.move_all_to(edit self, edit target: Store<T>) -> Replacements<T> fails MoveError {
+  claim fails
+    == (@span().overlaps(target.span()) or not (old target).has_room_for((old self).size()))
+  claim if fails { identical(self, old self) and identical(target, old target) }
+  claim target.span() == (old target).span()
+    and target.follows(old target)
+    and target.keeps_objects_of(old target)
+  claim if succeeds {
+    @is_empty() and target.size() == (old target).size() + (old self).size()
+  }
+
+  claim if succeeds { result.source == @span() and result.target == target.span() }
+  claim if succeeds {
+    every handle: Handle<T> { (result.get(handle) is not none) == (old self).has(handle) }
+  }
+
+  claim if succeeds { has_moved(old self, self, old target, target, result) }
+
+  proof all_are_distinct(@handles())
   @move_to(edit target, copy @handles())
 }
 
@@ -363,6 +403,9 @@ pub spec fn Store.is_spent(self, handle: Handle<T>) -> Bool {
   handle.word < current.word or (handle == current and position >= @usable)
 }
 
+// Whether the handle is in use, or can never be again.
+pub spec fn Store.has_issued(self, handle: Handle<T>) -> Bool { @has(handle) or @is_spent(handle) }
+
 // Whether this can be a later state of a store: a live handle may have become spent, and a spent
 // one has stayed so.
 pub spec fn Store.follows(self, earlier: Store<T>) -> Bool {
@@ -379,6 +422,27 @@ pub spec fn Store.follows(self, earlier: Store<T>) -> Bool {
 pub spec fn Store.keeps_objects_of(self, earlier: Store<T>) -> Bool {
   every handle: Handle<T> {
     if earlier.has(handle) { identical(@get(handle), earlier.get(handle)) }
+  }
+}
+
+// Whether each object that has a replacement has left the source and is in the target under that
+// handle, which is a new one, while the source's other objects are as they were.
+pub spec fn has_moved<T: Owned>(
+  old_source: Store<T>,
+  source: Store<T>,
+  old_target: Store<T>,
+  target: Store<T>,
+  moved: Replacements<T>,
+) -> Bool {
+  every handle: Handle<T> {
+    if moved.get(handle) is some(new_handle) {
+      source.is_spent(handle)
+        and target.has(new_handle)
+        and not old_target.has_issued(new_handle)
+        and identical(target.get(new_handle), old_source.get(handle))
+    } else {
+      identical(source.get(handle), old_source.get(handle))
+    }
   }
 }
 
@@ -409,4 +473,14 @@ internal proof fn live_handles_differ_in_slot<T: Owned>(store: Store<T>, handle:
       other == handle
     }
   }
+}
+
+proof fn all_are_distinct<T: Exact>(items: [T]) {
+  require every later in 0..items.size {
+    every earlier in 0..later { items[earlier] != items[later] }
+  }
+
+  claim distinct_count(items) == items.size
+
+  if items.size > 0 { all_are_distinct(items[..items.size - 1]) }
 }
