@@ -1,5 +1,9 @@
 // Laws about several calls. This file is only here for its proofs, and users can't import it.
+
+part proofs/walks
+
 import ./layout { Handle }
+import ./replacements { Replacements }
 import ./side_table { SideTable }
 import ./store { Registry, Store }
 

@@ -174,8 +174,11 @@ pub fn Store.handles(self) -> [Handle<T>] {
 // For `for (handle, object) in store.entries()`.
 pub fn Store.entries(self) -> Entries<T> { Entries { handles: @handles(), objects: @objects } }
 
-pub type Entries<T: Owned> { handles: [Handle<T>], objects: [T], position: Size = 0 }
-  where handles.size == objects.size
+pub type Entries<T: Owned> {
+  handles: [Handle<T>],
+  objects: [T],
+  internal readonly position: Size = 0,
+} where handles.size == objects.size
 
 pub Entries<T> is Iterator {
   fn next(edit self) -> (Handle<T>, read T)? {
@@ -188,11 +191,19 @@ pub Entries<T> is Iterator {
 
 // Lets `visit` change each object in place. It stops at the first call that fails.
 pub fn Store.edit_each<T: Owned, E>(edit self, visit: fn(Handle<T>, edit T) fails E) fails E {
+  claim @handles() == (old self).handles()
+
   handles = @roster.handles[..@objects.size]
+  spec var done = 0
   for start in 0..handles.size by objects_per_prefetch {
+    invariant done == min(start, handles.size)
+
     @objects.prefetch(start + 16 * objects_per_prefetch)
     for position in start..min(start + objects_per_prefetch, handles.size) {
+      invariant done == position
+
       visit(handles[position], edit @objects[position])
+      spec done += 1
     }
   }
 }
@@ -203,11 +214,21 @@ const objects_per_prefetch = 8
 // Lets `keep` change each object, and removes those for which it returns false. It stops at the
 // first call that fails, and what it had removed stays removed.
 pub fn Store.retain<T: Owned, E>(edit self, keep: fn(Handle<T>, edit T) -> Bool fails E) fails E {
+  claim every handle: Handle<T> { (old self).has(handle) or not @has(handle) }
+
   // Going backward, a removal only ever shifts an object that has already been visited.
+  spec var done = 0
   for position in reverse 0..@objects.size {
+    invariant done == old @objects.size - position and position <= @objects.size
+    invariant every earlier in 0..position {
+      @roster.handles[earlier] == old @roster.handles[earlier]
+    }
+
     if not keep(@roster.handles[position], edit @objects[position]) {
       _ = @remove_at(position, @roster.handles[position])
     }
+
+    spec done += 1
   }
 }
 
@@ -379,6 +400,7 @@ fn Store.remove_at(edit self, position: Size, handle: Handle<T>) -> T {
   proved require position < @objects.size and @roster.handles[position] == handle
   claim identical(some(result), (old self).get(handle)) and @is_spent(handle)
   claim @objects.size == old @objects.size - 1
+  claim every earlier in 0..position { @roster.handles[earlier] == old @roster.handles[earlier] }
   claim every other: Handle<T> {
     other == handle or identical(@get(other), (old self).get(other))
   }
