@@ -4,7 +4,7 @@ part proofs/walks
 
 import ./layout { Handle }
 import ./replacements { Replacements }
-import ./side_table { SideTable }
+import ./side_table { SideTable, values_are_listed }
 import ./store { Registry, Store }
 
 pub type Change =

@@ -132,31 +132,32 @@ internal inline fn Rows.remove(edit self, handle: Handle<T>) -> V? {
 }
 
 // Visits the rows in the order of their slots.
-internal fn Rows.each<T, V: Owned, E>(self, visit: fn(Handle<T>, V) fails E) fails E {
-  proof rows_are_listed(self)
-  proof sparse_rows_are_listed(self)
-  spec var dense_done = 0
+internal inline fn Rows.each<T, V: Owned, E>(self, visit: fn(Handle<T>, V) fails E) fails E {
+  spec var done = 0
   for slot, row in @dense {
-    invariant dense_done == @position_of(slot)
+    invariant done == @position_of(slot)
 
     if row is :young(_, value) | :aged(value) {
       handle = @dense_handle(slot)
-      prove @is_listed_at(dense_done, handle, value)
+      prove @is_listed_at(done, handle, value) by { rows_are_listed(self) }
       visit(handle, value)
-      spec dense_done += 1
+      spec done += 1
     }
   }
 
   spec var sparse_done = 0
   @sparse.each(row => {
+    invariant done == @position_of(@dense.size) + sparse_done
+
     prove sparse_done < @sparse.items().size and identical(@sparse.items()[sparse_done], row)
-    prove @is_listed_at(dense_done + sparse_done, row.handle, row.value)
+    prove @is_listed_at(done, row.handle, row.value) by { sparse_rows_are_listed(self) }
     visit(row.handle, row.value)
     spec sparse_done += 1
+    spec done += 1
   })
 
   prove sparse_done == @sparse.items().size
-  prove dense_done + sparse_done == @listed().size
+  prove done == @listed().size by { sparse_rows_are_listed(self) }
 }
 
 internal fn Rows.retain(edit self, keep: fn(Handle<T>) -> Bool) {
@@ -272,6 +273,8 @@ spec fn Rows.rows_below(self, end: Int) -> [Row<T, V>] {
 internal spec fn Rows.position_of(self, slot: Int) -> Int { @rows_below(slot).size }
 
 internal spec fn Rows.is_listed_at(self, position: Int, handle: Handle<T>, value: V) -> Bool {
+  opaque
+
   @listed().get(position) is some(row) and row.handle == handle and identical(row.value, value)
 }
 

@@ -1,8 +1,10 @@
 // Extra values that are attached to a store's objects by handle.
 
+part proofs/side_table
+
 import ./layout { Handle }
 import ./replacements { Replacements }
-import ./rows { Rows, get_finds_value }
+import ./rows { Row, Rows, get_finds_value, rows_are_listed }
 import ./store { Store, live_handles_differ_in_slot, lookahead }
 
 // Holds at most one V for each object of one store. Each call is given that store, so that a value
@@ -69,13 +71,34 @@ pub fn SideTable.remove(edit self, store: Store<T>, handle: Handle<T>) -> V? {
 }
 
 // Calls `visit` once for each live object that has a value. It stops at the first call that fails.
-pub fn SideTable.each<T: Owned, V: Owned, E>(self, store: Store<T>, visit: fn(Handle<T>, V) fails E)
-    fails E {
+pub inline fn SideTable.each<T: Owned, V: Owned, E>(
+  self,
+  store: Store<T>,
+  visit: fn(Handle<T>, V) fails E,
+) fails E {
   require @is_for(store)
 
+  // These steps are for the law in proofs/walks.stet, which also needs this walk to be inline.
+  spec var done = 0
+  spec var visited = 0
   @rows.each((handle, value) => {
-    if store.has(handle) { visit(handle, value) }
+    invariant done <= @rows.listed().size and visited == @live_rows(store, done).size
+
+    prove @rows.is_listed_at(done, handle, value)
+    if store.has(handle) {
+      prove @is_listed_at(store, visited, handle, value) by {
+        live_rows_come_first(self, store, done + 1, @rows.listed().size)
+      }
+
+      visit(handle, value)
+      spec visited += 1
+    }
+
+    spec done += 1
   })
+
+  prove done == @rows.listed().size
+  prove visited == @listed(store).size
 }
 
 // Drops the values of removed objects. That only frees what they hold: they can't be found anyway,
@@ -207,15 +230,29 @@ pub spec fn SideTable.kept_for(self, handle: Handle<T>) -> V? {
   @rows.value_of(handle)
 }
 
-proof fn lookups_follow_rows<T: Owned, V: Owned>(table: SideTable<T, V>, store: Store<T>) {
-  require table.is_for(store)
+// The live objects' rows, in the order of their slots.
+internal spec fn SideTable.listed(self, store: Store<T>) -> [Row<T, V>] {
+  @live_rows(store, @rows.listed().size)
+}
 
-  claim every handle: Handle<T> {
-    identical(
-      table.get(store, handle),
-      if store.has(handle) { table.kept_for(handle) } else { none },
-    )
-  } by {
-    if store.has(handle) { get_finds_value(table.rows, handle) }
+// The live objects' rows among the first `count` of all the rows.
+spec fn SideTable.live_rows(self, store: Store<T>, count: Int) -> [Row<T, V>] {
+  row = @rows.listed().get(count - 1) else return []
+  if store.has(row.handle) {
+    @live_rows(store, count - 1) + [row]
+  } else {
+    @live_rows(store, count - 1)
   }
+}
+
+internal spec fn SideTable.is_listed_at(
+  self,
+  store: Store<T>,
+  position: Int,
+  handle: Handle<T>,
+  value: V,
+) -> Bool {
+  opaque
+
+  @listed(store).get(position) is some(row) and row.handle == handle and identical(row.value, value)
 }

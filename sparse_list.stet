@@ -82,7 +82,7 @@ internal fn SparseList.remove(edit self, index: u64) -> Item? {
 }
 
 // Visits the items in the order of their indexes.
-internal fn SparseList.each<Item: Owned, E>(self, visit: fn(Item) fails E) fails E {
+internal inline fn SparseList.each<Item: Owned, E>(self, visit: fn(Item) fails E) fails E {
   spec var done = 0
   for number, page in @pages {
     invariant done == @items_below(number * page_size).size

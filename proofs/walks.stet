@@ -120,3 +120,52 @@ pub fn replacements_are_each_visited_once(
 
   visits
 }
+
+// A side table's `each` visits just the values that `get` finds.
+pub fn side_values_are_each_visited_once(
+  table: SideTable<Int, Int>,
+  store: Store<Int>,
+) -> List<Visit> {
+  require table.is_for(store)
+  claim every visit in result { table.get(store, visit.handle) == visit.value }
+  claim every handle: Handle<Int> {
+    table.get(store, handle) is none or any visit in result { visit.handle == handle }
+  }
+
+  claim every later, visit in result {
+    every earlier in 0..later { result[earlier].handle != visit.handle }
+  }
+
+  visits = side_visits(table, store)
+  spec rows = table.listed(store)
+  prove every position, visit in visits {
+    visit.handle == rows[position].handle and visit.value == rows[position].value
+  }
+
+  prove every position, row in rows { visits[position].handle == row.handle }
+  proof values_are_listed(table, store)
+  visits
+}
+
+fn side_visits(table: SideTable<Int, Int>, store: Store<Int>) -> List<Visit> {
+  require table.is_for(store)
+  claim result.size == table.listed(store).size
+  claim every position, visit in result {
+    table.is_listed_at(store, position, visit.handle, visit.value)
+  }
+
+  spec var count = 0
+  var visits = List<Visit>()
+  table.each(store, (handle, value) => {
+    invariant visits.size == count
+    invariant every position, visit in visits {
+      table.is_listed_at(store, position, visit.handle, visit.value)
+    }
+
+    prove table.is_listed_at(store, count, handle, value)
+    visits.push(Visit { handle, value })
+    spec count += 1
+  })
+
+  visits
+}
