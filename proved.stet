@@ -1,25 +1,29 @@
 // Laws about several calls. This file is only here for its proofs, and users can't import it.
 
-part proofs/walks
+part proofs/walks, proofs/side_values
 
 import ./layout { Handle }
 import ./replacements { Replacements }
-import ./side_table { SideTable, values_are_listed }
+import ./side_table { SideTable, lookups_follow_rows, values_are_listed }
 import ./store { Registry, Store }
 
 pub type Change =
   | insert(Text)
   | remove(Handle<Text>)
   | append(Handle<Text>, Text)
+  | append_to_all(Text)
   | keep_short
   | clear
 
 // Returns the new handle, if the change made one.
 fn apply(edit store: Store<Text>, change: Change) -> Handle<Text>? {
+  claim store.follows(old store) and store.span() == (old store).span()
+
   match change {
     :insert(text) => return store.insert(text) catch _ { return none }
     :remove(handle) => _ = store.remove(handle)
     :append(handle, more) => if edit store.get(handle) is some(text) { text.add(more) }
+    :append_to_all(more) => store.edit_each((_, edit text) => text.add(more))
     :keep_short => store.retain((_, edit text) => text.size < 5)
     :clear => store.clear()
   }

@@ -43,6 +43,7 @@ pub fn SideTable.set(edit self, store: Store<T>, handle: Handle<T>, take value: 
   require @is_for(store)
   claim fails == not store.has(handle)
   claim if fails { identical(self, old self) }
+  claim if (old self).is_in_step_with(store) { @is_in_step_with(store) }
   claim if succeeds { identical(@get(store, handle), some(old value)) }
   claim every other: Handle<T> {
     other == handle or identical(@get(store, other), (old self).get(store, other))
@@ -59,6 +60,7 @@ pub fn SideTable.set(edit self, store: Store<T>, handle: Handle<T>, take value: 
 pub fn SideTable.remove(edit self, store: Store<T>, handle: Handle<T>) -> V? {
   require @is_for(store)
   claim identical(result, (old self).get(store, handle)) and @get(store, handle) is none
+  claim if (old self).is_in_step_with(store) { @is_in_step_with(store) }
   claim every other: Handle<T> {
     other == handle or identical(@get(store, other), (old self).get(store, other))
   }
@@ -110,6 +112,7 @@ pub fn SideTable.sweep(edit self, store: Store<T>) {
   }
 
   claim every handle: Handle<T> { store.has(handle) or @kept_for(handle) is none }
+  claim if (old self).is_in_step_with(store) { @is_in_step_with(store) }
 
   proof lookups_follow_rows(self, store)
   @rows.retain(handle => store.has(handle))
@@ -128,6 +131,7 @@ pub fn SideTable.move_to(
   require target.is_for(target_store)
   require moved.source == @rows.span and moved.target == target.rows.span
   claim target.is_for(target_store)
+  claim if (old target).is_in_step_with(target_store) { target.is_in_step_with(target_store) }
 
   // This table gives up the moved objects' values, and no others.
   claim every handle: Handle<T> {
@@ -157,6 +161,7 @@ pub fn SideTable.move_to(
   spec entries = pairs.entry_list()
   for index in 0..pairs.size {
     invariant @rows.span == old @rows.span and target.rows.span == old target.rows.span
+    invariant if (old target).is_in_step_with(target_store) { target.is_in_step_with(target_store) }
     invariant every at, entry in entries {
       identical(
         @kept_for(entry.key),
@@ -228,6 +233,13 @@ pub spec fn SideTable.kept_for(self, handle: Handle<T>) -> V? {
   opaque
 
   @rows.value_of(handle)
+}
+
+// Whether the table only has values for handles that the store has handed out. A table starts so
+// and stays so, which is why a new object has no value.
+pub spec fn SideTable.is_in_step_with(self, store: Store<T>) -> Bool {
+  @is_for(store)
+    and every handle: Handle<T> { @kept_for(handle) is none or store.has_issued(handle) }
 }
 
 // The live objects' rows, in the order of their slots.

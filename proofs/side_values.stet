@@ -1,0 +1,66 @@
+// Laws about which object a side value belongs to.
+
+part of proved
+
+// A store and a table that was made for it. The methods make every call that can change either, so
+// the claim holds whatever a program does with them, and in whichever order.
+pub type Tagged { store: Store<Text>, tags: SideTable<Text, Int> }
+  claim @tags.is_in_step_with(@store)
+
+pub fn Tagged.new(take store: Store<Text>) -> Tagged {
+  tags = SideTable<Text, Int>.new(store)
+  Tagged { store, tags }
+}
+
+pub fn Tagged.change_store(edit self, change: Change) { _ = apply(edit @store, change) }
+
+pub fn Tagged.set(edit self, handle: Handle<Text>, tag: Int) { @tags.set(@store, handle, tag) }
+
+pub fn Tagged.edit_in_place(edit self, handle: Handle<Text>, new_tag: Int) {
+  if edit @tags.get(@store, handle) is some(tag) { tag = new_tag }
+}
+
+pub fn Tagged.remove(edit self, handle: Handle<Text>) { _ = @tags.remove(@store, handle) }
+
+pub fn Tagged.sweep(edit self) { @tags.sweep(@store) }
+
+pub fn Tagged.move_objects(edit self, edit target: Tagged, handles: [Handle<Text>]) {
+  _ = @store.move_to(edit target.store, handles)
+}
+
+pub fn Tagged.move_all_objects(edit self, edit target: Tagged) {
+  _ = @store.move_all_to(edit target.store)
+}
+
+pub fn Tagged.move_tags(edit self, edit target: Tagged, moved: Replacements<Text>) {
+  @tags.move_to(edit target.tags, target.store, moved)
+}
+
+// A new object has no value, whatever the earlier objects in its slot had.
+pub fn new_object_has_no_value(edit tagged: Tagged, text: Str) -> Handle<Text> {
+  claim if succeeds { tagged.tags.get(tagged.store, result) is none }
+
+  handle = tagged.store.insert(text)
+  proof lookups_follow_rows(tagged.tags, tagged.store)
+  handle
+}
+
+// An object that has moved has the value that it had before, and has none if it had none.
+pub fn values_follow_their_objects(
+  edit source: Tagged,
+  edit target: Tagged,
+  handles: [Handle<Text>],
+) -> Replacements<Text> {
+  claim if succeeds {
+    every old_handle, new_handle in result.new_handles {
+      target.tags.get(target.store, new_handle)
+        == (old source).tags.get((old source).store, old_handle)
+    }
+  }
+
+  proof lookups_follow_rows(source.tags, source.store)
+  moved = source.store.move_to(edit target.store, handles)
+  proof lookups_follow_rows(target.tags, target.store)
+  source.tags.move_to(edit target.tags, target.store, moved)
+  moved
+}
