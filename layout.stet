@@ -140,6 +140,13 @@ internal inline fn Span.successor(self, word: u64) -> u64? {
   if @last - word > @slot_mask { word + @slot_mask + 1 } else { none }
 }
 
+// Whether the span has no earlier word for the same slot.
+internal spec fn Span.is_first_of_slot(self, word: u64) -> Bool {
+  every other: u64 {
+    if @has(other) and @slot(other) == @slot(word) { word <= other }
+  }
+}
+
 // Whether a word of the span has this slot and this generation.
 internal spec fn Span.has_fields(self, slot: Int, generation: u64) -> Bool {
   0 <= slot <= @slot_mask and generation <= @generation_mask

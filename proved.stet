@@ -2,7 +2,7 @@
 
 part proofs/walks, proofs/side_values
 
-import ./layout { Handle }
+import ./layout { Handle, Layout, span_follows_layout, successor_is_next_generation }
 import ./replacements { Replacements }
 import ./side_table { SideTable, lookups_follow_rows, values_are_listed }
 import ./store { Registry, Store }
@@ -89,4 +89,43 @@ pub fn stores_share_no_handle(
   }
 
   not (earlier.has(handle) and later.has(handle))
+}
+
+// A handle's owner field is the number of stores that the registry had made before its own.
+pub fn handles_name_their_store(
+  edit registry: Registry,
+  changes: [Change],
+  handle: Handle<Text>,
+) -> Bool {
+  claim if succeeds and result {
+    registry.layout.fields(handle).owner == (old registry).made_count()
+  }
+
+  spec owner = u64(min(registry.made_count(), registry.layout.last_owner()))
+  var store = registry.new_store<Text>()
+  for change in changes {
+    invariant store.span() == registry.layout.span(owner)
+
+    _ = apply(edit store, change)
+  }
+
+  proof span_follows_layout(registry.layout, owner, handle)
+  store.has(handle)
+}
+
+// A removal retires its slot just if the generation was the last that its width allows.
+pub fn last_generation_retires_its_slot(
+  edit store: Store<Text>,
+  layout: Layout,
+  owner: u64,
+  handle: Handle<Text>,
+) {
+  require owner <= layout.last_owner() and store.span() == layout.span(owner) and store.has(handle)
+  claim store.retired_count()
+    == (old store).retired_count()
+      + Int(layout.fields(handle).generation + 1 == 1 << layout.generation_bits)
+
+  proof span_follows_layout(layout, owner, handle)
+  proof successor_is_next_generation(store.span(), handle.word)
+  _ = store.remove(handle)
 }

@@ -75,6 +75,7 @@ internal fn Roster.add_slot(edit self) -> Handle<T> {
   proved require @handles.size <= @span.slot_mask
   claim @handles == old @handles + [result] and @span == old @span
   claim @span.slot(result.word) == old @handles.size
+  claim @span.is_first_of_slot(result.word)
 
   slot = u64(@handles.size)
   if @handles.size == @links.size() {
@@ -147,4 +148,5 @@ proof fn first_word_of_slot(span: Span, slot: u64) {
   require slot <= span.slot_mask
 
   claim span.has(span.first | slot) and span.slot(span.first | slot) == slot
+  claim span.is_first_of_slot(span.first | slot)
 }

@@ -31,6 +31,10 @@ pub fn Registry.new_store<T: Owned>(edit self) -> Store<T> fails OutOfIdentities
   claim if succeeds { result.span().slot_mask + 1 == 1 << @layout.slot_bits }
   claim if succeeds { result.span() == @layout.span(u64((old self).made_count())) }
   claim @made_count() == (old self).made_count() + Int(succeeds)
+  claim if succeeds {
+    every handle: Handle<T> { not result.has_issued(handle) }
+  }
+
   claim if succeeds { @has_made(result.span()) }
   claim if succeeds {
     every span: Span {
@@ -120,6 +124,15 @@ pub fn Store.insert(edit self, take object: T) -> Handle<T> fails Full {
 
   claim @retired_count() == (old self).retired_count()
 
+  // It uses up no handle but its own.
+  claim if succeeds {
+    every other: Handle<T> {
+      if @span().has(other.word) and other != result {
+        @has_issued(other) == (old self).has_issued(other)
+      }
+    }
+  }
+
   if @objects.size == @usable { @add_slot() }
   handle = @roster.handles[@objects.size]
   @objects.push(object)
@@ -137,6 +150,12 @@ pub fn Store.remove(edit self, handle: Handle<T>) -> T? {
 
   claim every other: Handle<T> {
     other == handle or identical(@get(other), (old self).get(other))
+  }
+
+  // It uses up no handle, and retires the slot just if that was its last.
+  claim every other: Handle<T> { @has_issued(other) == (old self).has_issued(other) }
+  claim if result is not none {
+    @retired_count() == (old self).retired_count() + Int(@span().successor(handle.word) is none)
   }
 
   @remove_at(try @position(handle), handle)
@@ -386,6 +405,10 @@ inline fn Store.prefetch_removals(self, handles: [Handle<T>], index: Size) {
 
 // Adds a slot that has never been used to the end of the vacant run.
 fn Store.add_slot(edit self) fails Full {
+  claim every handle: Handle<T> {
+    if @span().has(handle.word) { @has_issued(handle) == (old self).has_issued(handle) }
+  }
+
   end = @roster.handles.size
   if u64(end) > @span().slot_mask { fail Full {} }
 
@@ -400,6 +423,8 @@ fn Store.remove_at(edit self, position: Size, handle: Handle<T>) -> T {
   proved require position < @objects.size and @roster.handles[position] == handle
   claim identical(some(result), (old self).get(handle)) and @is_spent(handle)
   claim @objects.size == old @objects.size - 1
+  claim @retired_count() == (old self).retired_count() + Int(@span().successor(handle.word) is none)
+  claim every other: Handle<T> { @has_issued(other) == (old self).has_issued(other) }
   claim every earlier in 0..position { @roster.handles[earlier] == old @roster.handles[earlier] }
   claim every other: Handle<T> {
     other == handle or identical(@get(other), (old self).get(other))

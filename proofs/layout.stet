@@ -23,7 +23,7 @@ internal proof fn fields_are_read_back(span: Span, slot: u64, generation: u64) {
 }
 
 // An owner's span has just the words with that owner, and reads them as `fields` does.
-internal proof fn span_follows_layout(layout: Layout, owner: u64, handle: Handle<Int>) {
+internal proof fn span_follows_layout<T>(layout: Layout, owner: u64, handle: Handle<T>) {
   require owner <= layout.last_owner()
 
   spec span = layout.span(owner)
