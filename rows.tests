@@ -1,6 +1,9 @@
 import ./layout { Layout }
 
-fn rows_at(slots: [Int]) -> Rows<Int, Int> {
+// Rows only take handles of their own span, and these are the slots that the default layout has.
+type Slot = Int where 0 <= it < 1 << 24
+
+fn rows_at(slots: [Slot]) -> Rows<Int, Int> {
   var rows = Rows<Int, Int>.new(Layout {}.span(0))
   for slot in slots { rows.put(Handle.from_word(u64(slot)), slot) }
   rows
