@@ -41,6 +41,7 @@ pub fn SideTable.get(self, store: Store<T>, handle: Handle<T>) -> edit V? {
 pub fn SideTable.set(edit self, store: Store<T>, handle: Handle<T>, take value: V)
     fails NoSuchObject {
   require @is_for(store)
+  claim never panics
   claim fails == not store.has(handle)
   claim if fails { identical(self, old self) }
   claim if (old self).is_in_step_with(store) { @is_in_step_with(store) }
@@ -59,6 +60,7 @@ pub fn SideTable.set(edit self, store: Store<T>, handle: Handle<T>, take value: 
 // Detaches a live object's value and returns it.
 pub fn SideTable.remove(edit self, store: Store<T>, handle: Handle<T>) -> V? {
   require @is_for(store)
+  claim never panics
   claim identical(result, (old self).get(store, handle)) and @get(store, handle) is none
   claim if (old self).is_in_step_with(store) { @is_in_step_with(store) }
   claim every other: Handle<T> {
@@ -107,6 +109,7 @@ pub inline fn SideTable.each<T: Owned, V: Owned, E>(
 // and each is dropped when the next object in its slot is given a value.
 pub fn SideTable.sweep(edit self, store: Store<T>) {
   require @is_for(store)
+  claim never panics
   claim every handle: Handle<T> {
     identical(@get(store, handle), (old self).get(store, handle))
   }

@@ -106,6 +106,7 @@ pub fn Store.has(self, handle: Handle<T>) -> Bool {
 // Returns a handle that has never been handed out before. A refused object is dropped, so ask
 // `is_full` first if it's your only copy.
 pub fn Store.insert(edit self, take object: T) -> Handle<T> fails Full {
+  claim never panics
   claim fails == (old self).is_full()
   claim if fails { identical(self, old self) }
   claim if succeeds {
@@ -141,6 +142,7 @@ pub fn Store.insert(edit self, take object: T) -> Handle<T> fails Full {
 
 // Returns the object, or none if the handle finds nothing. The last object takes its position.
 pub fn Store.remove(edit self, handle: Handle<T>) -> T? {
+  claim never panics
   claim identical(result, (old self).get(handle))
   claim if result is none {
     identical(self, old self)
@@ -163,6 +165,7 @@ pub fn Store.remove(edit self, handle: Handle<T>) -> T? {
 
 // Removes every object. The slots keep their generations, so the old handles stay stale.
 pub fn Store.clear(edit self) {
+  claim never panics
   claim @is_empty()
   claim every handle: Handle<T> {
     if (old self).has(handle) { @is_spent(handle) }
@@ -314,6 +317,7 @@ inline fn Store.hand_over(
   edit new_handles: Map<Handle<T>, Handle<T>>,
 ) {
   proved require every key, _ in new_handles { @has(key) }
+  proved require target.has_room_for(new_handles.size)
   claim target.span() == (old target).span()
     and target.follows(old target)
     and target.keeps_objects_of(old target)
@@ -353,12 +357,16 @@ inline fn Store.hand_over(
     }
 
     invariant target.keeps_objects_of(old target)
+      and target.retired_count() == (old target).retired_count()
     invariant every a, new_a in new_handles {
       every b, new_b in new_handles { _rest.has(a) or _rest.has(b) or a == b or new_a != new_b }
     }
 
     @prefetch_removals(handles, done)
     done += 1
+
+    // Neither panic can happen.
+    prove @has(old_handle) and not target.is_full()
     object = @remove(old_handle) else panic("each handle was found, and is removed once")
     new_handle = target.insert(object) catch _ { panic("the target had room for every object") }
   }
