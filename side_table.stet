@@ -67,6 +67,11 @@ pub fn SideTable.remove(edit self, store: Store<T>, handle: Handle<T>) -> V? {
     other == handle or identical(@get(store, other), (old self).get(store, other))
   }
 
+  // It drops no value that's waiting to follow a move.
+  claim every other: Handle<T> {
+    store.has(other) or identical(@kept_for(other), (old self).kept_for(other))
+  }
+
   if not store.has(handle) { return none }
   proof lookups_follow_rows(self, store)
   value = @detach(handle)

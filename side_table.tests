@@ -53,6 +53,23 @@ test "each skips the values of removed objects, and sweep drops them" {
   expect handles.map(handle => heights.rows.get(handle) is not none) == [true, false, true]
 }
 
+data Enough { height: Int }
+
+test "a visitor's failure stops each, in a dense row or a sparse one" {
+  var trees = new_store(), heights = SideTable<Text, Int>.new(trees), visited = List<Int>()
+  handles = List.filled_by(300, _ => trees.insert("ash"))
+  slots = [0, 1, 200, 201, 299]  // Only the first two are close enough to be dense.
+  for slot in slots { heights.set(trees, handles[slot], slot) }
+
+  last = each(0..slots.size)
+  expect heights.each(trees, (_, height) => {
+    visited.push(height)
+    if height == slots[last] { fail Enough { height } }
+  }) fails Enough { .. }
+
+  expect visited == slots[..=last]
+}
+
 test "another store's handle is refused" {
   var registry = Registry()
   var trees = registry.new_store<Text>(), shrubs = registry.new_store<Text>()

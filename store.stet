@@ -183,7 +183,7 @@ pub fn Store.objects(self) -> [T] { @objects }
 
 // The live handles, in the same order as `objects`.
 pub fn Store.handles(self) -> [Handle<T>] {
-  claim result.size == @objects().size
+  claim result.size == @objects().size and result.size == @size()
   claim every handle: Handle<T> { result.has(handle) == @has(handle) }
   claim every position, handle in result { identical(@get(handle), some(@objects()[position])) }
   claim every later in 0..result.size {

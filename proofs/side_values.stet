@@ -64,3 +64,10 @@ pub fn values_follow_their_objects(
   source.tags.move_to(edit target.tags, target.store, moved)
   moved
 }
+
+// Any word is safe to look up in a table, given the table's own store.
+pub fn any_word_is_safe(tagged: Tagged, word: u64) -> Int? {
+  claim never panics
+
+  tagged.tags.get(tagged.store, Handle.from_word(word))
+}

@@ -66,3 +66,26 @@ test "a value whose object died after the move doesn't overwrite its successor's
   nursery_ages.move_to(edit park_ages, park, moved)
   expect park_ages.get(park, oak) == 90 and park_ages.get(park, moved.updated(elm)) == 2
 }
+
+data Enough {}
+
+test "a visitor's failure stops a walk of the replacements" {
+  var registry = Registry(), visited = List<Handle<Text>>()
+  var nursery = registry.new_store<Text>(), park = registry.new_store<Text>()
+  trees = ["ash", "elm", "oak"].map(name => nursery.insert(name))
+  expect nursery.move_all_to(edit park).each((old_handle, _) => {
+    visited.push(old_handle)
+    if old_handle == trees[1] { fail Enough {} }
+  }) fails Enough {}
+
+  expect visited == trees[..2]
+}
+
+test "a move between registries goes ahead if no handle could belong to both stores" {
+  var one = Registry(), another = Registry()
+  _ = another.new_store<Text>()
+  var nursery = one.new_store<Text>(), park = another.new_store<Text>()
+  ash = nursery.insert("ash")
+  moved = nursery.move_to(edit park, [ash])
+  expect park.get(moved.updated(ash)) == "ash" and nursery.is_empty()
+}
