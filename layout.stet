@@ -97,8 +97,6 @@ internal inline fn Span.has(self, word: u64) -> Bool { @first <= word <= @last }
 internal fn Span.overlaps(self, other: Span) -> Bool {
   claim result == any word: u64 { @has(word) and other.has(word) }
 
-  spec lowest = max(@first, other.first)
-  prove if @first <= other.last and other.first <= @last { @has(lowest) and other.has(lowest) }
   @first <= other.last and other.first <= @last
 }
 
@@ -109,7 +107,7 @@ internal inline fn Span.generation(self, word: u64) -> u64 {
 }
 
 internal inline fn Span.word(self, slot: u64, generation: u64) -> u64 {
-  claim result == @word_with(slot, generation) by { unfold @word_with(slot, generation) }
+  claim result == @word_with(slot, generation)
 
   @first | (generation << @generation_shift) | slot
 }

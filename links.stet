@@ -70,7 +70,6 @@ internal fn Links.double(edit self) {
     @at(slot) == if slot < (old self).size() { (old self).at(slot) } else { @spare() }
   }
 
-  proof doubling_keeps_mask(@mask())
   if @is_wide { @wide = doubled(@wide, 0) } else { @narrow = doubled(@narrow, 0) }
 }
 
@@ -87,10 +86,4 @@ inline fn doubled<Item: Plain>(items: [Item], zero: Item) -> List<Item> {
   var longer = List.filled(2 * items.size, zero)
   longer[..items.size].copy_from(items)
   longer
-}
-
-proof fn doubling_keeps_mask(mask: u64) {
-  require is_mask(mask), mask < 1 << 62
-
-  claim is_mask(2 * mask + 1) by bits
 }

@@ -103,11 +103,7 @@ pub fn handles_name_their_store(
 
   spec owner = u64(min(registry.made_count(), registry.layout.last_owner()))
   var store = registry.new_store<Text>()
-  for change in changes {
-    invariant store.span() == registry.layout.span(owner)
-
-    _ = apply(edit store, change)
-  }
+  for change in changes { _ = apply(edit store, change) }
 
   proof span_follows_layout(registry.layout, owner, handle)
   store.has(handle)

@@ -225,7 +225,6 @@ fn Rows.make_dense(edit self) {
   proof sparse_rows_are_listed(self)
   proof rows_are_listed(self)
   replace(edit @sparse, SparseList()).drain((take row) => {
-    invariant @sparse.extent() == 0 and @span == before.span
     invariant every slot: u64 {
       identical(
         @at(slot),
@@ -234,12 +233,9 @@ fn Rows.make_dense(edit self) {
     }
 
     prove done < before.sparse.items().size and identical(before.sparse.items()[done], row)
-    prove identical(before.listed().get(start + done), some(row))
     @put_drained(row)
     spec done += 1
   })
-
-  prove done == before.sparse.items().size
 }
 
 // This tests what `put_dense` needs, since `drain` is proved without knowing what its rows hold.

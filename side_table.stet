@@ -222,6 +222,7 @@ inline fn SideTable.attach(edit self, store: Store<T>, handle: Handle<T>, take v
       or (not store.has(other) and @kept_for(other) is none)
   }
 
+  // The row that this overwrites can't be another live object's.
   proof live_handles_differ_in_slot(store, handle)
   @rows.put(handle, value)
 }

@@ -150,9 +150,7 @@ internal fn SparseList.drain(take self, receive: fn(take Item)) {
     invariant done == list.items_below(number * page_size).size
 
     proof page_is_listed(list, number)
-    for rank, item in take page.items {
-      invariant done == list.items_below(number * page_size).size + rank
-
+    for item in take page.items {
       prove done < list.items().size and identical(list.items()[done], item)
       receive(item)
       spec done += 1
@@ -168,7 +166,7 @@ inline fn Page.has(self, place: Place) -> Bool {
 
 // The number of the page's items that come before this place.
 inline fn Page.rank(self, place: Place) -> Size {
-  claim result == ones_below(@filled, place) by { unfold ones_below(@filled, place) }
+  claim result == ones_below(@filled, place)
   claim result + Int(has_bit(@filled, place)) <= @items.size by {
     ones_rise(@filled, place, page_size)
   }

@@ -196,11 +196,8 @@ pub fn Store.handles(self) -> [Handle<T>] {
 // For `for (handle, object) in store.entries()`.
 pub fn Store.entries(self) -> Entries<T> { Entries { handles: @handles(), objects: @objects } }
 
-pub type Entries<T: Owned> {
-  handles: [Handle<T>],
-  objects: [T],
-  internal readonly position: Size = 0,
-} where handles.size == objects.size
+pub type Entries<T: Owned> { handles: [Handle<T>], objects: [T], position: Size = 0 }
+  where handles.size == objects.size
 
 pub Entries<T> is Iterator {
   fn next(edit self) -> (Handle<T>, read T)? {
@@ -295,7 +292,6 @@ pub fn Store.move_to(edit self, edit target: Store<T>, handles: [Handle<T>]) -> 
   new_handles.reserve(min(handles.size, @size()))
   for index, handle in handles {
     invariant every key: Handle<T> { new_handles.has(key) == handles[..index].has(key) }
-    invariant every key, _ in new_handles { @has(key) }
     invariant new_handles.size == distinct_count(handles[..index])
 
     if handles.get(index + lookahead) is some(later) { @roster.prefetch(later) }

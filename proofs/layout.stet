@@ -8,8 +8,6 @@ internal proof fn word_is_rebuilt(span: Span, word: u64) {
 
   claim span.has_fields(span.slot(word), span.generation(word))
   claim span.word_with(span.slot(word), span.generation(word)) == word
-
-  unfold span.word_with(span.slot(word), span.generation(word))
 }
 
 internal proof fn fields_are_read_back(span: Span, slot: u64, generation: u64) {
@@ -18,8 +16,6 @@ internal proof fn fields_are_read_back(span: Span, slot: u64, generation: u64) {
   spec word = span.word_with(slot, generation)
 
   claim span.has(word) and span.slot(word) == slot and span.generation(word) == generation
-  unfold span.word_with(slot, generation)
-  cases span.generation_shift
 }
 
 // An owner's span has just the words with that owner, and reads them as `fields` does.
@@ -46,7 +42,6 @@ internal proof fn successor_is_next_generation(span: Span, word: u64) {
   } else {
     span.generation(word) == span.generation_mask
   } by {
-    cases span.generation_shift
     last_generation_ends_span(span, word)
     if span.last - word > span.slot_mask {
       carry_reaches_generation(word, span.generation_shift, span.generation_mask)

@@ -9,6 +9,8 @@ internal proof fn get_finds_value<T, V: Owned>(rows: Rows<T, V>, handle: Handle<
 
   claim identical(rows.get(handle), rows.value_of(handle))
   word_is_rebuilt(rows.span, handle.word)
+
+  // A sparse row has its handle whole, and a dense one's is rebuilt from its generation.
   if slot >= rows.dense.size {
     get_finds_item(rows.sparse, slot - u64(rows.dense.size))
   } else if rows.dense[slot] is :young(held, _) {
@@ -23,6 +25,7 @@ internal proof fn row_is_in_its_slot<T, V: Owned>(rows: Rows<T, V>, slot: Int) {
     rows.span.has(row.handle.word) and rows.span.slot(row.handle.word) == slot
   }
 
+  // The type's claim covers a sparse row. A dense one's handle is rebuilt from its slot.
   if 0 <= slot < rows.dense.size {
     if rows.dense[slot] is :young(held, _) {
       fields_are_read_back(rows.span, u64(slot), held)
@@ -70,7 +73,6 @@ proof fn lower_rows_are_listed<T, V: Owned>(rows: Rows<T, V>, end: Int) {
 
   claim rows.lists_rows_below(rows.rows_below(end), end)
 
-  unfold rows.rows_below(end)
   if end > 0 {
     lower_rows_are_listed(rows, end - 1)
     row_is_in_its_slot(rows, end - 1)
@@ -94,7 +96,5 @@ proof fn sparse_rows_come_last<T, V: Owned>(rows: Rows<T, V>, end: Int) {
     rows.rows_below(rows.dense.size) + rows.sparse.items_below(end),
   )
 
-  unfold rows.sparse.items_below(end)
-  unfold rows.rows_below(rows.dense.size + end)
   if end > 0 { sparse_rows_come_last(rows, end - 1) }
 }

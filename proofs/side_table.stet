@@ -63,7 +63,6 @@ proof fn live_rows_are_listed<T: Owned, V: Owned>(
   if count > 0 {
     rows_are_listed(table.rows)
     live_rows_are_listed(table, store, count - 1)
-    unfold table.kept_for(all[count - 1].handle)
   }
 }
 

@@ -17,8 +17,6 @@ proof fn page_is_listed<Item: Owned>(list: SparseList<Item>, number: Int) {
   claim so_far.size == earlier.size + page.items.size and so_far.size <= list.items().size
   claim every rank, item in page.items { identical(list.items()[earlier.size + rank], item) }
   places_are_listed(list, number, page_size)
-  unfold ones_below(page.filled, page_size)
-  prove identical(so_far, earlier + page.items)
   lower_items_come_first(list, (number + 1) * page_size, list.pages.size * page_size)
 }
 
@@ -34,13 +32,10 @@ proof fn places_are_listed<Item: Owned>(list: SparseList<Item>, number: Int, end
     list.items_below(start + end),
     list.items_below(start) + page.items[..ones_below(page.filled, end)],
   )
-  unfold ones_below(page.filled, 0)
-  unfold ones_below(page.filled, page_size)
   if end > 0 {
     places_are_listed(list, number, end - 1)
     ones_step(page.filled, end - 1)
     ones_rise(page.filled, end - 1, page_size)
-    prove identical(list.at(start + end - 1), page.at(end - 1))
   }
 }
 
@@ -67,8 +62,6 @@ spec fn ones_below(bits: u64, place: Int) -> Int {
 proof fn ones_step(bits: u64, place: Place) {
   claim ones_below(bits, place + 1) == ones_below(bits, place) + Int(has_bit(bits, place)) by {
     unfold ones_below(bits, place + 1)
-    unfold ones_below(bits, place)
-    cases place
   }
 }
 
@@ -92,8 +85,6 @@ proof fn ranks_are_in_order(bits: u64, place: Place) {
 
   claim every higher in place + 1..page_size {
     ones_below(bits, place) + Int(has_bit(bits, place)) <= ones_below(bits, higher)
-  } by {
-    ones_rise(bits, place, higher)
   }
 }
 

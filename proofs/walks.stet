@@ -18,11 +18,7 @@ pub fn entries_visits_each_once(store: Store<Int>) -> List<Visit> {
   claim result.size == store.size() and are_in_step(result, store, 0, 1)
 
   var visits = List<Visit>()
-  for (handle, object) in store.entries() {
-    invariant visits.size == _rest.position and are_in_step(visits, store, 0, 1)
-
-    visits.push(Visit { handle, value: object })
-  }
+  for (handle, object) in store.entries() { visits.push(Visit { handle, value: object }) }
 
   visits
 }
@@ -38,13 +34,10 @@ pub fn edit_each_visits_each_once(edit store: Store<Int>, edited: [Int]) -> List
   var visits = List<Visit>()
   store.edit_each((handle, edit object) => {
     invariant visits.size == count and count <= before.size() and store.size() == before.size()
-    invariant are_in_step(visits, before, 0, 1)
     invariant every position, held in store.objects() {
       held == if position < count { edited[position] } else { before.objects()[position] }
     }
 
-    prove handle == before.handles()[count]
-    prove object == before.objects()[count]
     visits.push(Visit { handle, value: object })
     object = edited[visits.size - 1]
     spec count += 1
@@ -83,7 +76,6 @@ pub fn retain_visits_each_once(
     }
 
     prove handle == before.handles()[before.size() - 1 - count]
-    prove object == before.objects()[before.size() - 1 - count]
     visits.push(Visit { handle, value: object })
     object = edited[edited.size - visits.size]
     spec count += 1
@@ -109,7 +101,6 @@ pub fn replacements_are_each_visited_once(
   spec entries = moved.new_handles.entry_list()
   spec var count = 0
   moved.each((old_handle, new_handle) => {
-    invariant visits.size == count and count <= entries.size
     invariant every position, pair in visits {
       pair == (entries[position].key, entries[position].value)
     }
@@ -142,7 +133,6 @@ pub fn side_values_are_each_visited_once(
     visit.handle == rows[position].handle and visit.value == rows[position].value
   }
 
-  prove every position, row in rows { visits[position].handle == row.handle }
   proof values_are_listed(table, store)
   visits
 }
