@@ -256,7 +256,11 @@ internal spec fn Rows.is_after_put(self, earlier: Rows<T, V>, row: Row<T, V>) ->
 }
 
 // The rows, in the order of their slots.
-internal spec fn Rows.listed(self) -> [Row<T, V>] { @rows_below(@dense.size + @sparse.extent()) }
+internal spec fn Rows.listed(self) -> [Row<T, V>] {
+  opaque
+
+  @rows_below(@dense.size + @sparse.extent())
+}
 
 spec fn Rows.rows_below(self, end: Int) -> [Row<T, V>] {
   opaque

@@ -94,6 +94,12 @@ pub inline fn SideTable.each<T: Owned, V: Owned, E>(
     invariant done <= @rows.listed().size and visited == @live_rows(store, done).size
 
     prove @rows.is_listed_at(done, handle, value)
+    prove done < @rows.listed().size
+        and @live_rows(store, done + 1).size == visited + Int(store.has(handle)) by {
+      unfold @rows.is_listed_at(done, handle, value)
+      unfold @live_rows(store, done + 1)
+    }
+
     if store.has(handle) {
       prove @is_listed_at(store, visited, handle, value) by {
         live_rows_come_first(self, store, done + 1, @rows.listed().size)
@@ -258,6 +264,8 @@ internal spec fn SideTable.listed(self, store: Store<T>) -> [Row<T, V>] {
 
 // The live objects' rows among the first `count` of all the rows.
 spec fn SideTable.live_rows(self, store: Store<T>, count: Int) -> [Row<T, V>] {
+  opaque
+
   row = @rows.listed().get(count - 1) else return []
   if store.has(row.handle) {
     @live_rows(store, count - 1) + [row]
