@@ -12,6 +12,7 @@
 5. The store says that it's full exactly when every slot is in use or retired, and a refused insert changes nothing.
 6. Iteration visits every live object exactly once, and nothing else.
 7. A move loses nothing and duplicates nothing: each object ends up in just one store, under the handle that the table of replacements gives. A refused move changes nothing.
+8. A side value belongs to one object. A new object starts with none, whatever its slot held before.
 
 ## Other rules
 - The slot is the word's lowest field and the owner its highest. The word 0 is a real handle, the first of a registry's first store, so "no handle" is `none`.
@@ -22,3 +23,4 @@
 - A move takes objects in the order they're listed, and one that's listed twice moves once.
 - A move between stores of different registries is refused if any handle could belong to both.
 - A side table refuses to set a value for a handle that finds nothing.
+- A side table's `move_to` replaces a value that the target has set for a moved object since the move, if it has one to bring. It drops the value of an object that has been removed since.

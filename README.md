@@ -69,21 +69,44 @@ demo/main.stet is a longer example, in which references and a side table follow 
 A side table keeps rows side by side for as far as about one slot in eight has had a value, and a slot past that costs half a byte. So a full table is read in one step, and one with few values is small and quick to walk.
 
 ## What's proved
+**Handles**
 - A removed object's handle finds nothing, in the store or in a side table, whatever is done to the store later. No insert returns a handle that has been in use before.
-- An insert's handle finds its object, and a removal returns that object. Neither changes what any other handle finds.
 - No handle finds something in two stores of one registry.
-- An insert fails exactly when all 2^slot_bits slots are in use or retired, and then changes nothing. A slot is retired only when the store has no later word for it.
-- `handles()` lists every live handle exactly once and no others, and `objects()` has each one's object at the same position.
-- A move fails exactly when a handle finds nothing, the target lacks room or the two stores' handles could clash, and then changes nothing. Otherwise each listed object is in the target under a replacement of its own, its old handle is stale, and both stores' other objects are as they were.
-- A side table's `set` fails exactly when the handle finds nothing, and then changes nothing.
+- The three fields have the widths that were asked for, and `fields` reads them back. A registry makes exactly 2^owner_bits stores, and a handle's owner is its store's number among them.
 
-The prover checks generic code for the types that this package gives it: Int, Text and the demo's Shape. proved.stet has the laws that span several calls.
+**Stores**
+- An insert's handle finds its object, and a removal returns that object. Neither changes what any other handle finds.
+- An insert fails exactly when all 2^slot_bits slots are in use or retired, and then changes nothing. `insert` and `remove` skip no generation, and `remove` retires a slot exactly when its generation is the last that fits.
+- `handles()` lists every live handle exactly once and no others, and `objects()` has each one's object at the same position.
+- `entries`, `edit_each` and `retain` visit every live object exactly once, with its handle, and keep the visitor's edits. `retain` removes just the objects that it's told to.
+
+**Moves**
+- A move fails exactly when a handle finds nothing, the target lacks room or some word could be a handle of both stores, and then changes nothing. Otherwise each listed object is in the target under a new handle of its own, its old handle is stale, and both stores' other objects are as they were. `move_all_to` does that for every object.
+- The replacements' `updated` gives a moved object's new handle, and leaves any other as it is. Their `each` visits every pair exactly once.
+
+**Side tables**
+- `set` fails exactly when the handle finds nothing, and then changes nothing. Otherwise it stores its value. `remove` returns the value and drops it. Neither changes what any other handle finds.
+- A new object has no value, whatever the earlier objects in its slot had.
+- `each` visits exactly the values that `get` finds, once each. `sweep` drops the values of all removed objects, and changes nothing that `get` finds.
+- `move_to` hands the target the values that the table still holds for the moved objects, and changes no others. Called straight after the move, it leaves each object with the value that it had, or with none if it had none.
+
+A store's `has`, `insert`, `remove` and `clear` never panic, and nor do a side table's `get`, `set`, `remove` and `sweep` when they're given its own store.
+
+### Where the proofs stop
+- The other calls are proved to be right when they return. That they do return is only tested. No proof covers running out of memory.
+- The prover checks generic code for the types that this package gives it, such as Int, Text and the demo's Shape.
+- A walk is proved for a visitor that writes down what it's shown and doesn't fail. For `edit_each` and `retain`, it may make any edits and keep any objects.
+- A side table is taken to be used with the store that it was made for. It can't tell that store from another registry's that has the same widths and identity.
+
+proved.stet has the laws that span several calls, with those about walks in proofs/walks.stet and those about side values in proofs/side_values.stet. The other files in proofs/ have lemmas.
 
 ## What's only tested
-- That the generation and the owner have exactly the widths that were asked for, and that `fields` reads them back.
-- That `entries`, `edit_each`, `retain` and a side table's `each` visit each object once.
-- That a move notices when two stores' handles could clash.
-- That a side table's `set` and `remove` change the value of just that handle, and that `remove` returns it. These are the four `tested` claims in side_table.stet.
-- That a new object starts with no side value, and what a side table's `sweep` and `move_to` do.
+- That a visitor's failure stops a walk, and what it leaves behind.
+- Which slot an insert uses, where an object goes in the order of iteration, and the order of a move, of its replacements and of a side table's `each`.
+- Which `MoveError` a refused move gives.
+- That a side table with few values stays small, and that a full one ends up dense.
 
-tests/model.tests compares all of the stores' and tables' answers with a plain model's, on layouts small enough to run out. tests/same_answers.tests compares larger ones with the package as it was before it was tuned, down to the order of each walk. test/large_store.sh checks a store of a million objects, and test/world.sh checks the game's world. That a layout fits in 64 bits, and that a side table is used with its own store, are checked at run time.
+tests/model.tests compares all of the stores' and tables' answers with a plain model's, on layouts small enough to run out. tests/same_answers.tests compares larger ones with the package as it was before it was tuned, down to the order of each walk. test/large_store.sh checks a store of a million objects, and test/world.sh checks the game's world.
+
+## What's checked at run time
+That a layout fits in 64 bits, that a side table is given its own store, and that a table's `move_to` is given the replacements of a move from its store to the target's. Each panics otherwise.
