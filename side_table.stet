@@ -29,9 +29,10 @@ pub fn SideTable.is_for(self, store: Store<T>) -> Bool { @rows.span.is_same(stor
 
 // Returns the value itself, so it can be changed in place. It panics unless `@is_for(store)`.
 pub fn SideTable.get(self, store: Store<T>, handle: Handle<T>) -> edit V? {
-  // With the check inside each branch, a caller that has just asked the store about this handle
-  // branches once on the answer, and not twice.
-  require if store.has(handle) { @is_for(store) } else { @is_for(store) }
+  // Together these are `require @is_for(store)`. With one for each answer, a caller that has just
+  // asked the store about this handle branches once on it, and not twice.
+  require not store.has(handle) or @is_for(store)
+  require store.has(handle) or @is_for(store)
 
   if not store.has(handle) { return none }
   @rows.get(handle)
