@@ -65,6 +65,52 @@ pub fn values_follow_their_objects(
   moved
 }
 
+// A value waits for its move to be followed, whichever objects and values come to its store first.
+pub fn value_outlasts_later_arrivals(
+  edit source: Tagged,
+  edit target: Tagged,
+  handles: [Handle<Text>],
+  arrivals: [List<Handle<Text>>],
+  watched: Handle<Text>,
+) -> Handle<Text>? {
+  spec value = (old source).tags.get((old source).store, watched)
+
+  claim if succeeds and result is some(handle) and target.store.has(handle) and value is not none {
+    target.tags.get(target.store, handle) == value
+  }
+
+  moved = source.store.move_to(edit target.store, handles)
+  for arriving in arrivals {
+    back = target.store.move_to(edit source.store, arriving)
+    target.tags.move_to(edit source.tags, source.store, back)
+  }
+
+  source.tags.move_to(edit target.tags, target.store, moved)
+  moved.get(watched)
+}
+
+// A value catches up with an object that has moved again before its first move was followed.
+pub fn value_catches_up(
+  edit source: Tagged,
+  edit middle: Tagged,
+  edit target: Tagged,
+  first_handles: [Handle<Text>],
+  second_handles: [Handle<Text>],
+  watched: Handle<Text>,
+) -> Handle<Text>? {
+  spec value = (old source).tags.get((old source).store, watched)
+
+  claim if succeeds and result is some(handle) and value is not none {
+    target.tags.get(target.store, handle) == value
+  }
+
+  first = source.store.move_to(edit middle.store, first_handles)
+  second = middle.store.move_to(edit target.store, second_handles)
+  source.tags.move_to(edit middle.tags, middle.store, first)
+  middle.tags.move_to(edit target.tags, target.store, second)
+  second.get(try first.get(watched))
+}
+
 // Any word is safe to look up in a table, given the table's own store.
 pub fn any_word_is_safe(tagged: Tagged, word: u64) -> Int? {
   claim never panics

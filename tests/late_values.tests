@@ -57,3 +57,94 @@ test "objects that change places keep their values, whichever table goes first" 
   expect world.value(1, moves[0].moved.updated(ash)) == 12
   expect world.value(0, moves[1].moved.updated(elm)) == 30
 }
+
+type Step =
+  | spawn(Zone, u8?)
+  | remove(Zone, u8)
+  | move(Zone, Bool, List<u8>)
+  | follow(u8)
+  | follow_again(u8)
+  | sweep(Zone)
+
+// Where an object is now, and the value that it was given.
+data Tracked { zone: Zone, handle: Key, value: Int? }
+
+type Run { world: World, objects: List<Tracked> = [], late: List<Move> = [], done: List<Move> = [] }
+
+fn Move.brings(self, handle: Key) -> Bool {
+  var is_brought = false
+  @moved.each((_, new_handle) => { is_brought = is_brought or new_handle == handle })
+  is_brought
+}
+
+// Whether a late move took an object whose value has an earlier move to follow first.
+fn Run.is_blocked(self, index: Size) -> Bool {
+  var is_blocked = false
+  @late[index].moved.each((old_handle, _) => {
+    is_blocked = is_blocked or @late[..index].any(earlier => earlier.brings(old_handle))
+  })
+
+  is_blocked
+}
+
+fn Run.follow(edit self, index: Size) {
+  move = @late.remove(index)
+  @world.follow(move)
+  @done.push(move)
+}
+
+// This skips a `set` or a `sweep` on a table that has a move to follow, as the README says to.
+fn Run.apply(edit self, step: Step) {
+  match step {
+    :spawn(zone, wanted) => {
+      value = if @late.any(move => move.from == zone) { none } else { wanted.map(n => Int(n)) }
+      @objects.push(Tracked { zone, handle: @world.spawn(zone, value), value })
+    }
+    :remove(zone, pick) => for handle in @picked(zone, [pick]) {
+      _ = @world.stores[zone].remove(handle)
+      @objects.retain(object => object.handle != handle)
+    }
+    :move(from, is_forward, picks) => {
+      move = @world.move(from, (from + if is_forward { 1 } else { 2 }) % 3, @picked(from, picks))
+      for edit object in @objects {
+        if move.moved.get(object.handle) is some(handle) {
+          object = Tracked { ..object, zone: move.to, handle }
+        }
+      }
+
+      @late.push(move)
+    }
+    :follow(pick) => if not @late.is_empty() and not @is_blocked(Int(pick) % @late.size) {
+      @follow(Int(pick) % @late.size)
+    }
+    :follow_again(pick) => if not @done.is_empty() { @world.follow(@done[Int(pick) % @done.size]) }
+    :sweep(zone) => if not @late.any(move => move.from == zone) {
+      @world.tables[zone].sweep(@world.stores[zone])
+    }
+  }
+}
+
+fn Run.picked(self, zone: Zone, picks: [u8]) -> List<Key> {
+  live = @world.stores[zone].handles()
+  if live.is_empty() { [] } else { picks.map(pick => live[Int(pick) % live.size]) }
+}
+
+fn Run.expect_values(self) {
+  for object in @objects {
+    is_on_its_way = @late.any(move => move.brings(object.handle))
+    expect @world.value(object.zone, object.handle)
+      == if is_on_its_way { none } else { object.value }
+  }
+}
+
+test "each object ends with its own value, however late the tables follow" (steps: List<Step>) {
+  var run = Run { world: World() }
+  for n in 0..6 { run.apply(:spawn(n % 3, u8(n))) }
+  for step in steps {
+    run.apply(step)
+    run.expect_values()
+  }
+
+  while not run.late.is_empty() { run.follow(0) }
+  run.expect_values()
+}
