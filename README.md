@@ -40,10 +40,12 @@ demo/main.stet is a longer example, in which references and a side table follow 
 | `Replacements` | `get(old)`, `updated(handle)`, `each(visit)`, `size()` | Give a moved object's new handle. `updated` leaves other handles as they are. |
 | `SideTable` | `set`, `get`, `remove`, `each` | Attach a value to an object. Each takes the table's store first, and panics if given another. |
 | | `sweep(store)` | Frees the values of removed objects. |
-| | `move_to(edit table, target_store, moved)` | Takes the values along after a move. Call it before this table's next `set` or `sweep`, which may drop them. |
+| | `move_to(edit table, target_store, moved)` | Takes the values along after a move. Call it before this table's next `set` or `sweep`, which may drop them without warning. |
 | `Handle` | `word`, `Handle.from_word(word)` | Convert to and from a u64. Any word is safe to look up. |
 
 **Make all the stores for one type of object from one registry.** Two registries give out the same identities, so their stores would answer to each other's handles. Stores and registries can't be copied, for the same reason.
+
+**Side tables can follow several moves later on,** in any order, except that an object that has moved twice needs its first move followed first. Otherwise its value is lost without warning. While a table has a move to follow, it keeps the values that incoming ones would overwrite, until its next `set` or `sweep`. So if a table takes in values but skips a move out of its store, even one from before the table was made, `sweep` it now and then.
 
 **Choose the widths for the program's whole life.** A store holds 2^slot_bits objects at once, and accepts 2^(slot_bits + generation_bits) inserts in all. A registry makes 2^owner_bits stores, and never reuses an identity. Each slot that has been used costs 8 bytes for its handle and 4 for its link until the store is dropped, even once it's retired. Links are allocated for a power of two of slots, and all of a store's grow to 8 bytes once a slot and its generation need over 32 bits, which with the default widths is at generation 256.
 
@@ -66,7 +68,7 @@ demo/main.stet is a longer example, in which references and a side table follow 
 
 `stet build bench/world.stet -o tmp/world && tmp/world` runs a game's world of a million 32-byte objects, in two stores with side tables, for 200 frames. It takes 3.5 to 5 s on that machine, and 73 MB. Seven tenths of the time is lookups at random, which wait for memory.
 
-A side table keeps rows side by side for as far as about one slot in eight has had a value, and a slot past that costs half a byte. So a full table is read in one step, and one with few values is small and quick to walk.
+A side table keeps rows side by side for as far as about one slot in eight has had a value, and a slot past that costs half a byte. So a full table is read in one step, and one with few values is small and quick to walk. A table doesn't shrink when its values are removed.
 
 ## What's proved
 **Handles**
@@ -88,7 +90,8 @@ A side table keeps rows side by side for as far as about one slot in eight has h
 - `set` fails exactly when the handle finds nothing, and then changes nothing. Otherwise it stores its value. `remove` returns the value and drops it. Neither changes what any other handle finds.
 - A new object has no value, whatever the earlier objects in its slot had.
 - `each` visits exactly the values that `get` finds, once each. `sweep` drops the values of all removed objects, and changes nothing that `get` finds.
-- `move_to` hands the target the values that the table still holds for the moved objects, and changes no others. Called straight after the move, it leaves each object with the value that it had, or with none if it had none.
+- `move_to`, called straight after the move, leaves each moved object with the value that it had, or with none if it had none. Whenever it's called, it changes no other object's value.
+- A value that's waiting to follow a move isn't lost when the table takes in other values, or follows other moves. It reaches an object that has moved on to a third store.
 
 A store's `has`, `insert`, `remove` and `clear` never panic, and nor do a side table's `get`, `set`, `remove` and `sweep` when they're given its own store.
 
@@ -104,7 +107,8 @@ proved.stet has the laws that span several calls, with those about walks in proo
 - That a visitor's failure stops a walk, and what it leaves behind.
 - Which slot an insert uses, where an object goes in the order of iteration, and the order of a move, of its replacements and of a side table's `each`.
 - Which `MoveError` a refused move gives.
-- That a side table with few values stays small, and that a full one ends up dense.
+- That a side table that has only had a few values stays small, that a full one ends up dense, and that one that has caught up with its store's moves keeps nothing more for them.
+- That after any other mix of moves that are followed late, such as there and back, each object has its own value, or none if it had none (tests/late_values.tests).
 
 tests/model.tests compares all of the stores' and tables' answers with a plain model's, on layouts small enough to run out. tests/same_answers.tests compares larger ones with the package as it was before it was tuned, down to the order of each walk. test/large_store.sh checks a store of a million objects, and test/world.sh checks the game's world.
 

@@ -8,6 +8,7 @@ import ./sieve { Sieve }
 pub type Replacements<T> {
   internal readonly source: Span,
   internal readonly target: Span,
+  internal readonly number: Size,  // How many moves the source had made before this one.
   internal readonly new_handles: Map<Handle<T>, Handle<T>>,
   old_words: Sieve,  // Most handles that are asked about didn't move, and this spares them the Map.
 }
@@ -26,11 +27,12 @@ spec fn are_replacements<T>(source: Span, target: Span, pairs: Map<Handle<T>, Ha
 internal fn Replacements.new(
   source: Span,
   target: Span,
+  number: Size,
   take new_handles: Map<Handle<T>, Handle<T>>,
 ) -> Replacements<T> {
   proved require are_replacements(source, target, new_handles)
   claim identical(result.new_handles, old new_handles)
-  claim result.source == source and result.target == target
+  claim result.source == source and result.target == target and result.number == number
 
   var old_words = Sieve(new_handles.size)
   for old_handle, _ in new_handles {
@@ -39,7 +41,7 @@ internal fn Replacements.new(
     old_words.add(old_handle.word)
   }
 
-  Replacements { source, target, new_handles, old_words }
+  Replacements { source, target, number, new_handles, old_words }
 }
 
 pub fn Replacements.size(self) -> Size { @new_handles.size }

@@ -82,6 +82,23 @@ internal inline fn Rows.get(self, handle: Handle<T>) -> edit V? {
   none
 }
 
+// The handle whose value `put` would drop.
+internal inline fn Rows.holder_of_slot(self, handle: Handle<T>) -> Handle<T>? {
+  claim result == @at(@span.slot(handle.word))?.handle
+  claim if result is some(holder) {
+    @span.has(holder.word) and @span.slot(holder.word) == @span.slot(handle.word)
+  }
+
+  slot = @span.slot(handle.word)
+  proof row_is_in_its_slot(self, slot)
+  if slot >= u64(@dense.size) {
+    proof get_finds_item(@sparse, slot - u64(@dense.size))
+    return @sparse.get(slot - u64(@dense.size))?.handle
+  }
+
+  if @dense[slot] is :empty { none } else { @dense_handle(Int(slot)) }
+}
+
 internal inline fn Rows.prefetch(self, handle: Handle<T>) {
   slot = @span.slot(handle.word)
   if slot < u64(@dense.size) { @dense.prefetch(Int(slot)) }

@@ -2,6 +2,7 @@
 
 part proofs/side_table
 
+import ./backlog { Backlog }
 import ./layout { Handle }
 import ./replacements { Replacements }
 import ./rows { Row, Rows, get_finds_value, rows_are_listed }
@@ -10,7 +11,10 @@ import ./store { Store, live_handles_differ_in_slot, lookahead }
 // Holds at most one V for each object of one store. Each call is given that store, so that a value
 // can't be found once its object is gone, and the store needn't know who has attached what. Passing
 // another store is a bug, and panics.
-pub type SideTable<T: Owned, V: Owned> { rows: Rows<T, V> }
+pub type SideTable<T: Owned, V: Owned> {
+  rows: Rows<T, V>,
+  internal readonly backlog: Backlog<T, V>,
+}
   claim every method except [get] { @rows.span == old @rows.span }
 
 pub data NoSuchObject {}
@@ -22,7 +26,7 @@ NoSuchObject is Shown {
 pub fn SideTable.new(store: Store<T>) -> SideTable<T, V> {
   claim result.is_for(store) and every handle: Handle<T> { result.kept_for(handle) is none }
 
-  SideTable { rows: Rows(store.span()) }
+  SideTable { rows: Rows(store.span()), backlog: Backlog(0) }
 }
 
 pub fn SideTable.is_for(self, store: Store<T>) -> Bool { @rows.span.is_same(store.span()) }
@@ -55,6 +59,9 @@ pub fn SideTable.set(edit self, store: Store<T>, handle: Handle<T>, take value: 
   if not store.has(handle) { fail NoSuchObject {} }
   proof lookups_follow_rows(self, store)
   @attach(store, handle, value)
+
+  // Moves have to be followed before a `set`, so nothing more is kept for one that was skipped.
+  if @backlog.is_behind(store.move_count) { @backlog = Backlog(store.move_count) }
   proof lookups_follow_rows(self, store)
 }
 
@@ -72,6 +79,8 @@ pub fn SideTable.remove(edit self, store: Store<T>, handle: Handle<T>) -> V? {
   claim every other: Handle<T> {
     store.has(other) or identical(@kept_for(other), (old self).kept_for(other))
   }
+
+  claim identical(@backlog, old @backlog)
 
   if not store.has(handle) { return none }
   proof lookups_follow_rows(self, store)
@@ -126,17 +135,19 @@ pub fn SideTable.sweep(edit self, store: Store<T>) {
     identical(@get(store, handle), (old self).get(store, handle))
   }
 
-  claim every handle: Handle<T> { store.has(handle) or @kept_for(handle) is none }
+  claim every handle: Handle<T> { store.has(handle) or @held_for(handle) is none }
   claim if (old self).is_in_step_with(store) { @is_in_step_with(store) }
 
   proof lookups_follow_rows(self, store)
   @rows.retain(handle => store.has(handle))
+  @backlog = Backlog(store.move_count)
   proof lookups_follow_rows(self, store)
 }
 
 // Lets the values follow their objects after a move, into `target`, which is a table for
 // `target_store`. Call it before the next `set` or `sweep` on this table, since to those the moved
-// objects look removed.
+// objects look removed. Other moves may come between, and may be followed in any order, except
+// that one object's moves have to be followed in the order they were made.
 pub fn SideTable.move_to(
   edit self,
   edit target: SideTable<T, V>,
@@ -156,12 +167,28 @@ pub fn SideTable.move_to(
     )
   }
 
-  // The target gets each of them, unless its object has since been removed, and keeps its others.
+  // It goes on waiting for its store's other moves, with their values.
+  claim @backlog.heard == old @backlog.heard
+  claim every move: Size {
+    @backlog.awaits(move) == (move != moved.number and (old self).backlog.awaits(move))
+  }
+
+  claim every move: Size {
+    every handle: Handle<T> {
+      if move != moved.number and moved.get(handle) is none {
+        identical(@waiting_for(handle, move), (old self).waiting_for(handle, move))
+      }
+    }
+  }
+
+  // Each object that's still in the target's store gets its value, and the others there keep
+  // theirs.
   claim every old_handle, new_handle in moved.new_handles {
     if target_store.has(new_handle) {
       identical(
         target.get(target_store, new_handle),
-        (old self).kept_for(old_handle) else (old target).get(target_store, new_handle),
+        (old self).waiting_for(old_handle, moved.number)
+          else (old target).get(target_store, new_handle),
       )
     }
   }
@@ -171,29 +198,49 @@ pub fn SideTable.move_to(
       or identical(target.get(target_store, handle), (old target).get(target_store, handle))
   }
 
+  // An object that has left that store may have moved on. So while the target has a move to follow,
+  // it holds such an object's value, whether that has just been brought or was there before.
+  claim target.backlog.heard == target_store.move_count
+  claim every move: Size {
+    target.backlog.awaits(move) == (old target).backlog.awaits(move)
+  }
+
+  claim if target.is_behind(target_store) {
+    every old_handle, new_handle in moved.new_handles {
+      identical(
+        target.held_for(new_handle),
+        (old self).waiting_for(old_handle, moved.number) else (old target).held_for(new_handle),
+      )
+    }
+  }
+
+  claim if target.is_behind(target_store) {
+    every handle: Handle<T> {
+      moved.leads_to(handle) or identical(target.held_for(handle), (old target).held_for(handle))
+    }
+  }
+
   proof lookups_follow_rows(target, target_store)
+  target.backlog.hear_of(target_store.move_count)
+  spec told = target.backlog
   pairs = moved.new_handles
   spec entries = pairs.entry_list()
   for index in 0..pairs.size {
     invariant @rows.span == old @rows.span and target.rows.span == old target.rows.span
+    invariant @backlog.has_moves_of(old @backlog) and target.backlog.has_moves_of(told)
     invariant if (old target).is_in_step_with(target_store) { target.is_in_step_with(target_store) }
     invariant every at, entry in entries {
-      identical(
-        @kept_for(entry.key),
-        if at < index { none } else { (old self).kept_for(entry.key) },
-      )
+      if at < index { @kept_for(entry.key) is none } else { @is_same_for(old self, entry.key) }
     }
 
-    invariant every handle: Handle<T> {
-      pairs.has(handle) or identical(@kept_for(handle), (old self).kept_for(handle))
-    }
+    invariant every handle: Handle<T> { pairs.has(handle) or @is_same_for(old self, handle) }
 
     invariant every at, entry in entries {
       if target_store.has(entry.value) {
         identical(
           target.kept_for(entry.value),
           if at < index {
-            (old self).kept_for(entry.key) else (old target).kept_for(entry.value)
+            (old self).waiting_for(entry.key, moved.number) else (old target).kept_for(entry.value)
           } else {
             (old target).kept_for(entry.value)
           },
@@ -207,17 +254,98 @@ pub fn SideTable.move_to(
       }
     }
 
+    invariant if target.is_behind(target_store) {
+      every at, entry in entries {
+        identical(
+          target.held_for(entry.value),
+          if at < index {
+            (old self).waiting_for(entry.key, moved.number) else (old target).held_for(entry.value)
+          } else {
+            (old target).held_for(entry.value)
+          },
+        )
+      }
+    }
+
+    invariant if target.is_behind(target_store) {
+      every handle: Handle<T> {
+        moved.leads_to(handle) or identical(target.held_for(handle), (old target).held_for(handle))
+      }
+    }
+
     if index + lookahead < pairs.size {
       @rows.prefetch(pairs.key_at(index + lookahead))
       target.rows.prefetch(pairs.value_at(index + lookahead))
     }
 
-    value = @detach(pairs.key_at(index)) else continue
-    new_handle = pairs.value_at(index)
-    if target_store.has(new_handle) { target.attach(target_store, new_handle, value) }
+    value = @release(pairs.key_at(index), moved.number) else continue
+    target.receive(target_store, pairs.value_at(index), value)
   }
 
+  @backlog.mark_followed(moved.number)
   proof lookups_follow_rows(target, target_store)
+}
+
+// Whether the store has made a move that the table has yet to follow.
+inline fn SideTable.is_behind(self, store: Store<T>) -> Bool {
+  @backlog.is_behind(store.move_count)
+}
+
+// Takes out a moved object's value, wherever it has been waiting.
+inline fn SideTable.release(edit self, handle: Handle<T>, move: Size) -> V? {
+  proved require @rows.span.has(handle.word)
+  claim identical(result, (old self).waiting_for(handle, move)) and @kept_for(handle) is none
+  claim every other: Handle<T> { other == handle or @is_same_for(old self, other) }
+  claim @backlog.has_moves_of(old @backlog)
+
+  @detach(handle) else @backlog.remove(handle, move)
+}
+
+// Takes in the value of an object that was moved to `store`, and may have left it since.
+inline fn SideTable.receive(edit self, store: Store<T>, handle: Handle<T>, take value: V) {
+  proved require @is_for(store) and @rows.span.has(handle.word)
+  claim if store.has(handle) { identical(@kept_for(handle), some(old value)) }
+  claim every other: Handle<T> {
+    (other == handle and store.has(handle))
+      or identical(@kept_for(other), (old self).kept_for(other))
+      or (not store.has(other) and @kept_for(other) is none)
+  }
+
+  claim if @is_behind(store) {
+    every other: Handle<T> {
+      identical(
+        @held_for(other),
+        if other == handle { some(old value) } else { (old self).held_for(other) },
+      )
+    }
+  }
+
+  claim @backlog.has_moves_of(old @backlog)
+
+  if store.has(handle) {
+    if @is_behind(store) { @set_aside_stale_row(store, handle) }
+    @attach(store, handle, value)
+  } else if @is_behind(store) {
+    _ = @detach(handle)  // As for a live object, this replaces a value that was set since the move.
+    @backlog.put(handle, value)
+  }
+}
+
+// If the row in this handle's slot is of an object that has left, its value goes to the backlog.
+fn SideTable.set_aside_stale_row(edit self, store: Store<T>, handle: Handle<T>) {
+  claim every other: Handle<T> { identical(@held_for(other), (old self).held_for(other)) }
+  claim every other: Handle<T> {
+    spec is_set_aside =
+      @rows.span.slot(other.word) == @rows.span.slot(handle.word) and not store.has(other)
+    identical(@kept_for(other), if is_set_aside { none } else { (old self).kept_for(other) })
+  }
+
+  claim @backlog.has_moves_of(old @backlog)
+
+  holder = @rows.holder_of_slot(handle) else return
+  if store.has(holder) { return }
+  value = @detach(holder) else panic("the row is the holder's")
+  @backlog.put(holder, value)
 }
 
 inline fn SideTable.attach(edit self, store: Store<T>, handle: Handle<T>, take value: V) {
@@ -244,17 +372,35 @@ inline fn SideTable.detach(edit self, handle: Handle<T>) -> V? {
   @rows.remove(handle)
 }
 
-// The value that the table still holds for a handle, even if its object has been removed or moved.
-pub spec fn SideTable.kept_for(self, handle: Handle<T>) -> V? {
+// The value in the table's row for a handle, even if its object has been removed or moved.
+pub spec fn SideTable.kept_for(self, handle: Handle<T>) -> V? { row_value(@rows, handle) }
+
+spec fn row_value<T, V: Owned>(rows: Rows<T, V>, handle: Handle<T>) -> V? {
   opaque
 
-  @rows.value_of(handle)
+  rows.value_of(handle)
 }
 
-// Whether the table only has values for handles that the store has handed out. A table starts so
-// and stays so, which is why a new object has no value.
+// The value that the table has for a handle, in a row or in the backlog.
+pub spec fn SideTable.held_for(self, handle: Handle<T>) -> V? {
+  @kept_for(handle) else @backlog.values.get(handle)
+}
+
+// The value that following this move would hand over.
+pub spec fn SideTable.waiting_for(self, handle: Handle<T>, move: Size) -> V? {
+  if @backlog.serves(move) { @held_for(handle) } else { @kept_for(handle) }
+}
+
+spec fn SideTable.is_same_for(self, earlier: SideTable<T, V>, handle: Handle<T>) -> Bool {
+  identical(@kept_for(handle), earlier.kept_for(handle))
+    and identical(@backlog.values.get(handle), earlier.backlog.values.get(handle))
+}
+
+// Whether the table only has rows for handles that the store has handed out, and awaits the moves
+// that it has yet to make. A table starts so and stays so, which is why a new object has no value.
 pub spec fn SideTable.is_in_step_with(self, store: Store<T>) -> Bool {
   @is_for(store)
+    and @backlog.is_within(store.move_count)
     and every handle: Handle<T> { @kept_for(handle) is none or store.has_issued(handle) }
 }
 

@@ -131,3 +131,29 @@ test "a table can hold values that can't be copied" {
   textures.set(trees, ash, Texture { id: 3 })
   expect textures.remove(trees, ash) is some(texture) and texture.id == 3
 }
+
+test "a table keeps removed objects' values only while it has a move to follow" {
+  var registry = Registry()
+  var nursery = registry.new_store<Text>(), park = registry.new_store<Text>()
+  var young = SideTable<Text, Texture>.new(nursery), grown = SideTable<Text, Texture>.new(park)
+  oak = park.insert("oak")
+  late = [0, 1].map(_ => park.move_to(edit nursery, []))
+  catch_up = each("follow", "set", "sweep")
+  for id in 0..6 {
+    if id == 3 {
+      match catch_up {
+        "follow" => for moved in reverse late { grown.move_to(edit young, nursery, moved) }
+        "set" => grown.set(park, oak, Texture { id })
+        else => grown.sweep(park)
+      }
+    }
+
+    // Each of these takes the slot of the one before it.
+    ash = nursery.insert("ash")
+    young.set(nursery, ash, Texture { id })
+    moved = nursery.move_to(edit park, [ash])
+    young.move_to(edit grown, park, moved)
+    _ = park.remove(moved.updated(ash))
+    expect grown.backlog.values.size == if id < 3 { id } else { 0 }
+  }
+}

@@ -44,7 +44,7 @@ pub fn Registry.new_store<T: Owned>(edit self) -> Store<T> fails OutOfIdentities
 
   owner = @next_owner else fail OutOfIdentities { owner_bits: @layout.owner_bits }
   @next_owner = if owner < @layout.last_owner() { owner + 1 } else { none }
-  Store { objects: [], roster: Roster(@layout.span(owner)), usable: 0 }
+  Store { objects: [], roster: Roster(@layout.span(owner)), usable: 0, move_count: 0 }
 }
 
 // Keeps objects side by side, with no gaps, and finds them by handle. It's unique because a copy
@@ -55,7 +55,12 @@ pub fn Registry.new_store<T: Owned>(edit self) -> Store<T> fails OutOfIdentities
 //     0 .. objects.size        live: the handle of the object at the same position
 //     objects.size .. usable   vacant: the handle that the slot will hand out next
 //     usable .. roster.size    retired: the last handle that the slot handed out
-pub unique type Store<T: Owned> { objects: List<T>, roster: Roster<T>, usable: Size }
+pub unique type Store<T: Owned> {
+  objects: List<T>,
+  roster: Roster<T>,
+  usable: Size,
+  internal readonly move_count: Size,  // The moves out of this store, for side tables to follow.
+}
   claim @objects.size <= @usable <= @roster.handles.size
   // A slot is only retired when its generation has run out.
   claim every position in @usable..@roster.handles.size {
@@ -278,6 +283,10 @@ pub fn Store.move_to(edit self, edit target: Store<T>, handles: [Handle<T>]) -> 
     and target.keeps_objects_of(old target)
   claim @size() + target.size() == (old self).size() + (old target).size()
   claim if succeeds { result.source == @span() and result.target == target.span() }
+  claim if succeeds {
+    result.number == old @move_count and @move_count == result.number + 1
+  }
+
   claim if succeeds { result.size() == (old self).size() - @size() }
   claim if succeeds {
     every handle: Handle<T> { (result.get(handle) is not none) == handles.has(handle) }
@@ -301,7 +310,9 @@ pub fn Store.move_to(edit self, edit target: Store<T>, handles: [Handle<T>]) -> 
 
   if not target.has_room_for(new_handles.size) { fail :target_full }
   @hand_over(edit target, handles, edit new_handles)
-  Replacements(@span(), target.span(), new_handles)
+  number = @move_count
+  @move_count += 1
+  Replacements(@span(), target.span(), number, new_handles)
 }
 
 // Moves the object of each key, and makes its new handle that key's value. `handles` only says what
@@ -382,6 +393,10 @@ pub fn Store.move_all_to(edit self, edit target: Store<T>) -> Replacements<T> fa
 
   claim if succeeds { result.source == @span() and result.target == target.span() }
   claim if succeeds {
+    result.number == old @move_count and @move_count == result.number + 1
+  }
+
+  claim if succeeds {
     every handle: Handle<T> { (result.get(handle) is not none) == (old self).has(handle) }
   }
 
@@ -457,10 +472,10 @@ pub spec fn Store.is_spent(self, handle: Handle<T>) -> Bool {
 // Whether the handle is in use, or can never be again.
 pub spec fn Store.has_issued(self, handle: Handle<T>) -> Bool { @has(handle) or @is_spent(handle) }
 
-// Whether this can be a later state of a store: a live handle may have become spent, and a spent
-// one has stayed so.
+// Whether this can be a later state of a store: a live handle may have become spent, a spent one
+// has stayed so, and no move has been forgotten.
 pub spec fn Store.follows(self, earlier: Store<T>) -> Bool {
-  every handle: Handle<T> {
+  @move_count >= earlier.move_count and every handle: Handle<T> {
     if earlier.is_spent(handle) {
       @is_spent(handle)
     } else if earlier.has(handle) {

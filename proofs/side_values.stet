@@ -33,6 +33,8 @@ pub fn Tagged.move_all_objects(edit self, edit target: Tagged) {
 }
 
 pub fn Tagged.move_tags(edit self, edit target: Tagged, moved: Replacements<Text>) {
+  require moved.number < @store.move_count  // This store has made the move.
+
   @tags.move_to(edit target.tags, target.store, moved)
 }
 
@@ -79,9 +81,23 @@ pub fn value_outlasts_later_arrivals(
     target.tags.get(target.store, handle) == value
   }
 
+  proof lookups_follow_rows(source.tags, source.store)
   moved = source.store.move_to(edit target.store, handles)
   for arriving in arrivals {
+    invariant moved.number < source.store.move_count and source.tags.backlog.awaits(moved.number)
+    invariant if moved.get(watched) is not none and value is not none {
+      source.store.is_spent(watched) and source.tags.waiting_for(watched, moved.number) == value
+    }
+
     back = target.store.move_to(edit source.store, arriving)
+    prove if moved.get(watched) is not none and value is not none {
+      not back.leads_to(watched)
+    } by {
+      prove every old_handle, new_handle in back.new_handles {
+        back.get(old_handle) == new_handle and new_handle != watched
+      }
+    }
+
     target.tags.move_to(edit source.tags, source.store, back)
   }
 
@@ -104,9 +120,17 @@ pub fn value_catches_up(
     target.tags.get(target.store, handle) == value
   }
 
+  proof lookups_follow_rows(source.tags, source.store)
   first = source.store.move_to(edit middle.store, first_handles)
   second = middle.store.move_to(edit target.store, second_handles)
+  prove middle.tags.backlog.awaits(second.number)
+  prove if value is not none { source.tags.waiting_for(watched, first.number) == value }
   source.tags.move_to(edit middle.tags, middle.store, first)
+  prove middle.tags.backlog.serves(second.number)
+  prove if first.get(watched) is some(handle) and value is not none {
+    middle.tags.waiting_for(handle, second.number) == value
+  }
+
   middle.tags.move_to(edit target.tags, target.store, second)
   second.get(try first.get(watched))
 }

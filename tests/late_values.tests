@@ -43,6 +43,9 @@ test "a value catches up with an object that has moved on, or moved back" {
   ash = world.spawn(0, 12)
   first = world.move(0, 1, [ash])
   second = world.move(1, end, [first.moved.updated(ash)])
+
+  // The table in the middle needn't be older than the moves.
+  if each(false, true) { world.tables[1] = SideTable<Int, Int>.new(world.stores[1]) }
   world.follow(first)
   world.follow(second)
   expect world.value(end, second.moved.updated(first.moved.updated(ash))) == 12
@@ -56,6 +59,17 @@ test "objects that change places keep their values, whichever table goes first" 
   for index in each([0, 1], [1, 0]) { world.follow(moves[index]) }
   expect world.value(1, moves[0].moved.updated(ash)) == 12
   expect world.value(0, moves[1].moved.updated(elm)) == 30
+}
+
+test "a value that's brought replaces one that was set, even if its object has moved on" {
+  var world = World()
+  ash = world.spawn(0, 12)
+  first = world.move(0, 1, [ash])
+  world.tables[1].set(world.stores[1], first.moved.updated(ash), 99)
+  second = world.move(1, 2, [first.moved.updated(ash)])
+  world.follow(first)
+  world.follow(second)
+  expect world.value(2, second.moved.updated(first.moved.updated(ash))) == 12
 }
 
 type Step =
