@@ -72,6 +72,19 @@ test "a value that's brought replaces one that was set, even if its object has m
   expect world.value(2, second.moved.updated(first.moved.updated(ash))) == 12
 }
 
+test "a value isn't lost without a word when a set or a sweep comes before its move is followed" {
+  var world = World()
+  ash = world.spawn(0, 12)
+  move = world.move(0, 1, [ash])
+  match each("set", "sweep") {
+    "set" => _ = world.spawn(0, 5)  // This object gets the ash's slot.
+    else => world.tables[0].sweep(world.stores[0])
+  }
+
+  world.follow(move) catch _ { return }
+  expect world.value(1, move.moved.updated(ash)) == 12
+}
+
 type Step =
   | spawn(Zone, u8?)
   | remove(Zone, u8)
