@@ -135,6 +135,90 @@ pub fn value_catches_up(
   second.get(try first.get(watched))
 }
 
+// What a program can do with a store and its table. `send` moves objects to another store, and says
+// whether their values follow.
+pub type Call =
+  | change_store(Change)
+  | set(Handle<Text>, Int)
+  | edit_in_place(Handle<Text>, Int)
+  | remove(Handle<Text>)
+  | sweep
+  | send(List<Handle<Text>>, Bool)
+
+// Returns true after a sweep or a successful set.
+fn Tagged.call(edit self, edit other: Tagged, call: Call) -> Bool {
+  match call {
+    :change_store(change) => @change_store(change)
+    :set(handle, tag) => {
+      @set(handle, tag) catch _ { return false }
+      return true
+    }
+    :edit_in_place(handle, tag) => @edit_in_place(handle, tag)
+    :remove(handle) => @remove(handle)
+    :sweep => {
+      @sweep()
+      return true
+    }
+    :send(handles, is_followed) => {
+      moved = @store.move_to(edit other.store, handles) catch _ { return false }
+      if is_followed { @move_tags(edit other, moved) }
+    }
+  }
+
+  false
+}
+
+// A table refuses to follow a move just if it has had a sweep or a successful set since.
+pub fn only_a_late_table_refuses(
+  edit source: Tagged,
+  edit target: Tagged,
+  handles: [Handle<Text>],
+  is_followed_twice: Bool,
+  calls: [(Bool, Call)],
+) -> Bool {
+  claim result
+
+  moved = source.store.move_to(edit target.store, handles) catch _ { return true }
+  if is_followed_twice {
+    source.move_tags(edit target, moved) catch _ { return false }
+  }
+
+  var is_too_late = false
+  for (is_for_source, call) in calls {
+    if not is_for_source {
+      _ = target.call(edit source, call) catch _ { return false }
+    } else if (source.call(edit target, call) catch _ { return false }) {
+      is_too_late = true
+    }
+  }
+
+  source.move_tags(edit target, moved) catch _ { return is_too_late }
+  not is_too_late
+}
+
+// Unless its table refuses, a moved object gets its value, whatever was done before it followed.
+pub fn value_arrives_unless_refused(
+  edit source: Tagged,
+  edit target: Tagged,
+  handles: [Handle<Text>],
+  calls: [(Bool, Call)],
+  watched: Handle<Text>,
+) -> Handle<Text>? {
+  spec value = (old source).tags.get((old source).store, watched)
+
+  claim if succeeds and result is some(handle) and target.store.has(handle) and value is not none {
+    target.tags.get(target.store, handle) == value
+  }
+
+  moved = source.store.move_to(edit target.store, handles)
+  for (is_for_source, call) in calls {
+    _ = if is_for_source { source.call(edit target, call) } else { target.call(edit source, call) }
+  }
+
+  source.move_tags(edit target, moved)
+  moved.get(watched)
+}
+
 // Any word is safe to look up in a table, given the table's own store.
 pub fn any_word_is_safe(tagged: Tagged, word: u64) -> Int? {
   claim never panics

@@ -1,6 +1,6 @@
 // Several moves are made before their side values follow, as when a frame moves all of its objects
 // and then lets each system bring its own table along.
-import handles { Handle, Registry, Replacements, SideTable, Store }
+import handles { Handle, NoSuchObject, Registry, Replacements, SideTable, Store }
 
 type Key = Handle<Int>
 type Zone = Int where 0 <= it < 3
@@ -92,11 +92,27 @@ type Step =
   | follow(u8)
   | follow_again(u8)
   | sweep(Zone)
+  | refused_set(Zone)
+  | edit_value(Zone, u8, u8)
+  | remove_value(Zone, u8)
 
-// Where an object is now, and the value that it was given.
-data Tracked { zone: Zone, handle: Key, value: Int? }
+// Where an object is now, the handles that it has had, and the last value that it was given. It's
+// excused from ending with that value if the caller removed one, or was told of a loss.
+data Tracked { zone: Zone, trail: List<Key>, value: Int?, is_excused: Bool = false }
 
-type Run { world: World, objects: List<Tracked> = [], late: List<Move> = [], done: List<Move> = [] }
+fn Tracked.handle(self) -> Key { @trail[@trail.size - 1] }
+
+// A move, and whether its table has had a sweep or a successful set since.
+type Made { move: Move, is_too_late: Bool = false }
+
+// `values` is a model of all three tables, in which no handle's value gives way to another's.
+type Run {
+  world: World,
+  objects: List<Tracked> = [],
+  values: Map<Key, Int> = Map(),
+  late: List<Made> = [],
+  done: List<Made> = [],
+}
 
 fn Move.brings(self, handle: Key) -> Bool {
   var is_brought = false
@@ -107,46 +123,106 @@ fn Move.brings(self, handle: Key) -> Bool {
 // Whether a late move took an object whose value has an earlier move to follow first.
 fn Run.is_blocked(self, index: Size) -> Bool {
   var is_blocked = false
-  @late[index].moved.each((old_handle, _) => {
-    is_blocked = is_blocked or @late[..index].any(earlier => earlier.brings(old_handle))
+  @late[index].move.moved.each((old_handle, _) => {
+    is_blocked = is_blocked or @late[..index].any(earlier => earlier.move.brings(old_handle))
   })
 
   is_blocked
 }
 
-fn Run.follow(edit self, index: Size) {
-  move = @late.remove(index)
-  @world.follow(move)
-  @done.push(move)
+// Returns false if the table refused.
+fn Run.try_to_follow(edit self, made: Made) -> Bool {
+  var is_refused = false
+  @world.follow(made.move) catch _ { is_refused = true }
+  expect is_refused == made.is_too_late
+  not is_refused
 }
 
-// This skips a `set` or a `sweep` on a table that has a move to follow, as the README says to.
+fn Run.follow(edit self, index: Size) {
+  made = @late.remove(index)
+  moved = made.move.moved
+  if @try_to_follow(made) {
+    moved.each((old_handle, new_handle) => {
+      if @values.swap_remove(old_handle) is some(value) { @values[new_handle] = value }
+    })
+  } else {
+    for edit object in @objects {
+      if object.trail.any(handle => moved.get(handle) is not none) { object.is_excused = true }
+    }
+  }
+
+  @done.push(made)
+}
+
+fn Run.note_set_or_sweep(edit self, zone: Zone) {
+  for edit made in @late {
+    made.is_too_late = made.is_too_late or made.move.from == zone
+  }
+
+  for edit made in @done {
+    made.is_too_late = made.is_too_late or made.move.from == zone
+  }
+}
+
+fn Run.note_value(edit self, handle: Key, value: Int) {
+  @values[handle] = value
+  for edit object in @objects {
+    if object.handle() == handle { object.value = value }
+  }
+}
+
 fn Run.apply(edit self, step: Step) {
   match step {
-    :spawn(zone, wanted) => {
-      value = if @late.any(move => move.from == zone) { none } else { wanted.map(n => Int(n)) }
-      @objects.push(Tracked { zone, handle: @world.spawn(zone, value), value })
+    :spawn(zone, value) => {
+      handle = @world.spawn(zone, value.map(n => Int(n)))
+      @objects.push(Tracked { zone, trail: [handle], value: none })
+      if value is some(given) {
+        @note_value(handle, given)
+        @note_set_or_sweep(zone)
+      }
     }
     :remove(zone, pick) => for handle in @picked(zone, [pick]) {
       _ = @world.stores[zone].remove(handle)
-      @objects.retain(object => object.handle != handle)
+      @objects.retain(object => object.handle() != handle)
     }
     :move(from, is_forward, picks) => {
       move = @world.move(from, (from + if is_forward { 1 } else { 2 }) % 3, @picked(from, picks))
       for edit object in @objects {
-        if move.moved.get(object.handle) is some(handle) {
-          object = Tracked { ..object, zone: move.to, handle }
+        if move.moved.get(object.handle()) is some(handle) {
+          object.zone = move.to
+          object.trail.push(handle)
         }
       }
 
-      @late.push(move)
+      @late.push(Made { move })
     }
     :follow(pick) => if not @late.is_empty() and not @is_blocked(Int(pick) % @late.size) {
       @follow(Int(pick) % @late.size)
     }
-    :follow_again(pick) => if not @done.is_empty() { @world.follow(@done[Int(pick) % @done.size]) }
-    :sweep(zone) => if not @late.any(move => move.from == zone) {
+    :follow_again(pick) => if not @done.is_empty() {
+      _ = @try_to_follow(@done[Int(pick) % @done.size])
+    }
+    :sweep(zone) => {
       @world.tables[zone].sweep(@world.stores[zone])
+      @note_set_or_sweep(zone)
+    }
+    :refused_set(zone) => {
+      nothing = Key.from_word(u64.max_value())
+      expect @world.tables[zone].set(@world.stores[zone], nothing, 0) fails NoSuchObject {}
+    }
+    :edit_value(zone, pick, new_value) => for handle in @picked(zone, [pick]) {
+      if edit @world.tables[zone].get(@world.stores[zone], handle) is some(value) {
+        value = new_value
+      }
+
+      if @values.has(handle) { @note_value(handle, new_value) }
+    }
+    :remove_value(zone, pick) => for handle in @picked(zone, [pick]) {
+      removed = @world.tables[zone].remove(@world.stores[zone], handle)
+      expect removed == @values.swap_remove(handle)
+      for edit object in @objects {
+        if removed is not none and object.handle() == handle { object.is_excused = true }
+      }
     }
   }
 }
@@ -158,20 +234,31 @@ fn Run.picked(self, zone: Zone, picks: [u8]) -> List<Key> {
 
 fn Run.expect_values(self) {
   for object in @objects {
-    is_on_its_way = @late.any(move => move.brings(object.handle))
-    expect @world.value(object.zone, object.handle)
-      == if is_on_its_way { none } else { object.value }
+    expect @world.value(object.zone, object.handle()) == @values.get(object.handle())
   }
 }
 
-test "each object ends with its own value, however late the tables follow" (steps: List<Step>) {
+// A careful caller makes no `set` or `sweep` on a table that has a move to follow. Without that,
+// few long chains of moves would be followed to their end.
+fn Run.is_careful(self, step: Step) -> Bool {
+  match step {
+    :spawn(zone, some(_)) | :sweep(zone) => not @late.any(made => made.move.from == zone)
+    else => true
+  }
+}
+
+test "each object ends with its own value, unless a table refuses" (steps: List<Step>) {
+  is_careful = each(true, false)
   var run = Run { world: World() }
   for n in 0..6 { run.apply(:spawn(n % 3, u8(n))) }
   for step in steps {
-    run.apply(step)
+    if not is_careful or run.is_careful(step) { run.apply(step) }
     run.expect_values()
   }
 
   while not run.late.is_empty() { run.follow(0) }
   run.expect_values()
+  for object in run.objects {
+    expect object.is_excused or run.world.value(object.zone, object.handle()) == object.value
+  }
 }
