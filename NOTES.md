@@ -3,7 +3,6 @@
 ## Open questions about the spec
 - **Where does a store's identity come from?** The spec doesn't say. Here a `Registry` holds the field widths and gives each of its stores the next identity, so that a caller can't give two stores the same one by mistake. Two registries know nothing of each other, so all the stores for one type of object should come from one registry. Nothing catches a program that uses two: their stores and side tables answer to each other's handles. Catching it would take an identity from outside, such as a random one.
 - **Does "never finds anything again" cover side tables?** We take it that it does. So a side table's lookup takes the store too, and finds nothing once the object is gone.
-- **Should a `set` or a `sweep` spare the values that have yet to follow a move?** Today a `sweep` drops them without warning. A `set` drops the one in its own slot, and all those whose slots incoming values have taken. Keeping them would make a table that never follows moves grow without end. The other choice is to panic when a move is followed that late.
 - **Should following one object's two moves in the wrong order be caught?** Today its value is lost without warning, since the middle table can't tell a value that has yet to come from no value at all. It could if it were told of every move into its store, but then no table could skip one.
 - **Should a refused insert give its object back?** Today it's dropped, so a caller with the only copy has to ask `is_full` first. `Full` could carry it, but would then be generic.
 
@@ -16,7 +15,8 @@
 6. Iteration visits every live object exactly once, and nothing else.
 7. A move loses nothing and duplicates nothing: each object ends up in just one store, under the handle that the table of replacements gives. A refused move changes nothing.
 8. A side value belongs to one object. A new object starts with none, whatever its slot held before.
-9. A moved object keeps its side value, if each table follows a move before its own next `set` or `sweep`, and the object's moves are followed in order.
+9. If an object's moves are followed in order and no table refuses, the object ends with its side value. Nothing is lost without the caller being told.
+10. A table refuses to follow a move exactly when it has had a `sweep` or a successful `set` since the store made that move. A refusal changes nothing, in that table or in the target.
 
 ## Other rules
 - The slot is the word's lowest field and the owner its highest. The word 0 is a real handle, the first of a registry's first store, so "no handle" is `none`.
@@ -28,4 +28,5 @@
 - A move between stores of different registries is refused if any handle could belong to both.
 - A side table refuses to set a value for a handle that finds nothing.
 - A side table's `move_to` replaces a value that the target has set for a moved object since the move, if it has one to bring. It drops the value of an object that has been removed since, though not while the target has a move of its own to follow.
-- Following the same move again changes nothing, unless more values have come for it since.
+- Following the same move again changes nothing.
+- A side table's `move_to` with the wrong store or the wrong replacements panics, even if it's also too late.

@@ -40,10 +40,12 @@ demo/main.stet is a longer example, in which references and a side table follow 
 | `Replacements` | `get(old)`, `updated(handle)`, `each(visit)`, `size()` | Give a moved object's new handle. `updated` leaves other handles as they are. |
 | `SideTable` | `set`, `get`, `remove`, `each` | Attach a value to an object. Each takes the table's store first, and panics if given another. |
 | | `sweep(store)` | Frees the values of removed objects. |
-| | `move_to(edit table, target_store, moved)` | Takes the values along after a move. Call it before this table's next `set` or `sweep`, which may drop them without warning. |
+| | `move_to(edit table, target_store, moved)` | Takes the values along after a move. It fails with `FollowedTooLate`, and changes neither table, if this table has had a `sweep` or a successful `set` since the move. |
 | `Handle` | `word`, `Handle.from_word(word)` | Convert to and from a u64. Any word is safe to look up. |
 
 **Make all the stores for one type of object from one registry.** Two registries give out the same identities, so their stores would answer to each other's handles. Stores and registries can't be copied, for the same reason.
+
+**Follow a move before the table's next `set` or `sweep`.** Either may drop the moved objects' values, so after one the table refuses every move made so far. It does so even if no value would have been lost, the move took nothing or it has followed that move before, so that the mistake shows on the first run. No other call counts, and nothing that's done to the target's table. A table may skip a move and follow later ones, and one that was made after a move may follow it until its own first `set` or `sweep`.
 
 **Side tables can follow several moves later on,** in any order, except that an object that has moved twice needs its first move followed first. Otherwise its value is lost without warning. While a table has a move to follow, it keeps the values that incoming ones would overwrite, until its next `set` or `sweep`. So if a table takes in values but skips a move out of its store, even one from before the table was made, `sweep` it now and then.
 
@@ -90,7 +92,9 @@ A side table keeps rows side by side for as far as about one slot in eight has h
 - `set` fails exactly when the handle finds nothing, and then changes nothing. Otherwise it stores its value. `remove` returns the value and drops it. Neither changes what any other handle finds.
 - A new object has no value, whatever the earlier objects in its slot had.
 - `each` visits exactly the values that `get` finds, once each. `sweep` drops the values of all removed objects, and changes nothing that `get` finds.
+- `move_to` fails exactly when the table has had a `sweep` or a successful `set` since the move, and then changes neither table.
 - `move_to`, called straight after the move, leaves each moved object with the value that it had, or with none if it had none. Whenever it's called, it changes no other object's value.
+- Whatever is done to the two stores and their tables before a move is followed, an object that's still in the target's store gets its value, or else the table refuses.
 - A value that's waiting to follow a move isn't lost when the table takes in other values, or follows other moves. It reaches an object that has moved on to a third store.
 
 A store's `has`, `insert`, `remove` and `clear` never panic, and nor do a side table's `get`, `set`, `remove` and `sweep` when they're given its own store.
@@ -108,7 +112,7 @@ proved.stet has the laws that span several calls, with those about walks in proo
 - Which slot an insert uses, where an object goes in the order of iteration, and the order of a move, of its replacements and of a side table's `each`.
 - Which `MoveError` a refused move gives.
 - That a side table that has only had a few values stays small, that a full one ends up dense, and that one that has caught up with its store's moves keeps nothing more for them.
-- That after any other mix of moves that are followed late, such as there and back, each object has its own value, or none if it had none (tests/late_values.tests).
+- That after any other mix of moves that are followed late, such as there and back, each object has its own value, or none if it had none, unless a table refused (tests/late_values.tests).
 
 tests/model.tests compares all of the stores' and tables' answers with a plain model's, on layouts small enough to run out. tests/same_answers.tests compares larger ones with the package as it was before it was tuned, down to the order of each walk. test/large_store.sh checks a store of a million objects, and test/world.sh checks the game's world.
 

@@ -10,14 +10,21 @@ import ./layout { Handle }
 internal type Backlog<T, V: Owned> {
   internal readonly values: Map<Handle<T>, V>,
   internal readonly heard: Size,  // How many moves the store is known to have made.
+  internal readonly given_up: Size,  // How many it had made at the table's last `set` or `sweep`.
   next: Size,  // The first move that the table has neither followed nor given up on.
   followed_early: Set<Size>,
 }
-  claim not @followed_early.has(@next)
+  claim @given_up <= @next and not @followed_early.has(@next)
 
 // Makes a backlog that has given up on this many moves.
 internal fn Backlog.new(move_count: Size) -> Backlog<T, V> {
-  Backlog { values: Map(), heard: move_count, next: move_count, followed_early: Set() }
+  Backlog {
+    values: Map(),
+    heard: move_count,
+    given_up: move_count,
+    next: move_count,
+    followed_early: Set(),
+  }
 }
 
 // Whether the table may still follow this move, even if the store has yet to make it.
@@ -33,12 +40,15 @@ internal inline fn Backlog.is_behind(self, move_count: Size) -> Bool { @next < m
 
 // Whether it has heard of no more than this many moves, and awaits all those to come.
 internal spec fn Backlog.is_within(self, move_count: Size) -> Bool {
-  @heard <= move_count and every move: Size { move < move_count or @awaits(move) }
+  @heard <= move_count
+    and @given_up <= move_count
+    and every move: Size { move < move_count or @awaits(move) }
 }
 
 // Whether it differs from an earlier state in its values at most.
 internal spec fn Backlog.has_moves_of(self, earlier: Backlog<T, V>) -> Bool {
   @heard == earlier.heard
+    and @given_up == earlier.given_up
     and @next == earlier.next
     and identical(@followed_early, earlier.followed_early)
 }
@@ -54,7 +64,7 @@ internal inline fn Backlog.remove(edit self, handle: Handle<T>, move: Size) -> V
 }
 
 internal fn Backlog.mark_followed(edit self, move: Size) {
-  claim @heard == old @heard
+  claim @heard == old @heard and @given_up == old @given_up
   claim every other: Size {
     @awaits(other) == (other != move and (old self).awaits(other))
   }

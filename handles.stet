@@ -24,3 +24,4 @@ pub type MoveError = store.MoveError
 
 pub type SideTable<T: Owned, V: Owned> = side_table.SideTable<T, V>
 pub type NoSuchObject = side_table.NoSuchObject
+pub type FollowedTooLate = side_table.FollowedTooLate

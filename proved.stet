@@ -4,7 +4,9 @@ part proofs/walks, proofs/side_values
 
 import ./layout { Handle, Layout, span_follows_layout, successor_is_next_generation }
 import ./replacements { Replacements }
-import ./side_table { SideTable, lookups_follow_rows, values_are_listed }
+import ./side_table {
+  FollowedTooLate, SideTable, edit_through_get, lookups_follow_rows, values_are_listed,
+}
 import ./store { Registry, Store }
 
 pub type Change =

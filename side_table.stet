@@ -16,6 +16,7 @@ pub type SideTable<T: Owned, V: Owned> {
   internal readonly backlog: Backlog<T, V>,
 }
   claim every method except [get] { @rows.span == old @rows.span }
+  claim every method except [get, set, sweep] { @backlog.given_up == old @backlog.given_up }
 
 pub data NoSuchObject {}
 
@@ -23,8 +24,17 @@ NoSuchObject is Shown {
   fn text(self) -> Text { "the handle doesn't refer to an object in this store" }
 }
 
+pub data FollowedTooLate {}
+
+FollowedTooLate is Shown {
+  fn text(self) -> Text {
+    "the side table has had a set or a sweep since the move, so its values may be lost"
+  }
+}
+
 pub fn SideTable.new(store: Store<T>) -> SideTable<T, V> {
   claim result.is_for(store) and every handle: Handle<T> { result.kept_for(handle) is none }
+  claim result.backlog.given_up == 0
 
   SideTable { rows: Rows(store.span()), backlog: Backlog(0) }
 }
@@ -51,6 +61,7 @@ pub fn SideTable.set(edit self, store: Store<T>, handle: Handle<T>, take value: 
   claim if fails { identical(self, old self) }
   claim if (old self).is_in_step_with(store) { @is_in_step_with(store) }
   claim if succeeds { identical(@get(store, handle), some(old value)) }
+  claim if succeeds { @backlog.given_up == store.move_count }
   claim every other: Handle<T> {
     other == handle or identical(@get(store, other), (old self).get(store, other))
   }
@@ -60,8 +71,8 @@ pub fn SideTable.set(edit self, store: Store<T>, handle: Handle<T>, take value: 
   proof lookups_follow_rows(self, store)
   @attach(store, handle, value)
 
-  // Moves have to be followed before a `set`, so nothing more is kept for one that was skipped.
-  if @backlog.is_behind(store.move_count) { @backlog = Backlog(store.move_count) }
+  // The moves so far can no longer be followed, so nothing more is kept for one that was skipped.
+  if @backlog.given_up != store.move_count { @backlog = Backlog(store.move_count) }
   proof lookups_follow_rows(self, store)
 }
 
@@ -136,6 +147,7 @@ pub fn SideTable.sweep(edit self, store: Store<T>) {
   }
 
   claim every handle: Handle<T> { store.has(handle) or @held_for(handle) is none }
+  claim @backlog.given_up == store.move_count
   claim if (old self).is_in_step_with(store) { @is_in_step_with(store) }
 
   proof lookups_follow_rows(self, store)
@@ -145,26 +157,32 @@ pub fn SideTable.sweep(edit self, store: Store<T>) {
 }
 
 // Lets the values follow their objects after a move, into `target`, which is a table for
-// `target_store`. Call it before the next `set` or `sweep` on this table, since to those the moved
-// objects look removed. Other moves may come between, and may be followed in any order, except
-// that one object's moves have to be followed in the order they were made.
+// `target_store`. Other moves may come between, and may be followed in any order, except that one
+// object's moves have to be followed in the order they were made.
+//
+// To `set` and `sweep`, moved objects look removed. So if this table has had a sweep or a
+// successful set since the move, this fails and changes neither table, even if no value was lost.
 pub fn SideTable.move_to(
   edit self,
   edit target: SideTable<T, V>,
   target_store: Store<T>,
   moved: Replacements<T>,
-) {
+) fails FollowedTooLate {
   require target.is_for(target_store)
   require moved.source == @rows.span and moved.target == target.rows.span
-  claim target.is_for(target_store)
+  claim fails == (moved.number < old @backlog.given_up)
+  claim if fails { identical(self, old self) and identical(target, old target) }
+  claim target.is_for(target_store) and target.backlog.given_up == old target.backlog.given_up
   claim if (old target).is_in_step_with(target_store) { target.is_in_step_with(target_store) }
 
   // This table gives up the moved objects' values, and no others.
-  claim every handle: Handle<T> {
-    identical(
-      @kept_for(handle),
-      if moved.get(handle) is none { (old self).kept_for(handle) } else { none },
-    )
+  claim if succeeds {
+    every handle: Handle<T> {
+      identical(
+        @kept_for(handle),
+        if moved.get(handle) is none { (old self).kept_for(handle) } else { none },
+      )
+    }
   }
 
   // It goes on waiting for its store's other moves, with their values.
@@ -184,7 +202,7 @@ pub fn SideTable.move_to(
   // Each object that's still in the target's store gets its value, and the others there keep
   // theirs.
   claim every old_handle, new_handle in moved.new_handles {
-    if target_store.has(new_handle) {
+    if succeeds and target_store.has(new_handle) {
       identical(
         target.get(target_store, new_handle),
         (old self).waiting_for(old_handle, moved.number)
@@ -200,12 +218,12 @@ pub fn SideTable.move_to(
 
   // An object that has left that store may have moved on. So while the target has a move to follow,
   // it holds such an object's value, whether that has just been brought or was there before.
-  claim target.backlog.heard == target_store.move_count
+  claim if succeeds { target.backlog.heard == target_store.move_count }
   claim every move: Size {
     target.backlog.awaits(move) == (old target).backlog.awaits(move)
   }
 
-  claim if target.is_behind(target_store) {
+  claim if succeeds and target.is_behind(target_store) {
     every old_handle, new_handle in moved.new_handles {
       identical(
         target.held_for(new_handle),
@@ -220,6 +238,7 @@ pub fn SideTable.move_to(
     }
   }
 
+  if moved.number < @backlog.given_up { fail FollowedTooLate {} }
   proof lookups_follow_rows(target, target_store)
   target.backlog.hear_of(target_store.move_count)
   spec told = target.backlog

@@ -100,6 +100,7 @@ test "values can only follow a move between their own tables' stores" {
 
   // The move is from store 0 to store 1, so each of these has something wrong.
   (source_of, target_of, given) = each((2, 1, 1), (0, 2, 2), (0, 1, 2))
+  is_too_late = each(false, true)
   expect tasks.isolated(() => {
     var registry = Registry()
     var nursery = registry.new_store<Text>(), park = registry.new_store<Text>()
@@ -107,7 +108,8 @@ test "values can only follow a move between their own tables' stores" {
     stores = [nursery, park, registry.new_store<Text>()]
     var source = SideTable<Text, Int>.new(stores[source_of])
     var target = SideTable<Text, Int>.new(stores[target_of])
-    source.move_to(edit target, stores[given], moved)
+    if is_too_late { source.sweep(stores[source_of]) }
+    source.move_to(edit target, stores[given], moved) catch FollowedTooLate {} {}
   }) fails tasks.StopReport { reason: :panic, .. }
 }
 

@@ -15,6 +15,32 @@ internal proof fn lookups_follow_rows<T: Owned, V: Owned>(table: SideTable<T, V>
   }
 }
 
+// An edit in place changes no other handle's value.
+internal fn edit_through_get(
+  edit table: SideTable<Text, Int>,
+  store: Store<Text>,
+  handle: Handle<Text>,
+  new_value: Int,
+) {
+  require table.is_for(store)
+  claim table.is_for(store) and identical(table.backlog, old table.backlog)
+  claim every other: Handle<Text> {
+    (other == handle and store.has(handle)) or table.kept_for(other) == (old table).kept_for(other)
+  }
+
+  if edit table.get(store, handle) is some(value) { value = new_value }
+  prove every slot: u64 {
+    slot == table.rows.span.slot(handle.word)
+      or identical(table.rows.at(slot), (old table).rows.at(slot))
+  }
+
+  prove every slot: u64 {
+    table.rows.at(slot)?.handle == (old table).rows.at(slot)?.handle
+  }
+
+  proof lookups_follow_rows(old table, store)
+}
+
 // `listed` has each value that `get` finds, once, and nothing else.
 internal proof fn values_are_listed<T: Owned, V: Owned>(table: SideTable<T, V>, store: Store<T>) {
   require table.is_for(store)

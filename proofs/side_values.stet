@@ -17,7 +17,7 @@ pub fn Tagged.change_store(edit self, change: Change) { _ = apply(edit @store, c
 pub fn Tagged.set(edit self, handle: Handle<Text>, tag: Int) { @tags.set(@store, handle, tag) }
 
 pub fn Tagged.edit_in_place(edit self, handle: Handle<Text>, new_tag: Int) {
-  if edit @tags.get(@store, handle) is some(tag) { tag = new_tag }
+  edit_through_get(edit @tags, @store, handle, new_tag)
 }
 
 pub fn Tagged.remove(edit self, handle: Handle<Text>) { _ = @tags.remove(@store, handle) }
@@ -53,6 +53,7 @@ pub fn values_follow_their_objects(
   edit target: Tagged,
   handles: [Handle<Text>],
 ) -> Replacements<Text> {
+  claim never fails FollowedTooLate
   claim if succeeds {
     every old_handle, new_handle in result.new_handles {
       target.tags.get(target.store, new_handle)
@@ -77,6 +78,7 @@ pub fn value_outlasts_later_arrivals(
 ) -> Handle<Text>? {
   spec value = (old source).tags.get((old source).store, watched)
 
+  claim never fails FollowedTooLate
   claim if succeeds and result is some(handle) and target.store.has(handle) and value is not none {
     target.tags.get(target.store, handle) == value
   }
@@ -116,6 +118,7 @@ pub fn value_catches_up(
 ) -> Handle<Text>? {
   spec value = (old source).tags.get((old source).store, watched)
 
+  claim never fails FollowedTooLate
   claim if succeeds and result is some(handle) and value is not none {
     target.tags.get(target.store, handle) == value
   }
@@ -147,6 +150,8 @@ pub type Call =
 
 // Returns true after a sweep or a successful set.
 fn Tagged.call(edit self, edit other: Tagged, call: Call) -> Bool {
+  claim @owes_all_of(old self) and other.owes_all_of(old other)
+
   match call {
     :change_store(change) => @change_store(change)
     :set(handle, tag) => {
@@ -168,6 +173,25 @@ fn Tagged.call(edit self, edit other: Tagged, call: Call) -> Bool {
   false
 }
 
+// Whether the handle's object has left, and following the move would either hand over this value or
+// be refused.
+spec fn Tagged.owes(self, handle: Handle<Text>, move: Size, value: Int) -> Bool {
+  @store.is_spent(handle)
+    and move < @store.move_count
+    and (move < @tags.backlog.given_up
+      or (@tags.backlog.awaits(move) and @tags.waiting_for(handle, move) == value))
+}
+
+spec fn Tagged.owes_all_of(self, earlier: Tagged) -> Bool {
+  every handle: Handle<Text> {
+    every move: Size {
+      every value: Int {
+        if earlier.owes(handle, move, value) { @owes(handle, move, value) }
+      }
+    }
+  }
+}
+
 // A table refuses to follow a move just if it has had a sweep or a successful set since.
 pub fn only_a_late_table_refuses(
   edit source: Tagged,
@@ -185,6 +209,9 @@ pub fn only_a_late_table_refuses(
 
   var is_too_late = false
   for (is_for_source, call) in calls {
+    invariant moved.number < source.store.move_count
+    invariant is_too_late == (moved.number < source.tags.backlog.given_up)
+
     if not is_for_source {
       _ = target.call(edit source, call) catch _ { return false }
     } else if (source.call(edit target, call) catch _ { return false }) {
@@ -210,8 +237,13 @@ pub fn value_arrives_unless_refused(
     target.tags.get(target.store, handle) == value
   }
 
+  proof lookups_follow_rows(source.tags, source.store)
   moved = source.store.move_to(edit target.store, handles)
   for (is_for_source, call) in calls {
+    invariant if moved.get(watched) is not none and value is some(owed) {
+      source.owes(watched, moved.number, owed)
+    }
+
     _ = if is_for_source { source.call(edit target, call) } else { target.call(edit source, call) }
   }
 

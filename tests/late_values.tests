@@ -1,6 +1,6 @@
 // Several moves are made before their side values follow, as when a frame moves all of its objects
 // and then lets each system bring its own table along.
-import handles { Handle, NoSuchObject, Registry, Replacements, SideTable, Store }
+import handles { FollowedTooLate, Handle, NoSuchObject, Registry, Replacements, SideTable, Store }
 
 type Key = Handle<Int>
 type Zone = Int where 0 <= it < 3
@@ -17,7 +17,7 @@ fn World.new() -> World {
 
 fn World.spawn(edit self, zone: Zone, value: Int?) -> Key {
   handle = @stores[zone].insert(0)
-  if value is some(given) { @tables[zone].set(@stores[zone], handle, given) }
+  if value is some(given) { @set(zone, handle, given) }
   handle
 }
 
@@ -34,6 +34,16 @@ fn World.follow(edit self, move: Move) {
     source.move_to(edit target, @stores[move.to], move.moved)
   })
 }
+
+fn World.set(edit self, zone: Zone, handle: Key, value: Int) {
+  @tables[zone].set(@stores[zone], handle, value)
+}
+
+fn World.unset(edit self, zone: Zone, handle: Key) -> Int? {
+  @tables[zone].remove(@stores[zone], handle)
+}
+
+fn World.sweep(edit self, zone: Zone) { @tables[zone].sweep(@stores[zone]) }
 
 fn World.value(self, zone: Zone, handle: Key) -> Int? { @tables[zone].get(@stores[zone], handle) }
 
@@ -72,17 +82,96 @@ test "a value that's brought replaces one that was set, even if its object has m
   expect world.value(2, second.moved.updated(first.moved.updated(ash))) == 12
 }
 
-test "a value isn't lost without a word when a set or a sweep comes before its move is followed" {
+test "a table refuses to follow a move after a set has dropped its value" {
   var world = World()
   ash = world.spawn(0, 12)
   move = world.move(0, 1, [ash])
-  match each("set", "sweep") {
-    "set" => _ = world.spawn(0, 5)  // This object gets the ash's slot.
-    else => world.tables[0].sweep(world.stores[0])
+  elm = world.spawn(0, 5)  // The elm gets the ash's slot.
+  expect world.follow(move) fails FollowedTooLate {}
+  expect world.value(1, move.moved.updated(ash)) is none and world.value(0, elm) == 5
+}
+
+test "a sweep is too late after a move, and harmless before it" {
+  var world = World()
+  ash = world.spawn(0, 12)
+  if each(true, false) {
+    move = world.move(0, 1, [ash])
+    world.sweep(0)
+    expect world.follow(move) fails FollowedTooLate {}
+  } else {
+    world.sweep(0)
+    move = world.move(0, 1, [ash])
+    world.follow(move)
+    expect world.value(1, move.moved.updated(ash)) == 12
+  }
+}
+
+test "a set in any slot is too late for a move, and a later move can still be followed" {
+  var world = World()
+  ash = world.spawn(0, 12)
+  elm = world.spawn(0, none)
+  first = world.move(0, 1, [ash])
+  world.set(0, elm, 5)
+  expect world.follow(first) fails FollowedTooLate {}
+
+  second = world.move(0, 1, [elm])
+  world.follow(second)
+  expect world.value(1, second.moved.updated(elm)) == 5
+  expect world.value(1, first.moved.updated(ash)) is none
+}
+
+test "a refused set, a removal and a sweep of the target don't make a table late" {
+  var world = World()
+  ash = world.spawn(0, 12)
+  elm = world.spawn(0, 5)
+  move = world.move(0, 1, [ash])
+  expect world.set(0, ash, 7) fails NoSuchObject {}
+  expect world.unset(0, elm) == 5
+  world.sweep(1)
+  world.follow(move)
+  expect world.value(1, move.moved.updated(ash)) == 12
+}
+
+test "a move can be followed again, until a set or a sweep" {
+  var world = World()
+  ash = world.spawn(0, 12)
+  move = world.move(0, 1, [ash])
+  for _ in 0..2 {
+    world.follow(move)
+    expect world.value(1, move.moved.updated(ash)) == 12
   }
 
-  world.follow(move) catch _ { return }
+  if each(true, false) { world.sweep(0) } else { _ = world.spawn(0, 5) }
+  expect world.follow(move) fails FollowedTooLate {}
   expect world.value(1, move.moved.updated(ash)) == 12
+}
+
+test "a table in the middle refuses if it was swept, before or after the value came to it" {
+  var world = World()
+  ash = world.spawn(0, 12)
+  first = world.move(0, 1, [ash])
+  second = world.move(1, 2, [first.moved.updated(ash)])
+  for is_sweep in each([false, true], [true, false]) {
+    if is_sweep { world.sweep(1) } else { world.follow(first) }
+  }
+
+  expect world.follow(second) fails FollowedTooLate {}
+  expect world.value(2, second.moved.updated(first.moved.updated(ash))) is none
+}
+
+test "a table that was made after a move may follow it, until its own first set or sweep" {
+  var world = World()
+  move = world.move(0, 1, [])
+  world.sweep(0)
+  world.tables[0] = SideTable<Int, Int>.new(world.stores[0])
+  world.follow(move)
+  if each(true, false) { world.sweep(0) } else { _ = world.spawn(0, 5) }
+  expect world.follow(move) fails FollowedTooLate {}
+}
+
+test "a refusal can be printed" {
+  expect "{FollowedTooLate {}}"
+    == "the side table has had a set or a sweep since the move, so its values may be lost"
 }
 
 type Step =
@@ -133,7 +222,7 @@ fn Run.is_blocked(self, index: Size) -> Bool {
 // Returns false if the table refused.
 fn Run.try_to_follow(edit self, made: Made) -> Bool {
   var is_refused = false
-  @world.follow(made.move) catch _ { is_refused = true }
+  @world.follow(made.move) catch FollowedTooLate {} { is_refused = true }
   expect is_refused == made.is_too_late
   not is_refused
 }
@@ -203,12 +292,11 @@ fn Run.apply(edit self, step: Step) {
       _ = @try_to_follow(@done[Int(pick) % @done.size])
     }
     :sweep(zone) => {
-      @world.tables[zone].sweep(@world.stores[zone])
+      @world.sweep(zone)
       @note_set_or_sweep(zone)
     }
     :refused_set(zone) => {
-      nothing = Key.from_word(u64.max_value())
-      expect @world.tables[zone].set(@world.stores[zone], nothing, 0) fails NoSuchObject {}
+      expect @world.set(zone, Key.from_word(u64.max_value()), 0) fails NoSuchObject {}
     }
     :edit_value(zone, pick, new_value) => for handle in @picked(zone, [pick]) {
       if edit @world.tables[zone].get(@world.stores[zone], handle) is some(value) {
@@ -218,7 +306,7 @@ fn Run.apply(edit self, step: Step) {
       if @values.has(handle) { @note_value(handle, new_value) }
     }
     :remove_value(zone, pick) => for handle in @picked(zone, [pick]) {
-      removed = @world.tables[zone].remove(@world.stores[zone], handle)
+      removed = @world.unset(zone, handle)
       expect removed == @values.swap_remove(handle)
       for edit object in @objects {
         if removed is not none and object.handle() == handle { object.is_excused = true }

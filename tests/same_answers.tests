@@ -1,6 +1,6 @@
 // Gives the package and its plain version the same calls, and expects the very same answers, down
 // to which handle comes next and the order of each walk. These stores are larger than the model's.
-import handles { Layout, MoveError, Registry, Replacements, SideTable, Store }
+import handles { FollowedTooLate, Layout, MoveError, Registry, Replacements, SideTable, Store }
 import random
 import ./plain { Key, PlainStore, PlainTable }
 
@@ -42,13 +42,14 @@ fn Side.sweep(edit self) {
   @plain_table.sweep(@plain_store)
 }
 
-// `between` runs after the objects have moved, and before their values follow.
+// `between` runs after the objects have moved, and before their values follow. It returns true if
+// it set a value, which makes it too late for them to.
 fn Side.move_to(
   edit self,
   edit target: Side,
   leaving: [Key],
   probes: [Key],
-  between: fn(edit Side),
+  between: fn(edit Side) -> Bool,
 ) {
   var refusal: MoveError? = none, plain_refusal: MoveError? = none
   outcome: Replacements<Int>? = @store.move_to(edit target.store, leaving) catch error {
@@ -72,7 +73,11 @@ fn Side.move_to(
     expect moved.updated(handle) == (plain_moved.get(handle) else handle)
   }
 
-  between(edit self)
+  if between(edit self) {
+    expect @table.move_to(edit target.table, target.store, moved) fails FollowedTooLate {}
+    return
+  }
+
   @table.move_to(edit target.table, target.store, moved)
   @plain_table.move_to(@plain_store, edit target.plain_table, target.plain_store, plain_moved)
 }
@@ -107,10 +112,12 @@ fn Side.run_burst(edit self, edit other: Side, edit seen: List<Key>, edit rng: r
     4 => for handle in picks + strays { @set(handle, rng.below(1000)) }
     5 => for handle in picks + strays { @unset(handle) }
     6 => @sweep()
-    7 => @move_to(edit other, picks + picks.first_items(2), seen, (edit _) => {})
+    7 => @move_to(edit other, picks + picks.first_items(2), seen, (edit _) => false)
     else => {
       @move_to(edit other, picks + strays.first_items(rng.below(2)), seen, (edit side) => {
-        if side.insert(0) is some(handle) { side.set(handle, 1) }
+        handle = side.insert(0) else return false
+        side.set(handle, 1)
+        true
       })
     }
   }
@@ -167,7 +174,7 @@ test "values are kept apart when a slot's generation outgrows 16 bits" {
     east.expect_same_answers(seen)
   }
 
-  east.move_to(edit west, [latest], seen, (edit _) => {})
+  east.move_to(edit west, [latest], seen, (edit _) => false)
   east.expect_same_answers(seen)
   west.expect_same_answers(seen)
 }
