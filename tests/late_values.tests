@@ -71,15 +71,43 @@ test "objects that change places keep their values, whichever table goes first" 
   expect world.value(0, moves[1].moved.updated(elm)) == 30
 }
 
-test "a value that's brought replaces one that was set, even if its object has moved on" {
+test "a value that was set after a move stays, and the source gives up its own" {
+  var world = World()
+  ash = world.spawn(0, 12)
+  elm = world.spawn(0, 5)
+  move = world.move(0, 1, [ash, elm])
+  new_ash = move.moved.updated(ash)
+  world.set(1, new_ash, 99)
+  world.follow(move)
+  expect world.value(1, new_ash) == 99 and world.value(1, move.moved.updated(elm)) == 5
+
+  _ = world.unset(1, new_ash)
+  world.follow(move)
+  expect world.value(1, new_ash) is none
+}
+
+test "a value that was set after a move stays, even if its object has moved on" {
   var world = World()
   ash = world.spawn(0, 12)
   first = world.move(0, 1, [ash])
-  world.tables[1].set(world.stores[1], first.moved.updated(ash), 99)
+  world.set(1, first.moved.updated(ash), 99)
   second = world.move(1, 2, [first.moved.updated(ash)])
+
+  // The 99 may have had to give its row to another object's value.
+  if each(false, true) { world.follow(world.move(2, 1, [world.spawn(2, 30)])) }
   world.follow(first)
   world.follow(second)
-  expect world.value(2, second.moved.updated(first.moved.updated(ash))) == 12
+  expect world.value(2, second.moved.updated(first.moved.updated(ash))) == 99
+}
+
+test "a value arrives in place of one that was set and then removed" {
+  var world = World()
+  ash = world.spawn(0, 12)
+  move = world.move(0, 1, [ash])
+  world.set(1, move.moved.updated(ash), 99)
+  _ = world.unset(1, move.moved.updated(ash))
+  world.follow(move)
+  expect world.value(1, move.moved.updated(ash)) == 12
 }
 
 test "a table refuses to follow a move after a set has dropped its value" {
