@@ -199,14 +199,28 @@ pub fn SideTable.move_to(
     }
   }
 
-  // Each object that's still in the target's store gets its value, and the others there keep
-  // theirs.
+  // No value that the target has is replaced, even if it's waiting there to follow another move.
+  claim every handle: Handle<T> {
+    (old target).get(target_store, handle) is none
+      or identical(target.get(target_store, handle), (old target).get(target_store, handle))
+  }
+
+  claim if target.is_behind(target_store) {
+    every handle: Handle<T> {
+      target_store.has(handle)
+        or (old target).held_for(handle) is none
+        or identical(target.held_for(handle), (old target).held_for(handle))
+    }
+  }
+
+  // Each object that's still in the target's store gets its value if it has none there, and the
+  // others there keep theirs.
   claim every old_handle, new_handle in moved.new_handles {
     if succeeds and target_store.has(new_handle) {
       identical(
         target.get(target_store, new_handle),
-        (old self).waiting_for(old_handle, moved.number)
-          else (old target).get(target_store, new_handle),
+        (old target).get(target_store, new_handle)
+          else (old self).waiting_for(old_handle, moved.number),
       )
     }
   }
@@ -225,10 +239,11 @@ pub fn SideTable.move_to(
 
   claim if succeeds and target.is_behind(target_store) {
     every old_handle, new_handle in moved.new_handles {
-      identical(
-        target.held_for(new_handle),
-        (old self).waiting_for(old_handle, moved.number) else (old target).held_for(new_handle),
-      )
+      target_store.has(new_handle)
+        or identical(
+          target.held_for(new_handle),
+          (old target).held_for(new_handle) else (old self).waiting_for(old_handle, moved.number),
+        )
     }
   }
 

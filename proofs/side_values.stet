@@ -223,32 +223,54 @@ pub fn only_a_late_table_refuses(
   not is_too_late
 }
 
-// Unless its table refuses, a moved object gets its value, whatever was done before it followed.
+// Unless its table refuses, a moved object gets its value or keeps a newer one, whatever was done
+// before the table followed.
 pub fn value_arrives_unless_refused(
   edit source: Tagged,
   edit target: Tagged,
   handles: [Handle<Text>],
   calls: [(Bool, Call)],
   watched: Handle<Text>,
-) -> Handle<Text>? {
-  spec value = (old source).tags.get((old source).store, watched)
-
-  claim if succeeds and result is some(handle) and target.store.has(handle) and value is not none {
-    target.tags.get(target.store, handle) == value
-  }
+) -> Bool {
+  claim if succeeds { result }
 
   proof lookups_follow_rows(source.tags, source.store)
+  value: Int = source.tags.get(source.store, watched) else return true
   moved = source.store.move_to(edit target.store, handles)
+  handle = moved.get(watched) else return true
   for (is_for_source, call) in calls {
-    invariant if moved.get(watched) is not none and value is some(owed) {
-      source.owes(watched, moved.number, owed)
-    }
+    invariant source.owes(watched, moved.number, value)
 
     _ = if is_for_source { source.call(edit target, call) } else { target.call(edit source, call) }
   }
 
+  latest = target.tags.get(target.store, handle) else value
   source.move_tags(edit target, moved)
-  moved.get(watched)
+  not target.store.has(handle) or target.tags.get(target.store, handle) == latest
+}
+
+// A value that's set between an object's two moves is the one that it ends with.
+pub fn newer_value_moves_on(
+  edit source: Tagged,
+  edit middle: Tagged,
+  edit target: Tagged,
+  first_handles: [Handle<Text>],
+  second_handles: [Handle<Text>],
+  watched: Handle<Text>,
+  newer: Int,
+) -> Handle<Text>? {
+  claim never fails FollowedTooLate
+  claim if succeeds and result is some(handle) { target.tags.get(target.store, handle) == newer }
+
+  first = source.store.move_to(edit middle.store, first_handles)
+  between = try first.get(watched)
+  middle.set(between, newer)
+  proof lookups_follow_rows(middle.tags, middle.store)
+  second = middle.store.move_to(edit target.store, second_handles)
+  proof lookups_follow_rows(target.tags, target.store)
+  source.tags.move_to(edit middle.tags, middle.store, first)
+  middle.tags.move_to(edit target.tags, target.store, second)
+  second.get(between)
 }
 
 // Any word is safe to look up in a table, given the table's own store.

@@ -209,6 +209,7 @@ type Step =
   | follow(u8)
   | follow_again(u8)
   | sweep(Zone)
+  | set(Zone, u8, u8)
   | refused_set(Zone)
   | edit_value(Zone, u8, u8)
   | remove_value(Zone, u8)
@@ -260,7 +261,9 @@ fn Run.follow(edit self, index: Size) {
   moved = made.move.moved
   if @try_to_follow(made) {
     moved.each((old_handle, new_handle) => {
-      if @values.swap_remove(old_handle) is some(value) { @values[new_handle] = value }
+      if @values.swap_remove(old_handle) is some(value) and not @values.has(new_handle) {
+        @values[new_handle] = value
+      }
     })
   } else {
     for edit object in @objects {
@@ -323,6 +326,11 @@ fn Run.apply(edit self, step: Step) {
       @world.sweep(zone)
       @note_set_or_sweep(zone)
     }
+    :set(zone, pick, value) => for handle in @picked(zone, [pick]) {
+      @world.set(zone, handle, value)
+      @note_value(handle, value)
+      @note_set_or_sweep(zone)
+    }
     :refused_set(zone) => {
       expect @world.set(zone, Key.from_word(u64.max_value()), 0) fails NoSuchObject {}
     }
@@ -358,12 +366,13 @@ fn Run.expect_values(self) {
 // few long chains of moves would be followed to their end.
 fn Run.is_careful(self, step: Step) -> Bool {
   match step {
-    :spawn(zone, some(_)) | :sweep(zone) => not @late.any(made => made.move.from == zone)
+    :spawn(zone, some(_)) | :set(zone, _, _) | :sweep(zone) =>
+      not @late.any(made => made.move.from == zone)
     else => true
   }
 }
 
-test "each object ends with its own value, unless a table refuses" (steps: List<Step>) {
+test "each object ends with its latest value, unless a table refuses" (steps: List<Step>) {
   is_careful = each(true, false)
   var run = Run { world: World() }
   for n in 0..6 { run.apply(:spawn(n % 3, u8(n))) }
