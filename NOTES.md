@@ -17,6 +17,7 @@
 8. A side value belongs to one object. A new object starts with none, whatever its slot held before.
 9. If an object's moves are followed in order and no table refuses, the object ends with its side value. Nothing is lost without the caller being told.
 10. A table refuses to follow a move exactly when it has had a `sweep` or a successful `set` since the store made that move. A refusal changes nothing, in that table or in the target.
+11. Following a move never replaces a value that the target already has, even if its object has since moved on. The source gives up its own all the same.
 
 ## Other rules
 - The slot is the word's lowest field and the owner its highest. The word 0 is a real handle, the first of a registry's first store, so "no handle" is `none`.
@@ -27,6 +28,6 @@
 - A move takes objects in the order they're listed, and one that's listed twice moves once.
 - A move between stores of different registries is refused if any handle could belong to both.
 - A side table refuses to set a value for a handle that finds nothing.
-- A side table's `move_to` replaces a value that the target has set for a moved object since the move, if it has one to bring. It drops the value of an object that has been removed since, though not while the target has a move of its own to follow.
+- A side table's `move_to` drops the value of an object that has been removed since the move, though not while the target has a move of its own to follow.
 - Following the same move again changes nothing.
 - A side table's `move_to` with the wrong store or the wrong replacements panics, even if it's also too late.

@@ -47,6 +47,8 @@ demo/main.stet is a longer example, in which references and a side table follow 
 
 **Follow a move before the table's next `set` or `sweep`.** Either may drop the moved objects' values, so after one the table refuses every move made so far. It does so even if no value would have been lost, the move took nothing or it has followed that move before, so that the mistake shows on the first run. No other call counts, and nothing that's done to the target's table. A table may skip a move and follow later ones, and one that was made after a move may follow it until its own first `set` or `sweep`.
 
+**A newer value stays.** If the target's table already has a value for a moved object, following the move leaves it there, even if the object has since moved on, and drops the source's. Where the target has none, or had one that was removed, the source's arrives.
+
 **Side tables can follow several moves later on,** in any order, except that an object that has moved twice needs its first move followed first. Otherwise its value is lost without warning. While a table has a move to follow, it keeps the values that incoming ones would overwrite, until its next `set` or `sweep`. So if a table takes in values but skips a move out of its store, even one from before the table was made, `sweep` it now and then.
 
 **Choose the widths for the program's whole life.** A store holds 2^slot_bits objects at once, and accepts 2^(slot_bits + generation_bits) inserts in all. A registry makes 2^owner_bits stores, and never reuses an identity. Each slot that has been used costs 8 bytes for its handle and 4 for its link until the store is dropped, even once it's retired. Links are allocated for a power of two of slots, and all of a store's grow to 8 bytes once a slot and its generation need over 32 bits, which with the default widths is at generation 256.
@@ -94,7 +96,8 @@ A side table keeps rows side by side for as far as about one slot in eight has h
 - `each` visits exactly the values that `get` finds, once each. `sweep` drops the values of all removed objects, and changes nothing that `get` finds.
 - `move_to` fails exactly when the table has had a `sweep` or a successful `set` since the move, and then changes neither table.
 - `move_to`, called straight after the move, leaves each moved object with the value that it had, or with none if it had none. Whenever it's called, it changes no other object's value.
-- Whatever is done to the two stores and their tables before a move is followed, an object that's still in the target's store gets its value, or else the table refuses.
+- `move_to` never replaces a value that the target has, and the source gives up its own all the same. A value that's set between an object's two moves is the one that it ends with.
+- Whatever is done to the two stores and their tables before a move is followed, an object that's still in the target's store gets its value or keeps a newer one, or else the table refuses.
 - A value that's waiting to follow a move isn't lost when the table takes in other values, or follows other moves. It reaches an object that has moved on to a third store.
 
 A store's `has`, `insert`, `remove` and `clear` never panic, and nor do a side table's `get`, `set`, `remove` and `sweep` when they're given its own store.
@@ -112,7 +115,7 @@ proved.stet has the laws that span several calls, with those about walks in proo
 - Which slot an insert uses, where an object goes in the order of iteration, and the order of a move, of its replacements and of a side table's `each`.
 - Which `MoveError` a refused move gives.
 - That a side table that has only had a few values stays small, that a full one ends up dense, and that one that has caught up with its store's moves keeps nothing more for them.
-- That after any other mix of moves that are followed late, such as there and back, each object has its own value, or none if it had none, unless a table refused (tests/late_values.tests).
+- That after any other mix of moves that are followed late, such as there and back, each object has its latest value, or none if it had none, unless a table refused (tests/late_values.tests).
 
 tests/model.tests compares all of the stores' and tables' answers with a plain model's, on layouts small enough to run out. tests/same_answers.tests compares larger ones with the package as it was before it was tuned, down to the order of each walk. test/large_store.sh checks a store of a million objects, and test/world.sh checks the game's world.
 

@@ -158,7 +158,8 @@ pub fn SideTable.sweep(edit self, store: Store<T>) {
 
 // Lets the values follow their objects after a move, into `target`, which is a table for
 // `target_store`. Other moves may come between, and may be followed in any order, except that one
-// object's moves have to be followed in the order they were made.
+// object's moves have to be followed in the order they were made. A value that `target` already has
+// for a moved object is newer, so it stays, and this table's is dropped.
 //
 // To `set` and `sweep`, moved objects look removed. So if this table has had a sweep or a
 // successful set since the move, this fails and changes neither table, even if no value was lost.
@@ -174,6 +175,17 @@ pub fn SideTable.move_to(
   claim if fails { identical(self, old self) and identical(target, old target) }
   claim target.is_for(target_store) and target.backlog.given_up == old target.backlog.given_up
   claim if (old target).is_in_step_with(target_store) { target.is_in_step_with(target_store) }
+
+  // Only the moved objects, and those that had rows in the target, can join a backlog.
+  claim every handle: Handle<T> {
+    if @backlog.values.has(handle) { (old self).backlog.values.has(handle) }
+  }
+
+  claim every handle: Handle<T> {
+    if target.backlog.values.has(handle) {
+      moved.leads_to(handle) or (old target).held_for(handle) is not none
+    }
+  }
 
   // This table gives up the moved objects' values, and no others.
   claim if succeeds {
@@ -263,6 +275,11 @@ pub fn SideTable.move_to(
     invariant @rows.span == old @rows.span and target.rows.span == old target.rows.span
     invariant @backlog.has_moves_of(old @backlog) and target.backlog.has_moves_of(told)
     invariant if (old target).is_in_step_with(target_store) { target.is_in_step_with(target_store) }
+    invariant every handle: Handle<T> {
+      if @backlog.values.has(handle) { (old self).backlog.values.has(handle) }
+    }
+
+    invariant target.is_behind(target_store) or identical(target.backlog, told)
     invariant every at, entry in entries {
       if at < index { @kept_for(entry.key) is none } else { @is_same_for(old self, entry.key) }
     }
@@ -274,7 +291,7 @@ pub fn SideTable.move_to(
         identical(
           target.kept_for(entry.value),
           if at < index {
-            (old self).waiting_for(entry.key, moved.number) else (old target).kept_for(entry.value)
+            (old target).kept_for(entry.value) else (old self).waiting_for(entry.key, moved.number)
           } else {
             (old target).kept_for(entry.value)
           },
@@ -290,14 +307,16 @@ pub fn SideTable.move_to(
 
     invariant if target.is_behind(target_store) {
       every at, entry in entries {
-        identical(
-          target.held_for(entry.value),
-          if at < index {
-            (old self).waiting_for(entry.key, moved.number) else (old target).held_for(entry.value)
-          } else {
-            (old target).held_for(entry.value)
-          },
-        )
+        target_store.has(entry.value)
+          or identical(
+            target.held_for(entry.value),
+            if at < index {
+              (old target).held_for(entry.value)
+                else (old self).waiting_for(entry.key, moved.number)
+            } else {
+              (old target).held_for(entry.value)
+            },
+          )
       }
     }
 
@@ -331,14 +350,19 @@ inline fn SideTable.release(edit self, handle: Handle<T>, move: Size) -> V? {
   claim identical(result, (old self).waiting_for(handle, move)) and @kept_for(handle) is none
   claim every other: Handle<T> { other == handle or @is_same_for(old self, other) }
   claim @backlog.has_moves_of(old @backlog)
+  claim if @backlog.values.has(handle) { (old self).backlog.values.has(handle) }
 
   @detach(handle) else @backlog.remove(handle, move)
 }
 
-// Takes in the value of an object that was moved to `store`, and may have left it since.
+// Takes in the value of an object that was moved to `store`, and may have left it since. If the
+// table has a value for it already, that one stays.
 inline fn SideTable.receive(edit self, store: Store<T>, handle: Handle<T>, take value: V) {
   proved require @is_for(store) and @rows.span.has(handle.word)
-  claim if store.has(handle) { identical(@kept_for(handle), some(old value)) }
+  claim if store.has(handle) {
+    identical(@kept_for(handle), (old self).kept_for(handle) else some(old value))
+  }
+
   claim every other: Handle<T> {
     (other == handle and store.has(handle))
       or identical(@kept_for(other), (old self).kept_for(other))
@@ -347,20 +371,23 @@ inline fn SideTable.receive(edit self, store: Store<T>, handle: Handle<T>, take 
 
   claim if @is_behind(store) {
     every other: Handle<T> {
-      identical(
-        @held_for(other),
-        if other == handle { some(old value) } else { (old self).held_for(other) },
-      )
+      other == handle or identical(@held_for(other), (old self).held_for(other))
     }
   }
 
-  claim @backlog.has_moves_of(old @backlog)
+  claim if @is_behind(store) and not store.has(handle) {
+    identical(@held_for(handle), (old self).held_for(handle) else some(old value))
+  }
 
+  claim @backlog.has_moves_of(old @backlog)
+  claim @is_behind(store) or identical(@backlog, old @backlog)
+
+  proof get_finds_value(@rows, handle)
+  if @rows.get(handle) is not none { return }
   if store.has(handle) {
     if @is_behind(store) { @set_aside_stale_row(store, handle) }
     @attach(store, handle, value)
-  } else if @is_behind(store) {
-    _ = @detach(handle)  // As for a live object, this replaces a value that was set since the move.
+  } else if @is_behind(store) and not @backlog.values.has(handle) {
     @backlog.put(handle, value)
   }
 }

@@ -6,6 +6,10 @@ part of proved
 // the claim holds whatever a program does with them, and in whichever order.
 pub type Tagged { store: Store<Text>, tags: SideTable<Text, Int> }
   claim @tags.is_in_step_with(@store)
+  // So an object that arrives can't seem to have a newer value already.
+  claim every handle: Handle<Text> {
+    if @tags.backlog.values.has(handle) { @store.has_issued(handle) }
+  }
 
 pub fn Tagged.new(take store: Store<Text>) -> Tagged {
   tags = SideTable<Text, Int>.new(store)
@@ -24,8 +28,21 @@ pub fn Tagged.remove(edit self, handle: Handle<Text>) { _ = @tags.remove(@store,
 
 pub fn Tagged.sweep(edit self) { @tags.sweep(@store) }
 
-pub fn Tagged.move_objects(edit self, edit target: Tagged, handles: [Handle<Text>]) {
-  _ = @store.move_to(edit target.store, handles)
+pub fn Tagged.move_objects(
+  edit self,
+  edit target: Tagged,
+  handles: [Handle<Text>],
+) -> Replacements<Text> {
+  claim if succeeds { target.has_received(result) }
+  claim every moved: Replacements<Text> {
+    if (old self).has_received(moved) { @has_received(moved) }
+  }
+
+  claim if succeeds {
+    every _, handle in result.new_handles { target.tags.held_for(handle) is none }
+  }
+
+  @store.move_to(edit target.store, handles)
 }
 
 pub fn Tagged.move_all_objects(edit self, edit target: Tagged) {
@@ -33,9 +50,15 @@ pub fn Tagged.move_all_objects(edit self, edit target: Tagged) {
 }
 
 pub fn Tagged.move_tags(edit self, edit target: Tagged, moved: Replacements<Text>) {
-  require moved.number < @store.move_count  // This store has made the move.
+  // These two stores have made the move.
+  require moved.number < @store.move_count
+  proved require target.has_received(moved)
 
   @tags.move_to(edit target.tags, target.store, moved)
+}
+
+spec fn Tagged.has_received(self, moved: Replacements<Text>) -> Bool {
+  every _, new_handle in moved.new_handles { @store.has_issued(new_handle) }
 }
 
 // A new object has no value, whatever the earlier objects in its slot had.
@@ -84,14 +107,17 @@ pub fn value_outlasts_later_arrivals(
   }
 
   proof lookups_follow_rows(source.tags, source.store)
-  moved = source.store.move_to(edit target.store, handles)
+  moved = source.move_objects(edit target, handles)
   for arriving in arrivals {
     invariant moved.number < source.store.move_count and source.tags.backlog.awaits(moved.number)
     invariant if moved.get(watched) is not none and value is not none {
       source.store.is_spent(watched) and source.tags.waiting_for(watched, moved.number) == value
     }
 
-    back = target.store.move_to(edit source.store, arriving)
+    invariant target.has_received(moved)
+    invariant if moved.get(watched) is some(handle) { target.tags.kept_for(handle) is none }
+
+    back = target.move_objects(edit source, arriving)
     prove if moved.get(watched) is not none and value is not none {
       not back.leads_to(watched)
     } by {
@@ -100,10 +126,11 @@ pub fn value_outlasts_later_arrivals(
       }
     }
 
-    target.tags.move_to(edit source.tags, source.store, back)
+    target.move_tags(edit source, back)
   }
 
-  source.tags.move_to(edit target.tags, target.store, moved)
+  proof lookups_follow_rows(target.tags, target.store)
+  source.move_tags(edit target, moved)
   moved.get(watched)
 }
 
@@ -124,17 +151,30 @@ pub fn value_catches_up(
   }
 
   proof lookups_follow_rows(source.tags, source.store)
-  first = source.store.move_to(edit middle.store, first_handles)
-  second = middle.store.move_to(edit target.store, second_handles)
+  first = source.move_objects(edit middle, first_handles)
+  second = middle.move_objects(edit target, second_handles)
+  proof lookups_follow_rows(target.tags, target.store)
+  prove middle.has_received(first) and target.has_received(second)
+  prove source.tags.backlog.given_up <= first.number
+    and middle.tags.backlog.given_up <= second.number
   prove middle.tags.backlog.awaits(second.number)
+  prove if first.get(watched) is some(between) and second.get(between) is some(handle) {
+    not middle.store.has(between)
+      and target.store.has(handle)
+      and target.tags.get(target.store, handle) is none
+  }
+
+  prove if first.get(watched) is some(handle) { middle.tags.held_for(handle) is none }
   prove if value is not none { source.tags.waiting_for(watched, first.number) == value }
-  source.tags.move_to(edit middle.tags, middle.store, first)
+  source.move_tags(edit middle, first)
   prove middle.tags.backlog.serves(second.number)
-  prove if first.get(watched) is some(handle) and value is not none {
+  prove if first.get(watched) is some(handle)
+      and not middle.store.has(handle)
+      and value is not none {
     middle.tags.waiting_for(handle, second.number) == value
   }
 
-  middle.tags.move_to(edit target.tags, target.store, second)
+  middle.move_tags(edit target, second)
   second.get(try first.get(watched))
 }
 
@@ -151,6 +191,7 @@ pub type Call =
 // Returns true after a sweep or a successful set.
 fn Tagged.call(edit self, edit other: Tagged, call: Call) -> Bool {
   claim @owes_all_of(old self) and other.owes_all_of(old other)
+  claim @store.follows((old self).store) and other.store.follows((old other).store)
 
   match call {
     :change_store(change) => @change_store(change)
@@ -165,7 +206,7 @@ fn Tagged.call(edit self, edit other: Tagged, call: Call) -> Bool {
       return true
     }
     :send(handles, is_followed) => {
-      moved = @store.move_to(edit other.store, handles) catch _ { return false }
+      moved = @move_objects(edit other, handles) catch _ { return false }
       if is_followed { @move_tags(edit other, moved) }
     }
   }
@@ -202,7 +243,7 @@ pub fn only_a_late_table_refuses(
 ) -> Bool {
   claim result
 
-  moved = source.store.move_to(edit target.store, handles) catch _ { return true }
+  moved = source.move_objects(edit target, handles) catch _ { return true }
   if is_followed_twice {
     source.move_tags(edit target, moved) catch _ { return false }
   }
@@ -210,6 +251,8 @@ pub fn only_a_late_table_refuses(
   var is_too_late = false
   for (is_for_source, call) in calls {
     invariant moved.number < source.store.move_count
+    invariant target.has_received(moved)
+
     invariant is_too_late == (moved.number < source.tags.backlog.given_up)
 
     if not is_for_source {
@@ -236,10 +279,11 @@ pub fn value_arrives_unless_refused(
 
   proof lookups_follow_rows(source.tags, source.store)
   value: Int = source.tags.get(source.store, watched) else return true
-  moved = source.store.move_to(edit target.store, handles)
+  moved = source.move_objects(edit target, handles)
   handle = moved.get(watched) else return true
   for (is_for_source, call) in calls {
     invariant source.owes(watched, moved.number, value)
+    invariant target.has_received(moved)
 
     _ = if is_for_source { source.call(edit target, call) } else { target.call(edit source, call) }
   }
@@ -262,14 +306,28 @@ pub fn newer_value_moves_on(
   claim never fails FollowedTooLate
   claim if succeeds and result is some(handle) { target.tags.get(target.store, handle) == newer }
 
-  first = source.store.move_to(edit middle.store, first_handles)
+  first = source.move_objects(edit middle, first_handles)
   between = try first.get(watched)
   middle.set(between, newer)
   proof lookups_follow_rows(middle.tags, middle.store)
-  second = middle.store.move_to(edit target.store, second_handles)
+  second = middle.move_objects(edit target, second_handles)
   proof lookups_follow_rows(target.tags, target.store)
-  source.tags.move_to(edit middle.tags, middle.store, first)
-  middle.tags.move_to(edit target.tags, target.store, second)
+  prove middle.has_received(first) and target.has_received(second)
+  prove source.tags.backlog.given_up <= first.number
+  prove middle.tags.backlog.awaits(second.number) and middle.tags.kept_for(between) == newer
+  prove if second.get(between) is some(handle) {
+    not middle.store.has(between)
+      and target.store.has(handle)
+      and target.tags.get(target.store, handle) is none
+  }
+
+  source.move_tags(edit middle, first)
+  prove middle.tags.backlog.serves(second.number)
+  prove if second.get(between) is not none {
+    middle.tags.waiting_for(between, second.number) == newer
+  }
+
+  middle.move_tags(edit target, second)
   second.get(between)
 }
 

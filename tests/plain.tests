@@ -136,6 +136,8 @@ pub fn PlainTable.move_to(
   for old_handle, new_handle in moved {
     value = @row_value(store, old_handle) else continue
     @rows[Int(store.slot(old_handle))] = none
-    _ = target.set(target_store, new_handle, value)
+    if target.get(target_store, new_handle) is none {
+      _ = target.set(target_store, new_handle, value)
+    }
   }
 }

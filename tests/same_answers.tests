@@ -42,14 +42,14 @@ fn Side.sweep(edit self) {
   @plain_table.sweep(@plain_store)
 }
 
-// `between` runs after the objects have moved, and before their values follow. It returns true if
-// it set a value, which makes it too late for them to.
+// `between` is given both sides after the objects have moved, and before their values follow. It
+// returns true if it set a value on this side, which makes it too late for them to.
 fn Side.move_to(
   edit self,
   edit target: Side,
   leaving: [Key],
   probes: [Key],
-  between: fn(edit Side) -> Bool,
+  between: fn(edit Side, edit Side) -> Bool,
 ) {
   var refusal: MoveError? = none, plain_refusal: MoveError? = none
   outcome: Replacements<Int>? = @store.move_to(edit target.store, leaving) catch error {
@@ -73,7 +73,7 @@ fn Side.move_to(
     expect moved.updated(handle) == (plain_moved.get(handle) else handle)
   }
 
-  if between(edit self) {
+  if between(edit self, edit target) {
     expect @table.move_to(edit target.table, target.store, moved) fails FollowedTooLate {}
     return
   }
@@ -112,9 +112,13 @@ fn Side.run_burst(edit self, edit other: Side, edit seen: List<Key>, edit rng: r
     4 => for handle in picks + strays { @set(handle, rng.below(1000)) }
     5 => for handle in picks + strays { @unset(handle) }
     6 => @sweep()
-    7 => @move_to(edit other, picks + picks.first_items(2), seen, (edit _) => false)
+    7 => @move_to(edit other, picks + picks.first_items(2), seen, (edit _, edit target) => {
+      // The last objects in the target are those that have just come.
+      for handle in copy target.store.handles().last_items(count / 4) { target.set(handle, 99) }
+      false
+    })
     else => {
-      @move_to(edit other, picks + strays.first_items(rng.below(2)), seen, (edit side) => {
+      @move_to(edit other, picks + strays.first_items(rng.below(2)), seen, (edit side, edit _) => {
         handle = side.insert(0) else return false
         side.set(handle, 1)
         true
@@ -174,7 +178,7 @@ test "values are kept apart when a slot's generation outgrows 16 bits" {
     east.expect_same_answers(seen)
   }
 
-  east.move_to(edit west, [latest], seen, (edit _) => false)
+  east.move_to(edit west, [latest], seen, (edit _, edit _) => false)
   east.expect_same_answers(seen)
   west.expect_same_answers(seen)
 }
