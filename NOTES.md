@@ -1,10 +1,7 @@
 # Notes
 
 ## Open questions about the spec
-- **Where does a store's identity come from?** The spec doesn't say. Here a `Registry` holds the field widths and gives each of its stores the next identity, so that a caller can't give two stores the same one by mistake. Two registries know nothing of each other, so all the stores for one type of object should come from one registry. Nothing catches a program that uses two: their stores and side tables answer to each other's handles. Catching it would take an identity from outside, such as a random one.
-- **Does "never finds anything again" cover side tables?** We take it that it does. So a side table's lookup takes the store too, and finds nothing once the object is gone.
-- **Should following one object's two moves in the wrong order be caught?** Today its value is lost without warning, since the middle table can't tell a value that has yet to come from no value at all. It could if it were told of every move into its store, but then no table could skip one.
-- **Should a refused insert give its object back?** Today it's dropped, so a caller with the only copy has to ask `is_full` first. `Full` could carry it, but would then be generic.
+None.
 
 ## Rules that must always hold
 1. A handle to a removed object never finds anything again, in its store or in a side table.
@@ -23,7 +20,6 @@
 - The slot is the word's lowest field and the owner its highest. The word 0 is a real handle, the first of a registry's first store, so "no handle" is `none`.
 - An insert uses a vacant slot if there is one, and only otherwise a new one.
 - Objects iterate in the order they were inserted until one is removed, when the last takes its position. `retain` visits them from last to first.
-- A refused insert drops the object that it was given.
 - A visitor's failure stops the walk, and what it had already changed or removed stays so.
 - A move takes objects in the order they're listed, and one that's listed twice moves once.
 - A move between stores of different registries is refused if any handle could belong to both.

@@ -31,14 +31,14 @@ demo/main.stet is a longer example, in which references and a side table follow 
 |-|-|-|
 | `Layout` | `slot_bits`, `generation_bits`, `owner_bits` | Any widths that add up to 64 or less. The defaults are 24, 24 and 16. `fields(handle)` takes a handle apart. |
 | `Registry` | `new_store<T>()` | Makes a store with the next identity, or fails with `OutOfIdentities`. |
-| `Store` | `insert(object)` | Returns a new handle, or fails with `Full`. |
+| `Store` | `insert(object)` | Returns a new handle, or fails with `Full`. A refused object is dropped, so ask `is_full` first if it's your only copy. |
 | | `get(handle)`, `has(handle)`, `remove(handle)` | Find nothing for a stale handle, or another store's. What `get` returns can be edited in place. |
 | | `size()`, `is_empty()`, `is_full()`, `has_room_for(n)`, `retired_count()` | Say how much is used and left. |
 | | `entries()`, `objects()`, `handles()` | Give the live objects: as pairs for a `for`, or as two slices in the same order. |
 | | `edit_each(visit)`, `retain(keep)`, `clear()` | Change or remove many objects. |
 | | `move_to(edit target, handles)`, `move_all_to(edit target)` | Move every one of the objects and return `Replacements`, or fail with `MoveError` and move none. |
 | `Replacements` | `get(old)`, `updated(handle)`, `each(visit)`, `size()` | Give a moved object's new handle. `updated` leaves other handles as they are. |
-| `SideTable` | `set`, `get`, `remove`, `each` | Attach a value to an object. Each takes the table's store first, and panics if given another. |
+| `SideTable` | `set`, `get`, `remove`, `each` | Attach a value to an object. They find nothing for a removed object. Each takes the table's store first, and panics if given another. |
 | | `sweep(store)` | Frees the values of removed objects. |
 | | `move_to(edit table, target_store, moved)` | Takes the values along after a move. It fails with `FollowedTooLate`, and changes neither table, if this table has had a `sweep` or a successful `set` since the move. |
 | `Handle` | `word`, `Handle.from_word(word)` | Convert to and from a u64. Any word is safe to look up. |
