@@ -98,7 +98,7 @@ A side table keeps rows side by side for as far as about one slot in eight has h
 - `move_to`, called straight after the move, leaves each moved object with the value that it had, or with none if it had none. Whenever it's called, it changes no other object's value.
 - `move_to` never replaces a value that the target has, and the source gives up its own all the same. A value that's set between an object's two moves is the one that it ends with.
 - Whatever is done to the two stores and their tables before a move is followed, an object that's still in the target's store gets its value or keeps a newer one, or else the table refuses.
-- A value that's waiting to follow a move isn't lost when the table takes in other values, or follows other moves. It reaches an object that has moved on to a third store.
+- A value that's waiting to follow a move isn't lost when the table takes in other values, or follows other moves. It reaches an object that has moved on to a third store, and has been given no other value.
 
 A store's `has`, `insert`, `remove` and `clear` never panic, and nor do a side table's `get`, `set`, `remove` and `sweep` when they're given its own store.
 
@@ -106,6 +106,7 @@ A store's `has`, `insert`, `remove` and `clear` never panic, and nor do a side t
 - The other calls are proved to be right when they return. That they do return is only tested. No proof covers running out of memory.
 - The prover checks generic code for the types that this package gives it, such as Int, Text and the demo's Shape.
 - A walk is proved for a visitor that writes down what it's shown and doesn't fail. For `edit_each` and `retain`, it may make any edits and keep any objects.
+- Where a law lets any calls come before a move is followed, the other moves among them are followed at once or never.
 - A side table is taken to be used with the store that it was made for. It can't tell that store from another registry's that has the same widths and identity.
 
 proved.stet has the laws that span several calls, with those about walks in proofs/walks.stet and those about side values in proofs/side_values.stet. The other files in proofs/ have lemmas.

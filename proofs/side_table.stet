@@ -34,10 +34,6 @@ internal fn edit_through_get(
       or identical(table.rows.at(slot), (old table).rows.at(slot))
   }
 
-  prove every slot: u64 {
-    table.rows.at(slot)?.handle == (old table).rows.at(slot)?.handle
-  }
-
   proof lookups_follow_rows(old table, store)
 }
 

@@ -110,6 +110,7 @@ pub fn value_outlasts_later_arrivals(
   moved = source.move_objects(edit target, handles)
   for arriving in arrivals {
     invariant moved.number < source.store.move_count and source.tags.backlog.awaits(moved.number)
+    invariant source.tags.backlog.given_up <= moved.number
     invariant if moved.get(watched) is not none and value is not none {
       source.store.is_spent(watched) and source.tags.waiting_for(watched, moved.number) == value
     }
@@ -118,13 +119,10 @@ pub fn value_outlasts_later_arrivals(
     invariant if moved.get(watched) is some(handle) { target.tags.kept_for(handle) is none }
 
     back = target.move_objects(edit source, arriving)
-    prove if moved.get(watched) is not none and value is not none {
-      not back.leads_to(watched)
-    } by {
-      prove every old_handle, new_handle in back.new_handles {
-        back.get(old_handle) == new_handle and new_handle != watched
-      }
-    }
+
+    // The move has only just been made, so it can't be refused.
+    prove target.tags.backlog.given_up <= back.number
+    prove if moved.get(watched) is not none and value is not none { not back.leads_to(watched) }
 
     target.move_tags(edit source, back)
   }
@@ -154,7 +152,6 @@ pub fn value_catches_up(
   first = source.move_objects(edit middle, first_handles)
   second = middle.move_objects(edit target, second_handles)
   proof lookups_follow_rows(target.tags, target.store)
-  prove middle.has_received(first) and target.has_received(second)
   prove source.tags.backlog.given_up <= first.number
     and middle.tags.backlog.given_up <= second.number
   prove middle.tags.backlog.awaits(second.number)
@@ -164,10 +161,8 @@ pub fn value_catches_up(
       and target.tags.get(target.store, handle) is none
   }
 
-  prove if first.get(watched) is some(handle) { middle.tags.held_for(handle) is none }
   prove if value is not none { source.tags.waiting_for(watched, first.number) == value }
   source.move_tags(edit middle, first)
-  prove middle.tags.backlog.serves(second.number)
   prove if first.get(watched) is some(handle)
       and not middle.store.has(handle)
       and value is not none {
@@ -251,8 +246,6 @@ pub fn only_a_late_table_refuses(
   var is_too_late = false
   for (is_for_source, call) in calls {
     invariant moved.number < source.store.move_count
-    invariant target.has_received(moved)
-
     invariant is_too_late == (moved.number < source.tags.backlog.given_up)
 
     if not is_for_source {
@@ -283,7 +276,6 @@ pub fn value_arrives_unless_refused(
   handle = moved.get(watched) else return true
   for (is_for_source, call) in calls {
     invariant source.owes(watched, moved.number, value)
-    invariant target.has_received(moved)
 
     _ = if is_for_source { source.call(edit target, call) } else { target.call(edit source, call) }
   }
@@ -309,10 +301,8 @@ pub fn newer_value_moves_on(
   first = source.move_objects(edit middle, first_handles)
   between = try first.get(watched)
   middle.set(between, newer)
-  proof lookups_follow_rows(middle.tags, middle.store)
   second = middle.move_objects(edit target, second_handles)
   proof lookups_follow_rows(target.tags, target.store)
-  prove middle.has_received(first) and target.has_received(second)
   prove source.tags.backlog.given_up <= first.number
   prove middle.tags.backlog.awaits(second.number) and middle.tags.kept_for(between) == newer
   prove if second.get(between) is some(handle) {
@@ -322,7 +312,6 @@ pub fn newer_value_moves_on(
   }
 
   source.move_tags(edit middle, first)
-  prove middle.tags.backlog.serves(second.number)
   prove if second.get(between) is not none {
     middle.tags.waiting_for(between, second.number) == newer
   }
