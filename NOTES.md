@@ -1,7 +1,8 @@
 # Notes
 
 ## Open questions about the spec
-None.
+- Is a limit on a saved store's moves acceptable? The ticket gives none, but a forged count at the counter's end would make the next move panic. So a store that has made over 2^55 moves is refused, in loading and in saving. That's a thousand years at a million a second, so only forged bytes lead there.
+- Should `FollowedTooLate`'s message mention loading? A loaded table refuses earlier moves with it, and it still speaks only of a set or a sweep, as the ticket doesn't ask to change it.
 
 ## Rules that must always hold
 1. A handle to a removed object never finds anything again, in its store or in a side table.
@@ -13,8 +14,14 @@ None.
 7. A move loses nothing and duplicates nothing: each object ends up in just one store, under the handle that the table of replacements gives. A refused move changes nothing.
 8. A side value belongs to one object. A new object starts with none, whatever its slot held before.
 9. If an object's moves are followed in order and no table refuses, the object ends with its side value. Nothing is lost without the caller being told.
-10. A table refuses to follow a move exactly when it has had a `sweep` or a successful `set` since the store made that move. A refusal changes nothing, in that table or in the target.
+10. A table refuses to follow a move exactly when it has had a `sweep` or a successful `set` since the store made that move, or was loaded from a save made since. A refusal changes nothing, in that table or in the target.
 11. Following a move never replaces a value that the target already has, even if its object has since moved on. The source gives up its own all the same.
+12. What's loaded answers every later call as what was saved would have, earlier moves aside. A live handle finds its object and its values, and a stale one never finds anything. A table that's loaded after its store has changed acts as if it had been there all along.
+13. Whatever bytes are loaded, even forged ones, loading fails or gives a registry, stores and tables that keep every rule. It never panics, and a few bytes can't make it take much memory.
+14. A loaded registry never reuses an identity, even of a store that was dropped, left out or not loaded.
+15. Saving changes nothing, and the same calls give the same bytes. A table isn't saved while it could follow a move and hasn't.
+16. Bytes that are cut short, lengthened or have any one byte changed are refused before the caller's code sees any.
+17. Once a step of saving or loading has failed, so does every later one. Half a save gives no bytes, and parts already loaded stay usable.
 
 ## Other rules
 - The slot is the word's lowest field and the owner its highest. The word 0 is a real handle, the first of a registry's first store, so "no handle" is `none`.
@@ -27,3 +34,6 @@ None.
 - A side table's `move_to` drops the value of an object that has been removed since the move, though not while the target has a move of its own to follow.
 - Following the same move again changes nothing.
 - A side table's `move_to` with the wrong store or the wrong replacements panics, even if it's also too late.
+- Saving or loading a table with a store that isn't its own is an error, and not a panic.
+- The version is read before the checksum, so damage to the version is reported as an unknown version.
+- Forged bytes with a sound checksum are refused when the part that's wrong is asked for.
