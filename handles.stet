@@ -3,8 +3,11 @@
 
 pub module
 
+import ./format
 import ./layout
+import ./loading
 import ./replacements
+import ./save
 import ./side_table
 import ./store
 
@@ -25,3 +28,11 @@ pub type MoveError = store.MoveError
 pub type SideTable<T: Owned, V: Owned> = side_table.SideTable<T, V>
 pub type NoSuchObject = side_table.NoSuchObject
 pub type FollowedTooLate = side_table.FollowedTooLate
+
+pub type Save = save.Save
+pub type Loading = loading.Loading
+pub type LoadError = format.LoadError
+
+// Checks that the bytes are a whole save, and returns its registry and the rest of its parts. Each
+// loading makes another registry, so don't use it with handles that were made after the save.
+pub fn load(bytes: [u8]) -> (Registry, Loading) fails LoadError { loading.begin(bytes) }

@@ -7,7 +7,7 @@ import ./roster { Roster }
 // Makes stores that can't mistake each other's handles. Two registries know nothing of each other,
 // so make all the stores for one type of object from the same one. It's unique because a copy would
 // give out the same identities again.
-pub unique type Registry { pub readonly layout: Layout, next_owner: u64? }
+pub unique type Registry { pub readonly layout: Layout, internal readonly next_owner: u64? }
   claim if @next_owner is some(owner) { owner <= @layout.last_owner() }
 
 pub data OutOfIdentities { owner_bits: Int }
@@ -22,6 +22,12 @@ pub fn Registry.new(layout: Layout = Layout {}) -> Registry {
   claim result.layout == layout and result.made_count() == 0
 
   Registry { layout, next_owner: 0 }
+}
+
+// Makes a registry that goes on from where a saved one was, or none if no registry can be there.
+internal fn Registry.restore(layout: Layout, next_owner: u64?) -> Registry? {
+  if next_owner is some(owner) and owner > layout.last_owner() { return none }
+  Registry { layout, next_owner }
 }
 
 // An identity is never reused, even after its store is dropped, since handles can outlive a store.

@@ -1,0 +1,69 @@
+// The pieces of a save's format that writing and reading share. README.md describes all of it.
+
+import crc
+
+pub type LoadError = damaged | unknown_version(u32) | malformed
+
+LoadError is Shown {
+  fn text(self) -> Text {
+    match self {
+      :damaged => "the bytes aren't a whole save, as it was written"
+      :unknown_version(found) => "the save has version {found} of the format, which isn't known"
+      :malformed => "the save has a sound checksum, but holds something that can't have been saved"
+    }
+  }
+}
+
+const magic: u32 = 0x4c44_4e48  // "HNDL"
+const version: u32 = 1
+const version_at = 4
+const size_at = 8
+const header_size = 16
+const checksum_size = 4
+
+// The start of a save, with room for the size that `seal` fills in.
+internal fn header() -> List<u8> {
+  var bytes = List<u8>()
+  bytes.put_le32(magic)
+  bytes.put_le32(version)
+  bytes.put_le64(0)
+  bytes
+}
+
+internal fn seal(take bytes: List<u8>) -> List<u8> {
+  bytes.store_le64(size_at, u64(bytes.size + checksum_size))
+  bytes.put_le32(crc.crc32(0, bytes))
+  bytes
+}
+
+// Returns what's between the header and the checksum. The size catches every cut or addition, which
+// a checksum alone could miss.
+internal fn unseal(bytes: [u8]) -> [u8] fails LoadError {
+  if bytes.le32(0) != magic { fail :damaged }
+
+  // The version comes first, since another may have its size and checksum elsewhere.
+  found = bytes.le32(version_at) else fail :damaged
+  if found != version { fail :unknown_version(found) }
+
+  end = bytes.size - checksum_size
+  if end < header_size or bytes.load_le64(size_at) != bytes.size { fail :damaged }
+  if bytes.load_le32(end) != crc.crc32(0, bytes[..end]) { fail :damaged }
+  bytes[header_size..end]
+}
+
+// Reads fields in order. A library's cursor would fail with its own error, which couldn't be told
+// from that of a caller's decoder that uses the same library.
+internal type Reader { internal readonly rest: [u8] }
+
+internal fn Reader.new(bytes: [u8]) -> Reader { Reader { rest: bytes } }
+
+internal inline fn Reader.bytes(edit self, count: u64) -> [u8] fails LoadError {
+  if count > @rest.size { fail :malformed }
+  bytes = @rest[..count]
+  @rest = @rest[count..]
+  bytes
+}
+
+internal inline fn Reader.byte(edit self) -> u8 fails LoadError { @bytes(1)[0] }
+
+internal inline fn Reader.number(edit self) -> u64 fails LoadError { @bytes(8).load_le64(0) }
