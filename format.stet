@@ -2,7 +2,7 @@
 
 import crc
 
-pub type LoadError = damaged | unknown_version(u32) | malformed
+pub type LoadError = damaged | unknown_version(u32) | malformed | no_more_parts | earlier_failure
 
 LoadError is Shown {
   fn text(self) -> Text {
@@ -10,6 +10,8 @@ LoadError is Shown {
       :damaged => "the bytes aren't a whole save, as it was written"
       :unknown_version(found) => "the save has version {found} of the format, which isn't known"
       :malformed => "the save has a sound checksum, but holds something that can't have been saved"
+      :no_more_parts => "every part of the save has been loaded"
+      :earlier_failure => "an earlier step of this loading has failed"
     }
   }
 }
@@ -20,6 +22,13 @@ const version_at = 4
 const size_at = 8
 const header_size = 16
 const checksum_size = 4
+
+// The first byte of a part.
+internal const store_tag: u8 = 1
+
+// A forged count could otherwise be so high that the next move would overflow it. No store gets
+// here by itself, since it's a thousand years of a million moves a second.
+internal const most_moves = 1 << 55
 
 // The start of a save, with room for the size that `seal` fills in.
 internal fn header() -> List<u8> {
@@ -51,6 +60,12 @@ internal fn unseal(bytes: [u8]) -> [u8] fails LoadError {
   bytes[header_size..end]
 }
 
+// Appends the bytes that the caller made of an object or a value.
+internal inline fn put_item(edit bytes: List<u8>, item: [u8]) {
+  bytes.put_le64(u64(item.size))
+  bytes.extend(item)
+}
+
 // Reads fields in order. A library's cursor would fail with its own error, which couldn't be told
 // from that of a caller's decoder that uses the same library.
 internal type Reader { internal readonly rest: [u8] }
@@ -67,3 +82,11 @@ internal inline fn Reader.bytes(edit self, count: u64) -> [u8] fails LoadError {
 internal inline fn Reader.byte(edit self) -> u8 fails LoadError { @bytes(1)[0] }
 
 internal inline fn Reader.number(edit self) -> u64 fails LoadError { @bytes(8).load_le64(0) }
+
+internal inline fn Reader.count(edit self, most: Size) -> Size fails LoadError {
+  count = @number()
+  if count > most { fail :malformed }
+  Int(count)
+}
+
+internal inline fn Reader.item(edit self) -> [u8] fails LoadError { @bytes(@number()) }

@@ -30,6 +30,7 @@ pub type NoSuchObject = side_table.NoSuchObject
 pub type FollowedTooLate = side_table.FollowedTooLate
 
 pub type Save = save.Save
+pub type SaveError = save.SaveError
 pub type Loading = loading.Loading
 pub type LoadError = format.LoadError
 

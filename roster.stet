@@ -34,6 +34,25 @@ internal fn Roster.new(span: Span) -> Roster<T> {
   Roster { span, handles: [], links: Links(span.first), positions: proof_only([]) }
 }
 
+// Makes the roster that has these handles in this order. It returns none unless they're the span's,
+// and there's one for each slot from 0 up.
+internal fn Roster.restore(span: Span, handles: [Handle<T>]) -> Roster<T>? {
+  var roster = Roster<T>.new(span)
+  for _ in handles {
+    if roster.handles.size > span.slot_mask { return none }
+    _ = roster.add_slot()
+  }
+
+  for position, handle in handles {
+    if not span.has(handle.word) { return none }
+    origin = try roster.find_slot(handle)
+    if origin < position { return none }  // An earlier handle had this slot.
+    roster.shift(handle, origin, position)
+  }
+
+  roster
+}
+
 // Returns the handle's position, if it's among the first `count`.
 internal inline fn Roster.find(self, handle: Handle<T>, count: Size) -> Size? {
   proved require count <= @handles.size
@@ -66,6 +85,13 @@ internal inline fn Roster.find(self, handle: Handle<T>, count: Size) -> Size? {
 
   position = @links.get(handle.word) ^ handle.word
   if position < u64(count) { Int(position) } else { none }
+}
+
+// Returns the position of the handle's slot, whichever handle the slot has now.
+internal inline fn Roster.find_slot(self, handle: Handle<T>) -> Size? {
+  slot = @span.slot(handle.word)
+  if slot >= @handles.size { return none }
+  Int(@span.slot(@links.get(slot)) ^ slot)
 }
 
 internal inline fn Roster.prefetch(self, handle: Handle<T>) { @links.prefetch(handle.word) }

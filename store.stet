@@ -30,6 +30,11 @@ internal fn Registry.restore(layout: Layout, next_owner: u64?) -> Registry? {
   Registry { layout, next_owner }
 }
 
+// Whether a registry whose next identity is `next_owner` has given out this one.
+internal fn is_given_out(owner: u64, next_owner: u64?) -> Bool {
+  if next_owner is some(next) { owner < next } else { true }
+}
+
 // An identity is never reused, even after its store is dropped, since handles can outlive a store.
 pub fn Registry.new_store<T: Owned>(edit self) -> Store<T> fails OutOfIdentities {
   claim fails == ((old self).made_count() == 1 << @layout.owner_bits) and @layout == old @layout
@@ -50,7 +55,14 @@ pub fn Registry.new_store<T: Owned>(edit self) -> Store<T> fails OutOfIdentities
 
   owner = @next_owner else fail OutOfIdentities { owner_bits: @layout.owner_bits }
   @next_owner = if owner < @layout.last_owner() { owner + 1 } else { none }
-  Store { objects: [], roster: Roster(@layout.span(owner)), usable: 0, move_count: 0 }
+  Store {
+    objects: [],
+    roster: Roster(@layout.span(owner)),
+    usable: 0,
+    move_count: 0,
+    layout: @layout,
+    owner,
+  }
 }
 
 // Keeps objects side by side, with no gaps, and finds them by handle. It's unique because a copy
@@ -66,6 +78,8 @@ pub unique type Store<T: Owned> {
   roster: Roster<T>,
   usable: Size,
   internal readonly move_count: Size,  // The moves out of this store, for side tables to follow.
+  internal readonly layout: Layout,    // The span doesn't say how wide the owner is.
+  internal readonly owner: u64,
 }
   claim @objects.size <= @usable <= @roster.handles.size
   // A slot is only retired when its generation has run out.
@@ -80,6 +94,29 @@ pub data Full {}
 Full is Shown {
   fn text(self) -> Text { "the store is full: every slot is in use or retired" }
 }
+
+// Makes a store of its roster's handles, with the last `retired_count` retired, and the objects of
+// the first. It returns none if no store can be like that.
+internal fn Store.restore(
+  layout: Layout,
+  owner: u64,
+  slots: [Handle<T>],
+  retired_count: Size,
+  move_count: Size,
+  take objects: List<T>,
+) -> Store<T>? {
+  if owner > layout.last_owner() or objects.size + retired_count > slots.size { return none }
+  roster = try Roster<T>.restore(layout.span(owner), slots)
+  usable = slots.size - retired_count
+  for handle in roster.handles[usable..] {
+    if roster.span.successor(handle.word) is not none { return none }
+  }
+
+  Store { objects, roster, usable, move_count, layout, owner }
+}
+
+// A handle for each slot that has been used: the live, the vacant and then the retired.
+internal fn Store.slots(self) -> [Handle<T>] { @roster.handles }
 
 pub fn Store.size(self) -> Size { @objects.size }
 

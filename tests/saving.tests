@@ -1,0 +1,10 @@
+// What the tests of saving and loading share.
+import handles { Layout }
+
+pub const small = Layout { slot_bits: 8, generation_bits: 8, owner_bits: 2 }
+
+pub data Unreadable {}
+
+pub fn text_bytes(text: Text) -> List<u8> { copy text.bytes }
+
+pub fn bytes_text(bytes: [u8]) -> Text { bytes.utf8() else fail Unreadable {} }
