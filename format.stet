@@ -2,7 +2,14 @@
 
 import crc
 
-pub type LoadError = damaged | unknown_version(u32) | malformed | no_more_parts | earlier_failure
+pub type LoadError =
+  | damaged
+  | unknown_version(u32)
+  | malformed
+  | wrong_kind
+  | wrong_store
+  | no_more_parts
+  | earlier_failure
 
 LoadError is Shown {
   fn text(self) -> Text {
@@ -10,6 +17,8 @@ LoadError is Shown {
       :damaged => "the bytes aren't a whole save, as it was written"
       :unknown_version(found) => "the save has version {found} of the format, which isn't known"
       :malformed => "the save has a sound checksum, but holds something that can't have been saved"
+      :wrong_kind => "the save's next part isn't of the kind that was asked for"
+      :wrong_store => "the save's next part is a side table of another store"
       :no_more_parts => "every part of the save has been loaded"
       :earlier_failure => "an earlier step of this loading has failed"
     }
@@ -25,6 +34,7 @@ const checksum_size = 4
 
 // The first byte of a part.
 internal const store_tag: u8 = 1
+internal const table_tag: u8 = 2
 
 // A forged count could otherwise be so high that the next move would overflow it. No store gets
 // here by itself, since it's a thousand years of a million moves a second.

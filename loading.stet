@@ -1,7 +1,8 @@
 // Reads a save back. Nothing in its bytes is trusted, since anyone can forge a checksum.
 
-import ./format { LoadError, Reader, most_moves, store_tag, unseal }
+import ./format { LoadError, Reader, most_moves, store_tag, table_tag, unseal }
 import ./layout { Handle, Layout }
+import ./side_table { SideTable }
 import ./store { Registry, Store, is_given_out }
 
 // The parts of a save that have yet to be loaded. Once a step has failed, so does every later one.
@@ -10,9 +11,29 @@ pub unique type Loading {
   reader: Reader,
   layout: Layout,
   next_owner: u64?,
-  stores: Set<u64> = Set(),
+  stores: Map<u64, SavedStore> = Map(),  // By identity.
   // Each step sets this until it ends, so that the caller's failures count too.
   has_failed: Bool = false,
+}
+
+// What a table needs to know of its store as it was saved, since it may have changed by then.
+type SavedStore { move_count: Size, live_words: [u8] }
+
+fn SavedStore.size(self) -> Size { @live_words.size / 8 }
+
+inline fn SavedStore.handle<T>(self, position: Size) -> Handle<T> {
+  Handle.from_word(@live_words.load_le64(8 * position))
+}
+
+// Whether the store can be this one, after whatever has been done to it. Another registry's store
+// can have the same identity, and one that's behind would give old values to new objects.
+fn SavedStore.can_become<T: Owned>(self, store: Store<T>) -> Bool {
+  for position in 0..@size() {
+    handle = @handle<T>(position)
+    if not store.span().has(handle.word) or not store.has_handed_out(handle) { return false }
+  }
+
+  @move_count <= store.move_count
 }
 
 internal fn begin(bytes: [u8]) -> (Registry, Loading) fails LoadError {
@@ -32,7 +53,7 @@ internal fn begin(bytes: [u8]) -> (Registry, Loading) fails LoadError {
 // bytes that `encode` made of it. If those were forged, they can be anything.
 pub fn Loading.next_store<T: Owned, E>(edit self, decode: fn([u8]) -> T fails E) -> Store<T>
     fails LoadError | E {
-  @begin_part()
+  @begin_part(store_tag)
   owner = @reader.number()
   if not is_given_out(owner, @next_owner) or @stores.has(owner) { fail LoadError.malformed }
 
@@ -49,16 +70,45 @@ pub fn Loading.next_store<T: Owned, E>(edit self, decode: fn([u8]) -> T fails E)
 
   store = Store.restore(@layout, owner, slots, retired_count, move_count, objects)
     else fail LoadError.malformed
-  @stores.add(owner)
+  @stores[owner] = SavedStore { move_count, live_words: words[..8 * live_count] }
   @has_failed = false
   store
 }
 
-fn Loading.begin_part(edit self) fails LoadError {
+// Loads the next part, which has to be a table of this store. If the store has changed since it was
+// loaded, the table acts as if it had been there all along.
+pub fn Loading.next_table<T: Owned, V: Owned, E>(
+  edit self,
+  store: Store<T>,
+  decode: fn([u8]) -> V fails E,
+) -> SideTable<T, V> fails LoadError | E {
+  @begin_part(table_tag)
+  owner = @reader.number()
+  saved = @stores.get(owner) else fail LoadError.malformed
+  if store.layout != @layout or store.owner != owner or not saved.can_become(store) {
+    fail LoadError.wrong_store
+  }
+
+  // A value names its object by position, so none can be for a stale handle or one that's to come.
+  var table = SideTable<T, V>.after_moves(store, saved.move_count), lowest = 0
+  for _ in 0..@reader.count(saved.size()) {
+    position = @reader.count(saved.size() - 1)
+    if position < lowest { fail LoadError.malformed }
+    lowest = position + 1
+    table.restore(saved.handle<T>(position), decode(@reader.item()))
+  }
+
+  @has_failed = false
+  table
+}
+
+fn Loading.begin_part(edit self, tag: u8) fails LoadError {
   if @has_failed { fail :earlier_failure }
   @has_failed = true
   if @reader.rest.is_empty() { fail :no_more_parts }
-  if @reader.byte() != store_tag { fail :malformed }
+  found = @reader.byte()
+  if found != store_tag and found != table_tag { fail :malformed }
+  if found != tag { fail :wrong_kind }
 }
 
 fn read_layout(edit reader: Reader) -> Layout fails LoadError {

@@ -1,7 +1,8 @@
 // Writes a registry, its stores and their side tables as one run of bytes.
 
-import ./format { header, most_moves, put_item, seal, store_tag }
+import ./format { header, most_moves, put_item, seal, store_tag, table_tag }
 import ./layout { Layout }
+import ./side_table { SideTable }
 import ./store { Registry, Store, is_given_out }
 
 // A save that's being put together. Change nothing that goes in it until it's finished. Once a
@@ -10,7 +11,7 @@ pub unique type Save {
   bytes: List<u8>,
   layout: Layout,
   next_owner: u64?,
-  stores: Set<u64> = Set(),
+  stores: Map<u64, Size> = Map(),  // By identity, where each store's count of moves is in `bytes`.
   // Each step sets this until it ends, so that the caller's failures count too.
   has_failed: Bool = false,
 }
@@ -20,6 +21,10 @@ pub type SaveError =
   | unknown_identity
   | store_added_twice
   | too_many_moves
+  | wrong_store
+  | store_not_added
+  | store_changed
+  | move_not_followed
   | earlier_failure
 
 SaveError is Shown {
@@ -29,6 +34,10 @@ SaveError is Shown {
       :unknown_identity => "the registry hadn't given out the store's identity when the save began"
       :store_added_twice => "the store is already in the save"
       :too_many_moves => "the store has made more moves than a save can record"
+      :wrong_store => "the side table was given with a store that isn't its own"
+      :store_not_added => "the side table's store isn't in the save yet"
+      :store_changed => "the side table's store has gained or lost an object since it was added"
+      :move_not_followed => "the side table has yet to follow a move out of its store"
       :earlier_failure => "an earlier step of this save has failed"
     }
   }
@@ -51,14 +60,51 @@ pub fn Save.add_store<T: Owned, E>(edit self, store: Store<T>, encode: fn(T) -> 
   if store.layout != @layout { fail SaveError.other_widths }
   if not is_given_out(store.owner, @next_owner) { fail SaveError.unknown_identity }
   if @stores.has(store.owner) { fail SaveError.store_added_twice }
-  if store.move_count > most_moves { fail SaveError.too_many_moves }
 
-  @stores.add(store.owner)
   @bytes.push(store_tag)
   @bytes.put_le64(store.owner)
-  @bytes.put_le64(u64(store.move_count))
+  @stores[store.owner] = @bytes.size
+  @bytes.put_le64(moves_of(store))
   put_slots(edit @bytes, store)
   for object in store.objects() { put_item(edit @bytes, encode(object)) }
+  @has_failed = false
+}
+
+// Adds a table of a store that's already in the save. `encode` is called once for each live
+// object's value, in the order that the objects iterate.
+pub fn Save.add_table<T: Owned, V: Owned, E>(
+  edit self,
+  table: SideTable<T, V>,
+  store: Store<T>,
+  encode: fn(V) -> List<u8> fails E,
+) fails SaveError | E {
+  @begin_step()
+  if not table.is_for(store) { fail SaveError.wrong_store }
+  if store.layout != @layout { fail SaveError.store_not_added }
+  moves_at = @stores.get(store.owner) else fail SaveError.store_not_added
+
+  // No insert or removal can be undone, so the slots show each one, and a store needn't count them.
+  var slots = List<u8>()
+  put_slots(edit slots, store)
+  if not @bytes[moves_at + 8..].starts_with(slots) { fail SaveError.store_changed }
+  if table.is_behind(store) { fail SaveError.move_not_followed }
+
+  // The store may have made moves that took nothing since it was added.
+  @bytes.store_le64(moves_at, max(@bytes.load_le64(moves_at), moves_of(store)))
+
+  @bytes.push(table_tag)
+  @bytes.put_le64(store.owner)
+  count_at = @bytes.size
+  @bytes.put_le64(0)
+  var count = 0
+  for position, handle in store.handles() {
+    value = table.get(store, handle) else continue
+    @bytes.put_le64(u64(position))
+    put_item(edit @bytes, encode(value))
+    count += 1
+  }
+
+  @bytes.store_le64(count_at, u64(count))
   @has_failed = false
 }
 
@@ -71,6 +117,11 @@ pub fn Save.finish(take self) -> List<u8> fails SaveError {
 fn Save.begin_step(edit self) fails SaveError {
   if @has_failed { fail :earlier_failure }
   @has_failed = true
+}
+
+fn moves_of<T: Owned>(store: Store<T>) -> u64 fails SaveError {
+  if store.move_count > most_moves { fail :too_many_moves }
+  u64(store.move_count)
 }
 
 fn put_slots<T: Owned>(edit bytes: List<u8>, store: Store<T>) {

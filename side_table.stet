@@ -39,6 +39,19 @@ pub fn SideTable.new(store: Store<T>) -> SideTable<T, V> {
   SideTable { rows: Rows(store.span()), backlog: Backlog(0) }
 }
 
+// Makes an empty table that refuses the first `move_count` of its store's moves.
+internal fn SideTable.after_moves(store: Store<T>, move_count: Size) -> SideTable<T, V> {
+  SideTable { rows: Rows(store.span()), backlog: Backlog(move_count) }
+}
+
+// Puts back a saved value. Its object may have left the store since, and then the value waits to
+// follow it, as it would have all along.
+internal inline fn SideTable.restore(edit self, handle: Handle<T>, take value: V) {
+  proved require @rows.span.has(handle.word)
+
+  @rows.put(handle, value)
+}
+
 pub fn SideTable.is_for(self, store: Store<T>) -> Bool { @rows.span.is_same(store.span()) }
 
 // Returns the value itself, so it can be changed in place. It panics unless `@is_for(store)`.
@@ -163,6 +176,7 @@ pub fn SideTable.sweep(edit self, store: Store<T>) {
 //
 // To `set` and `sweep`, moved objects look removed. So if this table has had a sweep or a
 // successful set since the move, this fails and changes neither table, even if no value was lost.
+// So does a table that was loaded from a save made since the move.
 pub fn SideTable.move_to(
   edit self,
   edit target: SideTable<T, V>,
@@ -340,7 +354,7 @@ pub fn SideTable.move_to(
 }
 
 // Whether the store has made a move that the table has yet to follow.
-inline fn SideTable.is_behind(self, store: Store<T>) -> Bool {
+internal inline fn SideTable.is_behind(self, store: Store<T>) -> Bool {
   @backlog.is_behind(store.move_count)
 }
 

@@ -449,6 +449,14 @@ pub fn Store.move_all_to(edit self, edit target: Store<T>) -> Replacements<T> fa
   @move_to(edit target, copy @handles())
 }
 
+// Whether a handle of this store's span is in use, or has been.
+internal inline fn Store.has_handed_out(self, handle: Handle<T>) -> Bool {
+  position = @roster.find_slot(handle) else return false
+  current = @roster.handles[position]
+  is_vacant = @objects.size <= position < @usable
+  handle.word < current.word or (handle == current and not is_vacant)
+}
+
 internal inline fn Store.span(self) -> Span { @roster.span }
 
 inline fn Store.position(self, handle: Handle<T>) -> Size? { @roster.find(handle, @objects.size) }
