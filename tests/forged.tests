@@ -1,0 +1,226 @@
+// Saves that are written by hand from README.md, with a sound size and checksum.
+import crc
+import handles { Handle, LoadError, Registry, Save, SaveError, SideTable, Store, load }
+import ./saving { small }
+
+type Blob = List<u8>
+
+fn numbers(values: [u64]) -> List<u8> { values.flat_map(value => value.le_bytes()) }
+
+fn sealed(body: [u8]) -> List<u8> {
+  var bytes = concat(["HNDL", [1, 0, 0, 0], numbers([u64(body.size + 20)]), body])
+  bytes.put_le32(crc.crc32(0, bytes))
+  bytes
+}
+
+// The small layout, with two stores made.
+fn registry_part() -> List<u8> { concat([[8, 8, 2, 1], numbers([2])]) }
+
+// A store whose objects are empty.
+fn store_part(owner: u64, moves: u64, live: u64, retired: u64, words: [u64]) -> List<u8> {
+  sizes = List.filled(Int(live), u64(0))
+  counts = numbers([owner, moves, u64(words.size), live, retired])
+  concat([[1], counts, numbers(words), numbers(sizes)])
+}
+
+// A table whose values are empty.
+fn table_part(owner: u64, positions: [u64]) -> List<u8> {
+  values = positions.flat_map(position => numbers([position, 0]))
+  concat([[2], numbers([owner, u64(positions.size)]), values])
+}
+
+test "a save has the bytes that README.md describes" {
+  var registry = Registry(small)
+  _ = registry.new_store<Blob>()
+  var store = registry.new_store<Blob>(), table = SideTable<Blob, Blob>.new(store)
+  objects = [u8(7), 8, 9].map(byte => store.insert([byte]))
+  _ = store.remove(objects[0])
+  table.set(store, objects[1], [5, 6])
+
+  var save = Save(registry)
+  save.add_store(store, blob => blob)
+  save.add_table(table, store, blob => blob)
+  expect save.finish() == sealed(concat([
+    registry_part(),
+    [1],
+    numbers([1, 0, 3, 2, 0, 65538, 65537, 65792]),
+    numbers([1]),
+    [9],
+    numbers([1]),
+    [8],
+    [2],
+    numbers([1, 1, 1, 2]),
+    [5, 6],
+  ]))
+}
+
+// Loads two stores and then a table for each, for as far as the save goes.
+type World { registry: Registry, stores: List<Store<Blob>>, tables: List<SideTable<Blob, Blob>> }
+
+fn World.load(body: [u8], edit refusal: LoadError?) -> World? {
+  bytes = sealed(body)
+  var (registry, loading) = load(bytes) catch error {
+    refusal = error
+    return none
+  }
+
+  var world = World { registry, stores: [], tables: [] }
+  {
+    for _ in 0..2 { world.stores.push(loading.next_store(blob => copy blob)) }
+    for store in world.stores {
+      world.tables.push(loading.next_table(store, blob => copy blob))
+    }
+  } catch error {
+    refusal = error
+  }
+
+  world
+}
+
+fn refusal_of(parts: [List<u8>]) -> LoadError? {
+  var refusal: LoadError? = none
+  _ = World.load(parts.flatten(), edit refusal)
+  refusal
+}
+
+test "a registry that can't have been saved is refused" {
+  expect refusal_of([registry_part()]) == :no_more_parts
+  expect refusal_of([
+    each(
+      concat([[32, 32, 1, 0]]),
+      concat([[8, 8, 2, 1], numbers([4])]),
+      concat([[8, 8, 2, 2]]),
+      concat([[8, 8, 2, 1]]),
+    ),
+  ]) == :malformed
+}
+
+test "a store that can't have been saved is refused" {
+  sound = store_part(0, 0, 1, 1, [257, 65280])
+  huge = u64(1) << 40
+  expect refusal_of([registry_part(), sound]) == :no_more_parts
+  expect refusal_of([
+    registry_part(),
+    each(
+      sound + sound,
+      store_part(2, 0, 0, 0, []),  // The registry would give this identity out again.
+      store_part(0, 0, 2, 0, [0, 0]),
+      store_part(0, 0, 2, 0, [256, 0]),  // A slot is there twice.
+      store_part(0, 0, 1, 0, [1]),       // A slot is missing.
+      store_part(0, 0, 1, 0, [65536]),   // The handle is another store's.
+      store_part(0, 0, 0, 1, [256]),     // The slot is retired with generations left.
+      store_part(0, 0, 1, 1, [65280]),   // It's both live and retired.
+      store_part(0, 0, 0, 0, List.filled_by(257, slot => u64(slot))),
+      store_part(0, 1 << 56, 0, 0, []),
+      concat([[1], numbers([0, 0, huge, huge, 0])]),
+      concat([[1], numbers([0, 0, 1, 1, 0, 0, huge])]),
+      concat([[3]]),
+    ),
+  ]) == :malformed
+}
+
+test "a table that can't have been saved is refused" {
+  stores = registry_part() + store_part(0, 0, 2, 0, [0, 1, 258]) + store_part(1, 0, 0, 0, [])
+  expect refusal_of([stores, table_part(0, [0, 1]), table_part(1, [])]) is none
+  expect refusal_of([
+    stores,
+    each(
+      table_part(2, []),
+      table_part(0, [2]),  // The slot's next object would have a value.
+      table_part(0, [1, 1]),
+      table_part(0, []) + table_part(1, [0]),
+      concat([[2], numbers([0, 1 << 40])]),
+    ),
+  ]) == :malformed
+}
+
+test "a store with the most moves that load can still move, and then says that it can't be saved" {
+  var refusal: LoadError? = none
+  body = registry_part() + store_part(0, 1 << 55, 1, 0, [0]) + store_part(1, 0, 0, 0, [])
+  var world = try World.load(body, edit refusal)
+  expect Save(world.registry).add_store(world.stores[0], blob => blob) succeeds
+  world.stores.edit_two(0, 1, (edit a, edit b) => { _ = a.move_all_to(edit b) })
+  var save = Save(world.registry)
+  expect save.add_store(world.stores[0], blob => blob) fails SaveError.too_many_moves
+}
+
+// Uses what was loaded, and expects it to keep the rules in NOTES.md.
+fn World.expect_rules(edit self) {
+  var seen = Set<Handle<Blob>>()
+  for side, edit store in @stores {
+    live = copy store.handles()
+    for position, handle in live {
+      expect not seen.has(handle) and store.get(handle) == store.objects()[position]
+      seen.add(handle)
+    }
+
+    if live.first() is some(first) { _ = store.remove(first) }
+    for _ in 0..4 {
+      if store.is_full() { break }
+      handle = store.insert([])
+      expect not seen.has(handle)
+      expect @tables.get(side)?.get(store, handle) is none
+      seen.add(handle)
+    }
+
+    expect live.first_items(1).all(first => not store.has(first))
+  }
+
+  if @tables.size == 2 and @stores[1].has_room_for(@stores[0].size()) {
+    values = @stores[0].handles().map(handle => (handle, copy @tables[0].get(@stores[0], handle)))
+    moved = @stores.edit_two(0, 1, (edit a, edit b) => a.move_all_to(edit b))
+    @tables.edit_two(0, 1, (edit a, edit b) => a.move_to(edit b, @stores[1], moved))
+    for (handle, value) in values {
+      expect @tables[1].get(@stores[1], moved.updated(handle)) == value
+    }
+  }
+
+  var next = @registry.new_store<Blob>() catch _ { return }
+  expect not seen.has(next.insert([]))
+}
+
+// Live, vacant and retired slots, and values for some of the objects.
+fn sample() -> List<u8> {
+  concat([
+    registry_part(),
+    store_part(0, 3, 3, 1, [2, 256, 516, 259, 65281]),
+    store_part(1, 0, 1, 0, [65793, 65792]),
+    table_part(0, [0, 2]),
+    table_part(1, [0]),
+  ])
+}
+
+fn expect_refusal_or_rules(body: [u8]) {
+  var refusal: LoadError? = none
+  var world = World.load(body, edit refusal) else return
+  world.expect_rules()
+}
+
+test "whichever byte is forged, or wherever the parts are cut, what loads keeps the rules" {
+  expect refusal_of([sample()]) is none
+  for at, sound in sample() {
+    expect_refusal_or_rules(sample()[..at])
+    for byte in [0, 1, 2, 64, 128, 255, sound +% 1, sound -% 1] {
+      var body = sample()
+      body[at] = byte
+      expect_refusal_or_rules(body)
+    }
+  }
+}
+
+type Forgery = byte(u16, u8) | number(u16, u64) | copied(u16, u16)
+
+test "whatever is forged, what loads keeps the rules" (first: Forgery, second: Forgery?) {
+  var body = sample()
+  for forgery in [first, second else first] {
+    match forgery {
+      :byte(at, byte) => body[Int(at) % body.size] = byte
+      :number(at, number) => body.store_le64(Int(at) % (body.size - 7), number)
+      :copied(from, to) => {
+        body.store_le64(Int(to) % (body.size - 7), body.load_le64(Int(from) % (body.size - 7)))
+      }
+    }
+  }
+
+  expect_refusal_or_rules(body)
+}
