@@ -58,6 +58,9 @@ internal fn seal(take bytes: List<u8>) -> List<u8> {
 // Returns what's between the header and the checksum. The size catches every cut or addition, which
 // a checksum alone could miss.
 internal fn unseal(bytes: [u8]) -> [u8] fails LoadError {
+  claim never panics
+  claim succeeds == is_sealed(bytes)
+
   if bytes.le32(0) != magic { fail :damaged }
 
   // The version comes first, since another may have its size and checksum elsewhere.
@@ -68,6 +71,16 @@ internal fn unseal(bytes: [u8]) -> [u8] fails LoadError {
   if end < header_size or bytes.load_le64(size_at) != bytes.size { fail :damaged }
   if bytes.load_le32(end) != crc.crc32(0, bytes[..end]) { fail :damaged }
   bytes[header_size..end]
+}
+
+internal spec fn is_sealed(bytes: [u8]) -> Bool {
+  spec end = bytes.size - checksum_size
+
+  end >= header_size
+    and bytes.load_le32(0) == magic
+    and bytes.load_le32(version_at) == version
+    and bytes.load_le64(size_at) == bytes.size
+    and bytes.load_le32(end) == crc.crc32_of(0, bytes[..end])
 }
 
 // Appends the bytes that the caller made of an object or a value.

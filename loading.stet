@@ -1,6 +1,6 @@
 // Reads a save back. Nothing in its bytes is trusted, since anyone can forge a checksum.
 
-import ./format { LoadError, Reader, most_moves, store_tag, table_tag, unseal }
+import ./format { LoadError, Reader, is_sealed, most_moves, store_tag, table_tag, unseal }
 import ./layout { Handle, Layout }
 import ./side_table { SideTable }
 import ./store { Registry, Store, is_given_out }
@@ -28,6 +28,12 @@ inline fn SavedStore.handle<T>(self, position: Size) -> Handle<T> {
 // Whether the store can be this one, after whatever has been done to it. Another registry's store
 // can have the same identity, and one that's behind would give old values to new objects.
 fn SavedStore.can_become<T: Owned>(self, store: Store<T>) -> Bool {
+  claim never panics
+  claim result
+    == (@move_count <= store.move_count and every position in 0..@size() {
+      store.span().has(@handle<T>(position).word) and store.has_issued(@handle<T>(position))
+    })
+
   for position in 0..@size() {
     handle = @handle<T>(position)
     if not store.span().has(handle.word) or not store.has_handed_out(handle) { return false }
@@ -37,6 +43,10 @@ fn SavedStore.can_become<T: Owned>(self, store: Store<T>) -> Bool {
 }
 
 internal fn begin(bytes: [u8]) -> (Registry, Loading) fails LoadError {
+  claim never panics
+  claim if succeeds { is_sealed(bytes) }
+  claim if succeeds { result.1.belongs_to(result.0) }
+
   var reader = Reader(unseal(bytes))
   layout = read_layout(edit reader)
   next_owner: u64? = match reader.byte() {
@@ -53,6 +63,22 @@ internal fn begin(bytes: [u8]) -> (Registry, Loading) fails LoadError {
 // bytes that `encode` made of it. If those were forged, they can be anything.
 pub fn Loading.next_store<T: Owned, E>(edit self, decode: fn([u8]) -> T fails E) -> Store<T>
     fails LoadError | E {
+  claim @has_failed == fails and (fails or not old @has_failed)
+  claim @layout == old @layout and @next_owner == old @next_owner
+  claim if succeeds {
+    result.layout == @layout and is_given_out(result.owner, @next_owner)
+  }
+
+  claim if succeeds {
+    @has_loaded(result.owner) and not (old self).has_loaded(result.owner)
+  }
+
+  claim every owner: u64 {
+    if (old self).has_loaded(owner) { @has_loaded(owner) }
+  }
+
+  claim if succeeds { result.move_count <= most_moves }
+
   @begin_part(store_tag)
   owner = @reader.number()
   if not is_given_out(owner, @next_owner) or @stores.has(owner) { fail LoadError.malformed }
@@ -82,6 +108,17 @@ pub fn Loading.next_table<T: Owned, V: Owned, E>(
   store: Store<T>,
   decode: fn([u8]) -> V fails E,
 ) -> SideTable<T, V> fails LoadError | E {
+  claim @has_failed == fails and (fails or not old @has_failed)
+  claim @layout == old @layout and @next_owner == old @next_owner
+  claim identical(@stores, old @stores)
+  claim if succeeds {
+    result.is_in_step_with(store) and result.backlog.values.is_empty()
+  }
+
+  claim if succeeds {
+    result.backlog.given_up == @stores.get(store.owner)?.move_count
+  }
+
   @begin_part(table_tag)
   owner = @reader.number()
   saved = @stores.get(owner) else fail LoadError.malformed
@@ -92,6 +129,9 @@ pub fn Loading.next_table<T: Owned, V: Owned, E>(
   // A value names its object by position, so none can be for a stale handle or one that's to come.
   var table = SideTable<T, V>.after_moves(store, saved.move_count), lowest = 0
   for _ in 0..@reader.count(saved.size()) {
+    invariant table.is_in_step_with(store) and table.backlog.values.is_empty()
+    invariant table.backlog.given_up == saved.move_count
+
     position = @reader.count(saved.size() - 1)
     if position < lowest { fail LoadError.malformed }
     lowest = position + 1
@@ -117,4 +157,11 @@ fn read_layout(edit reader: Reader) -> Layout fails LoadError {
   owner_bits = Int(reader.byte())
   if slot_bits + generation_bits + owner_bits > 64 { fail :malformed }
   Layout { slot_bits, generation_bits, owner_bits }
+}
+
+internal spec fn Loading.has_loaded(self, owner: u64) -> Bool { @stores.has(owner) }
+
+// Whether the registry is the one that came with this loading, and has made no store since.
+internal spec fn Loading.belongs_to(self, registry: Registry) -> Bool {
+  @layout == registry.layout and @next_owner == registry.next_owner
 }

@@ -1,8 +1,13 @@
 // Laws about several calls. This file is only here for its proofs, and users can't import it.
 
-part proofs/walks, proofs/side_values
+part proofs/walks, proofs/side_values, proofs/saves
 
-import ./layout { Handle, Layout, span_follows_layout, successor_is_next_generation }
+import crc
+import ./format { is_sealed }
+import ./layout {
+  Handle, Layout, span_follows_layout, spans_are_apart, successor_is_next_generation,
+}
+import ./loading { Loading, begin }
 import ./replacements { Replacements }
 import ./side_table {
   FollowedTooLate, SideTable, edit_through_get, lookups_follow_rows, values_are_listed,

@@ -37,13 +37,25 @@ internal fn Roster.new(span: Span) -> Roster<T> {
 // Makes the roster that has these handles in this order. It returns none unless they're the span's,
 // and there's one for each slot from 0 up.
 internal fn Roster.restore(span: Span, handles: [Handle<T>]) -> Roster<T>? {
+  claim never panics
+  claim (result is not none) == are_slots_of(span, handles)
+  claim if result is some(roster) { roster.span == span and roster.handles == handles }
+
   var roster = Roster<T>.new(span)
-  for _ in handles {
+  for count in 0..handles.size {
+    invariant roster.span == span and roster.handles.size == count
+    invariant every held in roster.handles { span.is_first_of_slot(held.word) }
+
     if roster.handles.size > span.slot_mask { return none }
     _ = roster.add_slot()
   }
 
   for position, handle in handles {
+    invariant roster.span == span and roster.handles.size == handles.size
+    invariant every at, held in roster.handles {
+      if at < position { held == handles[at] } else { span.is_first_of_slot(held.word) }
+    }
+
     if not span.has(handle.word) { return none }
     origin = try roster.find_slot(handle)
     if origin < position { return none }  // An earlier handle had this slot.
@@ -51,6 +63,14 @@ internal fn Roster.restore(span: Span, handles: [Handle<T>]) -> Roster<T>? {
   }
 
   roster
+}
+
+internal spec fn are_slots_of<T>(span: Span, handles: [Handle<T>]) -> Bool {
+  handles.size <= span.slot_mask + 1 and every later, handle in handles {
+    span.has(handle.word)
+      and span.slot(handle.word) < handles.size
+      and every earlier in 0..later { span.slot(handles[earlier].word) != span.slot(handle.word) }
+  }
 }
 
 // Returns the handle's position, if it's among the first `count`.
@@ -89,8 +109,17 @@ internal inline fn Roster.find(self, handle: Handle<T>, count: Size) -> Size? {
 
 // Returns the position of the handle's slot, whichever handle the slot has now.
 internal inline fn Roster.find_slot(self, handle: Handle<T>) -> Size? {
+  claim never panics
+  claim result == @position_of_slot(handle)
+
   slot = @span.slot(handle.word)
   if slot >= @handles.size { return none }
+  proof link_and_slot_give_position(
+    @span,
+    @links.mask(),
+    @handles[@positions[slot]].word,
+    u64(@positions[slot]),
+  )
   Int(@span.slot(@links.get(slot)) ^ slot)
 }
 
@@ -150,6 +179,13 @@ proof fn link_gives_position(mask: u64, held: u64, position: u64, asked: u64) {
   } else {
     (held ^ position) ^ asked > mask
   } by bits
+}
+
+proof fn link_and_slot_give_position(span: Span, mask: u64, held: u64, position: u64) {
+  require is_mask(span.slot_mask), is_mask(mask), position <= span.slot_mask
+
+  claim span.slot(held ^ position) ^ span.slot(held) == position by bits
+  claim if span.slot(held) <= mask { span.slot(held) & mask == span.slot(held) } by bits
 }
 
 proof fn spare_link_gives_no_position(span: Span, mask: u64, link: u64, asked: u64) {

@@ -56,6 +56,13 @@ pub fn Save.new(registry: Registry) -> Save {
 // Adds a store. `encode` is called once for each object, in the order that they iterate.
 pub fn Save.add_store<T: Owned, E>(edit self, store: Store<T>, encode: fn(T) -> List<u8> fails E)
     fails SaveError | E {
+  claim @has_failed == fails and (fails or not old @has_failed)
+  claim if succeeds {
+    store.layout == @layout
+      and is_given_out(store.owner, @next_owner)
+      and not (old @stores).has(store.owner)
+  }
+
   @begin_step()
   if store.layout != @layout { fail SaveError.other_widths }
   if not is_given_out(store.owner, @next_owner) { fail SaveError.unknown_identity }
@@ -78,6 +85,13 @@ pub fn Save.add_table<T: Owned, V: Owned, E>(
   store: Store<T>,
   encode: fn(V) -> List<u8> fails E,
 ) fails SaveError | E {
+  claim @has_failed == fails and (fails or not old @has_failed)
+
+  // No value that's waiting to follow a move is left behind.
+  claim if succeeds {
+    every move in 0..store.move_count { not table.backlog.awaits(move) }
+  }
+
   @begin_step()
   if not table.is_for(store) { fail SaveError.wrong_store }
   if store.layout != @layout { fail SaveError.store_not_added }
@@ -110,6 +124,8 @@ pub fn Save.add_table<T: Owned, V: Owned, E>(
 
 // Returns the save's bytes, unless a step has failed.
 pub fn Save.finish(take self) -> List<u8> fails SaveError {
+  claim fails == old @has_failed
+
   if @has_failed { fail :earlier_failure }
   seal(@bytes)
 }

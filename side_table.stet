@@ -41,6 +41,10 @@ pub fn SideTable.new(store: Store<T>) -> SideTable<T, V> {
 
 // Makes an empty table that refuses the first `move_count` of its store's moves.
 internal fn SideTable.after_moves(store: Store<T>, move_count: Size) -> SideTable<T, V> {
+  claim result.is_for(store) and every handle: Handle<T> { result.kept_for(handle) is none }
+  claim result.backlog.is_within(move_count) and result.backlog.given_up == move_count
+  claim result.backlog.values.is_empty()
+
   SideTable { rows: Rows(store.span()), backlog: Backlog(move_count) }
 }
 
@@ -48,6 +52,13 @@ internal fn SideTable.after_moves(store: Store<T>, move_count: Size) -> SideTabl
 // follow it, as it would have all along.
 internal inline fn SideTable.restore(edit self, handle: Handle<T>, take value: V) {
   proved require @rows.span.has(handle.word)
+  claim never panics
+  claim identical(@kept_for(handle), some(old value)) and identical(@backlog, old @backlog)
+  claim every other: Handle<T> {
+    other == handle
+      or @kept_for(other) is none
+      or identical(@kept_for(other), (old self).kept_for(other))
+  }
 
   @rows.put(handle, value)
 }

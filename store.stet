@@ -2,7 +2,7 @@
 
 import ./layout { Handle, Layout, Span }
 import ./replacements { Replacements }
-import ./roster { Roster }
+import ./roster { Roster, are_slots_of }
 
 // Makes stores that can't mistake each other's handles. Two registries know nothing of each other,
 // so make all the stores for one type of object from the same one. It's unique because a copy would
@@ -26,6 +26,8 @@ pub fn Registry.new(layout: Layout = Layout {}) -> Registry {
 
 // Makes a registry that goes on from where a saved one was, or none if no registry can be there.
 internal fn Registry.restore(layout: Layout, next_owner: u64?) -> Registry? {
+  claim never panics
+
   if next_owner is some(owner) and owner > layout.last_owner() { return none }
   Registry { layout, next_owner }
 }
@@ -82,6 +84,7 @@ pub unique type Store<T: Owned> {
   internal readonly owner: u64,
 }
   claim @objects.size <= @usable <= @roster.handles.size
+  claim is_span_of(@roster.span, @layout, @owner)
   // A slot is only retired when its generation has run out.
   claim every position in @usable..@roster.handles.size {
     @roster.span.last - @roster.handles[position].word <= @roster.span.slot_mask
@@ -105,6 +108,24 @@ internal fn Store.restore(
   move_count: Size,
   take objects: List<T>,
 ) -> Store<T>? {
+  claim never panics
+  claim (result is not none)
+    == (owner <= layout.last_owner()
+      and old objects.size + retired_count <= slots.size
+      and are_slots_of(layout.span(owner), slots)
+      and every position in slots.size - retired_count..slots.size {
+        layout.span(owner).successor(slots[position].word) is none
+      })
+
+  claim if result is some(store) {
+    store.layout == layout
+      and store.owner == owner
+      and store.slots() == slots
+      and store.retired_count() == retired_count
+      and store.move_count == move_count
+      and identical(store.objects, old objects)
+  }
+
   if owner > layout.last_owner() or objects.size + retired_count > slots.size { return none }
   roster = try Roster<T>.restore(layout.span(owner), slots)
   usable = slots.size - retired_count
@@ -451,6 +472,9 @@ pub fn Store.move_all_to(edit self, edit target: Store<T>) -> Replacements<T> fa
 
 // Whether a handle of this store's span is in use, or has been.
 internal inline fn Store.has_handed_out(self, handle: Handle<T>) -> Bool {
+  claim never panics
+  claim if @span().has(handle.word) { result == @has_issued(handle) }
+
   position = @roster.find_slot(handle) else return false
   current = @roster.handles[position]
   is_vacant = @objects.size <= position < @usable
@@ -510,6 +534,13 @@ fn Store.remove_at(edit self, position: Size, handle: Handle<T>) -> T {
   }
 
   @objects.swap_remove(position)
+}
+
+// It's opaque so that its shifts stay out of the many proofs that don't need them.
+internal spec fn is_span_of(span: Span, layout: Layout, owner: u64) -> Bool {
+  opaque
+
+  owner <= layout.last_owner() and span == layout.span(owner)
 }
 
 // Whether the handle's slot has moved on to a later generation, or has been retired. Such a handle

@@ -1,0 +1,107 @@
+// Laws about saving and loading.
+
+part of proved
+
+// The decoders here only stand for a caller's that doesn't panic.
+fn text_of(bytes: [u8]) -> Text fails NotText { bytes.utf8() else fail NotText {} }
+
+fn tag_of(bytes: [u8]) -> Int { bytes.size }
+
+pub data NotText {}
+
+// No bytes make a step of loading panic, whichever steps came before it.
+pub fn any_store_is_safe_to_load(edit loading: Loading) -> Store<Text> {
+  claim never panics
+
+  loading.next_store(text_of)
+}
+
+// Whatever the bytes, and whatever has been done to the store, a loaded table makes a Tagged with
+// it. So every law about side values holds for the two.
+pub fn any_table_is_safe_to_load(edit loading: Loading, take store: Store<Text>) -> Tagged {
+  claim never panics
+
+  tags = loading.next_table(store, tag_of)
+  Tagged { store, tags }
+}
+
+// Whatever the bytes, no handle finds something in two loaded stores, or in one of them and a store
+// that the loaded registry makes.
+pub fn loaded_stores_share_no_handle(
+  bytes: [u8],
+  between: [Bool],
+  made_before: Size,
+  handle: Handle<Text>,
+) -> Bool {
+  claim if succeeds { result }
+
+  var (registry, loading) = begin(bytes)
+  earlier = loading.next_store(text_of)
+  for is_store in between {
+    invariant loading.belongs_to(registry) and loading.has_loaded(earlier.owner)
+
+    if is_store { _ = loading.next_store(text_of) } else { _ = loading.next_table(earlier, tag_of) }
+  }
+
+  later = loading.next_store(text_of)
+  proof spans_are_apart(
+    registry.layout,
+    min(earlier.owner, later.owner),
+    max(earlier.owner, later.owner),
+  )
+  if earlier.span().has(handle.word) and later.span().has(handle.word) { return false }
+
+  for _ in 0..made_before {
+    invariant registry.has_made(earlier.span()) and registry.has_made(later.span())
+
+    _ = registry.new_store<Text>()
+  }
+
+  made = registry.new_store<Text>()
+  not made.span().overlaps(earlier.span()) and not made.span().overlaps(later.span())
+}
+
+// Loading refuses all but sealed bytes, and these aren't.
+pub proof fn a_cut_or_an_addition_shows(whole: [u8], size: Size) {
+  require size < whole.size
+
+  claim not (is_sealed(whole) and is_sealed(whole[..size]))
+}
+
+pub proof fn a_changed_byte_shows(bytes: [u8], at: Size, byte: u8) {
+  require is_sealed(bytes), at < bytes.size, byte != bytes[at]
+
+  spec end = bytes.size - 4
+
+  claim not is_sealed(bytes.with_item_at(at, byte))
+
+  if at < end {
+    crc.crc32_shows_change(0, bytes[..end], at, byte)
+    prove bytes.with_item_at(at, byte)[..end] == bytes[..end].with_item_at(at, byte)
+  } else {
+    prove bytes.with_item_at(at, byte)[..end] == bytes[..end]
+  }
+}
+
+// A store is always restored from what a save records of it, and then finds what it found.
+pub fn restored_store_is_the_same(store: Store<Text>) -> Store<Text>? {
+  claim result is some(restored)
+    and restored.handles() == store.handles()
+    and restored.slots() == store.slots()
+    and restored.retired_count() == store.retired_count()
+  claim if result is some(restored) {
+    every handle: Handle<Text> {
+      restored.get(handle) == store.get(handle)
+        and restored.is_spent(handle) == store.is_spent(handle)
+    }
+  }
+
+  Store.restore(
+    store.layout,
+    store.owner,
+    store.slots(),
+    store.retired_count(),
+    store.move_count,
+    copy store.objects(),
+  )
+}
