@@ -85,10 +85,7 @@ pub proof fn a_changed_byte_shows(bytes: [u8], at: Size, byte: u8) {
 
 // A store is always restored from what a save records of it, and then finds what it found.
 pub fn restored_store_is_the_same(store: Store<Text>) -> Store<Text>? {
-  claim result is some(restored)
-    and restored.handles() == store.handles()
-    and restored.slots() == store.slots()
-    and restored.retired_count() == store.retired_count()
+  claim result is some(restored) and are_alike(restored, store)
   claim if result is some(restored) {
     every handle: Handle<Text> {
       restored.get(handle) == store.get(handle)
@@ -104,4 +101,39 @@ pub fn restored_store_is_the_same(store: Store<Text>) -> Store<Text>? {
     store.move_count,
     copy store.objects(),
   )
+}
+
+// Whether two stores agree on all that a save records of their handles and objects.
+pub spec fn are_alike(one: Store<Text>, other: Store<Text>) -> Bool {
+  one.span() == other.span()
+    and one.slots() == other.slots()
+    and one.retired_count() == other.retired_count()
+    and one.objects() == other.objects()
+}
+
+// So a restored store goes on to give out the same handles, after any inserts and removals.
+pub fn alike_stores_insert_alike(
+  edit one: Store<Text>,
+  edit other: Store<Text>,
+  text: Str,
+) -> Bool {
+  proved require are_alike(one, other)
+  claim result and are_alike(one, other)
+
+  tried_insert(edit one, text) == tried_insert(edit other, text)
+}
+
+inline fn tried_insert(edit store: Store<Text>, text: Str) -> Handle<Text>? {
+  store.insert(text) catch _ { return none }
+}
+
+pub fn alike_stores_remove_alike(
+  edit one: Store<Text>,
+  edit other: Store<Text>,
+  handle: Handle<Text>,
+) -> Bool {
+  proved require are_alike(one, other)
+  claim result and are_alike(one, other)
+
+  one.remove(handle) == other.remove(handle)
 }
