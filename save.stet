@@ -15,6 +15,7 @@ pub unique type Save {
   // Each step sets this until it ends, so that the caller's failures count too.
   has_failed: Bool = false,
 }
+  claim every method except [finish] { @layout == old @layout and @next_owner == old @next_owner }
 
 pub type SaveError =
   | other_widths
@@ -45,6 +46,8 @@ SaveError is Shown {
 
 // Begins a save, with the registry as it is now.
 pub fn Save.new(registry: Registry) -> Save {
+  claim result.layout == registry.layout and result.next_owner == registry.next_owner
+
   layout = registry.layout
   var bytes = header()
   bytes.extend([u8(layout.slot_bits), u8(layout.generation_bits), u8(layout.owner_bits)])

@@ -29,18 +29,25 @@ pub fn any_table_is_safe_to_load(edit loading: Loading, take store: Store<Text>)
 // that the loaded registry makes.
 pub fn loaded_stores_share_no_handle(
   bytes: [u8],
-  between: [Bool],
+  before: [Store<Text>?],
+  between: [Store<Text>?],
   made_before: Size,
   handle: Handle<Text>,
 ) -> Bool {
   claim if succeeds { result }
 
   var (registry, loading) = begin(bytes)
+  for step in before {
+    invariant loading.belongs_to(registry)
+
+    load_part(edit loading, step)
+  }
+
   earlier = loading.next_store(text_of)
-  for is_store in between {
+  for step in between {
     invariant loading.belongs_to(registry) and loading.has_loaded(earlier.owner)
 
-    if is_store { _ = loading.next_store(text_of) } else { _ = loading.next_table(earlier, tag_of) }
+    load_part(edit loading, step)
   }
 
   later = loading.next_store(text_of)
@@ -59,6 +66,15 @@ pub fn loaded_stores_share_no_handle(
 
   made = registry.new_store<Text>()
   not made.span().overlaps(earlier.span()) and not made.span().overlaps(later.span())
+}
+
+// Loads a table for the store if there is one, and otherwise a store.
+inline fn load_part(edit loading: Loading, for_store: Store<Text>?) {
+  if for_store is some(store) {
+    _ = loading.next_table(store, tag_of)
+  } else {
+    _ = loading.next_store(text_of)
+  }
 }
 
 // Loading refuses all but sealed bytes, and these aren't.
