@@ -40,18 +40,85 @@ demo/main.stet is a longer example, in which references and a side table follow 
 | `Replacements` | `get(old)`, `updated(handle)`, `each(visit)`, `size()` | Give a moved object's new handle. `updated` leaves other handles as they are. |
 | `SideTable` | `set`, `get`, `remove`, `each` | Attach a value to an object. They find nothing for a removed object. Each takes the table's store first, and panics if given another. |
 | | `sweep(store)` | Frees the values of removed objects. |
-| | `move_to(edit table, target_store, moved)` | Takes the values along after a move. It fails with `FollowedTooLate`, and changes neither table, if this table has had a `sweep` or a successful `set` since the move. |
+| | `move_to(edit table, target_store, moved)` | Takes the values along after a move. It fails with `FollowedTooLate`, and changes neither table, if this table has had a `sweep` or a successful `set` since the move, or was loaded from a save made since. |
 | `Handle` | `word`, `Handle.from_word(word)` | Convert to and from a u64. Any word is safe to look up. |
+| `Save` | `Save(registry)`, `add_store(store, encode)`, `add_table(table, store, encode)`, `finish()` | Put a save together and return its bytes, or fail with `SaveError`. |
+| | `load(bytes)` | Returns the save's registry and a `Loading`, or fails with `LoadError`. |
+| `Loading` | `next_store(decode)`, `next_table(store, decode)` | Give the parts back in the order they were added, or fail with `LoadError`. You may stop early. |
 
 **Make all the stores for one type of object from one registry.** Two registries give out the same identities, so their stores would answer to each other's handles. Stores and registries can't be copied, for the same reason.
 
-**Follow a move before the table's next `set` or `sweep`.** Either may drop the moved objects' values, so after one the table refuses every move made so far. It does so even if no value would have been lost, the move took nothing or it has followed that move before, so that the mistake shows on the first run. No other call counts, and nothing that's done to the target's table. A table may skip a move and follow later ones, and one that was made after a move may follow it until its own first `set` or `sweep`.
+**Follow a move before the table's next `set` or `sweep`.** Either may drop the moved objects' values, so after one the table refuses every move made so far. It does so even if no value would have been lost, the move took nothing or it has followed that move before, so that the mistake shows on the first run. No other call counts, and nothing that's done to the target's table, though a loaded table refuses every move made before its save. A table may skip a move and follow later ones, and one that was made after a move may follow it until its own first `set` or `sweep`.
 
 **A newer value stays.** If the target's table already has a value for a moved object, following the move leaves it there, even if the object has since moved on, and drops the source's. Where the target has none, or had one that was removed, the source's arrives.
 
 **Side tables can follow several moves later on,** in any order, except that an object that has moved twice needs its first move followed first. Otherwise its value is lost without warning. While a table has a move to follow, it keeps the values that incoming ones would overwrite, until its next `set` or `sweep`. So if a table takes in values but skips a move out of its store, even one from before the table was made, `sweep` it now and then.
 
 **Choose the widths for the program's whole life.** A store holds 2^slot_bits objects at once, and accepts 2^(slot_bits + generation_bits) inserts in all. A registry makes 2^owner_bits stores, and never reuses an identity. Each slot that has been used costs 8 bytes for its handle and 4 for its link until the store is dropped, even once it's retired. Links are allocated for a power of two of slots, and all of a store's grow to 8 bytes once a slot and its generation need over 32 bits, which with the default widths is at generation 256.
+
+## Saving and loading
+A save is one run of bytes, with a registry and any of its stores and side tables. Every handle means the same once it's loaded, so no reference needs rewriting. You say how an object or a value becomes bytes and back, and a failure of that code is passed on.
+
+```stet
+import local/handles { Registry, Save, SideTable, load }
+
+data Unreadable {}
+
+fn main() {
+  var registry = Registry()
+  var park = registry.new_store<Text>(), heights = SideTable<Text, u64>.new(park)
+  ash = park.insert("ash")
+  oak = park.insert("oak")
+  heights.set(park, oak, 12)
+  _ = park.remove(ash)
+
+  var save = Save(registry)
+  save.add_store(park, name => copy name.bytes)
+  save.add_table(heights, park, height => copy height.le_bytes()[..])
+  saved = save.finish()
+
+  // Keep the loaded registry if you'll make more stores, or save again.
+  var (_, loading) = load(saved)
+  trees = loading.next_store<Text, Unreadable>(bytes => bytes.utf8() else fail Unreadable {})
+  tall = loading.next_table(trees, bytes => bytes.le64(0) else fail Unreadable {})
+  Console.print("{trees.get(oak) else "gone"} {tall.get(trees, oak) else 0}")  // oak 12
+  Console.print(trees.get(ash) else "gone")  // gone
+}
+```
+
+**Change nothing while saving.** Each part is written as it is when it's added. A table is refused if its store has gained or lost an object since then, but other changes aren't caught: an object that's moved between adding one store and the next is saved twice, or not at all.
+
+**Each loading is another registry.** It gives out the same identities and handles as the saved one, and as any other loading of those bytes. So handles that were made after the save mustn't be used with it.
+
+**Add a table after its store, and once it has followed every move out of it,** even one that took nothing or is older than the table. To skip a move, `sweep` the table. When loading, you may change a store before you ask for its tables, and they act as if they had been there all along.
+
+**A failure ends the save or the loading.** Every later step fails with `earlier_failure`, so half a save gives no bytes. Parts that are already loaded stay usable.
+
+| Error | Case | When |
+|-|-|-|
+| `SaveError` | `other_widths`, `unknown_identity`, `store_added_twice` | A store's widths aren't the registry's, the registry hadn't given out its identity when the save began, or it's already in the save. |
+| | `too_many_moves` | A store has made over 2^55 moves, which takes a forged save. |
+| | `wrong_store`, `store_not_added`, `store_changed`, `move_not_followed` | A table is given with another store, comes before its own, comes after that has gained or lost an object, or has a move to follow. |
+| `LoadError` | `damaged`, `unknown_version` | The bytes aren't a save, are cut short, lengthened or changed, or have another version. `load` says so before your code sees any. |
+| | `malformed` | The checksum is sound, but the registry or the part can't have been saved. |
+| | `wrong_kind`, `wrong_store`, `no_more_parts` | You ask for the wrong kind of part, for a table with a store that isn't its own, or for a part past the last. |
+
+A save doesn't record types, and anyone can forge a checksum, so have your decoders fail on bytes that they can't read. A store with the right widths and identity is taken for a table's own if it has handed out the saved handles and made the saved moves, as the original or another loading's has.
+
+### The format
+Numbers are unsigned and little-endian, and take 8 bytes unless a size is given. An *item* is a size and then that many of the caller's bytes.
+
+| Piece | Fields, in order |
+|-|-|
+| Header | `HNDL`; the version, which is 1 (4 bytes); the size of the whole save |
+| Registry | The slot, generation and owner widths (1 byte each); then the byte 1 and the next identity, or the byte 0 if none is left |
+| Each store | The byte 1; its identity; how many moves it has made; how many slots it has used, how many of those are live, and how many retired; a handle's word for each slot; an item for each object |
+| Each table | The byte 2; its store's identity; how many values it has; for each, its object's position in the store's order, rising, and an item |
+| Checksum | The CRC-32 (as in gzip) of all that comes before it (4 bytes) |
+
+The parts are in the order they were added. A store's words are first the live handles, in the order that the objects iterate, then the handles that its vacant slots will give out, in that order, and then the last handle of each retired slot.
+
+So beside the caller's bytes a save takes at most 32 for the whole, 41 for a store, 17 for a table, 16 for each live object or value, and 8 for each other slot.
 
 ## Speed
 `stet build bench/main.stet -o tmp/bench && tmp/bench 16` fills a store of 2^16 slots with Ints, and times it. These are nanoseconds for each object, from one run on a shared machine, where they were several times higher when it was busy. The large store's are mostly cache misses.
@@ -71,6 +138,8 @@ demo/main.stet is a longer example, in which references and a side table follow 
 | move | 58 | 150 |
 
 `stet build bench/world.stet -o tmp/world && tmp/world` runs a game's world of a million 32-byte objects, in two stores with side tables, for 200 frames. It takes 3.5 to 5 s on that machine, and 73 MB. Seven tenths of the time is lookups at random, which wait for memory.
+
+`stet build bench/save.stet -o tmp/save && tmp/save` saves a million 8-byte objects with a side value each in about 40 ms, and loads them in about 80 ms. Each table takes a pass over its store, however few values it has.
 
 A side table keeps rows side by side for as far as about one slot in eight has had a value, and a slot past that costs half a byte. So a full table is read in one step, and one with few values is small and quick to walk. A table doesn't shrink when its values are removed.
 
@@ -94,11 +163,19 @@ A side table keeps rows side by side for as far as about one slot in eight has h
 - `set` fails exactly when the handle finds nothing, and then changes nothing. Otherwise it stores its value. `remove` returns the value and drops it. Neither changes what any other handle finds.
 - A new object has no value, whatever the earlier objects in its slot had.
 - `each` visits exactly the values that `get` finds, once each. `sweep` drops the values of all removed objects, and changes nothing that `get` finds.
-- `move_to` fails exactly when the table has had a `sweep` or a successful `set` since the move, and then changes neither table.
+- `move_to` fails exactly when the table has had a `sweep` or a successful `set` since the move, and then changes neither table. For a loaded table, that covers the moves made since it was loaded.
 - `move_to`, called straight after the move, leaves each moved object with the value that it had, or with none if it had none. Whenever it's called, it changes no other object's value.
 - `move_to` never replaces a value that the target has, and the source gives up its own all the same. A value that's set between an object's two moves is the one that it ends with.
 - Whatever is done to the two stores and their tables before a move is followed, an object that's still in the target's store gets its value or keeps a newer one, or else the table refuses.
 - A value that's waiting to follow a move isn't lost when the table takes in other values, or follows other moves. It reaches an object that has moved on to a third store, and has been given no other value.
+
+**Saving and loading**
+- No bytes make loading panic, unless your decoder does.
+- Whatever the bytes, a store or a table that loads is one that all of the laws above hold for, even if its store was changed first. No handle finds something in two stores of one loading, or in one of them and a store that the loaded registry makes.
+- If `load` accepts some bytes, it refuses them when they're cut short, lengthened or have any one byte changed.
+- A store can always be rebuilt from its slots' handles, its counts and its objects. Every handle then finds what it found before, the order is the same, and the two give the same answers to any inserts and removals. That the bytes carry those there and back is only tested.
+- A store only gets into a save if its widths and identity are the registry's, and a table only if it has no move to follow.
+- Once a step of saving or loading has failed, so does every later one, and `finish` gives no bytes.
 
 A store's `has`, `insert`, `remove` and `clear` never panic, and nor do a side table's `get`, `set`, `remove` and `sweep` when they're given its own store.
 
@@ -109,7 +186,7 @@ A store's `has`, `insert`, `remove` and `clear` never panic, and nor do a side t
 - Where a law lets any calls come before a move is followed, the other moves among them are followed at once or never.
 - A side table is taken to be used with the store that it was made for. It can't tell that store from another registry's that has the same widths and identity.
 
-proved.stet has the laws that span several calls, with those about walks in proofs/walks.stet and those about side values in proofs/side_values.stet. The other files in proofs/ have lemmas.
+proved.stet has the laws that span several calls, with those about walks in proofs/walks.stet, those about side values in proofs/side_values.stet and those about saves in proofs/saves.stet. The other files in proofs/ have lemmas.
 
 ## What's only tested
 - That a visitor's failure stops a walk, and what it leaves behind.
@@ -117,8 +194,11 @@ proved.stet has the laws that span several calls, with those about walks in proo
 - Which `MoveError` a refused move gives.
 - That a side table that has only had a few values stays small, that a full one ends up dense, and that one that has caught up with its store's moves keeps nothing more for them.
 - That after any other mix of moves that are followed late, such as there and back, each object has its latest value, or none if it had none, unless a table refused (tests/late_values.tests).
+- That a save loads, and that its registry, stores and tables then answer later calls as the saved ones do, even if the tables are loaded late, and that a loaded table refuses earlier moves (tests/reloads.tests).
+- A save's exact bytes, which error each refusal gives, that a store is refused a second time, and that a table is refused before its store or after that has changed.
+- That forged counts and sizes are refused before memory is taken for them (tests/forged.tests).
 
-tests/model.tests compares all of the stores' and tables' answers with a plain model's, on layouts small enough to run out. tests/same_answers.tests compares larger ones with the package as it was before it was tuned, down to the order of each walk. test/large_store.sh checks a store of a million objects, and test/world.sh checks the game's world.
+tests/model.tests compares all of the stores' and tables' answers with a plain model's, on layouts small enough to run out. tests/same_answers.tests compares larger ones with the package as it was before it was tuned, down to the order of each walk. test/large_store.sh checks a store of a million objects, test/large_save.sh saves and loads one, and test/world.sh checks the game's world.
 
 ## What's checked at run time
 That a layout fits in 64 bits, that a side table is given its own store, and that a table's `move_to` is given the replacements of a move from its store to the target's. Each panics otherwise.
