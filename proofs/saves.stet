@@ -37,11 +37,7 @@ pub fn loaded_stores_share_no_handle(
   claim if succeeds { result }
 
   var (registry, loading) = begin(bytes)
-  for step in before {
-    invariant loading.belongs_to(registry)
-
-    load_part(edit loading, step)
-  }
+  for step in before { load_part(edit loading, step) }
 
   earlier = loading.next_store(text_of)
   for step in between {
@@ -91,12 +87,7 @@ pub proof fn a_changed_byte_shows(bytes: [u8], at: Size, byte: u8) {
 
   claim not is_sealed(bytes.with_item_at(at, byte))
 
-  if at < end {
-    crc.crc32_shows_change(0, bytes[..end], at, byte)
-    prove bytes.with_item_at(at, byte)[..end] == bytes[..end].with_item_at(at, byte)
-  } else {
-    prove bytes.with_item_at(at, byte)[..end] == bytes[..end]
-  }
+  if at < end { crc.crc32_shows_change(0, bytes[..end], at, byte) }
 }
 
 // A store is always restored from what a save records of it, and then finds what it found.
