@@ -1,8 +1,7 @@
 # Notes
 
 ## Open questions about the spec
-- Is a limit on a saved store's moves acceptable? The ticket gives none, but a forged count at the counter's end would make the next move panic. So a store that has made over 2^55 moves is refused, in loading and in saving. That's a thousand years at a million a second, so only forged bytes lead there.
-- Should `FollowedTooLate`'s message mention loading? A loaded table refuses earlier moves with it, and it still speaks only of a set or a sweep, as the ticket doesn't ask to change it.
+- Is it acceptable that a trim can use up generations? A store can't remember a generation for each slot that it gave up and also be as small as the ticket asks, and forgetting them would bring stale handles back. So those slots all come back at the highest generation that any of them had reached. The store has the same room, but it may retire them sooner, and so accept fewer inserts in its whole life. That matters if the generation is narrow, or one of those slots had been reused very often.
 
 ## Rules that must always hold
 1. A handle to a removed object never finds anything again, in its store or in a side table.
@@ -22,10 +21,15 @@
 15. Saving changes nothing, and the same calls give the same bytes. A table isn't saved while it could follow a move and hasn't.
 16. Bytes that are cut short, lengthened or have any one byte changed are refused before the caller's code sees any.
 17. Once a step of saving or loading has failed, so does every later one. Half a save gives no bytes, and parts already loaded stay usable.
+18. Trimming loses nothing. Every object keeps its handle, its place in the order and its side values, and tables follow moves as they would have.
+19. A store has the same room for new objects after a trim as before it.
+20. After a trim, a store's memory and its part of a save depend on the slots that it kept, however many it once had.
 
 ## Other rules
 - The slot is the word's lowest field and the owner its highest. The word 0 is a real handle, the first of a registry's first store, so "no handle" is `none`.
 - An insert uses a vacant slot if there is one, and only otherwise a new one.
+- A trim gives up every vacant slot above the highest that's live or retired, or every slot if none is. The vacant slots that it keeps are reused first, in the order that they would have been.
+- Slots that were given up come back from the lowest up, at the highest generation reached by any that was given up and hadn't come back by the last trim. A slot that has never been used starts at generation 0, trim or no trim.
 - Objects iterate in the order they were inserted until one is removed, when the last takes its position. `retain` visits them from last to first.
 - A visitor's failure stops the walk, and what it had already changed or removed stays so.
 - A move takes objects in the order they're listed, and one that's listed twice moves once.
@@ -35,5 +39,7 @@
 - Following the same move again changes nothing.
 - A side table's `move_to` with the wrong store or the wrong replacements panics, even if it's also too late.
 - Saving or loading a table with a store that isn't its own is an error, and not a panic.
+- A trim between adding a store to a save and adding its table doesn't get the table refused, nor hide that the store has gained or lost an object.
+- A store that has made over 2^55 moves is refused, in loading and in saving.
 - The version is read before the checksum, so damage to the version is reported as an unknown version.
 - Forged bytes with a sound checksum are refused when the part that's wrong is asked for.
