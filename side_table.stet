@@ -28,7 +28,8 @@ pub data FollowedTooLate {}
 
 FollowedTooLate is Shown {
   fn text(self) -> Text {
-    "the side table has had a set or a sweep since the move, so its values may be lost"
+    "the side table has had a set or a sweep since the move, "
+      + "or was loaded from a save made since, so its values may be lost"
   }
 }
 

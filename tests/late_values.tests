@@ -199,7 +199,8 @@ test "a table that was made after a move may follow it, until its own first set 
 
 test "a refusal can be printed" {
   expect "{FollowedTooLate {}}"
-    == "the side table has had a set or a sweep since the move, so its values may be lost"
+    == "the side table has had a set or a sweep since the move, "
+      + "or was loaded from a save made since, so its values may be lost"
 }
 
 type Step =

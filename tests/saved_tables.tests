@@ -106,6 +106,15 @@ test "a table is saved once it has followed its moves, and when loaded refuses j
   expect loaded.a_table.get(loaded.a, back.updated(moved.updated(ash))) == 12
 }
 
+test "a loaded table's refusal speaks of loading, as well as of a set or a sweep" {
+  var world = World()
+  moved = world.a.move_to(edit world.b, [ash])
+  world.follow(moved)
+  var loaded = World.load(world.saved()), message = ""
+  loaded.follow(moved) catch error { message = "{error}" }
+  expect message.contains("loaded") and message.contains("a set or a sweep")
+}
+
 test "a move that took nothing keeps a table out, until it's followed or can't be" {
   var world = World()
   moves = List.filled_by(2, _ => world.a.move_to(edit world.b, []))
