@@ -102,6 +102,9 @@ internal fn Span.overlaps(self, other: Span) -> Bool {
 
 internal inline fn Span.slot(self, word: u64) -> u64 { word & @slot_mask }
 
+// The word for another slot, in the same generation.
+internal inline fn Span.in_slot(self, word: u64, slot: u64) -> u64 { (word & ~@slot_mask) | slot }
+
 internal inline fn Span.generation(self, word: u64) -> u64 {
   (word >> @generation_shift) & @generation_mask
 }

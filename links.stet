@@ -8,7 +8,7 @@ import ./layout { is_mask }
 //
 // Both sizes are powers of two, so `get` has no branch and no bounds check. That lets the compiler
 // share one read between a store's lookup and a side table's.
-internal type Links { narrow: NonEmpty<u32>, wide: NonEmpty<u64>, is_wide: Bool }
+internal type Links { narrow: NonEmpty<u32>, wide: NonEmpty<u64>, internal readonly is_wide: Bool }
   claim is_mask(@mask())
   claim if @is_wide { @narrow.size == 1 and @narrow[0] == 0 } else { @wide.size == 1 }
 

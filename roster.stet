@@ -7,7 +7,7 @@ import ./links { Links }
 // position back. Any other handle for that slot differs above the slot's bits, and gives a number
 // too large to be a position. One bounds check therefore tests the generation and the owner too.
 //
-// A word whose slot has never been used reads either a spare link, which has no slot bits set, or
+// A word whose slot isn't in the roster reads either a spare link, which has no slot bits set, or
 // the link of a lower slot. Either way, the xor leaves at least the number of slots in use.
 internal type Roster<T> {
   internal readonly span: Span,
@@ -125,7 +125,7 @@ internal inline fn Roster.find_slot(self, handle: Handle<T>) -> Size? {
 
 internal inline fn Roster.prefetch(self, handle: Handle<T>) { @links.prefetch(handle.word) }
 
-// Adds a slot that has never been used, at the end, and returns its first handle.
+// Adds the next slot, at the end, and returns its first handle.
 internal fn Roster.add_slot(edit self) -> Handle<T> {
   proved require @handles.size <= @span.slot_mask
   claim @handles == old @handles + [result] and @span == old @span
@@ -144,6 +144,24 @@ internal fn Roster.add_slot(edit self) -> Handle<T> {
   @links.set(slot, handle.word ^ slot)
   @positions = proof_only(@positions + [Int(slot)])
   handle
+}
+
+// Drops the slots from `count` up, and frees all spare room. The other handles keep their order.
+internal fn Roster.truncate(edit self, count: Size) {
+  proved require count <= @handles.size
+
+  if count < @handles.size {
+    @handles.retain(handle => @span.slot(handle.word) < count)
+
+    // The links start afresh, so they're only wide if the slots that are left need it.
+    @links = Links(@span.first)
+    while @links.size() < count { @links.double() }
+    for position, handle in @handles {
+      @links.set(@span.slot(handle.word), handle.word ^ u64(position))
+    }
+  }
+
+  @handles.shrink_to_fit()
 }
 
 // Swaps the slots at two positions. The one that leaves `origin` gets `handle`, which has to be one

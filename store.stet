@@ -61,6 +61,7 @@ pub fn Registry.new_store<T: Owned>(edit self) -> Store<T> fails OutOfIdentities
     objects: [],
     roster: Roster(@layout.span(owner)),
     usable: 0,
+    trimmed: none,
     move_count: 0,
     layout: @layout,
     owner,
@@ -70,15 +71,20 @@ pub fn Registry.new_store<T: Owned>(edit self) -> Store<T> fails OutOfIdentities
 // Keeps objects side by side, with no gaps, and finds them by handle. It's unique because a copy
 // would share its identity, and would still find what the original had removed.
 //
-// The roster has one handle for each slot that has ever been used, in three runs:
+// The roster has one handle for each slot that the store has, in three runs:
 //
 //     0 .. objects.size        live: the handle of the object at the same position
 //     objects.size .. usable   vacant: the handle that the slot will hand out next
 //     usable .. roster.size    retired: the last handle that the slot handed out
+//
+// Slots that a trim has given up still have stale handles, so they can't come back at generation 0.
+// One handle stands for them all: `trimmed` is what the highest of them will hand out next, and the
+// others, from the roster's end up, will come back in the same generation.
 pub unique type Store<T: Owned> {
   objects: List<T>,
   roster: Roster<T>,
   usable: Size,
+  internal readonly trimmed: Handle<T>?,
   internal readonly move_count: Size,  // The moves out of this store, for side tables to follow.
   internal readonly layout: Layout,    // The span doesn't say how wide the owner is.
   internal readonly owner: u64,
@@ -133,7 +139,7 @@ internal fn Store.restore(
     if roster.span.successor(handle.word) is not none { return none }
   }
 
-  Store { objects, roster, usable, move_count, layout, owner }
+  Store { objects, roster, usable, trimmed: none, move_count, layout, owner }
 }
 
 // A handle for each slot that has been used: the live, the vacant and then the retired.
@@ -245,6 +251,22 @@ pub fn Store.clear(edit self) {
 
     _ = @remove_at(position, @roster.handles[position])
   }
+}
+
+// Gives up the vacant slots above the highest that's live or retired, and returns how many. It
+// frees their memory, and any spare room for objects. If the store grows again, those slots all
+// come back at the highest generation that any of them had reached, so their old handles stay
+// stale.
+pub fn Store.trim(edit self) -> Size {
+  var kept = @roster.handles.size
+  while kept > 0 and @is_vacant(kept - 1) { kept -= 1 }
+
+  count = @roster.handles.size - kept
+  if count > 0 { @trimmed = @trimmed_from(kept) }
+  @roster.truncate(kept)
+  @usable -= count
+  @objects.shrink_to_fit()
+  count
 }
 
 // The live objects, side by side. They're in the order they were inserted, until one is removed.
@@ -470,12 +492,12 @@ pub fn Store.move_all_to(edit self, edit target: Store<T>) -> Replacements<T> fa
   @move_to(edit target, copy @handles())
 }
 
-// Whether a handle of this store's span is in use, or has been.
+// Whether a handle of this store's span is in use, has been, or was skipped by a trim.
 internal inline fn Store.has_handed_out(self, handle: Handle<T>) -> Bool {
   claim never panics
   claim if @span().has(handle.word) { result == @has_issued(handle) }
 
-  position = @roster.find_slot(handle) else return false
+  position = @roster.find_slot(handle) else return @is_spent_by_trim(handle)
   current = @roster.handles[position]
   is_vacant = @objects.size <= position < @usable
   handle.word < current.word or (handle == current and not is_vacant)
@@ -497,7 +519,30 @@ inline fn Store.prefetch_removals(self, handles: [Handle<T>], index: Size) {
   }
 }
 
-// Adds a slot that has never been used to the end of the vacant run.
+fn Store.is_vacant(self, slot: Size) -> Bool {
+  @roster.find_slot(Handle.from_word(u64(slot))) is some(position)
+    and @objects.size <= position < @usable
+}
+
+// What `trimmed` has to become for the slots from `kept` up, which are vacant, to be given up.
+fn Store.trimmed_from(self, kept: Size) -> Handle<T> {
+  earlier = @trimmed?.word else (@span().first | u64(@roster.handles.size - 1))
+  var latest = earlier
+  for handle in @roster.handles[@objects.size..@usable] {
+    if @span().slot(handle.word) >= kept { latest = max(latest, handle.word) }
+  }
+
+  Handle.from_word(@span().in_slot(latest, @span().slot(earlier)))
+}
+
+// For a handle whose slot isn't in the roster, whether that slot will come back past it.
+fn Store.is_spent_by_trim(self, handle: Handle<T>) -> Bool {
+  highest = @trimmed else return false
+  slot = @span().slot(handle.word)
+  slot <= @span().slot(highest.word) and handle.word < @span().in_slot(highest.word, slot)
+}
+
+// Adds the next slot, which is new or was given up, to the end of the vacant run.
 fn Store.add_slot(edit self) fails Full {
   claim every handle: Handle<T> {
     if @span().has(handle.word) { @has_issued(handle) == (old self).has_issued(handle) }
@@ -506,7 +551,12 @@ fn Store.add_slot(edit self) fails Full {
   end = @roster.handles.size
   if u64(end) > @span().slot_mask { fail Full {} }
 
-  handle = @roster.add_slot()
+  var handle = @roster.add_slot()
+  if @trimmed is some(highest) {
+    handle = Handle.from_word(@span().in_slot(highest.word, u64(end)))
+    if handle == highest { @trimmed = none }
+  }
+
   @roster.shift(handle, end, @usable)  // The first retired slot, if there is one, makes way.
   @usable += 1
 }
@@ -546,7 +596,7 @@ internal spec fn is_span_of(span: Span, layout: Layout, owner: u64) -> Bool {
 // Whether the handle's slot has moved on to a later generation, or has been retired. Such a handle
 // finds nothing, isn't handed out, and stays spent.
 pub spec fn Store.is_spent(self, handle: Handle<T>) -> Bool {
-  position = @roster.position_of_slot(handle) else return false
+  position = @roster.position_of_slot(handle) else return @is_spent_by_trim(handle)
   current = @roster.handles[position]
   handle.word < current.word or (handle == current and position >= @usable)
 }

@@ -207,6 +207,7 @@ type Step =
   | spawn(Zone, u8?)
   | remove(Zone, u8)
   | move(Zone, Bool, List<u8>)
+  | trim(Zone)
   | follow(u8)
   | follow_again(u8)
   | sweep(Zone)
@@ -317,6 +318,7 @@ fn Run.apply(edit self, step: Step) {
 
       @late.push(Made { move })
     }
+    :trim(zone) => _ = @world.stores[zone].trim()
     :follow(pick) => if not @late.is_empty() and not @is_blocked(Int(pick) % @late.size) {
       @follow(Int(pick) % @late.size)
     }

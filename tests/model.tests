@@ -17,6 +17,7 @@ type Step =
   | invert_all(Side)
   | keep_even(Side)
   | clear(Side)
+  | trim(Side)
   | tag(Side, u8, u8)
   | untag(Side, u8)
   | sweep(Side)
@@ -30,6 +31,8 @@ type Model {
   generations: Int,
   issued: List<Issued> = [],
   tags: Map<Handle<u8>, u8> = Map(),
+  slots_held: [Int; 2] = [0, 0],
+  comes_back_at: Map<(Side, Int), Int> = Map(),  // A generation for each slot that was given up.
 }
 
 fn Model.object(self, side: Side, handle: Handle<u8>) -> u8? {
@@ -52,15 +55,34 @@ fn Model.live(self, side: Side) -> List<(u64, u8)> {
   @issued.filter(each => each.side == side).filter_map(each => (each.handle.word, try each.object))
 }
 
-// A slot is free unless it holds an object or has had all its generations.
-fn Model.free_slots(self, side: Side) -> Size {
-  var free = 0
-  for slot in 0..@slots {
-    uses = @issued.filter(each => each.side == side and Int(each.handle.word) % @slots == slot)
-    if uses.size < @generations and uses.all(each => each.object is none) { free += 1 }
-  }
+fn Model.uses(self, side: Side, slot: Int) -> List<Issued> {
+  @issued.filter(each => each.side == side and Int(each.handle.word) % @slots == slot)
+}
 
-  free
+fn Model.next_generation(self, side: Side, slot: Int) -> Int {
+  if @comes_back_at.get((side, slot)) is some(generation) { return generation }
+  uses = @uses(side, slot)
+  latest = uses.last() else return 0
+  Int(latest.handle.word) / @slots % @generations + 1
+}
+
+// A slot is free unless it holds an object or has had its last generation.
+fn Model.is_free(self, side: Side, slot: Int) -> Bool {
+  @next_generation(side, slot) < @generations and @uses(side, slot).all(each => each.object is none)
+}
+
+fn Model.free_slots(self, side: Side) -> Size {
+  List.filled_by(@slots, slot => slot).count(slot => @is_free(side, slot))
+}
+
+// Returns how many slots were given up.
+fn Model.trim(edit self, side: Side) -> Int {
+  slots = List.filled_by(@slots, slot => slot)
+  kept = (slots.last_where(slot => not @is_free(side, slot)) else -1) + 1
+  gone = slots[kept..].filter(slot => not @uses(side, slot).is_empty())
+  highest = gone.map(slot => @next_generation(side, slot)).max() else return 0
+  for slot in gone { @comes_back_at[(side, slot)] = highest }
+  replace(edit @slots_held[side], kept) - kept
 }
 
 fn Model.refusal(self, side: Side, moving: [Handle<u8>]) -> MoveError? {
@@ -75,9 +97,11 @@ fn Model.refusal(self, side: Side, moving: [Handle<u8>]) -> MoveError? {
 fn Model.issue(edit self, side: Side, handle: Handle<u8>, object: u8) {
   expect not @issued.any(each => each.handle == handle)
   word = Int(handle.word)
-  uses =
-    @issued.count(each => each.side == side and Int(each.handle.word) % @slots == word % @slots)
-  expect word / @slots % @generations == uses and word / @slots / @generations == side
+  slot = word % @slots
+  expect word / @slots % @generations == @next_generation(side, slot)
+  expect word / @slots / @generations == side
+  _ = @comes_back_at.swap_remove((side, slot))
+  @slots_held[side] = max(@slots_held[side], slot + 1)
   @issued.push(Issued { handle, side, object })
 }
 
@@ -175,6 +199,11 @@ fn World.apply(edit self, step: Step) {
     :clear(side) => {
       @stores[side].clear()
       for (word, _) in @model.live(side) { @model.set(side, Handle.from_word(word), none) }
+    }
+    :trim(side) => {
+      order = copy @stores[side].handles()
+      expect @stores[side].trim() == @model.trim(side)
+      expect @stores[side].handles() == order
     }
     :tag(side, pick, tag) => {
       handle = @model.picked(pick)

@@ -13,6 +13,8 @@ pub type PlainStore {
   handles: List<Key> = [],
   positions: List<Size> = [],
   usable: Size = 0,
+  // The next handle of each slot that was trimmed, from the highest down.
+  given_up: List<Key> = [],
 }
 
 pub fn PlainStore.new(layout: Layout, owner: Int) -> PlainStore {
@@ -45,7 +47,7 @@ pub fn PlainStore.insert(edit self, object: Int) -> Key? {
   if @room() == 0 { return none }
   if @objects.size == @usable {
     end = @handles.size
-    @handles.push(Key.from_word(u64(@first + end)))
+    @handles.push(@given_up.pop() else Key.from_word(u64(@first + end)))
     @positions.push(end)
     @exchange(end, @usable)
     @usable += 1
@@ -68,6 +70,22 @@ pub fn PlainStore.remove(edit self, handle: Key) -> Int? {
   }
 
   @objects.swap_remove(position)
+}
+
+pub fn PlainStore.trim(edit self) -> Int {
+  had = @handles.size
+  while @positions.last() is some(position) and @objects.size <= position < @usable {
+    for later in position + 1..@handles.size { @exchange(later - 1, later) }
+    @given_up.push(@handles.remove(@handles.size - 1))
+    @positions.pop()
+    @usable -= 1
+  }
+
+  if @given_up.map(handle => i128(handle.word) - @slot(handle)).max() is some(latest) {
+    @given_up = @given_up.map(handle => Key.from_word(u64(latest + @slot(handle))))
+  }
+
+  had - @handles.size
 }
 
 pub fn PlainStore.move_to(edit self, edit target: PlainStore, handles: [Key]) -> Map<Key, Key>

@@ -138,12 +138,14 @@ const layouts = [
 ]
 
 test "bursts of calls get the plain version's answers" (seed: u32) {
+  is_trimmed = each(false, true)
   var rng = random.new(seed)
   var registry = Registry(layouts[rng.below(layouts.size)]), seen = List<Key>()
   var east = Side(edit registry, 0), west = Side(edit registry, 1)
   for _ in 0..30 {
     if rng.chance(0.5) { swap(edit east, edit west) }
     east.run_burst(edit west, edit seen, edit rng)
+    if is_trimmed and rng.chance(0.5) { expect east.store.trim() == east.plain_store.trim() }
 
     // A word that's one bit away from a live handle is the likeliest to be mistaken for it.
     near = rng.choice(east.store.handles()) else Key.from_word(0)
