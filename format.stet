@@ -35,6 +35,7 @@ const checksum_size = 4
 // The first byte of a part.
 internal const store_tag: u8 = 1
 internal const table_tag: u8 = 2
+internal const trimmed_store_tag: u8 = 3
 
 // A forged count could otherwise be so high that the next move would overflow it. No store gets
 // here by itself, since it's a thousand years of a million moves a second.

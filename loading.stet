@@ -1,6 +1,8 @@
 // Reads a save back. Nothing in its bytes is trusted, since anyone can forge a checksum.
 
-import ./format { LoadError, Reader, is_sealed, most_moves, store_tag, table_tag, unseal }
+import ./format {
+  LoadError, Reader, is_sealed, most_moves, store_tag, table_tag, trimmed_store_tag, unseal,
+}
 import ./layout { Handle, Layout }
 import ./side_table { SideTable }
 import ./store { Registry, Store, is_given_out }
@@ -79,7 +81,9 @@ pub fn Loading.next_store<T: Owned, E>(edit self, decode: fn([u8]) -> T fails E)
 
   claim if succeeds { result.move_count <= most_moves }
 
-  @begin_part(store_tag)
+  tag = @begin_part()
+  if tag == table_tag { fail LoadError.wrong_kind }
+  trimmed: Handle<T>? = if tag == store_tag { none } else { Handle.from_word(@reader.number()) }
   owner = @reader.number()
   if not is_given_out(owner, @next_owner) or @stores.has(owner) { fail LoadError.malformed }
 
@@ -94,7 +98,7 @@ pub fn Loading.next_store<T: Owned, E>(edit self, decode: fn([u8]) -> T fails E)
   var objects = List<T>()
   for _ in 0..live_count { objects.push(decode(@reader.item())) }
 
-  store = Store.restore(@layout, owner, slots, retired_count, move_count, objects)
+  store = Store.restore(@layout, owner, slots, retired_count, trimmed, move_count, objects)
     else fail LoadError.malformed
   @stores[owner] = SavedStore { move_count, live_words: words[..8 * live_count] }
   @has_failed = false
@@ -119,7 +123,7 @@ pub fn Loading.next_table<T: Owned, V: Owned, E>(
     result.backlog.given_up == @stores.get(store.owner)?.move_count
   }
 
-  @begin_part(table_tag)
+  if @begin_part() != table_tag { fail LoadError.wrong_kind }
   owner = @reader.number()
   saved = @stores.get(owner) else fail LoadError.malformed
   if store.layout != @layout or store.owner != owner or not saved.can_become(store) {
@@ -142,13 +146,14 @@ pub fn Loading.next_table<T: Owned, V: Owned, E>(
   table
 }
 
-fn Loading.begin_part(edit self, tag: u8) fails LoadError {
+// Returns the part's tag.
+fn Loading.begin_part(edit self) -> u8 fails LoadError {
   if @has_failed { fail :earlier_failure }
   @has_failed = true
   if @reader.rest.is_empty() { fail :no_more_parts }
-  found = @reader.byte()
-  if found != store_tag and found != table_tag { fail :malformed }
-  if found != tag { fail :wrong_kind }
+  tag = @reader.byte()
+  if tag != store_tag and tag != table_tag and tag != trimmed_store_tag { fail :malformed }
+  tag
 }
 
 fn read_layout(edit reader: Reader) -> Layout fails LoadError {

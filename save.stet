@@ -1,6 +1,6 @@
 // Writes a registry, its stores and their side tables as one run of bytes.
 
-import ./format { header, most_moves, put_item, seal, store_tag, table_tag }
+import ./format { header, most_moves, put_item, seal, store_tag, table_tag, trimmed_store_tag }
 import ./layout { Layout }
 import ./side_table { SideTable }
 import ./store { Registry, Store, is_given_out }
@@ -71,7 +71,8 @@ pub fn Save.add_store<T: Owned, E>(edit self, store: Store<T>, encode: fn(T) -> 
   if not is_given_out(store.owner, @next_owner) { fail SaveError.unknown_identity }
   if @stores.has(store.owner) { fail SaveError.store_added_twice }
 
-  @bytes.push(store_tag)
+  @bytes.push(if store.trimmed is none { store_tag } else { trimmed_store_tag })
+  if store.trimmed is some(highest) { @bytes.put_le64(highest.word) }
   @bytes.put_le64(store.owner)
   @stores[store.owner] = @bytes.size
   @bytes.put_le64(moves_of(store))

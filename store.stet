@@ -91,6 +91,7 @@ pub unique type Store<T: Owned> {
 }
   claim @objects.size <= @usable <= @roster.handles.size
   claim is_span_of(@roster.span, @layout, @owner)
+  claim is_past_slots(@trimmed, @roster.span, @roster.handles.size)
   // A slot is only retired when its generation has run out.
   claim every position in @usable..@roster.handles.size {
     @roster.span.last - @roster.handles[position].word <= @roster.span.slot_mask
@@ -111,6 +112,7 @@ internal fn Store.restore(
   owner: u64,
   slots: [Handle<T>],
   retired_count: Size,
+  trimmed: Handle<T>?,
   move_count: Size,
   take objects: List<T>,
 ) -> Store<T>? {
@@ -119,6 +121,7 @@ internal fn Store.restore(
     == (owner <= layout.last_owner()
       and old objects.size + retired_count <= slots.size
       and are_slots_of(layout.span(owner), slots)
+      and is_past_slots(trimmed, layout.span(owner), slots.size)
       and every position in slots.size - retired_count..slots.size {
         layout.span(owner).successor(slots[position].word) is none
       })
@@ -128,21 +131,29 @@ internal fn Store.restore(
       and store.owner == owner
       and store.slots() == slots
       and store.retired_count() == retired_count
+      and store.trimmed == trimmed
       and store.move_count == move_count
       and identical(store.objects, old objects)
   }
 
   if owner > layout.last_owner() or objects.size + retired_count > slots.size { return none }
   roster = try Roster<T>.restore(layout.span(owner), slots)
+  if not is_past_slots(trimmed, roster.span, slots.size) { return none }
   usable = slots.size - retired_count
   for handle in roster.handles[usable..] {
     if roster.span.successor(handle.word) is not none { return none }
   }
 
-  Store { objects, roster, usable, trimmed: none, move_count, layout, owner }
+  Store { objects, roster, usable, trimmed, move_count, layout, owner }
 }
 
-// A handle for each slot that has been used: the live, the vacant and then the retired.
+// Whether the handle, if there is one, is the span's, and for none of the first `count` slots.
+fn is_past_slots<T>(trimmed: Handle<T>?, span: Span, count: Size) -> Bool {
+  highest = trimmed else return true
+  span.has(highest.word) and span.slot(highest.word) >= count
+}
+
+// A handle for each slot that the store has: the live, the vacant and then the retired.
 internal fn Store.slots(self) -> [Handle<T>] { @roster.handles }
 
 pub fn Store.size(self) -> Size { @objects.size }

@@ -23,6 +23,9 @@ fn store_part(owner: u64, moves: u64, live: u64, retired: u64, words: [u64]) -> 
   concat([[1], counts, numbers(words), numbers(sizes)])
 }
 
+// The same store, with slots given up.
+fn trimmed(highest: u64, store: [u8]) -> List<u8> { concat([[3], numbers([highest]), store[1..]]) }
+
 // A table whose values are empty.
 fn table_part(owner: u64, positions: [u64]) -> List<u8> {
   values = positions.flat_map(position => numbers([position, 0]))
@@ -52,6 +55,25 @@ test "a save has the bytes that README.md describes" {
     numbers([1, 1, 1, 2]),
     [5, 6],
   ]))
+}
+
+test "a trimmed store takes one more word, until all of its slots have come back" {
+  var registry = Registry(small)
+  _ = registry.new_store<Blob>()
+  var store = registry.new_store<Blob>()
+  objects = List.filled_by(4, _ => store.insert([]))
+  for index in [3, 2, 0] { _ = store.remove(objects[index]) }
+  expect store.trim() == 2
+
+  var expected = trimmed(65795, store_part(1, 0, 1, 0, [65537, 65792]))
+  if each(false, true) {
+    for _ in 0..3 { _ = store.insert([]) }
+    expected = store_part(1, 0, 4, 0, [65537, 65792, 65794, 65795])
+  }
+
+  var save = Save(registry)
+  save.add_store(store, blob => blob)
+  expect save.finish() == sealed(registry_part() + expected)
 }
 
 // Loads two stores and then a table for each, for as far as the save goes.
@@ -114,9 +136,24 @@ test "a store that can't have been saved is refused" {
       store_part(0, 1 << 56, 0, 0, []),
       concat([[1], numbers([0, 0, huge, huge, 0])]),
       concat([[1], numbers([0, 0, 1, 1, 0, 0, huge])]),
+      trimmed(257, sound),    // A slot is both kept and given up.
+      trimmed(65538, sound),  // The slots would come back with another store's handles.
       concat([[3]]),
+      concat([[4]]),
     ),
   ]) == :malformed
+}
+
+test "a trimmed store isn't taken for a table" {
+  stores = registry_part() + store_part(0, 0, 0, 0, []) + store_part(1, 0, 0, 0, [])
+  expect refusal_of([stores, trimmed(256, store_part(0, 0, 0, 0, []))]) == :wrong_kind
+}
+
+test "a store that says it has given up 2^62 slots takes no memory for them" {
+  var refusal: LoadError? = none
+  body = concat([[62, 2, 0, 0], trimmed(u64.max_value(), store_part(0, 0, 0, 0, []))])
+  var world = try World.load(body, edit refusal)
+  expect world.stores[0].insert([]).word == 3 << 62
 }
 
 test "a table that can't have been saved is refused" {
@@ -145,7 +182,7 @@ test "a store with the most moves that load can still move, and then says that i
 }
 
 // Uses what was loaded, and expects it to keep the rules in NOTES.md.
-fn World.expect_rules(edit self) {
+fn World.expect_rules(edit self, is_trimmed: Bool) {
   var seen = Set<Handle<Blob>>()
   for side, edit store in @stores {
     live = copy store.handles()
@@ -155,6 +192,7 @@ fn World.expect_rules(edit self) {
     }
 
     if live.first() is some(first) { _ = store.remove(first) }
+    if is_trimmed { _ = store.trim() }
     for _ in 0..4 {
       if store.is_full() { break }
       handle = store.insert([])
@@ -180,30 +218,33 @@ fn World.expect_rules(edit self) {
 }
 
 // Live, vacant and retired slots, and values for some of the objects.
-fn sample() -> List<u8> {
+fn sample(is_trimmed: Bool) -> List<u8> {
+  second = store_part(1, 0, 1, 0, [65793, 65792])
   concat([
     registry_part(),
     store_part(0, 3, 3, 1, [2, 256, 516, 259, 65281]),
-    store_part(1, 0, 1, 0, [65793, 65792]),
+    if is_trimmed { trimmed(66051, second) } else { second },
     table_part(0, [0, 2]),
     table_part(1, [0]),
   ])
 }
 
-fn expect_refusal_or_rules(body: [u8]) {
+fn expect_refusal_or_rules(body: [u8], is_trimmed: Bool) {
   var refusal: LoadError? = none
   var world = World.load(body, edit refusal) else return
-  world.expect_rules()
+  world.expect_rules(is_trimmed)
 }
 
 test "whichever byte is forged, or wherever the parts are cut, what loads keeps the rules" {
-  expect refusal_of([sample()]) is none
-  for at, sound in sample() {
-    expect_refusal_or_rules(sample()[..at])
+  is_trimmed = each(false, true)
+  whole = sample(is_trimmed)
+  expect refusal_of([whole]) is none
+  for at, sound in whole {
+    expect_refusal_or_rules(whole[..at], is_trimmed)
     for byte in [0, 1, 2, 64, 128, 255, sound +% 1, sound -% 1] {
-      var body = sample()
+      var body = copy whole
       body[at] = byte
-      expect_refusal_or_rules(body)
+      expect_refusal_or_rules(body, is_trimmed)
     }
   }
 }
@@ -211,7 +252,8 @@ test "whichever byte is forged, or wherever the parts are cut, what loads keeps 
 type Forgery = byte(u16, u8) | number(u16, u64) | copied(u16, u16)
 
 test "whatever is forged, what loads keeps the rules" (first: Forgery, second: Forgery?) {
-  var body = sample()
+  is_trimmed = each(false, true)
+  var body = sample(is_trimmed)
   for forgery in [first, second else first] {
     match forgery {
       :byte(at, byte) => body[Int(at) % body.size] = byte
@@ -222,5 +264,5 @@ test "whatever is forged, what loads keeps the rules" (first: Forgery, second: F
     }
   }
 
-  expect_refusal_or_rules(body)
+  expect_refusal_or_rules(body, is_trimmed)
 }

@@ -14,6 +14,7 @@ type StoreStep =
   | churn(Side)
   | remove(Side, u8)
   | move(Side, List<u8>)
+  | trim(Side)
   | new_store
 
 type Step = store(StoreStep) | set(Side, u8, u8) | unset(Side, u8) | sweep(Side) | follow(u8)
@@ -50,7 +51,7 @@ fn World.follow(edit self, move: Move) {
   })
 }
 
-// Returns the words that the step gave out, which the state may not show.
+// Returns the words or the count that the step gave, which the state may not show.
 fn World.apply(edit self, step: Step) -> List<u64> {
   var words = List<u64>()
   match step {
@@ -71,6 +72,7 @@ fn World.apply(edit self, step: Step) -> List<u64> {
 
       @moves.push(Move { from, moved })
     }
+    :store(:trim(side)) => words.push(u64(@stores[side].trim()))
     :store(:new_store) => {
       var store = @registry.new_store<Int>()
       words.push(store.insert(0).word)

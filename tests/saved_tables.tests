@@ -155,6 +155,20 @@ test "a table that's loaded after its store has changed acts as if it had been t
   expect b_table.get(b, moved.updated(ash)) == 12 and a_table.get(a, elm) is none
 }
 
+test "a table can be loaded after its store has given up the slots of its values" {
+  bytes = World().saved()
+  var (_, loading) = load(bytes)
+  var a = loading.next_store(bytes_text), b = loading.next_store(bytes_text)
+  moved = a.move_to(edit b, [ash])
+  expect a.trim() == 1
+
+  var a_table = loading.next_table(a, bytes_number), b_table = loading.next_table(b, bytes_number)
+  elm = a.insert("elm")
+  expect a_table.get(a, elm) is none
+  a_table.move_to(edit b_table, b, moved)
+  expect b_table.get(b, moved.updated(ash)) == 12
+}
+
 test "a table is refused before its store, and with another store" {
   world = World()
   var early = Save(world.registry), mixed = world.save_stores()

@@ -70,6 +70,20 @@ test "retired slots stay retired" {
   expect again.is_empty() and again.is_full() and again.retired_count() == 2
 }
 
+test "a trimmed store's old handles stay stale once it's loaded and has grown again" {
+  var registry = Registry(small), a = registry.new_store<Text>()
+  stale = ["ash", "elm", "fir"].map(name => a.insert(name))
+  a.clear()
+  expect a.trim() == 3
+
+  var (_, loaded) = reloaded(registry, a)
+  for word in [256, 257, 258, 3] {
+    expect loaded.insert("yew").word == word and a.insert("yew").word == word
+  }
+
+  expect not stale.any(handle => loaded.has(handle))
+}
+
 test "the identities of stores that were dropped or left out aren't reused" {
   var registry = Registry(small)
   var a = registry.new_store<Text>(), b = registry.new_store<Text>()
