@@ -11,11 +11,14 @@ pub unique type Save {
   bytes: List<u8>,
   layout: Layout,
   next_owner: u64?,
-  stores: Map<u64, Size> = Map(),  // By identity, where each store's count of moves is in `bytes`.
+  stores: Map<u64, AddedStore> = Map(),  // By identity.
   // Each step sets this until it ends, so that the caller's failures count too.
   has_failed: Bool = false,
 }
   claim every method except [finish] { @layout == old @layout and @next_owner == old @next_owner }
+
+// Where a store's count of moves and its live handles are in the bytes, and how it was then.
+type AddedStore { moves_at: Size, handles_at: Size, size: Size, wear: u64 }
 
 pub type SaveError =
   | other_widths
@@ -74,9 +77,19 @@ pub fn Save.add_store<T: Owned, E>(edit self, store: Store<T>, encode: fn(T) -> 
   @bytes.push(if store.trimmed is none { store_tag } else { trimmed_store_tag })
   if store.trimmed is some(highest) { @bytes.put_le64(highest.word) }
   @bytes.put_le64(store.owner)
-  @stores[store.owner] = @bytes.size
+  moves_at = @bytes.size
   @bytes.put_le64(moves_of(store))
-  put_slots(edit @bytes, store)
+  @bytes.put_le64(u64(store.slots().size))
+  @bytes.put_le64(u64(store.size()))
+  @bytes.put_le64(u64(store.retired_count()))
+  @stores[store.owner] = AddedStore {
+    moves_at,
+    handles_at: @bytes.size,
+    size: store.size(),
+    wear: store.wear(),
+  }
+
+  for handle in store.slots() { @bytes.put_le64(handle.word) }
   for object in store.objects() { put_item(edit @bytes, encode(object)) }
   @has_failed = false
 }
@@ -99,16 +112,12 @@ pub fn Save.add_table<T: Owned, V: Owned, E>(
   @begin_step()
   if not table.is_for(store) { fail SaveError.wrong_store }
   if store.layout != @layout { fail SaveError.store_not_added }
-  moves_at = @stores.get(store.owner) else fail SaveError.store_not_added
-
-  // No insert or removal can be undone, so the slots show each one, and a store needn't count them.
-  var slots = List<u8>()
-  put_slots(edit slots, store)
-  if not @bytes[moves_at + 8..].starts_with(slots) { fail SaveError.store_changed }
+  added = @stores.get(store.owner) else fail SaveError.store_not_added
+  if @has_changed(added, store) { fail SaveError.store_changed }
   if table.is_behind(store) { fail SaveError.move_not_followed }
 
   // The store may have made moves that took nothing since it was added.
-  @bytes.store_le64(moves_at, max(@bytes.load_le64(moves_at), moves_of(store)))
+  @bytes.store_le64(added.moves_at, max(@bytes.load_le64(added.moves_at), moves_of(store)))
 
   @bytes.push(table_tag)
   @bytes.put_le64(store.owner)
@@ -139,14 +148,18 @@ fn Save.begin_step(edit self) fails SaveError {
   @has_failed = true
 }
 
+// Whether the store has gained or lost an object since it was added. Its vacant slots can't tell,
+// since a trim changes those, and can hide that one was used.
+fn Save.has_changed<T: Owned>(self, added: AddedStore, store: Store<T>) -> Bool {
+  if store.size() != added.size or store.wear() != added.wear { return true }
+  for position, handle in store.handles() {
+    if handle.word != @bytes.load_le64(added.handles_at + 8 * position) { return true }
+  }
+
+  false
+}
+
 fn moves_of<T: Owned>(store: Store<T>) -> u64 fails SaveError {
   if store.move_count > most_moves { fail :too_many_moves }
   u64(store.move_count)
-}
-
-fn put_slots<T: Owned>(edit bytes: List<u8>, store: Store<T>) {
-  bytes.put_le64(u64(store.slots().size))
-  bytes.put_le64(u64(store.size()))
-  bytes.put_le64(u64(store.retired_count()))
-  for handle in store.slots() { bytes.put_le64(handle.word) }
 }

@@ -62,6 +62,7 @@ pub fn Registry.new_store<T: Owned>(edit self) -> Store<T> fails OutOfIdentities
     roster: Roster(@layout.span(owner)),
     usable: 0,
     trimmed: none,
+    trimmed_wear: 0,
     move_count: 0,
     layout: @layout,
     owner,
@@ -85,6 +86,7 @@ pub unique type Store<T: Owned> {
   roster: Roster<T>,
   usable: Size,
   internal readonly trimmed: Handle<T>?,
+  trimmed_wear: u64,                   // What the slots that were given up had added to `wear`.
   internal readonly move_count: Size,  // The moves out of this store, for side tables to follow.
   internal readonly layout: Layout,    // The span doesn't say how wide the owner is.
   internal readonly owner: u64,
@@ -144,7 +146,7 @@ internal fn Store.restore(
     if roster.span.successor(handle.word) is not none { return none }
   }
 
-  Store { objects, roster, usable, trimmed, move_count, layout, owner }
+  Store { objects, roster, usable, trimmed, trimmed_wear: 0, move_count, layout, owner }
 }
 
 // Whether the handle, if there is one, is the span's, and for none of the first `count` slots.
@@ -155,6 +157,10 @@ fn is_past_slots<T>(trimmed: Handle<T>?, span: Span, count: Size) -> Bool {
 
 // A handle for each slot that the store has: the live, the vacant and then the retired.
 internal fn Store.slots(self) -> [Handle<T>] { @roster.handles }
+
+// A number that rises with every removal and that a trim leaves alone, so that a store needn't
+// count its removals. It's only compared with an earlier one, so it may wrap.
+internal fn Store.wear(self) -> u64 { @trimmed_wear +% @wear_from(0) +% u64(@retired_count()) }
 
 pub fn Store.size(self) -> Size { @objects.size }
 
@@ -273,7 +279,11 @@ pub fn Store.trim(edit self) -> Size {
   while kept > 0 and @is_vacant(kept - 1) { kept -= 1 }
 
   count = @roster.handles.size - kept
-  if count > 0 { @trimmed = @trimmed_from(kept) }
+  if count > 0 {
+    @trimmed = @trimmed_from(kept)
+    @trimmed_wear = @trimmed_wear +% @wear_from(kept)
+  }
+
   @roster.truncate(kept)
   @usable -= count
   @objects.shrink_to_fit()
@@ -544,6 +554,16 @@ fn Store.trimmed_from(self, kept: Size) -> Handle<T> {
   }
 
   Handle.from_word(@span().in_slot(latest, @span().slot(earlier)))
+}
+
+// The sum of the generations of the slots from `first` up.
+fn Store.wear_from(self, first: Size) -> u64 {
+  var sum: u64 = 0
+  for handle in @roster.handles {
+    if @span().slot(handle.word) >= first { sum = sum +% @span().generation(handle.word) }
+  }
+
+  sum
 }
 
 // For a handle whose slot isn't in the roster, whether that slot will come back past it.

@@ -167,6 +167,30 @@ test "what's loaded answers every later call as what was saved does" (
   }
 }
 
+test "a table is refused just if its store has gained or lost an object since it was added" (
+  slot_bits: Bits,
+  generation_bits: Bits,
+  before: List<StoreStep>,
+  between: (StoreStep, StoreStep, StoreStep),
+) {
+  var world = World(slot_bits, generation_bits)
+  for step in before { _ = world.answer(:store(step)) }
+
+  var save = Save(world.registry), has_changed = false
+  save.add_store(world.stores[0], number_bytes)
+  for step in [between.0, between.1, between.2, :trim(0)] {
+    size = world.stores[0].size()
+    has_changed = has_changed or (step is :churn(0) and not world.stores[0].is_full())
+    _ = world.answer(:store(step))
+    has_changed = has_changed or world.stores[0].size() != size
+  }
+
+  var refusal: SaveError? = none
+  world.tables[0].sweep(world.stores[0])
+  save.add_table(world.tables[0], world.stores[0], number_bytes) catch error { refusal = error }
+  expect refusal == if has_changed { some(SaveError.store_changed) } else { none }
+}
+
 test "generations and slots that are kept in other ways when they're large come back too" {
   var world = World(0, 0)
   world.registry = Registry()

@@ -194,6 +194,37 @@ test "a table is refused if its store has gained or lost an object since it was 
   expect save.add_table(world.a_table, world.a, number_bytes) fails SaveError.store_changed
 }
 
+test "a trim between adding a store and its table isn't a change, and doesn't hide one" {
+  var world = World()
+
+  // Slot 1 is the next to be used, and slot 2 is at a generation that it won't reach.
+  elm = world.a.insert("elm")
+  for _ in 0..5 {
+    fir = world.a.insert("fir")
+    _ = world.a.remove(fir)
+  }
+
+  _ = world.a.remove(elm)
+  if each(false, true) { expect world.a.trim() == 2 }
+
+  var save = world.save_stores()
+  has_changed = each(false, true)
+  if has_changed {
+    oak = world.a.insert("oak")
+    _ = world.a.remove(oak)
+  }
+
+  _ = world.a.trim()
+  if has_changed {
+    expect save.add_table(world.a_table, world.a, number_bytes) fails SaveError.store_changed
+  } else {
+    save.add_table(world.a_table, world.a, number_bytes)
+    save.add_table(world.b_table, world.b, number_bytes)
+    loaded = World.load(save.finish())
+    expect loaded.a_table.get(loaded.a, ash) == 12
+  }
+}
+
 test "bytes that are cut short, lengthened or changed in one place are refused at the start" {
   var bytes = World().saved()
   for size in 0..bytes.size { expect load(bytes[..size]) fails :damaged }
