@@ -103,7 +103,14 @@ internal fn Span.overlaps(self, other: Span) -> Bool {
 internal inline fn Span.slot(self, word: u64) -> u64 { word & @slot_mask }
 
 // The word for another slot, in the same generation.
-internal inline fn Span.in_slot(self, word: u64, slot: u64) -> u64 { (word & ~@slot_mask) | slot }
+internal inline fn Span.in_slot(self, word: u64, slot: u64) -> u64 {
+  proved require slot <= @slot_mask
+  claim never panics
+  claim @slot(result) == slot and @has(result) == @has(word)
+
+  proof slot_is_replaced(self, word, slot)
+  word - @slot(word) + slot
+}
 
 internal inline fn Span.generation(self, word: u64) -> u64 {
   (word >> @generation_shift) & @generation_mask

@@ -21,6 +21,7 @@ pub type Change =
   | append_to_all(Text)
   | keep_short
   | clear
+  | trim
 
 // Returns the new handle, if the change made one.
 fn apply(edit store: Store<Text>, change: Change) -> Handle<Text>? {
@@ -33,6 +34,7 @@ fn apply(edit store: Store<Text>, change: Change) -> Handle<Text>? {
     :append_to_all(more) => store.edit_each((_, edit text) => text.add(more))
     :keep_short => store.retain((_, edit text) => text.size < 5)
     :clear => store.clear()
+    :trim => _ = store.trim()
   }
 
   none

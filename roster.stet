@@ -149,15 +149,40 @@ internal fn Roster.add_slot(edit self) -> Handle<T> {
 // Drops the slots from `count` up, and frees all spare room. The other handles keep their order.
 internal fn Roster.truncate(edit self, count: Size) {
   proved require count <= @handles.size
+  claim never panics
+  claim @span == old @span and @handles.size == count
+  claim @handles == slots_below(@span, old @handles, count)
 
+  proof lower_slots_are_all_there(self, count)
+  span = @span
   if count < @handles.size {
-    @handles.retain(handle => @span.slot(handle.word) < count)
+    @handles.retain(handle => span.slot(handle.word) < count)
+    prove @handles == slots_below(span, old @handles, count)
 
     // The links start afresh, so they're only wide if the slots that are left need it.
     @links = Links(@span.first)
-    while @links.size() < count { @links.double() }
+    while @links.size() < count {
+      invariant @links.mask() <= span.slot_mask and span.slot(@links.spare()) == 0
+      invariant every slot in 0..@links.size() { span.slot(@links.at(slot)) == 0 }
+
+      proof doubled_mask_fits(span, @links.mask())
+      @links.double()
+    }
+
+    @positions = proof_only(@positions[..count])
     for position, handle in @handles {
-      @links.set(@span.slot(handle.word), handle.word ^ u64(position))
+      invariant count <= @links.size() and @links.mask() <= span.slot_mask
+      invariant span.slot(@links.spare()) == 0 and @positions.size == count
+      invariant every slot in count..@links.size() { span.slot(@links.at(slot)) == 0 }
+      invariant every at, held in @handles {
+        if at < position {
+          @positions[span.slot(held.word)] == at
+            and @links.at(span.slot(held.word)) == held.word ^ u64(at)
+        }
+      }
+
+      @links.set(span.slot(handle.word), handle.word ^ u64(position))
+      @positions = proof_only(@positions.with_item_at(Int(span.slot(handle.word)), position))
     }
   }
 
@@ -187,6 +212,38 @@ internal inline fn Roster.shift(edit self, handle: Handle<T>, origin: Size, dest
 internal spec fn Roster.position_of_slot(self, handle: Handle<T>) -> Size? {
   slot = @span.slot(handle.word)
   if slot < @positions.size { @positions[slot] } else { none }
+}
+
+internal spec fn slots_below<T>(span: Span, handles: [Handle<T>], count: Int) -> [Handle<T>] {
+  handles.filter(handle => span.slot(handle.word) < count)
+}
+
+proof fn lower_slots_are_all_there<T>(roster: Roster<T>, count: Size) {
+  require count <= roster.handles.size
+
+  spec lower = slots_below(roster.span, roster.handles, count)
+
+  claim lower.size == count and are_slots_of(roster.span, lower)
+  claim every slot in 0..count { lower.has(roster.handles[roster.positions[slot]]) }
+
+  lower_slots_are_counted(roster, count)
+}
+
+proof fn lower_slots_are_counted<T>(roster: Roster<T>, count: Int) {
+  require 0 <= count <= roster.handles.size
+  decreases count
+
+  claim roster.handles.count(handle => roster.span.slot(handle.word) < count) == count
+
+  if count > 0 {
+    lower_slots_are_counted(roster, count - 1)
+    count_differs_at(
+      roster.handles,
+      roster.positions[count - 1],
+      handle => roster.span.slot(handle.word) < count,
+      handle => roster.span.slot(handle.word) < count - 1,
+    )
+  }
 }
 
 proof fn link_gives_position(mask: u64, held: u64, position: u64, asked: u64) {

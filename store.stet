@@ -1,8 +1,8 @@
 // The store, and the registry that gives each store its identity.
 
-import ./layout { Handle, Layout, Span }
+import ./layout { Handle, Layout, Span, higher_words_are_later }
 import ./replacements { Replacements }
-import ./roster { Roster, are_slots_of }
+import ./roster { Roster, are_slots_of, slots_below }
 
 // Makes stores that can't mistake each other's handles. Two registries know nothing of each other,
 // so make all the stores for one type of object from the same one. It's unique because a copy would
@@ -275,13 +275,40 @@ pub fn Store.clear(edit self) {
 // come back at the highest generation that any of them had reached, so their old handles stay
 // stale.
 pub fn Store.trim(edit self) -> Size {
-  var kept = @roster.handles.size
-  while kept > 0 and @is_vacant(kept - 1) { kept -= 1 }
+  claim never panics
 
+  // Nothing is lost, and the room is the same.
+  claim identical(@objects, old @objects) and @handles() == (old self).handles()
+  claim every handle: Handle<T> { identical(@get(handle), (old self).get(handle)) }
+  claim @retired_count() == (old self).retired_count() and @move_count == old @move_count
+  claim every count: Size { @has_room_for(count) == (old self).has_room_for(count) }
+
+  // It gives up all the vacant slots at the top, and the others stay in their order.
+  claim result == (old self).slots().size - @slots().size
+  claim every slot in @slots().size..(old self).slots().size { (old self).is_vacant(slot) }
+  claim @slots().is_empty() or not (old self).is_vacant(@slots().size - 1)
+  claim @slots() == slots_below(@span(), (old self).slots(), @slots().size)
+
+  // It only skips generations of slots that have been used, and are now given up.
+  claim every handle: Handle<T> {
+    @has_issued(handle) == (old self).has_issued(handle)
+      or @slots().size <= @span().slot(handle.word) < (old self).used_slot_count()
+  }
+
+  claim @used_slot_count() == (old self).used_slot_count()
+
+  var kept = @roster.handles.size
+  while kept > 0 and @is_vacant(kept - 1) {
+    invariant every slot in kept..@roster.handles.size { @is_vacant(slot) }
+
+    kept -= 1
+  }
+
+  proof only_vacant_slots_go(self, kept)
   count = @roster.handles.size - kept
   if count > 0 {
-    @trimmed = @trimmed_from(kept)
     @trimmed_wear = @trimmed_wear +% @wear_from(kept)
+    @trimmed = @trimmed_from(kept)
   }
 
   @roster.truncate(kept)
@@ -541,18 +568,38 @@ inline fn Store.prefetch_removals(self, handles: [Handle<T>], index: Size) {
 }
 
 fn Store.is_vacant(self, slot: Size) -> Bool {
+  claim never panics
+  claim every position, handle in @roster.handles {
+    if @span().slot(handle.word) == slot { result == (@objects.size <= position < @usable) }
+  }
+
   @roster.find_slot(Handle.from_word(u64(slot))) is some(position)
     and @objects.size <= position < @usable
 }
 
 // What `trimmed` has to become for the slots from `kept` up, which are vacant, to be given up.
 fn Store.trimmed_from(self, kept: Size) -> Handle<T> {
-  earlier = @trimmed?.word else (@span().first | u64(@roster.handles.size - 1))
-  var latest = earlier
-  for handle in @roster.handles[@objects.size..@usable] {
-    if @span().slot(handle.word) >= kept { latest = max(latest, handle.word) }
+  proved require kept < @roster.handles.size
+  claim @span().has(result.word) and @span().slot(result.word) + 1 == @used_slot_count()
+  claim if @trimmed is some(highest) { highest.word <= result.word }
+  claim every position in @objects.size..@usable {
+    spec word = @roster.handles[position].word
+    @span().slot(word) < kept or word <= @span().in_slot(result.word, @span().slot(word))
   }
 
+  earlier = @trimmed?.word else @span().in_slot(@span().first, u64(@roster.handles.size - 1))
+  var latest = earlier
+  for position in @objects.size..@usable {
+    invariant earlier <= latest and @span().has(latest)
+    invariant every at in @objects.size..position {
+      @span().slot(@roster.handles[at].word) < kept or @roster.handles[at].word <= latest
+    }
+
+    word = @roster.handles[position].word
+    if @span().slot(word) >= kept { latest = max(latest, word) }
+  }
+
+  proof higher_words_are_later(@span(), latest)
   Handle.from_word(@span().in_slot(latest, @span().slot(earlier)))
 }
 
@@ -584,7 +631,7 @@ fn Store.add_slot(edit self) fails Full {
 
   var handle = @roster.add_slot()
   if @trimmed is some(highest) {
-    handle = Handle.from_word(@span().in_slot(highest.word, u64(end)))
+    handle = Handle.from_word(@roster.span.in_slot(highest.word, u64(end)))
     if handle == highest { @trimmed = none }
   }
 
@@ -630,6 +677,11 @@ pub spec fn Store.is_spent(self, handle: Handle<T>) -> Bool {
   position = @roster.position_of_slot(handle) else return @is_spent_by_trim(handle)
   current = @roster.handles[position]
   handle.word < current.word or (handle == current and position >= @usable)
+}
+
+// The slots that the store has, and those that it has given up.
+pub spec fn Store.used_slot_count(self) -> Int {
+  if @trimmed is some(highest) { @span().slot(highest.word) + 1 } else { @slots().size }
 }
 
 // Whether the handle is in use, or can never be again.
@@ -702,6 +754,31 @@ internal proof fn live_handles_differ_in_slot<T: Owned>(store: Store<T>, handle:
       other == handle
     }
   }
+}
+
+// The live and the retired runs are all kept, so only the vacant run gets shorter.
+proof fn only_vacant_slots_go<T: Owned>(store: Store<T>, kept: Size) {
+  require kept <= store.slots().size
+  require every slot in kept..store.slots().size { store.is_vacant(slot) }
+
+  spec span = store.span()
+  spec live = store.slots()[..store.size()]
+  spec vacant = store.slots()[store.size()..store.usable]
+  spec retired = store.slots()[store.usable..]
+
+  claim slots_below(span, store.slots(), kept) == live + slots_below(span, vacant, kept) + retired
+
+  prove every position, handle in store.slots() {
+    span.slot(handle.word) < kept or store.size() <= position < store.usable
+  } by {
+    if span.slot(handle.word) >= kept { prove store.is_vacant(Int(span.slot(handle.word))) }
+  }
+
+  prove store.slots() == live + vacant + retired
+  filter_all(live, handle => span.slot(handle.word) < kept)
+  filter_all(retired, handle => span.slot(handle.word) < kept)
+  filter_join(live, vacant, handle => span.slot(handle.word) < kept)
+  filter_join(live + vacant, retired, handle => span.slot(handle.word) < kept)
 }
 
 proof fn all_are_distinct<T: Exact>(items: [T]) {

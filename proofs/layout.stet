@@ -18,6 +18,22 @@ internal proof fn fields_are_read_back(span: Span, slot: u64, generation: u64) {
   claim span.has(word) and span.slot(word) == slot and span.generation(word) == generation
 }
 
+proof fn slot_is_replaced(span: Span, word: u64, slot: u64) {
+  require slot <= span.slot_mask
+
+  spec other = (word & ~span.slot_mask) | slot
+
+  claim other == word - span.slot(word) + slot
+  claim span.slot(other) == slot and span.has(other) == span.has(word)
+}
+
+// The slot is the lowest field, so a higher word is never in an earlier generation.
+internal proof fn higher_words_are_later(span: Span, word: u64) {
+  claim every lower: u64 {
+    if lower <= word { lower - span.slot(lower) <= word - span.slot(word) }
+  }
+}
+
 // An owner's span has just the words with that owner, and reads them as `fields` does.
 internal proof fn span_follows_layout<T>(layout: Layout, owner: u64, handle: Handle<T>) {
   require owner <= layout.last_owner()

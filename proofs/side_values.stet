@@ -70,6 +70,15 @@ pub fn new_object_has_no_value(edit tagged: Tagged, text: Str) -> Handle<Text> {
   handle
 }
 
+pub fn trim_keeps_every_value(edit store: Store<Text>, table: SideTable<Text, Int>) {
+  require table.is_for(store)
+  claim every handle: Handle<Text> { table.get(store, handle) == table.get(old store, handle) }
+
+  proof lookups_follow_rows(table, store)
+  _ = store.trim()
+  proof lookups_follow_rows(table, store)
+}
+
 // An object that has moved has the value that it had before, and has none if it had none.
 pub fn values_follow_their_objects(
   edit source: Tagged,
