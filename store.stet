@@ -296,6 +296,7 @@ pub fn Store.trim(edit self) -> Size {
   }
 
   claim @used_slot_count() == (old self).used_slot_count()
+  claim @trimmed == if result == 0 { old @trimmed } else { (old self).trimmed_from(@slots().size) }
 
   var kept = @roster.handles.size
   while kept > 0 and @is_vacant(kept - 1) {
@@ -567,7 +568,7 @@ inline fn Store.prefetch_removals(self, handles: [Handle<T>], index: Size) {
   }
 }
 
-fn Store.is_vacant(self, slot: Size) -> Bool {
+internal fn Store.is_vacant(self, slot: Size) -> Bool {
   claim never panics
   claim every position, handle in @roster.handles {
     if @span().slot(handle.word) == slot { result == (@objects.size <= position < @usable) }
@@ -587,10 +588,22 @@ fn Store.trimmed_from(self, kept: Size) -> Handle<T> {
     @span().slot(word) < kept or word <= @span().in_slot(result.word, @span().slot(word))
   }
 
+  // It's in no later a generation than one of them needs.
+  claim result == @trimmed
+    or @span().in_slot(result.word, 0) == @span().first
+    or any position in @objects.size..@usable {
+      spec word = @roster.handles[position].word
+      @span().slot(word) >= kept and word == @span().in_slot(result.word, @span().slot(word))
+    }
+
   earlier = @trimmed?.word else @span().in_slot(@span().first, u64(@roster.handles.size - 1))
   var latest = earlier
   for position in @objects.size..@usable {
     invariant earlier <= latest and @span().has(latest)
+    invariant latest == earlier or any at in @objects.size..position {
+      @roster.handles[at].word == latest and @span().slot(latest) >= kept
+    }
+
     invariant every at in @objects.size..position {
       @span().slot(@roster.handles[at].word) < kept or @roster.handles[at].word <= latest
     }

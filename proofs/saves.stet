@@ -120,7 +120,7 @@ pub spec fn are_alike(one: Store<Text>, other: Store<Text>) -> Bool {
     and one.objects() == other.objects()
 }
 
-// So a restored store goes on to give out the same handles, after any inserts and removals.
+// So a restored store goes on to give out the same handles, after any inserts, removals and trims.
 pub fn alike_stores_insert_alike(
   edit one: Store<Text>,
   edit other: Store<Text>,
@@ -145,4 +145,14 @@ pub fn alike_stores_remove_alike(
   claim result and are_alike(one, other)
 
   one.remove(handle) == other.remove(handle)
+}
+
+pub fn alike_stores_trim_alike(edit one: Store<Text>, edit other: Store<Text>) -> Bool {
+  proved require are_alike(one, other)
+  claim result and are_alike(one, other)
+
+  prove every slot in 0..one.slots().size { one.is_vacant(slot) == other.is_vacant(slot) }
+  given_up = (one.trim(), other.trim())
+  prove one.slots().size == other.slots().size
+  given_up.0 == given_up.1
 }
