@@ -36,6 +36,7 @@ demo/main.stet is a longer example, in which references and a side table follow 
 | | `size()`, `is_empty()`, `is_full()`, `has_room_for(n)`, `retired_count()` | Say how much is used and left. |
 | | `entries()`, `objects()`, `handles()` | Give the live objects: as pairs for a `for`, or as two slices in the same order. |
 | | `edit_each(visit)`, `retain(keep)`, `clear()` | Change or remove many objects. |
+| | `trim()` | Gives up the vacant slots above the highest that's live or retired, and returns how many. It frees their memory and any spare room for objects. |
 | | `move_to(edit target, handles)`, `move_all_to(edit target)` | Move every one of the objects and return `Replacements`, or fail with `MoveError` and move none. |
 | `Replacements` | `get(old)`, `updated(handle)`, `each(visit)`, `size()` | Give a moved object's new handle. `updated` leaves other handles as they are. |
 | `SideTable` | `set`, `get`, `remove`, `each` | Attach a value to an object. They find nothing for a removed object. Each takes the table's store first, and panics if given another. |
@@ -54,7 +55,11 @@ demo/main.stet is a longer example, in which references and a side table follow 
 
 **Side tables can follow several moves later on,** in any order, except that an object that has moved twice needs its first move followed first. Otherwise its value is lost without warning. While a table has a move to follow, it keeps the values that incoming ones would overwrite, until its next `set` or `sweep`. So if a table takes in values but skips a move out of its store, even one from before the table was made, `sweep` it now and then.
 
-**Choose the widths for the program's whole life.** A store holds 2^slot_bits objects at once, and accepts 2^(slot_bits + generation_bits) inserts in all. A registry makes 2^owner_bits stores, and never reuses an identity. Each slot that has been used costs 8 bytes for its handle and 4 for its link until the store is dropped, even once it's retired. Links are allocated for a power of two of slots, and all of a store's grow to 8 bytes once a slot and its generation need over 32 bits, which with the default widths is at generation 256.
+**Choose the widths for the program's whole life.** A store holds 2^slot_bits objects at once, and accepts 2^(slot_bits + generation_bits) inserts in all, or fewer if it's trimmed. A registry makes 2^owner_bits stores, and never reuses an identity. Each slot that has been used costs 8 bytes for its handle and 4 for its link until a trim gives it up or the store is dropped, even once it's retired. Links are allocated for a power of two of slots, and all of a store's grow to 8 bytes once a slot and its generation need over 32 bits, which with the default widths is at generation 256.
+
+**Trim a store that has shrunk.** Nothing is trimmed unless you ask. Every object keeps its handle, its place in the order and its side values, old handles stay stale, and the store has the same room. Its memory and its part of a save then depend on the slots that it kept, but **one object in a high slot keeps all the slots below it**, and so does one retired slot. The vacant slots that it kept are reused first, in the same order. Side tables aren't trimmed, and can still follow a move that was made before the trim.
+
+**A trim can use up generations.** The store remembers one generation for all the slots that it has given up, the highest that any had reached, and they come back at that. So if one of them had been reused very often, they all retire that much sooner. Slots that were kept, or have never been used, lose nothing.
 
 ## Saving and loading
 A save is one run of bytes, with a registry and any of its stores and side tables. Every handle means the same once it's loaded, so no reference needs rewriting. You say how an object or a value becomes bytes and back, and a failure of that code is passed on.
@@ -86,7 +91,7 @@ fn main() {
 }
 ```
 
-**Change nothing while saving.** Each part is written as it is when it's added. A table is refused if its store has gained or lost an object since then, but other changes aren't caught: an object that's moved between adding one store and the next is saved twice, or not at all.
+**Change nothing while saving.** Each part is written as it is when it's added. A table is refused if its store has gained or lost an object since then, though not for a trim, and other changes aren't caught: an object that's moved between adding one store and the next is saved twice, or not at all.
 
 **Each loading is another registry.** It gives out the same identities and handles as the saved one, and as any other loading of those bytes. So handles that were made after the save mustn't be used with it.
 
@@ -103,7 +108,7 @@ fn main() {
 | | `malformed` | The checksum is sound, but the registry or the part can't have been saved. |
 | | `wrong_kind`, `wrong_store`, `no_more_parts` | You ask for the wrong kind of part, for a table with a store that isn't its own, or for a part past the last. |
 
-A save doesn't record types, and anyone can forge a checksum, so have your decoders fail on bytes that they can't read. A store with the right widths and identity is taken for a table's own if it has handed out the saved handles and made the saved moves, as the original or another loading's has.
+A save doesn't record types, and anyone can forge a checksum, so have your decoders fail on bytes that they can't read. A store with the right widths and identity is taken for a table's own if it has handed out the saved handles, or skipped them in a trim, and made the saved moves, as the original or another loading's has.
 
 ### The format
 Numbers are unsigned and little-endian, and take 8 bytes unless a size is given. An *item* is a size and then that many of the caller's bytes.
@@ -112,13 +117,16 @@ Numbers are unsigned and little-endian, and take 8 bytes unless a size is given.
 |-|-|
 | Header | `HNDL`; the version, which is 1 (4 bytes); the size of the whole save |
 | Registry | The slot, generation and owner widths (1 byte each); then the byte 1 and the next identity, or the byte 0 if none is left |
-| Each store | The byte 1; its identity; how many moves it has made; how many slots it has used, how many of those are live, and how many retired; a handle's word for each slot; an item for each object |
+| Each store | The byte 1; its identity; how many moves it has made; how many slots it has, how many of those are live, and how many retired; a handle's word for each slot; an item for each object |
+| Each store with slots given up | The byte 3; the word that the highest of those slots will give out, whose generation the others share; then as above, from its identity on |
 | Each table | The byte 2; its store's identity; how many values it has; for each, its object's position in the store's order, rising, and an item |
 | Checksum | The CRC-32 (as in gzip) of all that comes before it (4 bytes) |
 
 The parts are in the order they were added. A store's words are first the live handles, in the order that the objects iterate, then the handles that its vacant slots will give out, in that order, and then the last handle of each retired slot.
 
-So beside the caller's bytes a save takes at most 32 for the whole, 41 for a store, 17 for a table, 16 for each live object or value, and 8 for each other slot.
+So beside the caller's bytes a save takes at most 32 for the whole, 49 for a store, 17 for a table, 16 for each live object or value, and 8 for each other slot that hasn't been given up.
+
+Saves from before there was trimming still load. A program from then refuses a store with slots given up, as `malformed`.
 
 ## Speed
 `stet build bench/main.stet -o tmp/bench && tmp/bench 16` fills a store of 2^16 slots with Ints, and times it. These are nanoseconds for each object, from one run on a shared machine, where they were several times higher when it was busy. The large store's are mostly cache misses.
@@ -141,6 +149,8 @@ So beside the caller's bytes a save takes at most 32 for the whole, 41 for a sto
 
 `stet build bench/save.stet -o tmp/save && tmp/save` saves a million 8-byte objects with a side value each in about 40 ms, and loads them in about 80 ms. Each table takes a pass over its store, however few values it has.
 
+`stet build bench/trim.stet -o tmp/trim && tmp/trim` removes all but 1,000 of a million such objects, and trims the store in under 10 ms. Its save then takes 48,098 bytes. A trim that gives up any slot takes a few passes over all of them.
+
 A side table keeps rows side by side for as far as about one slot in eight has had a value, and a slot past that costs half a byte. So a full table is read in one step, and one with few values is small and quick to walk. A table doesn't shrink when its values are removed.
 
 ## What's proved
@@ -154,6 +164,11 @@ A side table keeps rows side by side for as far as about one slot in eight has h
 - An insert fails exactly when all 2^slot_bits slots are in use or retired, and then changes nothing. `insert` and `remove` skip no generation, and `remove` retires a slot exactly when its generation is the last that fits.
 - `handles()` lists every live handle exactly once and no others, and `objects()` has each one's object at the same position.
 - `entries`, `edit_each` and `retain` visit every live object exactly once, with its handle, and keep the visitor's edits. `retain` removes just the objects that it's told to.
+
+**Trimming**
+- A trim changes nothing that any handle finds, in the store or in a side table, nor the order of the objects, the retired count or the room. The laws about later calls, such as that a removed object's handle finds nothing, count trims among them.
+- It gives up just the vacant slots above the highest that's live or retired, returns how many, and leaves the others in their order.
+- It skips no generation of a slot that's kept or has never been used. Those given up come back no later than the latest of them would have.
 
 **Moves**
 - A move fails exactly when a handle finds nothing, the target lacks room or some word could be a handle of both stores, and then changes nothing. Otherwise each listed object is in the target under a new handle of its own, its old handle is stale, and both stores' other objects are as they were. `move_all_to` does that for every object.
@@ -173,11 +188,11 @@ A side table keeps rows side by side for as far as about one slot in eight has h
 - No bytes make loading panic, unless your decoder does.
 - Whatever the bytes, a store or a table that loads is one that all of the laws above hold for, even if its store was changed first. No handle finds something in two stores of one loading, or in one of them and a store that the loaded registry makes.
 - If `load` accepts some bytes, it refuses them when they're cut short, lengthened or have any one byte changed.
-- A store can always be rebuilt from its slots' handles, its counts and its objects. Every handle then finds what it found before, the order is the same, and the two give the same answers to any inserts and removals. That the bytes carry those there and back is only tested.
+- A store can always be rebuilt from its slots' handles, the word for those it gave up, its counts and its objects. Every handle then finds what it found before, the order is the same, and the two give the same answers to any inserts, removals and trims. That the bytes carry those there and back is only tested.
 - A store only gets into a save if its widths and identity are the registry's, and a table only if it has no move to follow.
 - Once a step of saving or loading has failed, so does every later one, and `finish` gives no bytes.
 
-A store's `has`, `insert`, `remove` and `clear` never panic, and nor do a side table's `get`, `set`, `remove` and `sweep` when they're given its own store.
+A store's `has`, `insert`, `remove`, `clear` and `trim` never panic, and nor do a side table's `get`, `set`, `remove` and `sweep` when they're given its own store.
 
 ### Where the proofs stop
 - The other calls are proved to be right when they return. That they do return is only tested. No proof covers running out of memory.
@@ -195,10 +210,11 @@ proved.stet has the laws that span several calls, with those about walks in proo
 - That a side table that has only had a few values stays small, that a full one ends up dense, and that one that has caught up with its store's moves keeps nothing more for them.
 - That after any other mix of moves that are followed late, such as there and back, each object has its latest value, or none if it had none, unless a table refused (tests/late_values.tests).
 - That a save loads, and that its registry, stores and tables then answer later calls as the saved ones do, even if the tables are loaded late, and that a loaded table refuses earlier moves (tests/reloads.tests).
-- A save's exact bytes, which error each refusal gives, that a store is refused a second time, and that a table is refused before its store or after that has changed.
+- A save's exact bytes, which error each refusal gives, that a store is refused a second time, and that a table is refused before its store or after that has gained or lost an object, but not after a trim.
+- That a trimmed store's save and its links are small. That a trim gives the rest of its memory back was only measured by hand.
 - That forged counts and sizes are refused before memory is taken for them (tests/forged.tests).
 
-tests/model.tests compares all of the stores' and tables' answers with a plain model's, on layouts small enough to run out. tests/same_answers.tests compares larger ones with the package as it was before it was tuned, down to the order of each walk. test/large_store.sh checks a store of a million objects, test/large_save.sh saves and loads one, and test/world.sh checks the game's world.
+tests/model.tests compares all of the stores' and tables' answers with a plain model's, on layouts small enough to run out. tests/same_answers.tests compares larger ones with the package as it was before it was tuned, with a plain trim added, down to the order of each walk. test/large_store.sh checks a store of a million objects, test/large_save.sh saves and loads one, test/large_trim.sh trims one, and test/world.sh checks the game's world.
 
 ## What's checked at run time
 That a layout fits in 64 bits, that a side table is given its own store, and that a table's `move_to` is given the replacements of a move from its store to the target's. Each panics otherwise.

@@ -1,5 +1,6 @@
 // The package as it was before it was tuned, for Ints: every handle is kept whole, a side table has
 // a row for every slot, and replacements are a Map. tests/same_answers.tests compares the two.
+// Trimming came later, and here it keeps a handle for each slot that it gives up.
 import handles { Handle, Layout, MoveError }
 
 pub type Key = Handle<Int>
