@@ -791,7 +791,6 @@ proof fn only_vacant_slots_go<T: Owned>(store: Store<T>, kept: Size) {
   filter_all(live, handle => span.slot(handle.word) < kept)
   filter_all(retired, handle => span.slot(handle.word) < kept)
   filter_join(live, vacant, handle => span.slot(handle.word) < kept)
-  filter_join(live + vacant, retired, handle => span.slot(handle.word) < kept)
 }
 
 proof fn all_are_distinct<T: Exact>(items: [T]) {

@@ -152,7 +152,5 @@ pub fn alike_stores_trim_alike(edit one: Store<Text>, edit other: Store<Text>) -
   claim result and are_alike(one, other)
 
   prove every slot in 0..one.slots().size { one.is_vacant(slot) == other.is_vacant(slot) }
-  given_up = (one.trim(), other.trim())
-  prove one.slots().size == other.slots().size
-  given_up.0 == given_up.1
+  one.trim() == other.trim()
 }

@@ -74,9 +74,7 @@ pub fn trim_keeps_every_value(edit store: Store<Text>, table: SideTable<Text, In
   require table.is_for(store)
   claim every handle: Handle<Text> { table.get(store, handle) == table.get(old store, handle) }
 
-  proof lookups_follow_rows(table, store)
   _ = store.trim()
-  proof lookups_follow_rows(table, store)
 }
 
 // An object that has moved has the value that it had before, and has none if it had none.
@@ -248,6 +246,9 @@ pub fn only_a_late_table_refuses(
   claim result
 
   moved = source.move_objects(edit target, handles) catch _ { return true }
+
+  // The move has only just been made, so it can't be refused yet.
+  prove source.tags.backlog.given_up <= moved.number
   if is_followed_twice {
     source.move_tags(edit target, moved) catch _ { return false }
   }
