@@ -194,6 +194,10 @@ pub type Call =
 fn Tagged.call(edit self, edit other: Tagged, call: Call) -> Bool {
   claim @owes_all_of(old self) and other.owes_all_of(old other)
   claim @store.follows((old self).store) and other.store.follows((old other).store)
+  claim succeeds and other.tags.backlog.given_up == old other.tags.backlog.given_up
+  claim if succeeds {
+    @tags.backlog.given_up == if result { @store.move_count } else { old @tags.backlog.given_up }
+  }
 
   match call {
     :change_store(change) => @change_store(change)
@@ -291,7 +295,10 @@ pub fn value_arrives_unless_refused(
   }
 
   latest = target.tags.get(target.store, handle) else value
+  spec waiting = source.tags.waiting_for(watched, moved.number)
+  prove moved.number < source.tags.backlog.given_up or waiting == value
   source.move_tags(edit target, moved)
+  prove waiting == value
   not target.store.has(handle) or target.tags.get(target.store, handle) == latest
 }
 
