@@ -166,9 +166,9 @@ A side table keeps rows side by side for as far as about one slot in eight has h
 - `entries`, `edit_each` and `retain` visit every live object exactly once, with its handle, and keep the visitor's edits. `retain` removes just the objects that it's told to.
 
 **Trimming**
-- A trim changes nothing that any handle finds, in the store or in a side table, nor the order of the objects, the retired count or the room. The laws about later calls, such as that a removed object's handle finds nothing, count trims among them.
-- It gives up just the vacant slots above the highest that's live or retired, returns how many, and leaves the others in their order.
-- It skips no generation of a slot that's kept or has never been used. Those given up come back no later than the latest of them would have.
+- A trim changes nothing that any handle finds, in the store or in a side table, nor the order of the objects, the retired count or how many more objects fit. Stale handles stay stale.
+- It gives up just the vacant slots above the highest that's live or retired, and returns how many. It leaves the other vacant slots in their order, but which one an insert takes is only tested.
+- A slot that's kept, or has never been used, loses no generations. Those given up can lose some: they come back at a generation no higher than one of them had reached.
 
 **Moves**
 - A move fails exactly when a handle finds nothing, the target lacks room or some word could be a handle of both stores, and then changes nothing. Otherwise each listed object is in the target under a new handle of its own, its old handle is stale, and both stores' other objects are as they were. `move_all_to` does that for every object.
@@ -178,28 +178,34 @@ A side table keeps rows side by side for as far as about one slot in eight has h
 - `set` fails exactly when the handle finds nothing, and then changes nothing. Otherwise it stores its value. `remove` returns the value and drops it. Neither changes what any other handle finds.
 - A new object has no value, whatever the earlier objects in its slot had.
 - `each` visits exactly the values that `get` finds, once each. `sweep` drops the values of all removed objects, and changes nothing that `get` finds.
-- `move_to` fails exactly when the table has had a `sweep` or a successful `set` since the move, and then changes neither table. For a loaded table, that covers the moves made since it was loaded.
-- `move_to`, called straight after the move, leaves each moved object with the value that it had, or with none if it had none. Whenever it's called, it changes no other object's value.
-- `move_to` never replaces a value that the target has, and the source gives up its own all the same. A value that's set between an object's two moves is the one that it ends with.
-- Whatever is done to the two stores and their tables before a move is followed, an object that's still in the target's store gets its value or keeps a newer one, or else the table refuses.
-- A value that's waiting to follow a move isn't lost when the table takes in other values, or follows other moves. It reaches an object that has moved on to a third store, and has been given no other value.
+
+**Following a move, with a side table's `move_to`**
+- It fails exactly when the table has had a `sweep` or a successful `set` since the move, and then changes neither table. That a loaded table also refuses the moves from before its save is only tested.
+- It never replaces a value that the target has, and the source gives up its own all the same. It changes no other object's value.
+- Straight after the move, it leaves each moved object with the value that it had, or with none if it had none.
+- Later on, unless it refuses, an object that's still in the target's store gets the value that the source table had for it when it moved, or keeps a newer one.
+- A value that's waiting to follow a move isn't lost when the table takes in other values, or follows other moves.
+- If an object moves on to a third store, and its two moves are then followed in order, it ends with its value. If it was given a new one between the moves, it ends with that. In the wrong order, the value can be lost without warning.
 
 **Saving and loading**
+
+That a save loads, and gives back what you saved, is only tested. These are proved:
 - No bytes make loading panic, unless your decoder does.
 - Whatever the bytes, a store or a table that loads is one that all of the laws above hold for, even if its store was changed first. No handle finds something in two stores of one loading, or in one of them and a store that the loaded registry makes.
 - If `load` accepts some bytes, it refuses them when they're cut short, lengthened or have any one byte changed.
-- A store can always be rebuilt from its slots' handles, the word for those it gave up, its counts and its objects. Every handle then finds what it found before, the order is the same, and the two give the same answers to any inserts, removals and trims. That the bytes carry those there and back is only tested.
-- A store only gets into a save if its widths and identity are the registry's, and a table only if it has no move to follow.
+- The fields that the format lists for a store are enough to rebuild it. The rebuilt store has the same objects under the same handles, in the same order, and gives the same answers to any inserts, removals and trims.
+- A store only gets into a save if it has the registry's widths, and an identity that the registry has given out.
+- A table only gets in if it has no move out of its store to follow. Values that have yet to arrive from another table aren't noticed, and are left out.
 - Once a step of saving or loading has failed, so does every later one, and `finish` gives no bytes.
 
 A store's `has`, `insert`, `remove`, `clear` and `trim` never panic, and nor do a side table's `get`, `set`, `remove` and `sweep` when they're given its own store.
 
 ### Where the proofs stop
-- The other calls are proved to be right when they return. That they do return is only tested. No proof covers running out of memory.
+- For the other calls, the laws above hold when they return. That they don't panic is only tested. No proof covers running out of memory.
 - The prover checks generic code for the types that this package gives it, such as Int, Text and the demo's Shape.
 - A walk is proved for a visitor that writes down what it's shown and doesn't fail. For `edit_each` and `retain`, it may make any edits and keep any objects.
-- Where a law lets any calls come before a move is followed, the other moves among them are followed at once or never.
-- A side table is taken to be used with the store that it was made for. It can't tell that store from another registry's that has the same widths and identity.
+- Following a move late is proved for any calls on its two stores and their tables in the meantime, as long as other moves between the two are followed at once or never. The law about a third store has nothing else happen in between. Other mixes of late moves are only tested.
+- The laws are about one registry, and each loading is another. A handle from another registry, or one that was made after the save, can find the wrong object. Nor can a side table tell its store from another registry's that has the same widths and identity.
 
 proved.stet has the laws that span several calls, with those about walks in proofs/walks.stet, those about side values in proofs/side_values.stet and those about saves in proofs/saves.stet. The other files in proofs/ have lemmas.
 
