@@ -29,3 +29,31 @@ README.md or NOTES.md names each of these, so they aren't counted as bugs. Each 
 4. **Two registries answer to each other's handles.** So a table that's used or loaded with another document's store gives its values to that store's objects.
 5. **Following an object's two moves in the wrong order loses its value.** Following the second again, after the first, doesn't bring it back.
 6. **A table that skips one move grows until its next `set` or `sweep`,** even if the move took nothing. With 4 million objects passing through its store one at a time, the program took 124 MB, against 13 MB.
+
+## 2027-01-07, a second look, at b82af37
+One bug, in the memory that a hostile save can take. No wrong answer was found. The code is the same as in the review above, so its bug and its gaps still stand.
+
+### What was tried
+All of it ran from outside programs that added the package.
+- 50,000 random runs against a model, with two stores from registries of different widths, fields of up to 64 bits, the highest identities, moves between the two, trims, reloads, and tables that were copied and put back.
+- 1,000 of those runs as a development build, as JavaScript and as WebAssembly. Each gave the same saves as the native build.
+- 3,000 random stores in this version and in the last before trimming. The handles and the saves are the same, and the old saves load. The old version refuses the new saves that have slots given up, as README.md says.
+- A reader written in Python from README.md's format alone. It read 3,000 saves, and foretold each store's next 20 handles.
+- Times for 250,000 and a million objects: values set upward, downward, at random and in aged slots, single moves followed late in either order, and 65,533 stores in one save. None grew much faster than its input.
+- Objects and values of 256 KB, stores nested 60,000 deep, eight tasks that share a store and a table, and a dozen ways to change a store or a table while it's being read, which are either safe or don't compile.
+- A release of a program that uses the package, and `stet prove deps` there, without the saved proofs. Both pass.
+
+### Bugs
+**1. A save of a few megabytes can take gigabytes to load.**
+- Input: a save with the default widths and a sound checksum. It has one store of 262,144 slots, with a single 1-byte object in the highest, and then 60,000 tables that each give that object a 1-byte value. That's 4,137,234 bytes. The caller keeps each table that `next_table` gives until `no_more_parts`, as an editor whose users add their own layers would.
+- Right answer: a refusal, or memory in proportion to the bytes. Rule 13 in NOTES.md says, of any bytes, that "a few bytes can't make it take much memory". That store with one table takes 13 MB, and 60,000 tables on a store of one slot take 19 MB.
+- What it did: it took 7,533 MB and 6 s, which is 128 KB for each table of 34 bytes. The memory grows as the square of the size, so a 1 MB save took 478 MB and a 2 MB one took 1,892 MB. A caller that asks for a fixed number of tables isn't affected.
+
+### Gaps for the owner to decide
+These are in addition to the six above, and the worst is first. README.md names the first four.
+
+1. **A save can leave out values that have yet to arrive, and still succeed.** Give an object in A the value 12, move it to B, and save only B and its table before following the move. The object loads with no value. That could happen when A is a clipboard, which isn't saved.
+2. **After going back to a save, following a newer move destroys values.** Give an object in A the value 12, save, move it to B, load, and follow that move with the loaded tables. It isn't refused. The object is still in A, and neither table has its value. This is gap 3 above, for replacements that an undo history has kept.
+3. **A value that was removed can come back.** Move an object whose value is 12, set it to 99 in the target's table, remove that, and then follow the move. The object has 12.
+4. **A new, empty table stops a save if its store has ever made a move,** even one from before the store was loaded. `add_table` fails with `move_not_followed`, so the whole save gives no bytes, though there may be no replacements left to follow. A `sweep` cures it, but the message doesn't say so.
+5. **A trim with nothing to free still costs as much as copying the store.** With a million 256-byte objects, one that returned 0 took the program's peak from 258 MB to 502 MB, and 1,000 in a row took 28 s. README.md only gives a cost for a trim that gives up a slot, so a caller might trim after every edit.
