@@ -156,6 +156,15 @@ test "a store that says it has given up 2^62 slots takes no memory for them" {
   expect world.stores[0].insert([]).word == 3 << 62
 }
 
+// Before a trim kept worn slots, it could give them up at any generation.
+test "slots that an older save gave up when worn don't pass their age on in a later trim" {
+  var refusal: LoadError? = none
+  body = registry_part() + trimmed(200 * 256 + 2, store_part(0, 0, 0, 0, [256, 257]))
+  var world = try World.load(body, edit refusal)
+  expect world.stores[0].trim() == 0
+  expect List.filled_by(4, _ => world.stores[0].insert([]).word) == [256, 257, 200 * 256 + 2, 3]
+}
+
 test "a table that can't have been saved is refused" {
   stores = registry_part() + store_part(0, 0, 2, 0, [0, 1, 258]) + store_part(1, 0, 0, 0, [])
   expect refusal_of([stores, table_part(0, [0, 1]), table_part(1, [])]) is none

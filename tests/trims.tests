@@ -118,3 +118,42 @@ test "a store can be trimmed when one field takes the whole word, or none of it"
   expect a.is_full() or a.insert(0).word != 0
   expect not a.has(Handle.from_word(0))
 }
+
+// Inserts and removes one object, this many times.
+fn churn(edit store: Store<Int>, count: Size) {
+  for _ in 0..count { _ = store.remove(store.insert(0)) }
+}
+
+test "a trim doesn't pass one worn slot's age on to the others" {
+  var a = numbers(256)
+  a.clear()
+  churn(edit a, 254)
+  expect a.trim() == 255
+  _ = next_words(edit a, 256)
+  a.clear()
+  expect a.retired_count() == 1 and a.has_room_for(255) and not a.has_room_for(256)
+}
+
+test "a slot is kept once it has used more than half of its generations, and is still reused" {
+  (uses, given_up, next_word) = each((128, 1, 32768), (129, 0, 33024))
+  var a = numbers(0)
+  churn(edit a, uses)
+  expect a.trim() == given_up
+  expect a.insert(0).word == next_word
+}
+
+test "a game that trims after each level isn't refused an insert in 250 levels" {
+  var a = numbers(0, Layout { ..small, slot_bits: 10 })
+  for _ in 0..250 {
+    _ = next_words(edit a, 400)
+    for _ in 0..10 {
+      bullets = next_words(edit a, 10)
+      remove_words(edit a, bullets)
+    }
+
+    a.clear()
+    _ = a.trim()
+  }
+
+  expect a.is_empty() and not a.is_full()
+}
