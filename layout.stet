@@ -155,6 +155,11 @@ internal spec fn Span.is_first_of_slot(self, word: u64) -> Bool {
   }
 }
 
+// Whether fewer than half of a slot's generations come before this word's.
+internal spec fn Span.is_in_first_half(self, word: u64) -> Bool {
+  2 * @generation(word) < @generation_mask + 1
+}
+
 // Whether a word of the span has this slot and this generation.
 internal spec fn Span.has_fields(self, slot: Int, generation: u64) -> Bool {
   0 <= slot <= @slot_mask and generation <= @generation_mask

@@ -295,6 +295,14 @@ pub fn Store.trim(edit self) -> Size {
       or @slots().size <= @span().slot(handle.word) < (old self).used_slot_count()
   }
 
+  // Each of those that it gives up has at least half of its generations left.
+  claim every handle: Handle<T> {
+    if @span().has(handle.word)
+        and @slots().size <= @span().slot(handle.word) < (old self).slots().size {
+      @span().is_in_first_half(handle.word) or not @has_issued(handle)
+    }
+  }
+
   claim @used_slot_count() == (old self).used_slot_count()
   claim @trimmed == if result == 0 { old @trimmed } else { (old self).trimmed_from(@slots().size) }
 
