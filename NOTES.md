@@ -1,7 +1,7 @@
 # Notes
 
 ## Open questions about the spec
-- Is it acceptable that a trim can use up generations? A store can't remember a generation for each slot that it gave up and also be as small as the ticket asks, and forgetting them would bring stale handles back. So those slots all come back at the highest generation that any of them had reached. The store has the same room, but it may retire them sooner, and so accept fewer inserts in its whole life. That matters if the generation is narrow, or one of those slots had been reused very often.
+None.
 
 ## Rules that must always hold
 1. A handle to a removed object never finds anything again, in its store or in a side table.
@@ -24,12 +24,14 @@
 18. Trimming loses nothing. Every object keeps its handle, its place in the order and its side values, and tables follow moves as they would have.
 19. A store has the same room for new objects after a trim as before it.
 20. After a trim, a store's memory and its part of a save depend on the slots that it kept, however many it once had.
+21. Every slot that a trim gives up comes back with at least half of its generations left.
 
 ## Other rules
 - The slot is the word's lowest field and the owner its highest. The word 0 is a real handle, the first of a registry's first store, so "no handle" is `none`.
 - An insert uses a vacant slot if there is one, and only otherwise a new one.
-- A trim gives up every vacant slot above the highest that's live or retired, or every slot if none is. The vacant slots that it keeps are reused first, in the order that they would have been.
+- A trim gives up every vacant slot above the highest that's live, retired or worn, or every slot if none is. A worn slot is a vacant one that has used more than half of its generations. The vacant slots that it keeps are reused first, in the order that they would have been.
 - Slots that were given up come back from the lowest up, at the highest generation reached by any that was given up and hadn't come back by the last trim. A slot that has never been used starts at generation 0, trim or no trim.
+- A save from an earlier version can have slots that were given up when worn. They come back as they would have, and until they all have, a trim gives up nothing.
 - Objects iterate in the order they were inserted until one is removed, when the last takes its position. `retain` visits them from last to first.
 - A visitor's failure stops the walk, and what it had already changed or removed stays so.
 - A move takes objects in the order they're listed, and one that's listed twice moves once.

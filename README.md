@@ -36,7 +36,7 @@ demo/main.stet is a longer example, in which references and a side table follow 
 | | `size()`, `is_empty()`, `is_full()`, `has_room_for(n)`, `retired_count()` | Say how much is used and left. |
 | | `entries()`, `objects()`, `handles()` | Give the live objects: as pairs for a `for`, or as two slices in the same order. |
 | | `edit_each(visit)`, `retain(keep)`, `clear()` | Change or remove many objects. |
-| | `trim()` | Gives up the vacant slots above the highest that's live or retired, and returns how many. It frees their memory and any spare room for objects. |
+| | `trim()` | Gives up the vacant slots above the highest that's live, retired or worn, and returns how many. It frees their memory and any spare room for objects. |
 | | `move_to(edit target, handles)`, `move_all_to(edit target)` | Move every one of the objects and return `Replacements`, or fail with `MoveError` and move none. |
 | `Replacements` | `get(old)`, `updated(handle)`, `each(visit)`, `size()` | Give a moved object's new handle. `updated` leaves other handles as they are. |
 | `SideTable` | `set`, `get`, `remove`, `each` | Attach a value to an object. They find nothing for a removed object. Each takes the table's store first, and panics if given another. |
@@ -55,11 +55,11 @@ demo/main.stet is a longer example, in which references and a side table follow 
 
 **Side tables can follow several moves later on,** in any order, except that an object that has moved twice needs its first move followed first. Otherwise its value is lost without warning. While a table has a move to follow, it keeps the values that incoming ones would overwrite, until its next `set` or `sweep`. So if a table takes in values but skips a move out of its store, even one from before the table was made, `sweep` it now and then.
 
-**Choose the widths for the program's whole life.** A store holds 2^slot_bits objects at once, and accepts 2^(slot_bits + generation_bits) inserts in all, or fewer if it's trimmed. A registry makes 2^owner_bits stores, and never reuses an identity. Each slot that has been used costs 8 bytes for its handle and 4 for its link until a trim gives it up or the store is dropped, even once it's retired. Links are allocated for a power of two of slots, and all of a store's grow to 8 bytes once a slot and its generation need over 32 bits, which with the default widths is at generation 256.
+**Choose the widths for the program's whole life.** A store holds 2^slot_bits objects at once, and accepts 2^(slot_bits + generation_bits) inserts in all, or as few as half of that if it's trimmed. A registry makes 2^owner_bits stores, and never reuses an identity. Each slot that has been used costs 8 bytes for its handle and 4 for its link until a trim gives it up or the store is dropped, even once it's retired. Links are allocated for a power of two of slots, and all of a store's grow to 8 bytes once a slot and its generation need over 32 bits, which with the default widths is at generation 256.
 
-**Trim a store that has shrunk.** Nothing is trimmed unless you ask. Every object keeps its handle, its place in the order and its side values, old handles stay stale, and the store has the same room. Its memory and its part of a save then depend on the slots that it kept, but **one object in a high slot keeps all the slots below it**, and so does one retired slot. The vacant slots that it kept are reused first, in the same order. Side tables aren't trimmed, and can still follow a move that was made before the trim.
+**Trim a store that has shrunk.** Nothing is trimmed unless you ask. Every object keeps its handle, its place in the order and its side values, old handles stay stale, and the store has the same room. Its memory and its part of a save then depend on the slots that it kept, but **one object in a high slot keeps all the slots below it**, and so does one retired or worn slot. The vacant slots that it kept are reused first, in the same order. Side tables aren't trimmed, and can still follow a move that was made before the trim.
 
-**A trim can use up generations.** The store remembers one generation for all the slots that it has given up, the highest that any had reached, and they come back at that. So if one of them had been reused very often, they all retire that much sooner. Slots that were kept, or have never been used, lose nothing.
+**A trim can use up generations, but only half of them.** The store remembers one generation for all the slots that it has given up, the highest that any had reached, and they come back at that. So a trim keeps a *worn* slot, a vacant one that has used more than half of its generations, and every slot that it gives up comes back with at least half left. That has two costs: **trimming can halve the inserts that a store accepts, and one worn slot keeps all the slots below it.** A worn slot is still reused. Slots that were kept, or have never been used, lose nothing.
 
 ## Saving and loading
 A save is one run of bytes, with a registry and any of its stores and side tables. Every handle means the same once it's loaded, so no reference needs rewriting. You say how an object or a value becomes bytes and back, and a failure of that code is passed on.
@@ -126,7 +126,7 @@ The parts are in the order they were added. A store's words are first the live h
 
 So beside the caller's bytes a save takes at most 32 for the whole, 49 for a store, 17 for a table, 16 for each live object or value, and 8 for each other slot that hasn't been given up.
 
-Saves from before there was trimming still load. A program from then refuses a store with slots given up, as `malformed`.
+Saves from before there was trimming still load. A program from then refuses a store with slots given up, as `malformed`. Saves from before a trim kept worn slots load too. If one has given up such a slot, its slots come back at the saved generation, and a trim gives up no more until they all have.
 
 ## Speed
 `stet build bench/main.stet -o tmp/bench && tmp/bench 16` fills a store of 2^16 slots with Ints, and times it. These are nanoseconds for each object, from one run on a shared machine, where they were several times higher when it was busy. The large store's are mostly cache misses.
@@ -167,8 +167,8 @@ A side table keeps rows side by side for as far as about one slot in eight has h
 
 **Trimming**
 - A trim changes nothing that any handle finds, in the store or in a side table, nor the order of the objects, the retired count or how many more objects fit. Stale handles stay stale.
-- It gives up just the vacant slots above the highest that's live or retired, and returns how many. It leaves the other vacant slots in their order, but which one an insert takes is only tested.
-- A slot that's kept, or has never been used, loses no generations. Those given up can lose some: they come back at a generation no higher than one of them had reached.
+- It gives up just the vacant slots above the highest that's live, retired or worn, counting any that an older save had given up, and returns how many. It leaves the other vacant slots in their order, but which one an insert takes is only tested.
+- A slot that's kept, or has never been used, loses no generations. Those given up can lose some: they come back at a generation no higher than one of them had reached, and with at least half of their generations left.
 
 **Moves**
 - A move fails exactly when a handle finds nothing, the target lacks room or some word could be a handle of both stores, and then changes nothing. Otherwise each listed object is in the target under a new handle of its own, its old handle is stale, and both stores' other objects are as they were. `move_all_to` does that for every object.

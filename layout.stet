@@ -148,6 +148,12 @@ internal inline fn Span.successor(self, word: u64) -> u64? {
   if @last - word > @slot_mask { word + @slot_mask + 1 } else { none }
 }
 
+// Whether a slot that will hand out this word next has used more than half of its generations. The
+// generation is the highest field that varies, so the later half of them has the span's upper half.
+internal inline fn Span.is_worn(self, word: u64) -> Bool {
+  word - @slot(word) > @last - (@last - @first) / 2
+}
+
 // Whether the span has no earlier word for the same slot.
 internal spec fn Span.is_first_of_slot(self, word: u64) -> Bool {
   every other: u64 {
@@ -157,6 +163,8 @@ internal spec fn Span.is_first_of_slot(self, word: u64) -> Bool {
 
 // Whether fewer than half of a slot's generations come before this word's.
 internal spec fn Span.is_in_first_half(self, word: u64) -> Bool {
+  opaque
+
   2 * @generation(word) < @generation_mask + 1
 }
 

@@ -1,6 +1,6 @@
 // The store, and the registry that gives each store its identity.
 
-import ./layout { Handle, Layout, Span, higher_words_are_later }
+import ./layout { Handle, Layout, Span, earlier_words_are_in_first_half, higher_words_are_later }
 import ./replacements { Replacements }
 import ./roster { Roster, are_slots_of, slots_below }
 
@@ -270,10 +270,10 @@ pub fn Store.clear(edit self) {
   }
 }
 
-// Gives up the vacant slots above the highest that's live or retired, and returns how many. It
-// frees their memory, and any spare room for objects. If the store grows again, those slots all
+// Gives up the vacant slots above the highest that's live, retired or worn, and returns how many.
+// It frees their memory, and any spare room for objects. If the store grows again, those slots all
 // come back at the highest generation that any of them had reached, so their old handles stay
-// stale.
+// stale. That's why it keeps a worn slot, which has used more than half of its generations.
 pub fn Store.trim(edit self) -> Size {
   claim never panics
 
@@ -283,10 +283,10 @@ pub fn Store.trim(edit self) -> Size {
   claim @retired_count() == (old self).retired_count() and @move_count == old @move_count
   claim every count: Size { @has_room_for(count) == (old self).has_room_for(count) }
 
-  // It gives up all the vacant slots at the top, and the others stay in their order.
+  // It gives up all the slots at the top that it can, and the others stay in their order.
   claim result == (old self).slots().size - @slots().size
-  claim every slot in @slots().size..(old self).slots().size { (old self).is_vacant(slot) }
-  claim @slots().is_empty() or not (old self).is_vacant(@slots().size - 1)
+  claim every slot in @slots().size..(old self).slots().size { (old self).can_give_up(slot) }
+  claim @slots().is_empty() or not (old self).can_give_up(@slots().size - 1)
   claim @slots() == slots_below(@span(), (old self).slots(), @slots().size)
 
   // It only skips generations of slots that have been used, and are now given up.
@@ -307,8 +307,8 @@ pub fn Store.trim(edit self) -> Size {
   claim @trimmed == if result == 0 { old @trimmed } else { (old self).trimmed_from(@slots().size) }
 
   var kept = @roster.handles.size
-  while kept > 0 and @is_vacant(kept - 1) {
-    invariant every slot in kept..@roster.handles.size { @is_vacant(slot) }
+  while kept > 0 and @can_give_up(kept - 1) {
+    invariant every slot in kept..@roster.handles.size { @can_give_up(slot) }
 
     kept -= 1
   }
@@ -317,6 +317,7 @@ pub fn Store.trim(edit self) -> Size {
   count = @roster.handles.size - kept
   if count > 0 {
     @trimmed_wear = @trimmed_wear +% @wear_from(kept)
+    proof given_up_slots_keep_half(self, kept, @trimmed_from(kept))
     @trimmed = @trimmed_from(kept)
   }
 
@@ -576,14 +577,32 @@ inline fn Store.prefetch_removals(self, handles: [Handle<T>], index: Size) {
   }
 }
 
-internal fn Store.is_vacant(self, slot: Size) -> Bool {
+// Whether the slot is vacant, and neither it nor those that were given up before are worn.
+internal fn Store.can_give_up(self, slot: Size) -> Bool {
   claim never panics
   claim every position, handle in @roster.handles {
-    if @span().slot(handle.word) == slot { result == (@objects.size <= position < @usable) }
+    if @span().slot(handle.word) == slot {
+      result
+        == (@objects.size <= position < @usable
+          and not @span().is_worn(handle.word)
+          and not @has_given_up_worn_slots())
+    }
   }
 
-  @roster.find_slot(Handle.from_word(u64(slot))) is some(position)
+  found = @roster.find_slot(Handle.from_word(u64(slot)))
+  prove every position, handle in @roster.handles {
+    @span().slot(handle.word) != slot or found == position
+  }
+
+  found is some(position)
     and @objects.size <= position < @usable
+    and not @span().is_worn(@roster.handles[position].word)
+    and not @has_given_up_worn_slots()
+}
+
+// No trim does that, but saves from earlier versions can have such slots.
+inline fn Store.has_given_up_worn_slots(self) -> Bool {
+  @trimmed is some(highest) and @span().is_worn(highest.word)
 }
 
 // What `trimmed` has to become for the slots from `kept` up, which are vacant, to be given up.
@@ -780,7 +799,7 @@ internal proof fn live_handles_differ_in_slot<T: Owned>(store: Store<T>, handle:
 // The live and the retired runs are all kept, so only the vacant run gets shorter.
 proof fn only_vacant_slots_go<T: Owned>(store: Store<T>, kept: Size) {
   require kept <= store.slots().size
-  require every slot in kept..store.slots().size { store.is_vacant(slot) }
+  require every slot in kept..store.slots().size { store.can_give_up(slot) }
 
   spec span = store.span()
   spec live = store.slots()[..store.size()]
@@ -792,13 +811,38 @@ proof fn only_vacant_slots_go<T: Owned>(store: Store<T>, kept: Size) {
   prove every position, handle in store.slots() {
     span.slot(handle.word) < kept or store.size() <= position < store.usable
   } by {
-    if span.slot(handle.word) >= kept { prove store.is_vacant(Int(span.slot(handle.word))) }
+    if span.slot(handle.word) >= kept { prove store.can_give_up(Int(span.slot(handle.word))) }
   }
 
   prove store.slots() == live + vacant + retired
   filter_all(live, handle => span.slot(handle.word) < kept)
   filter_all(retired, handle => span.slot(handle.word) < kept)
   filter_join(live, vacant, handle => span.slot(handle.word) < kept)
+}
+
+// The slots come back in a generation that one of them had reached, and none of them is worn.
+proof fn given_up_slots_keep_half<T: Owned>(store: Store<T>, kept: Size, highest: Handle<T>) {
+  require kept < store.slots().size and highest == store.trimmed_from(kept)
+  require every slot in kept..store.slots().size { store.can_give_up(slot) }
+
+  spec span = store.span()
+
+  claim every word: u64 {
+    if span.has(word) and word < span.in_slot(highest.word, span.slot(word)) {
+      span.is_in_first_half(word)
+    }
+  } by {
+    earlier_words_are_in_first_half(span, highest.word, word)
+  }
+
+  prove store.can_give_up(kept) and not store.has_given_up_worn_slots()
+  prove every held in store.slots() {
+    span.slot(held.word) < kept or not span.is_worn(held.word)
+  } by {
+    if span.slot(held.word) >= kept { prove store.can_give_up(Int(span.slot(held.word))) }
+  }
+
+  prove not span.is_worn(highest.word)
 }
 
 proof fn all_are_distinct<T: Exact>(items: [T]) {

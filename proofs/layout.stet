@@ -34,6 +34,21 @@ internal proof fn higher_words_are_later(span: Span, word: u64) {
   }
 }
 
+// `is_worn` only compares words, and this says what that means for their generations.
+internal proof fn worn_means_over_half_used(span: Span, word: u64) {
+  require span.has(word)
+
+  claim span.is_worn(word) == (2 * span.generation(word) > span.generation_mask + 1)
+}
+
+// A slot that isn't worn has only had words of the first half.
+internal proof fn earlier_words_are_in_first_half(span: Span, next: u64, word: u64) {
+  require span.has(next), span.has(word), not span.is_worn(next)
+  require word - span.slot(word) < next - span.slot(next)
+
+  claim span.is_in_first_half(word)
+}
+
 // An owner's span has just the words with that owner, and reads them as `fields` does.
 internal proof fn span_follows_layout<T>(layout: Layout, owner: u64, handle: Handle<T>) {
   require owner <= layout.last_owner()

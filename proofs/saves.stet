@@ -151,6 +151,6 @@ pub fn alike_stores_trim_alike(edit one: Store<Text>, edit other: Store<Text>) -
   proved require are_alike(one, other)
   claim result and are_alike(one, other)
 
-  prove every slot in 0..one.slots().size { one.is_vacant(slot) == other.is_vacant(slot) }
+  prove every slot in 0..one.slots().size { one.can_give_up(slot) == other.can_give_up(slot) }
   one.trim() == other.trim()
 }

@@ -75,10 +75,14 @@ fn Model.free_slots(self, side: Side) -> Size {
   List.filled_by(@slots, slot => slot).count(slot => @is_free(side, slot))
 }
 
+fn Model.must_keep(self, side: Side, slot: Int) -> Bool {
+  not @is_free(side, slot) or 2 * @next_generation(side, slot) > @generations
+}
+
 // Returns how many slots were given up.
 fn Model.trim(edit self, side: Side) -> Int {
   slots = List.filled_by(@slots, slot => slot)
-  kept = (slots.last_where(slot => not @is_free(side, slot)) else -1) + 1
+  kept = (slots.last_where(slot => @must_keep(side, slot)) else -1) + 1
   gone = slots[kept..].filter(slot => not @uses(side, slot).is_empty())
   highest = gone.map(slot => @next_generation(side, slot)).max() else return 0
   for slot in gone { @comes_back_at[(side, slot)] = highest }

@@ -76,6 +76,7 @@ pub fn PlainStore.remove(edit self, handle: Key) -> Int? {
 pub fn PlainStore.trim(edit self) -> Int {
   had = @handles.size
   while @positions.last() is some(position) and @objects.size <= position < @usable {
+    if 2 * (i128(@handles[position].word) - @first - @slot(@handles[position])) > @words { break }
     for later in position + 1..@handles.size { @exchange(later - 1, later) }
     @given_up.push(@handles.remove(@handles.size - 1))
     @positions.pop()
