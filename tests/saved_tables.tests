@@ -115,6 +115,32 @@ test "a loaded table's refusal speaks of loading, as well as of a set or a sweep
   expect message.contains("loaded") and message.contains("a set or a sweep")
 }
 
+test "after going back to a save, a newer move is refused and the values stay" {
+  var world = World()
+  bytes = world.saved()
+  newer = world.a.move_to(edit world.b, [ash])
+  var loaded = World.load(bytes), message = ""
+  loaded.follow(newer) catch error { message = "{error}" }
+  expect loaded.a_table.get(loaded.a, ash) == 12 and loaded.saved() == bytes
+  expect message.contains("never handed out")
+
+  // The loaded store's own move has the same number, and mustn't count as followed.
+  moved = loaded.a.move_to(edit loaded.b, [ash])
+  expect loaded.saved() fails SaveError.move_not_followed
+  loaded.follow(moved)
+  expect loaded.b_table.get(loaded.b, moved.updated(ash)) == 12
+}
+
+test "a move can be followed after its object has been removed, and its slot given up" {
+  var world = World()
+  moved = world.a.move_to(edit world.b, [ash])
+  _ = world.b.remove(moved.updated(ash))
+  expect world.b.trim() == 1
+  world.follow(moved)
+  elm = world.b.insert("elm")
+  expect elm.word == 65792 and world.b_table.get(world.b, elm) is none
+}
+
 test "a move that took nothing keeps a table out, until it's followed or can't be" {
   var world = World()
   moves = List.filled_by(2, _ => world.a.move_to(edit world.b, []))
