@@ -50,9 +50,12 @@ pub fn Tagged.move_all_objects(edit self, edit target: Tagged) {
 }
 
 pub fn Tagged.move_tags(edit self, edit target: Tagged, moved: Replacements<Text>) {
-  // These two stores have made the move.
   require moved.number < @store.move_count
-  proved require target.has_received(moved)
+
+  // Whichever move it's given, no value leaves for an object that has never been in the target.
+  claim if not target.has_received(moved) {
+    identical(self, old self) and identical(target, old target)
+  }
 
   @tags.move_to(edit target.tags, target.store, moved)
 }

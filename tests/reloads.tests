@@ -127,6 +127,13 @@ fn World.saved(self) -> List<u8> {
   save.finish()
 }
 
+fn World.load(bytes: [u8]) -> World {
+  var (registry, loading) = load(bytes)
+  stores = List.filled_by(2, _ => loading.next_store(bytes_number))
+  tables = stores.map(store => loading.next_table(store, bytes_number))
+  World { registry, stores, tables }
+}
+
 test "what's loaded answers every later call as what was saved does" (
   slot_bits: Bits,
   generation_bits: Bits,
@@ -164,6 +171,61 @@ test "what's loaded answers every later call as what was saved does" (
   for step in after + List.filled_by(8, pick => Step.follow(u8(pick))) {
     expect loaded.answer(step) == world.answer(step)
     expect loaded.state() == world.state()
+  }
+}
+
+// Whether the move's target has yet to hand out one of its new handles. That's found by wearing out
+// a copy of the store.
+fn World.is_before(self, move: Move) -> Bool {
+  var save = Save(@registry)
+  save.add_store(@stores[1 - move.from], number_bytes)
+  bytes = save.finish()
+  var (_, loading) = load(bytes)
+  var store = loading.next_store(bytes_number), is_before = false
+  store.clear()
+  while not store.is_full() {
+    handle = store.insert(0)
+    move.moved.each((_, new_handle) => { is_before = is_before or new_handle == handle })
+    _ = store.remove(handle)
+  }
+
+  is_before
+}
+
+fn World.save_answer(self) -> Text {
+  bytes = @saved() catch error { return "{error}" }
+  "{bytes.map(byte => Int(byte))}"
+}
+
+test "a newer move is refused just if it has a handle that's to come, and then changes nothing" (
+  slot_bits: Bits,
+  generation_bits: Bits,
+  undone: List<StoreStep>,
+  redone: List<StoreStep>,
+  after: List<Step>,
+) {
+  var world = World(slot_bits, generation_bits)
+  _ = world.answer(:store(:insert(0, 1)))
+  _ = world.answer(:set(0, 0, 2))
+  bytes = world.saved()
+  for step in undone + [:move(0, [0, 1])] { _ = world.answer(:store(step)) }
+
+  // The twin is spared the moves that should be refused.
+  var loaded = World.load(bytes), twin = World.load(bytes)
+  for step in redone {
+    expect loaded.answer(:store(step)) == twin.answer(:store(step))
+  }
+
+  for move in world.moves {
+    var is_refused = false
+    loaded.follow(move) catch _ { is_refused = true }
+    expect is_refused == loaded.is_before(move)
+    if not is_refused { twin.follow(move) }
+  }
+
+  for step in [Step.store(:move(0, [0]))] + after {
+    expect loaded.answer(step) == twin.answer(step)
+    expect loaded.state() == twin.state() and loaded.save_answer() == twin.save_answer()
   }
 }
 
@@ -205,11 +267,7 @@ test "generations and slots that are kept in other ways when they're large come 
   }
 
   world.stores[0].retain((_, edit number) => number % 3 != 1)
-  bytes = world.saved()
-  var (registry, loading) = load(bytes)
-  stores = List.filled_by(2, _ => loading.next_store(bytes_number))
-  tables = stores.map(store => loading.next_table(store, bytes_number))
-  var loaded = World { registry, stores, tables }
+  var loaded = World.load(world.saved())
   expect loaded.state() == world.state()
   for (handle, number) in world.stores[0].entries() {
     expect loaded.stores[0].get(handle) == number
