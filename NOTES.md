@@ -13,7 +13,7 @@ None.
 7. A move loses nothing and duplicates nothing: each object ends up in just one store, under the handle that the table of replacements gives. A refused move changes nothing.
 8. A side value belongs to one object. A new object starts with none, whatever its slot held before.
 9. If an object's moves are followed in order and no table refuses, the object ends with its side value. Nothing is lost without the caller being told.
-10. A table refuses to follow a move exactly when it has had a `sweep` or a successful `set` since the store made that move, or was loaded from a save made since. A refusal changes nothing, in that table or in the target.
+10. A table refuses to follow a move exactly when it has had a `sweep` or a successful `set` since the store made that move, or was loaded from a save made since, or the target's store has never handed out one of the move's new handles, nor skipped it in a trim. A refusal changes nothing, in that table or in the target.
 11. Following a move never replaces a value that the target already has, even if its object has since moved on. The source gives up its own all the same.
 12. What's loaded answers every later call as what was saved would have, earlier moves aside. A live handle finds its object and its values, and a stale one never finds anything. A table that's loaded after its store has changed acts as if it had been there all along.
 13. Whatever bytes are loaded, even forged ones, loading fails or gives a registry, stores and tables that keep every rule. It never panics, and a few bytes can't make it take much memory.
@@ -40,6 +40,7 @@ None.
 - A side table's `move_to` drops the value of an object that has been removed since the move, though not while the target has a move of its own to follow.
 - Following the same move again changes nothing.
 - A side table's `move_to` with the wrong store or the wrong replacements panics, even if it's also too late.
+- A move that's both too late and unknown to the target's store is refused as too late.
 - Saving or loading a table with a store that isn't its own is an error, and not a panic.
 - A trim between adding a store to a save and adding its table doesn't get the table refused, nor hide that the store has gained or lost an object.
 - A store that has made over 2^55 moves is refused, in loading and in saving.

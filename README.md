@@ -41,7 +41,7 @@ demo/main.stet is a longer example, in which references and a side table follow 
 | `Replacements` | `get(old)`, `updated(handle)`, `each(visit)`, `size()` | Give a moved object's new handle. `updated` leaves other handles as they are. |
 | `SideTable` | `set`, `get`, `remove`, `each` | Attach a value to an object. They find nothing for a removed object. Each takes the table's store first, and panics if given another. |
 | | `sweep(store)` | Frees the values of removed objects. |
-| | `move_to(edit table, target_store, moved)` | Takes the values along after a move. It fails with `FollowedTooLate`, and changes neither table, if this table has had a `sweep` or a successful `set` since the move, or was loaded from a save made since. |
+| | `move_to(edit table, target_store, moved)` | Takes the values along after a move. It fails with `FollowedTooLate` if this table has had a `sweep` or a successful `set` since the move, or was loaded from a save made since. It fails with `UnknownMove` if the target's store has never handed out one of the move's new handles, nor skipped it in a trim. Either way it changes neither table. |
 | `Handle` | `word`, `Handle.from_word(word)` | Convert to and from a u64. Any word is safe to look up. |
 | `Save` | `Save(registry)`, `add_store(store, encode)`, `add_table(table, store, encode)`, `finish()` | Put a save together and return its bytes, or fail with `SaveError`. |
 | | `load(bytes)` | Returns the save's registry and a `Loading`, or fails with `LoadError`. |
@@ -94,6 +94,8 @@ fn main() {
 **Change nothing while saving.** Each part is written as it is when it's added. A table is refused if its store has gained or lost an object since then, though not for a trim, and other changes aren't caught: an object that's moved between adding one store and the next is saved twice, or not at all.
 
 **Each loading is another registry.** It gives out the same identities and handles as the saved one, and as any other loading of those bytes. So handles that were made after the save mustn't be used with it.
+
+**After going back to a save, drop the moves that were made since.** A table refuses such a move with `UnknownMove`, and keeps its values. But the move **can't be recognized once the loaded store has handed out its new handles,** or skipped them in a trim. It's then taken for a move of the loaded store's, and values can be lost or go to the wrong objects.
 
 **Add a table after its store, and once it has followed every move out of it,** even one that took nothing or is older than the table. To skip a move, `sweep` the table. When loading, you may change a store before you ask for its tables, and they act as if they had been there all along.
 
@@ -180,7 +182,7 @@ A side table keeps rows side by side for as far as about one slot in eight has h
 - `each` visits exactly the values that `get` finds, once each. `sweep` drops the values of all removed objects, and changes nothing that `get` finds.
 
 **Following a move, with a side table's `move_to`**
-- It fails exactly when the table has had a `sweep` or a successful `set` since the move, and then changes neither table. That a loaded table also refuses the moves from before its save is only tested.
+- It fails exactly when the table has had a `sweep` or a successful `set` since the move, or the target's store has neither handed out nor skipped one of the new handles, and then changes neither table. The second never happens to a move that those very stores made. That a loaded table also refuses the moves from before its save is only tested.
 - It never replaces a value that the target has, and the source gives up its own all the same. It changes no other object's value.
 - Straight after the move, it leaves each moved object with the value that it had, or with none if it had none.
 - Later on, unless it refuses, an object that's still in the target's store gets the value that the source table had for it when it moved, or keeps a newer one.

@@ -28,6 +28,7 @@ pub type MoveError = store.MoveError
 pub type SideTable<T: Owned, V: Owned> = side_table.SideTable<T, V>
 pub type NoSuchObject = side_table.NoSuchObject
 pub type FollowedTooLate = side_table.FollowedTooLate
+pub type UnknownMove = side_table.UnknownMove
 
 pub type Save = save.Save
 pub type SaveError = save.SaveError

@@ -10,7 +10,7 @@ import ./layout {
 import ./loading { Loading, begin }
 import ./replacements { Replacements }
 import ./side_table {
-  FollowedTooLate, SideTable, edit_through_get, lookups_follow_rows, values_are_listed,
+  FollowedTooLate, SideTable, UnknownMove, edit_through_get, lookups_follow_rows, values_are_listed,
 }
 import ./store { Registry, Store }
 

@@ -33,6 +33,15 @@ FollowedTooLate is Shown {
   }
 }
 
+pub data UnknownMove {}
+
+UnknownMove is Shown {
+  fn text(self) -> Text {
+    "the target's store has never handed out one of the move's new handles, "
+      + "as happens if it was loaded from a save made before the move"
+  }
+}
+
 pub fn SideTable.new(store: Store<T>) -> SideTable<T, V> {
   claim result.is_for(store) and every handle: Handle<T> { result.kept_for(handle) is none }
   claim result.backlog.given_up == 0
@@ -189,15 +198,25 @@ pub fn SideTable.sweep(edit self, store: Store<T>) {
 // To `set` and `sweep`, moved objects look removed. So if this table has had a sweep or a
 // successful set since the move, this fails and changes neither table, even if no value was lost.
 // So does a table that was loaded from a save made since the move.
+//
+// It also fails, and changes neither table, if `target_store` has never handed out one of the new
+// handles, nor skipped it in a trim. That move was made after the save that the store came from.
 pub fn SideTable.move_to(
   edit self,
   edit target: SideTable<T, V>,
   target_store: Store<T>,
   moved: Replacements<T>,
-) fails FollowedTooLate {
+) fails FollowedTooLate | UnknownMove {
   require target.is_for(target_store)
   require moved.source == @rows.span and moved.target == target.rows.span
-  claim fails == (moved.number < old @backlog.given_up)
+  claim if moved.number < old @backlog.given_up {
+    fails FollowedTooLate
+  } else if target_store.has_received(moved) {
+    succeeds
+  } else {
+    fails UnknownMove
+  }
+
   claim if fails { identical(self, old self) and identical(target, old target) }
   claim target.is_for(target_store) and target.backlog.given_up == old target.backlog.given_up
   claim if (old target).is_in_step_with(target_store) { target.is_in_step_with(target_store) }
@@ -292,6 +311,7 @@ pub fn SideTable.move_to(
   }
 
   if moved.number < @backlog.given_up { fail FollowedTooLate {} }
+  if not target_store.has_handed_out_all(moved) { fail UnknownMove {} }
   proof lookups_follow_rows(target, target_store)
   target.backlog.hear_of(target_store.move_count)
   spec told = target.backlog

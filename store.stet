@@ -561,6 +561,14 @@ internal inline fn Store.has_handed_out(self, handle: Handle<T>) -> Bool {
   handle.word < current.word or (handle == current and not is_vacant)
 }
 
+// The same, for all the new handles of a move. Most are still in use, which is quicker to find out.
+internal fn Store.has_handed_out_all(self, moved: Replacements<T>) -> Bool {
+  proved require moved.target == @span()
+  claim result == @has_received(moved)
+
+  moved.new_handles.all((_, handle) => @has(handle) or @has_handed_out(handle))
+}
+
 internal inline fn Store.span(self) -> Span { @roster.span }
 
 inline fn Store.position(self, handle: Handle<T>) -> Size? { @roster.find(handle, @objects.size) }
@@ -726,6 +734,11 @@ pub spec fn Store.used_slot_count(self) -> Int {
 
 // Whether the handle is in use, or can never be again.
 pub spec fn Store.has_issued(self, handle: Handle<T>) -> Bool { @has(handle) or @is_spent(handle) }
+
+// Whether the store has issued every new handle of a move, as it has if it was that move's target.
+pub spec fn Store.has_received(self, moved: Replacements<T>) -> Bool {
+  every _, new_handle in moved.new_handles { @has_issued(new_handle) }
+}
 
 // Whether this can be a later state of a store: a live handle may have become spent, a spent one
 // has stayed so, and no move has been forgotten.

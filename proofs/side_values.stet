@@ -60,9 +60,7 @@ pub fn Tagged.move_tags(edit self, edit target: Tagged, moved: Replacements<Text
   @tags.move_to(edit target.tags, target.store, moved)
 }
 
-spec fn Tagged.has_received(self, moved: Replacements<Text>) -> Bool {
-  every _, new_handle in moved.new_handles { @store.has_issued(new_handle) }
-}
+spec fn Tagged.has_received(self, moved: Replacements<Text>) -> Bool { @store.has_received(moved) }
 
 // A new object has no value, whatever the earlier objects in its slot had.
 pub fn new_object_has_no_value(edit tagged: Tagged, text: Str) -> Handle<Text> {
@@ -87,6 +85,7 @@ pub fn values_follow_their_objects(
   handles: [Handle<Text>],
 ) -> Replacements<Text> {
   claim never fails FollowedTooLate
+  claim never fails UnknownMove
   claim if succeeds {
     every old_handle, new_handle in result.new_handles {
       target.tags.get(target.store, new_handle)
@@ -112,6 +111,7 @@ pub fn value_outlasts_later_arrivals(
   spec value = (old source).tags.get((old source).store, watched)
 
   claim never fails FollowedTooLate
+  claim never fails UnknownMove
   claim if succeeds and result is some(handle) and target.store.has(handle) and value is not none {
     target.tags.get(target.store, handle) == value
   }
@@ -154,6 +154,7 @@ pub fn value_catches_up(
   spec value = (old source).tags.get((old source).store, watched)
 
   claim never fails FollowedTooLate
+  claim never fails UnknownMove
   claim if succeeds and result is some(handle) and value is not none {
     target.tags.get(target.store, handle) == value
   }
@@ -242,7 +243,8 @@ spec fn Tagged.owes_all_of(self, earlier: Tagged) -> Bool {
   }
 }
 
-// A table refuses to follow a move just if it has had a sweep or a successful set since.
+// A table refuses to follow a move that its stores made just if it has had a sweep or a successful
+// set since.
 pub fn only_a_late_table_refuses(
   edit source: Tagged,
   edit target: Tagged,
@@ -262,7 +264,7 @@ pub fn only_a_late_table_refuses(
 
   var is_too_late = false
   for (is_for_source, call) in calls {
-    invariant moved.number < source.store.move_count
+    invariant moved.number < source.store.move_count and target.has_received(moved)
     invariant is_too_late == (moved.number < source.tags.backlog.given_up)
 
     if not is_for_source {
@@ -316,6 +318,7 @@ pub fn newer_value_moves_on(
   newer: Int,
 ) -> Handle<Text>? {
   claim never fails FollowedTooLate
+  claim never fails UnknownMove
   claim if succeeds and result is some(handle) { target.tags.get(target.store, handle) == newer }
 
   first = source.move_objects(edit middle, first_handles)

@@ -1,7 +1,8 @@
 // Saves a world after random steps, and takes the same later steps in the original and in the one
 // that's loaded. The layouts are tiny, so that slots are soon reused, retired and exhausted.
 import handles {
-  FollowedTooLate, Handle, Layout, Registry, Replacements, Save, SaveError, SideTable, Store, load,
+  FollowedTooLate, Handle, Layout, Registry, Replacements, Save, SaveError, SideTable, Store,
+  UnknownMove, load,
 }
 import ./saving { bytes_number, number_bytes }
 
@@ -218,7 +219,7 @@ test "a newer move is refused just if it has a handle that's to come, and then c
 
   for move in world.moves {
     var is_refused = false
-    loaded.follow(move) catch _ { is_refused = true }
+    loaded.follow(move) catch UnknownMove {} { is_refused = true }
     expect is_refused == loaded.is_before(move)
     if not is_refused { twin.follow(move) }
   }

@@ -1,6 +1,6 @@
 import handles {
   FollowedTooLate, Handle, Layout, LoadError, Registry, Replacements, Save, SaveError, SideTable,
-  Store, load,
+  Store, UnknownMove, load,
 }
 import ./saving { Unreadable, bytes_number, bytes_text, number_bytes, small, text_bytes }
 
@@ -120,6 +120,7 @@ test "after going back to a save, a newer move is refused and the values stay" {
   bytes = world.saved()
   newer = world.a.move_to(edit world.b, [ash])
   var loaded = World.load(bytes), message = ""
+  expect loaded.follow(newer) fails UnknownMove {}
   loaded.follow(newer) catch error { message = "{error}" }
   expect loaded.a_table.get(loaded.a, ash) == 12 and loaded.saved() == bytes
   expect message.contains("never handed out")
