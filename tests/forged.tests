@@ -1,6 +1,7 @@
 // Saves that are written by hand from README.md, with a sound size and checksum.
 import crc
 import handles { Handle, LoadError, Registry, Save, SaveError, SideTable, Store, load }
+import sim
 import ./saving { small }
 
 type Blob = List<u8>
@@ -178,6 +179,25 @@ test "a table that can't have been saved is refused" {
       concat([[2], numbers([0, 1 << 40])]),
     ),
   ]) == :malformed
+}
+
+// The default layout, with one store made.
+fn default_registry_part() -> List<u8> { concat([[24, 24, 16, 1], numbers([1])]) }
+
+test "20,000 tables with a value each in a store's highest slot load in under 100 MB" {
+  slots = 262_144
+  words = List.filled_by(slots, at => u64(slots - 1 - at))
+  store = concat([[1], numbers([0, 0, u64(slots), 1, 0]), numbers(words), numbers([1]), [7]])
+  table = concat([[2], numbers([0, 1, 0, 1]), [12]])
+  bytes = sealed(default_registry_part() + store + List.filled(20_000, table).flatten())
+  expect bytes.size == 2_777_234
+
+  expect sim.bytes_allocated(() => {
+    var (_, loading) = load(bytes)
+    loaded = loading.next_store(blob => blob[0])
+    tables = List.filled_by(20_000, _ => loading.next_table(loaded, blob => blob[0]))
+    expect tables.all(each => each.get(loaded, Handle.from_word(words[0])) == 12)
+  }) < 100_000_000
 }
 
 test "a store with the most moves that load can still move, and then says that it can't be saved" {
