@@ -200,6 +200,40 @@ test "20,000 tables with a value each in a store's highest slot load in under 10
   }) < 100_000_000
 }
 
+// Evenly spaced slots, from a place in the store that's given in 256ths. They wrap around its end.
+data Run { start: u8, stride: u16, count: u8 }
+
+test "wherever a table's values are, each part loads in memory in proportion to its own bytes" (
+  first: Run,
+  second: Run?,
+  is_aged: Bool,
+) {
+  slot_count = each(1 << 9, 1 << 16)
+  var slots = Set<Int>()
+  for run in [first, second else first] {
+    start = slot_count / 256 * run.start
+    for step in 0..Int(run.count) { slots.add((start + step * run.stride) % slot_count) }
+  }
+
+  // The objects with values come first, in the order that they were drawn.
+  positions = List.filled_by(slots.size, position => u64(position))
+  for slot in 0..slot_count { slots.add(slot) }
+  words = slots.map(slot => u64(slot + if is_aged { 1 << 44 } else { 0 }))
+  store_bytes = store_part(0, 0, u64(positions.size), 0, words)
+  table_bytes = table_part(0, positions)
+  bytes = sealed(default_registry_part() + store_bytes + table_bytes)
+
+  var (_, loading) = load(bytes)
+  var stores = List<Store<Int>>(), count = 0
+  expect sim.bytes_allocated(() => stores.push(loading.next_store(blob => blob.size)))
+    <= 32 * store_bytes.size
+  expect sim.bytes_allocated(() => {
+    loading.next_table(stores[0], blob => blob.size).each(stores[0], (_, _) => { count += 1 })
+  }) <= 160 * table_bytes.size
+
+  expect count == positions.size
+}
+
 test "a store with the most moves that load can still move, and then says that it can't be saved" {
   var refusal: LoadError? = none
   body = registry_part() + store_part(0, 1 << 55, 1, 0, [0]) + store_part(1, 0, 0, 0, [])
