@@ -16,7 +16,7 @@ None.
 10. A table refuses to follow a move exactly when it has had a `sweep` or a successful `set` since the store made that move, or was loaded from a save made since, or the target's store has never handed out one of the move's new handles, nor skipped it in a trim. A refusal changes nothing, in that table or in the target.
 11. Following a move never replaces a value that the target already has, even if its object has since moved on. The source gives up its own all the same.
 12. What's loaded answers every later call as what was saved would have, earlier moves aside. A live handle finds its object and its values, and a stale one never finds anything. A table that's loaded after its store has changed acts as if it had been there all along.
-13. Whatever bytes are loaded, even forged ones, loading fails or gives a registry, stores and tables that keep every rule. It never panics, and a few bytes can't make it take much memory.
+13. Whatever bytes are loaded, even forged ones, loading fails or gives a registry, stores and tables that keep every rule. It never panics, and it takes memory in proportion to the bytes, however many tables they hold.
 14. A loaded registry never reuses an identity, even of a store that was dropped, left out or not loaded.
 15. Saving changes nothing, and the same calls give the same bytes. A table isn't saved while it could follow a move and hasn't.
 16. Bytes that are cut short, lengthened or have any one byte changed are refused before the caller's code sees any.

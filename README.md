@@ -153,7 +153,7 @@ Saves from before there was trimming still load. A program from then refuses a s
 
 `stet build bench/trim.stet -o tmp/trim && tmp/trim` removes all but 1,000 of a million such objects, and trims the store in under 10 ms. Its save then takes 48,098 bytes. A trim that gives up any slot takes a few passes over all of them.
 
-A side table keeps rows side by side for as far as about one slot in eight has had a value, and a slot past that costs half a byte. So a full table is read in one step, and one with few values is small and quick to walk. A table doesn't shrink when its values are removed.
+A side table keeps rows side by side for as far as about one slot in eight has had a value, and a slot past that costs half a byte, for as far as about one in a thousand has. Beyond that only the values take memory, and they're found by a binary search, which makes a lookup about three times as slow, and a `set` take up to a few microseconds in the largest store above. So a full table is read in one step, one with few values is small and quick to walk, and loading takes memory in proportion to the save's bytes. A table doesn't shrink when its values are removed.
 
 ## What's proved
 **Handles**
@@ -215,12 +215,12 @@ proved.stet has the laws that span several calls, with those about walks in proo
 - That a visitor's failure stops a walk, and what it leaves behind.
 - Which slot an insert uses, where an object goes in the order of iteration, and the order of a move, of its replacements and of a side table's `each`.
 - Which `MoveError` a refused move gives.
-- That a side table that has only had a few values stays small, that a full one ends up dense, and that one that has caught up with its store's moves keeps nothing more for them.
+- That a side table that has only had a few values stays small, that one with a value in every thousand slots needs no search, that a full one ends up dense, and that one that has caught up with its store's moves keeps nothing more for them.
 - That after any other mix of moves that are followed late, such as there and back, each object has its latest value, or none if it had none, unless a table refused (tests/late_values.tests).
 - That a save loads, and that its registry, stores and tables then answer later calls as the saved ones do, even if the tables are loaded late, and that a loaded table refuses earlier moves (tests/reloads.tests).
 - A save's exact bytes, which error each refusal gives, that a store is refused a second time, and that a table is refused before its store or after that has gained or lost an object, but not after a trim.
 - That a trimmed store's save and its links are small. That a trim gives the rest of its memory back was only measured by hand.
-- That forged counts and sizes are refused before memory is taken for them (tests/forged.tests).
+- That loading takes memory in proportion to the bytes, wherever a table's values are, and that forged counts and sizes are refused before memory is taken for them (tests/forged.tests).
 
 tests/model.tests compares all of the stores' and tables' answers with a plain model's, on layouts small enough to run out. tests/same_answers.tests compares larger ones with the package as it was before it was tuned, with a plain trim added, down to the order of each walk. test/large_store.sh checks a store of a million objects, test/large_save.sh saves and loads one, test/large_trim.sh trims one, and test/world.sh checks the game's world.
 

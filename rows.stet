@@ -112,7 +112,7 @@ internal inline fn Rows.put(edit self, handle: Handle<T>, take value: V) {
   slot = @span.slot(handle.word)
   if slot >= u64(@dense.size) {
     index = slot - u64(@dense.size)
-    if max(index, @sparse.extent()) >= u64(@sparse.count + 1) * slots_per_dense_row {
+    if max(i128(index), @sparse.extent()) >= (@sparse.count + 1) * slots_per_dense_row {
       @sparse.put(index, Row { handle, value })
       return
     }

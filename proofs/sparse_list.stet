@@ -7,25 +7,39 @@ internal proof fn get_finds_item<Item: Owned>(list: SparseList<Item>, index: u64
 }
 
 // A page's items come next in the list, after those of the pages before it.
-proof fn page_is_listed<Item: Owned>(list: SparseList<Item>, number: Int) {
-  require 0 <= number < list.pages.size
+proof fn page_is_listed<Item: Owned>(list: SparseList<Item>, position: Int) {
+  require 0 <= position < list.pages.size
 
-  spec page = list.pages[number]
-  spec earlier = list.items_below(number * page_size)
-  spec so_far = list.items_below((number + 1) * page_size)
+  spec page = list.pages[position]
+  spec earlier = list.items_before(position)
+  spec so_far = list.items_before(position + 1)
 
   claim so_far.size == earlier.size + page.items.size and so_far.size <= list.items().size
   claim every rank, item in page.items { identical(list.items()[earlier.size + rank], item) }
-  places_are_listed(list, number, page_size)
-  lower_items_come_first(list, (number + 1) * page_size, list.pages.size * page_size)
+  gap_has_no_items(list, position, list.numbers.at(position) * page_size)
+  places_are_listed(list, position, page_size)
+  lower_items_come_first(list, list.end_before(position + 1), list.extent())
 }
 
-proof fn places_are_listed<Item: Owned>(list: SparseList<Item>, number: Int, end: Int) {
-  require 0 <= number < list.pages.size, 0 <= end <= page_size
+proof fn gap_has_no_items<Item: Owned>(list: SparseList<Item>, position: Int, end: Int) {
+  require 0 <= position < list.pages.size
+  require list.end_before(position) <= end <= list.numbers.at(position) * page_size
   decreases end
 
-  spec page = list.pages[number]
-  spec start = number * page_size
+  claim identical(list.items_below(end), list.items_before(position))
+
+  if end > list.end_before(position) {
+    prove list.at(end - 1) is none
+    gap_has_no_items(list, position, end - 1)
+  }
+}
+
+proof fn places_are_listed<Item: Owned>(list: SparseList<Item>, position: Int, end: Int) {
+  require 0 <= position < list.pages.size, 0 <= end <= page_size
+  decreases end
+
+  spec page = list.pages[position]
+  spec start = list.numbers.at(position) * page_size
 
   claim ones_below(page.filled, end) <= page.items.size
   claim identical(
@@ -33,7 +47,7 @@ proof fn places_are_listed<Item: Owned>(list: SparseList<Item>, number: Int, end
     list.items_below(start) + page.items[..ones_below(page.filled, end)],
   )
   if end > 0 {
-    places_are_listed(list, number, end - 1)
+    places_are_listed(list, position, end - 1)
     ones_step(page.filled, end - 1)
     ones_rise(page.filled, end - 1, page_size)
   }
