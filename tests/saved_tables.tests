@@ -159,6 +159,54 @@ test "a move that took nothing keeps a table out, until it's followed or can't b
   for moved in moves { expect loaded.follow(moved) fails FollowedTooLate {} }
 }
 
+test "a table that's made after loading is saved, though its store once made a move" {
+  var world = World()
+  moved = world.a.move_to(edit world.b, [ash])
+  world.follow(moved)
+  var loaded = World.load(world.saved())
+  loaded.a_table = Table.new(loaded.a)
+
+  again = World.load(loaded.saved())
+  again.a_table.each(again.a, (_, _) => panic("the table is empty"))
+}
+
+test "a new table is saved after a value has come for an object that's in its store" {
+  var registry = Registry(small), a = registry.new_store<Text>(), b = registry.new_store<Text>()
+  expect a.insert("ash") == ash
+  _ = b.move_to(edit a, [b.insert("elm")])
+  var a_table = Table.new(a), b_table = Table.new(b)
+  var world = World { registry, a, b, a_table, b_table }
+
+  world.a_table.set(world.a, ash, 12)
+  moved = world.a.move_to(edit world.b, [ash])
+  world.follow(moved)
+  loaded = World.load(world.saved())
+  expect loaded.b_table.get(loaded.b, moved.updated(ash)) == 12
+}
+
+test "a new table isn't saved while it has a value that's waiting to follow an older move" {
+  var world = World(), c = world.registry.new_store<Text>(), c_table = Table.new(c), message = ""
+  first = world.a.move_to(edit world.b, [ash])
+  second = world.b.move_to(edit c, [first.updated(ash)])
+  world.b_table = Table.new(world.b)
+  world.follow(first)
+  expect world.saved() fails SaveError.move_not_followed
+  _ = world.saved() catch error { message = "{error}" }
+  expect message.contains("sweep")
+
+  world.b_table.move_to(edit c_table, c, second)
+  var save = world.save_stores()
+  save.add_store(c, text_bytes)
+  save.add_table(world.a_table, world.a, number_bytes)
+  save.add_table(world.b_table, world.b, number_bytes)
+  save.add_table(c_table, c, number_bytes)
+  bytes = save.finish()
+  var (_, loading) = load(bytes)
+  stores = List.filled_by(3, _ => loading.next_store(bytes_text))
+  tables = stores.map(store => loading.next_table(store, bytes_number))
+  expect tables[2].get(stores[2], second.updated(first.updated(ash))) == 12
+}
+
 test "a loaded table refuses an empty move that came between adding its store and adding it" {
   var world = World(), save = world.save_stores()
   moved = world.a.move_to(edit world.b, [])
