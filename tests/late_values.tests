@@ -1,18 +1,21 @@
 // Several moves are made before their side values follow, as when a frame moves all of its objects
 // and then lets each system bring its own table along.
-import handles { FollowedTooLate, Handle, NoSuchObject, Registry, Replacements, SideTable, Store }
+import handles {
+  FollowedTooLate, Handle, NoSuchObject, Registry, Replacements, Save, SaveError, SideTable, Store,
+}
+import ./saving { number_bytes }
 
 type Key = Handle<Int>
 type Zone = Int where 0 <= it < 3
 
-type World { stores: List<Store<Int>>, tables: List<SideTable<Int, Int>> }
+type World { registry: Registry, stores: List<Store<Int>>, tables: List<SideTable<Int, Int>> }
 type Move { from: Zone, to: Zone, moved: Replacements<Int> }
 
 fn World.new() -> World {
   var registry = Registry()
   stores = List.filled_by(3, _ => registry.new_store<Int>())
   tables = stores.map(store => SideTable<Int, Int>.new(store))
-  World { stores, tables }
+  World { registry, stores, tables }
 }
 
 fn World.spawn(edit self, zone: Zone, value: Int?) -> Key {
@@ -46,6 +49,18 @@ fn World.unset(edit self, zone: Zone, handle: Key) -> Int? {
 fn World.sweep(edit self, zone: Zone) { @tables[zone].sweep(@stores[zone]) }
 
 fn World.value(self, zone: Zone, handle: Key) -> Int? { @tables[zone].get(@stores[zone], handle) }
+
+fn World.zone_of(self, handle: Key) -> Int { Int(@registry.layout.fields(handle).owner) }
+
+fn World.can_save(self, zone: Zone) -> Bool {
+  var save = Save(@registry)
+  save.add_store(@stores[zone], number_bytes)
+  save.add_table(@tables[zone], @stores[zone], number_bytes) catch SaveError.move_not_followed {
+    return false
+  }
+
+  true
+}
 
 test "a value catches up with an object that has moved on, or moved back" {
   end = each(2, 0)
@@ -211,6 +226,7 @@ type Step =
   | follow(u8)
   | follow_again(u8)
   | sweep(Zone)
+  | new_table(Zone)
   | set(Zone, u8, u8)
   | refused_set(Zone)
   | edit_value(Zone, u8, u8)
@@ -222,14 +238,16 @@ data Tracked { zone: Zone, trail: List<Key>, value: Int?, is_excused: Bool = fal
 
 fn Tracked.handle(self) -> Key { @trail[@trail.size - 1] }
 
-// A move, and whether its table has had a sweep or a successful set since.
-type Made { move: Move, is_too_late: Bool = false }
+// A move, whether its table has had a sweep or a successful set since, and whether it's older than
+// that table.
+type Made { move: Move, is_too_late: Bool = false, is_older: Bool = false }
 
 // `values` is a model of all three tables, in which no handle's value gives way to another's.
 type Run {
   world: World,
   objects: List<Tracked> = [],
   values: Map<Key, Int> = Map(),
+  brought_late: Set<Key> = Set(),  // Those of `values` that came after their objects had left.
   late: List<Made> = [],
   done: List<Made> = [],
 }
@@ -263,8 +281,10 @@ fn Run.follow(edit self, index: Size) {
   moved = made.move.moved
   if @try_to_follow(made) {
     moved.each((old_handle, new_handle) => {
+      @brought_late.swap_remove(old_handle)
       if @values.swap_remove(old_handle) is some(value) and not @values.has(new_handle) {
         @values[new_handle] = value
+        if not @world.stores[made.move.to].has(new_handle) { @brought_late.add(new_handle) }
       }
     })
   } else {
@@ -276,7 +296,29 @@ fn Run.follow(edit self, index: Size) {
   @done.push(made)
 }
 
+fn Run.replace_table(edit self, zone: Zone) {
+  @world.tables[zone] = SideTable<Int, Int>.new(@world.stores[zone])
+  for handle in @values.keys().filter(handle => @world.zone_of(handle) == zone) {
+    @values.swap_remove(handle)
+    @brought_late.swap_remove(handle)
+    for edit object in @objects {
+      if object.trail.has(handle) { object.is_excused = true }
+    }
+  }
+
+  for edit made in @late { made.note_new_table(zone) }
+  for edit made in @done { made.note_new_table(zone) }
+}
+
+fn Made.note_new_table(edit self, zone: Zone) {
+  if @move.from == zone {
+    @is_too_late = false
+    @is_older = true
+  }
+}
+
 fn Run.note_set_or_sweep(edit self, zone: Zone) {
+  @brought_late.retain(handle => @world.zone_of(handle) != zone)
   for edit made in @late {
     made.is_too_late = made.is_too_late or made.move.from == zone
   }
@@ -329,6 +371,7 @@ fn Run.apply(edit self, step: Step) {
       @world.sweep(zone)
       @note_set_or_sweep(zone)
     }
+    :new_table(zone) => @replace_table(zone)
     :set(zone, pick, value) => for handle in @picked(zone, [pick]) {
       @world.set(zone, handle, value)
       @note_value(handle, value)
@@ -365,6 +408,22 @@ fn Run.expect_values(self) {
   }
 }
 
+// A table has to be refused for a later move, or a value that's waiting. Otherwise it has to be
+// saved, unless it has a value that came after its object had left, which may or may not be
+// waiting.
+fn Run.expect_saves(self) {
+  for zone in 0..3 {
+    due = @late.filter(made => made.move.from == zone and not made.is_too_late)
+    is_waiting =
+      due.any(made => @values.any((handle, _) => made.move.moved.get(handle) is not none))
+    if is_waiting or due.any(made => not made.is_older) {
+      expect not @world.can_save(zone)
+    } else if not @brought_late.any(handle => @world.zone_of(handle) == zone) {
+      expect @world.can_save(zone)
+    }
+  }
+}
+
 // A careful caller makes no `set` or `sweep` on a table that has a move to follow. Without that,
 // few long chains of moves would be followed to their end.
 fn Run.is_careful(self, step: Step) -> Bool {
@@ -389,4 +448,26 @@ test "each object ends with its latest value, unless a table refuses" (steps: Li
   for object in run.objects {
     expect object.is_excused or run.world.value(object.zone, object.handle()) == object.value
   }
+}
+
+test "a table is saved unless it has a later move to follow, or a value that may be waiting" (
+  before: List<Step>,
+  after: List<Step>,
+) {
+  var run = Run { world: World() }
+  for n in 0..9 { run.apply(:spawn(n % 3, u8(n))) }
+
+  // An object passes through the middle zone, whose table is then replaced. So it has older moves.
+  opening: List<Step> = [:move(0, true, [0]), :move(1, true, [3])]
+  for step in opening + before.first_items(3) + [:new_table(1)] + after {
+    if run.is_careful(step) or step is :sweep(_) { run.apply(step) }
+    run.expect_saves()
+  }
+
+  while not run.late.is_empty() {
+    run.follow(0)
+    run.expect_saves()
+  }
+
+  run.expect_values()
 }
