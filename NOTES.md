@@ -18,7 +18,7 @@ None.
 12. What's loaded answers every later call as what was saved would have, earlier moves aside. A live handle finds its object and its values, and a stale one never finds anything. A table that's loaded after its store has changed acts as if it had been there all along.
 13. Whatever bytes are loaded, even forged ones, loading fails or gives a registry, stores and tables that keep every rule. It never panics, and it takes memory in proportion to the bytes, however many tables they hold.
 14. A loaded registry never reuses an identity, even of a store that was dropped, left out or not loaded.
-15. Saving changes nothing, and the same calls give the same bytes. A table isn't saved while it could follow a move and hasn't.
+15. Saving changes nothing, and the same calls give the same bytes. No table is saved while it has a value that's waiting to follow a move, nor while it could follow a move that's newer than itself and hasn't.
 16. Bytes that are cut short, lengthened or have any one byte changed are refused before the caller's code sees any.
 17. Once a step of saving or loading has failed, so does every later one. Half a save gives no bytes, and parts already loaded stay usable.
 18. Trimming loses nothing. Every object keeps its handle, its place in the order and its side values, and tables follow moves as they would have.
@@ -41,6 +41,7 @@ None.
 - Following the same move again changes nothing.
 - A side table's `move_to` with the wrong store or the wrong replacements panics, even if it's also too late.
 - A move that's both too late and unknown to the target's store is refused as too late.
+- A move that's older than a table only stops it from being saved while it could follow that move, and holds a value that came after its object had left the store. That's so even if the object was removed, which the table can't tell.
 - Saving or loading a table with a store that isn't its own is an error, and not a panic.
 - A trim between adding a store to a save and adding its table doesn't get the table refused, nor hide that the store has gained or lost an object.
 - A store that has made over 2^55 moves is refused, in loading and in saving.

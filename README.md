@@ -97,7 +97,7 @@ fn main() {
 
 **After going back to a save, drop the moves that were made since.** A table refuses such a move with `UnknownMove`, and keeps its values. But the move **can't be recognized once the loaded store has handed out its new handles,** or skipped them in a trim. It's then taken for a move of the loaded store's, and values can be lost or go to the wrong objects.
 
-**Add a table after its store, and once it has followed every move out of it,** even one that took nothing or is older than the table. To skip a move, `sweep` the table. When loading, you may change a store before you ask for its tables, and they act as if they had been there all along.
+**Add a table after its store, and once it has followed every move out of it,** even one that took nothing. Moves that are older than the table don't count, unless following a move has brought it a value for an object that had already left its store, and it still has that value. To skip a move, `sweep` the table. When loading, you may change a store before you ask for its tables, and they act as if they had been there all along.
 
 **A failure ends the save or the loading.** Every later step fails with `earlier_failure`, so half a save gives no bytes. Parts that are already loaded stay usable.
 
@@ -197,7 +197,7 @@ That a save loads, and gives back what you saved, is only tested. These are prov
 - If `load` accepts some bytes, it refuses them when they're cut short, lengthened or have any one byte changed.
 - The fields that the format lists for a store are enough to rebuild it. The rebuilt store has the same objects under the same handles, in the same order, and gives the same answers to any inserts, removals and trims.
 - A store only gets into a save if it has the registry's widths, and an identity that the registry has given out.
-- A table only gets in if it has no move out of its store to follow. Values that have yet to arrive from another table aren't noticed, and are left out.
+- A table doesn't get in after a move out of its store until it has followed that move, or has had a `set` or a `sweep`. Nor does a table that was made after an object had passed through its store, straight after it's brought that object's value. Other mixes of moves that are older than a table are only tested. Values that have yet to arrive from another table aren't noticed, and are left out.
 - Once a step of saving or loading has failed, so does every later one, and `finish` gives no bytes.
 
 A store's `has`, `insert`, `remove`, `clear` and `trim` never panic, and nor do a side table's `get`, `set`, `remove` and `sweep` when they're given its own store.
@@ -217,6 +217,7 @@ proved.stet has the laws that span several calls, with those about walks in proo
 - Which `MoveError` a refused move gives.
 - That a side table that has only had a few values stays small, that one with a value in every thousand slots needs no search, that a full one ends up dense, and that one that has caught up with its store's moves keeps nothing more for them.
 - That after any other mix of moves that are followed late, such as there and back, each object has its latest value, or none if it had none, unless a table refused (tests/late_values.tests).
+- That moves older than a table stop it from being saved whenever a value is waiting for one, and otherwise only while it has a value that came after its object had left (tests/late_values.tests).
 - That a save loads, and that its registry, stores and tables then answer later calls as the saved ones do, even if the tables are loaded late, and that a loaded table refuses earlier moves (tests/reloads.tests).
 - A save's exact bytes, which error each refusal gives, that a store is refused a second time, and that a table is refused before its store or after that has gained or lost an object, but not after a trim.
 - That a trimmed store's save and its links are small. That a trim gives the rest of its memory back was only measured by hand.

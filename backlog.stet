@@ -9,6 +9,9 @@ import ./layout { Handle }
 // A store numbers the moves out of it from 0.
 internal type Backlog<T, V: Owned> {
   internal readonly values: Map<Handle<T>, V>,
+  // The keys of those values that came after their objects had left. Only these can be waiting for
+  // a move that's older than the table.
+  internal readonly latecomers: Set<Handle<T>>,
   internal readonly heard: Size,  // How many moves the store is known to have made.
   internal readonly given_up: Size,  // How many it had made at the table's last `set` or `sweep`.
   next: Size,  // The first move that the table has neither followed nor given up on.
@@ -20,6 +23,7 @@ internal type Backlog<T, V: Owned> {
 internal fn Backlog.new(move_count: Size) -> Backlog<T, V> {
   Backlog {
     values: Map(),
+    latecomers: Set(),
     heard: move_count,
     given_up: move_count,
     next: move_count,
@@ -37,6 +41,18 @@ internal inline fn Backlog.serves(self, move: Size) -> Bool { move < @heard and 
 
 // Whether it awaits any of the first `move_count` moves.
 internal inline fn Backlog.is_behind(self, move_count: Size) -> Bool { @next < move_count }
+
+// Whether it awaits any of those from `first` on. It only passes over moves that were followed
+// early.
+internal fn Backlog.is_behind_from(self, first: Size, move_count: Size) -> Bool {
+  claim result == any move in first..move_count { @awaits(move) }
+
+  for move in max(first, @next)..move_count {
+    if @awaits(move) { return true }
+  }
+
+  false
+}
 
 // Whether it has heard of no more than this many moves, and awaits all those to come.
 internal spec fn Backlog.is_within(self, move_count: Size) -> Bool {
@@ -59,8 +75,15 @@ internal inline fn Backlog.put(edit self, handle: Handle<T>, take value: V) {
   @values[handle] = value
 }
 
+internal inline fn Backlog.put_latecomer(edit self, handle: Handle<T>, take value: V) {
+  @put(handle, value)
+  @latecomers.add(handle)
+}
+
 internal inline fn Backlog.remove(edit self, handle: Handle<T>, move: Size) -> V? {
-  if @serves(move) { @values.swap_remove(handle) } else { none }
+  if not @serves(move) { return none }
+  @latecomers.swap_remove(handle)
+  @values.swap_remove(handle)
 }
 
 internal fn Backlog.mark_followed(edit self, move: Size) {
@@ -70,6 +93,11 @@ internal fn Backlog.mark_followed(edit self, move: Size) {
   }
 
   claim if @is_behind(@heard) { identical(@values, old @values) } else { @values.is_empty() }
+  claim if @is_behind(@heard) {
+    identical(@latecomers, old @latecomers)
+  } else {
+    @latecomers.is_empty()
+  }
 
   if move > @next { @followed_early.add(move) }
   if move == @next {
@@ -85,5 +113,8 @@ internal fn Backlog.mark_followed(edit self, move: Size) {
     }
   }
 
-  if not @is_behind(@heard) { @values = Map() }
+  if not @is_behind(@heard) {
+    @values = Map()
+    @latecomers = Set()
+  }
 }

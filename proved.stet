@@ -9,6 +9,7 @@ import ./layout {
 }
 import ./loading { Loading, begin }
 import ./replacements { Replacements }
+import ./save { Save }
 import ./side_table {
   FollowedTooLate, SideTable, UnknownMove, edit_through_get, lookups_follow_rows, values_are_listed,
 }

@@ -41,7 +41,8 @@ SaveError is Shown {
       :wrong_store => "the side table was given with a store that isn't its own"
       :store_not_added => "the side table's store isn't in the save yet"
       :store_changed => "the side table's store has gained or lost an object since it was added"
-      :move_not_followed => "the side table has yet to follow a move out of its store"
+      :move_not_followed =>
+        "the side table has yet to follow a move out of its store; a sweep skips the move"
       :earlier_failure => "an earlier step of this save has failed"
     }
   }
@@ -106,7 +107,10 @@ pub fn Save.add_table<T: Owned, V: Owned, E>(
 
   // No value that's waiting to follow a move is left behind.
   claim if succeeds {
-    every move in 0..store.move_count { not table.backlog.awaits(move) }
+    every move in 0..store.move_count {
+      not table.backlog.awaits(move)
+        or (move < table.older_moves and table.backlog.latecomers.is_empty())
+    }
   }
 
   @begin_step()
@@ -114,7 +118,7 @@ pub fn Save.add_table<T: Owned, V: Owned, E>(
   if store.layout != @layout { fail SaveError.store_not_added }
   added = @stores.get(store.owner) else fail SaveError.store_not_added
   if @has_changed(added, store) { fail SaveError.store_changed }
-  if table.is_behind(store) { fail SaveError.move_not_followed }
+  if table.has_move_to_follow(store) { fail SaveError.move_not_followed }
 
   // The store may have made moves that took nothing since it was added.
   @bytes.store_le64(added.moves_at, max(@bytes.load_le64(added.moves_at), moves_of(store)))

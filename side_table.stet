@@ -14,8 +14,11 @@ import ./store { Store, live_handles_differ_in_slot, lookahead }
 pub type SideTable<T: Owned, V: Owned> {
   rows: Rows<T, V>,
   internal readonly backlog: Backlog<T, V>,
+  internal readonly older_moves: Size,  // How many moves the store had made before the table was.
 }
-  claim every method except [get] { @rows.span == old @rows.span }
+  claim every method except [get] {
+    @rows.span == old @rows.span and @older_moves == old @older_moves
+  }
   claim every method except [get, set, sweep] { @backlog.given_up == old @backlog.given_up }
 
 pub data NoSuchObject {}
@@ -44,18 +47,19 @@ UnknownMove is Shown {
 
 pub fn SideTable.new(store: Store<T>) -> SideTable<T, V> {
   claim result.is_for(store) and every handle: Handle<T> { result.kept_for(handle) is none }
-  claim result.backlog.given_up == 0
+  claim result.backlog.given_up == 0 and result.older_moves == store.move_count
+  claim not result.has_move_to_follow(store)
 
-  SideTable { rows: Rows(store.span()), backlog: Backlog(0) }
+  SideTable { rows: Rows(store.span()), backlog: Backlog(0), older_moves: store.move_count }
 }
 
 // Makes an empty table that refuses the first `move_count` of its store's moves.
 internal fn SideTable.after_moves(store: Store<T>, move_count: Size) -> SideTable<T, V> {
   claim result.is_for(store) and every handle: Handle<T> { result.kept_for(handle) is none }
   claim result.backlog.is_within(move_count) and result.backlog.given_up == move_count
-  claim result.backlog.values.is_empty()
+  claim result.backlog.values.is_empty() and result.older_moves == move_count
 
-  SideTable { rows: Rows(store.span()), backlog: Backlog(move_count) }
+  SideTable { rows: Rows(store.span()), backlog: Backlog(move_count), older_moves: move_count }
 }
 
 // Puts back a saved value. Its object may have left the store since, and then the value waits to
@@ -219,6 +223,7 @@ pub fn SideTable.move_to(
 
   claim if fails { identical(self, old self) and identical(target, old target) }
   claim target.is_for(target_store) and target.backlog.given_up == old target.backlog.given_up
+  claim target.older_moves == old target.older_moves
   claim if (old target).is_in_step_with(target_store) { target.is_in_step_with(target_store) }
 
   // Only the moved objects, and those that had rows in the target, can join a backlog.
@@ -245,7 +250,7 @@ pub fn SideTable.move_to(
   // It goes on waiting for its store's other moves, with their values.
   claim @backlog.heard == old @backlog.heard
   claim every move: Size {
-    @backlog.awaits(move) == (move != moved.number and (old self).backlog.awaits(move))
+    @backlog.awaits(move) == ((fails or move != moved.number) and (old self).backlog.awaits(move))
   }
 
   claim every move: Size {
@@ -310,6 +315,11 @@ pub fn SideTable.move_to(
     }
   }
 
+  // It notes each such value that's brought, so that it isn't saved without it.
+  claim if succeeds and target.is_behind(target_store) {
+    every _, handle in moved.new_handles { target.is_noted_since(old target, target_store, handle) }
+  }
+
   if moved.number < @backlog.given_up { fail FollowedTooLate {} }
   if not target_store.has_handed_out_all(moved) { fail UnknownMove {} }
   proof lookups_follow_rows(target, target_store)
@@ -319,6 +329,7 @@ pub fn SideTable.move_to(
   spec entries = pairs.entry_list()
   for index in 0..pairs.size {
     invariant @rows.span == old @rows.span and target.rows.span == old target.rows.span
+    invariant @older_moves == old @older_moves and target.older_moves == old target.older_moves
     invariant @backlog.has_moves_of(old @backlog) and target.backlog.has_moves_of(told)
     invariant if (old target).is_in_step_with(target_store) { target.is_in_step_with(target_store) }
     invariant every handle: Handle<T> {
@@ -372,6 +383,8 @@ pub fn SideTable.move_to(
       }
     }
 
+    invariant every _, handle in pairs { target.is_noted_since(old target, target_store, handle) }
+
     if index + lookahead < pairs.size {
       @rows.prefetch(pairs.key_at(index + lookahead))
       target.rows.prefetch(pairs.value_at(index + lookahead))
@@ -388,6 +401,13 @@ pub fn SideTable.move_to(
 // Whether the store has made a move that the table has yet to follow.
 internal inline fn SideTable.is_behind(self, store: Store<T>) -> Bool {
   @backlog.is_behind(store.move_count)
+}
+
+// Whether the table has to follow a move before it's saved. One that's older than the table only
+// counts while a value may be waiting for it.
+internal fn SideTable.has_move_to_follow(self, store: Store<T>) -> Bool {
+  first = if @backlog.latecomers.is_empty() { @older_moves } else { 0 }
+  @backlog.is_behind_from(first, store.move_count)
 }
 
 // Takes out a moved object's value, wherever it has been waiting.
@@ -425,6 +445,11 @@ inline fn SideTable.receive(edit self, store: Store<T>, handle: Handle<T>, take 
     identical(@held_for(handle), (old self).held_for(handle) else some(old value))
   }
 
+  claim every other: Handle<T> {
+    @is_noted_since(old self, store, other)
+      and (@backlog.latecomers.has(other) or not (old @backlog.latecomers).has(other))
+  }
+
   claim @backlog.has_moves_of(old @backlog)
   claim @is_behind(store) or identical(@backlog, old @backlog)
 
@@ -434,7 +459,7 @@ inline fn SideTable.receive(edit self, store: Store<T>, handle: Handle<T>, take 
     if @is_behind(store) { @set_aside_stale_row(store, handle) }
     @attach(store, handle, value)
   } else if @is_behind(store) and not @backlog.values.has(handle) {
-    @backlog.put(handle, value)
+    @backlog.put_latecomer(handle, value)
   }
 }
 
@@ -448,6 +473,7 @@ fn SideTable.set_aside_stale_row(edit self, store: Store<T>, handle: Handle<T>) 
   }
 
   claim @backlog.has_moves_of(old @backlog)
+    and identical(@backlog.latecomers, old @backlog.latecomers)
 
   holder = @rows.holder_of_slot(handle) else return
   if store.has(holder) { return }
@@ -498,6 +524,20 @@ pub spec fn SideTable.waiting_for(self, handle: Handle<T>, move: Size) -> V? {
   if @backlog.serves(move) { @held_for(handle) } else { @kept_for(handle) }
 }
 
+// Whether a value that has come since an earlier state, for an object that had left, is a
+// latecomer.
+internal spec fn SideTable.is_noted_since(
+  self,
+  earlier: SideTable<T, V>,
+  store: Store<T>,
+  handle: Handle<T>,
+) -> Bool {
+  store.has(handle)
+    or @held_for(handle) is none
+    or earlier.held_for(handle) is not none
+    or @backlog.latecomers.has(handle)
+}
+
 spec fn SideTable.is_same_for(self, earlier: SideTable<T, V>, handle: Handle<T>) -> Bool {
   identical(@kept_for(handle), earlier.kept_for(handle))
     and identical(@backlog.values.get(handle), earlier.backlog.values.get(handle))
@@ -508,6 +548,7 @@ spec fn SideTable.is_same_for(self, earlier: SideTable<T, V>, handle: Handle<T>)
 pub spec fn SideTable.is_in_step_with(self, store: Store<T>) -> Bool {
   @is_for(store)
     and @backlog.is_within(store.move_count)
+    and @older_moves <= store.move_count
     and every handle: Handle<T> { @kept_for(handle) is none or store.has_issued(handle) }
 }
 

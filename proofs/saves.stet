@@ -73,6 +73,65 @@ inline fn load_part(edit loading: Loading, for_store: Store<Text>?) {
   }
 }
 
+// Whether a save takes the table. The encoder only stands for a caller's.
+inline fn is_saved(edit save: Save, tagged: Tagged) -> Bool {
+  save.add_table(tagged.tags, tagged.store, _ => []) catch _ { return false }
+  true
+}
+
+// A table isn't saved while it owes a moved object its value, whatever has been done since the
+// move, unless a set or a sweep has given that move up.
+pub fn waiting_value_stops_a_save(
+  edit source: Tagged,
+  edit target: Tagged,
+  handles: [Handle<Text>],
+  calls: [(Bool, Call)],
+  edit save: Save,
+) -> Bool {
+  claim if succeeds { result }
+
+  moved = source.move_objects(edit target, handles)
+  for (is_for_source, call) in calls {
+    invariant source.tags.older_moves <= moved.number < source.store.move_count
+    invariant source.tags.backlog.awaits(moved.number)
+
+    if not is_for_source {
+      _ = target.call(edit source, call)
+    } else if source.call(edit target, call) {
+      return true
+    }
+  }
+
+  not is_saved(edit save, source)
+}
+
+// Nor is a table that was made after an object had passed through its store, once it has been
+// brought that object's value.
+pub fn passing_value_stops_a_save(
+  edit source: Tagged,
+  edit middle: Store<Text>,
+  edit target: Store<Text>,
+  first_handles: [Handle<Text>],
+  second_handles: [Handle<Text>],
+  watched: Handle<Text>,
+  edit save: Save,
+) -> Bool {
+  claim if succeeds { result }
+
+  proof lookups_follow_rows(source.tags, source.store)
+  if source.tags.get(source.store, watched) is none { return true }
+  first = source.store.move_to(edit middle, first_handles)
+  second = middle.move_to(edit target, second_handles)
+  between = first.get(watched) else return true
+  if second.get(between) is none { return true }
+
+  var tags = SideTable<Text, Int>.new(middle)
+  source.tags.move_to(edit tags, middle, first)
+  prove tags.backlog.awaits(second.number) and tags.backlog.latecomers.has(between)
+  save.add_table(tags, middle, _ => []) catch _ { return true }
+  false
+}
+
 // Loading refuses all but sealed bytes, and these aren't.
 pub proof fn a_cut_or_an_addition_shows(whole: [u8], size: Size) {
   require size < whole.size

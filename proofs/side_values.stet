@@ -198,6 +198,18 @@ pub type Call =
 fn Tagged.call(edit self, edit other: Tagged, call: Call) -> Bool {
   claim @owes_all_of(old self) and other.owes_all_of(old other)
   claim @store.follows((old self).store) and other.store.follows((old other).store)
+  claim @tags.older_moves == old @tags.older_moves
+    and other.tags.older_moves == old other.tags.older_moves
+  claim every move in 0..old @store.move_count {
+    if succeeds and not result and (old self).tags.backlog.awaits(move) {
+      @tags.backlog.awaits(move)
+    }
+  }
+
+  claim every move: Size {
+    other.tags.backlog.awaits(move) == (old other).tags.backlog.awaits(move)
+  }
+
   claim succeeds and other.tags.backlog.given_up == old other.tags.backlog.given_up
   claim if succeeds {
     @tags.backlog.given_up == if result { @store.move_count } else { old @tags.backlog.given_up }

@@ -144,8 +144,8 @@ test "a move can be followed after its object has been removed, and its slot giv
 
 test "a move that took nothing keeps a table out, until it's followed or can't be" {
   var world = World()
-  moves = List.filled_by(2, _ => world.a.move_to(edit world.b, []))
   if each(true, false) { world.a_table = Table.new(world.a) }
+  moves = List.filled_by(2, _ => world.a.move_to(edit world.b, []))
   world.follow(moves[1])
   expect world.saved() fails SaveError.move_not_followed
 
@@ -182,6 +182,39 @@ test "a new table is saved after a value has come for an object that's in its st
   world.follow(moved)
   loaded = World.load(world.saved())
   expect loaded.b_table.get(loaded.b, moved.updated(ash)) == 12
+}
+
+test "a new table needn't follow older moves once the value that was waiting has moved on" {
+  var world = World()
+  _ = world.b.move_to(edit world.a, [])
+  there = world.a.move_to(edit world.b, [ash])
+  back = world.b.move_to(edit world.a, [there.updated(ash)])
+  world.b_table = Table.new(world.b)
+  world.follow(there)
+  expect world.saved() fails SaveError.move_not_followed
+  if each(true, false) {
+    world.b_table.move_to(edit world.a_table, world.a, back)
+  } else {
+    world.b_table.sweep(world.b)
+  }
+
+  expect world.saved() succeeds
+}
+
+test "a new table is saved after a removed object's value has given its row to another's" {
+  var world = World()
+  _ = world.b.move_to(edit world.a, [])
+  world.b_table = Table.new(world.b)
+  for height in 0..2 {
+    world.b.clear()
+    elm = world.a.insert("elm")
+    world.a_table.set(world.a, elm, height)
+    moved = world.a.move_to(edit world.b, [elm])
+    world.follow(moved)
+  }
+
+  loaded = World.load(world.saved())
+  expect loaded.b_table.get(loaded.b, loaded.b.handles()[0]) == 1
 }
 
 test "a new table isn't saved while it has a value that's waiting to follow an older move" {
