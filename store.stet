@@ -317,7 +317,7 @@ pub fn Store.trim(edit self) -> Size {
   count = @roster.handles.size - kept
   if count > 0 {
     @trimmed_wear = @trimmed_wear +% @wear_from(kept)
-    proof given_up_slots_keep_half(self, kept, @trimmed_from(kept))
+    proof earlier_words_are_in_first_half(@span(), @trimmed_from(kept).word)
     @trimmed = @trimmed_from(kept)
   }
 
@@ -631,6 +631,11 @@ fn Store.trimmed_from(self, kept: Size) -> Handle<T> {
       @span().slot(word) >= kept and word == @span().in_slot(result.word, @span().slot(word))
     }
 
+  // So it isn't worn, if they can all be given up.
+  claim if every slot in kept..@roster.handles.size { @can_give_up(slot) } {
+    not @span().is_worn(result.word)
+  }
+
   earlier = @trimmed?.word else @span().in_slot(@span().first, u64(@roster.handles.size - 1))
   var latest = earlier
   for position in @objects.size..@usable {
@@ -648,6 +653,11 @@ fn Store.trimmed_from(self, kept: Size) -> Handle<T> {
   }
 
   proof higher_words_are_later(@span(), latest)
+  prove if @can_give_up(kept) { not @span().is_worn(earlier) }
+  prove if latest != earlier and @can_give_up(Int(@span().slot(latest))) {
+    not @span().is_worn(latest)
+  }
+
   Handle.from_word(@span().in_slot(latest, @span().slot(earlier)))
 }
 
@@ -831,31 +841,6 @@ proof fn only_vacant_slots_go<T: Owned>(store: Store<T>, kept: Size) {
   filter_all(live, handle => span.slot(handle.word) < kept)
   filter_all(retired, handle => span.slot(handle.word) < kept)
   filter_join(live, vacant, handle => span.slot(handle.word) < kept)
-}
-
-// The slots come back in a generation that one of them had reached, and none of them is worn.
-proof fn given_up_slots_keep_half<T: Owned>(store: Store<T>, kept: Size, highest: Handle<T>) {
-  require kept < store.slots().size and highest == store.trimmed_from(kept)
-  require every slot in kept..store.slots().size { store.can_give_up(slot) }
-
-  spec span = store.span()
-
-  claim every word: u64 {
-    if span.has(word) and word < span.in_slot(highest.word, span.slot(word)) {
-      span.is_in_first_half(word)
-    }
-  } by {
-    earlier_words_are_in_first_half(span, highest.word, word)
-  }
-
-  prove store.can_give_up(kept) and not store.has_given_up_worn_slots()
-  prove every held in store.slots() {
-    span.slot(held.word) < kept or not span.is_worn(held.word)
-  } by {
-    if span.slot(held.word) >= kept { prove store.can_give_up(Int(span.slot(held.word))) }
-  }
-
-  prove not span.is_worn(highest.word)
 }
 
 proof fn all_are_distinct<T: Exact>(items: [T]) {

@@ -42,11 +42,14 @@ internal proof fn worn_means_over_half_used(span: Span, word: u64) {
 }
 
 // A slot that isn't worn has only had words of the first half.
-internal proof fn earlier_words_are_in_first_half(span: Span, next: u64, word: u64) {
-  require span.has(next), span.has(word), not span.is_worn(next)
-  require word - span.slot(word) < next - span.slot(next)
+internal proof fn earlier_words_are_in_first_half(span: Span, next: u64) {
+  require span.has(next), not span.is_worn(next)
 
-  claim span.is_in_first_half(word)
+  claim every word: u64 {
+    if span.has(word) and word < span.in_slot(next, span.slot(word)) { span.is_in_first_half(word) }
+  } by {
+    prove word - span.slot(word) < next - span.slot(next)
+  }
 }
 
 // An owner's span has just the words with that owner, and reads them as `fields` does.
