@@ -132,6 +132,20 @@ test "after going back to a save, a newer move is refused and the values stay" {
   expect loaded.b_table.get(loaded.b, moved.updated(ash)) == 12
 }
 
+test "a newer move that took nothing doesn't stand in for the loaded store's own" {
+  var world = World()
+  bytes = world.saved()
+  newer = world.a.move_to(edit world.b, [])
+  var loaded = World.load(bytes)
+  loaded.follow(newer)
+  moved = loaded.a.move_to(edit loaded.b, [ash])
+  expect loaded.saved() fails SaveError.move_not_followed
+
+  loaded.follow(moved)
+  again = World.load(loaded.saved())
+  expect again.b_table.get(again.b, moved.updated(ash)) == 12
+}
+
 test "a move can be followed after its object has been removed, and its slot given up" {
   var world = World()
   moved = world.a.move_to(edit world.b, [ash])
