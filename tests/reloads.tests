@@ -230,6 +230,27 @@ test "a newer move is refused just if it has a handle that's to come, and then c
   }
 }
 
+test "whichever newer moves took nothing, a table is only saved once it has followed its own" (
+  undone: List<Side>,
+  steps: List<Step>,
+) {
+  var world = World(2, 2)
+  for step in List.filled_by(6, n => Step.store(:insert(n % 2, 1))) { _ = world.apply(step) }
+  var loaded = World.load(world.saved())
+  for side in undone { _ = world.apply(:store(:move(side, []))) }
+  for move in world.moves { loaded.follow(move) }
+
+  for step in steps {
+    _ = loaded.answer(step)
+    due = loaded.moves.filter(move => move.is_due)
+    if due.any(move => move.moved.size() > 0) {
+      expect loaded.saved() fails SaveError.move_not_followed
+    } else if due.is_empty() {
+      expect loaded.saved() succeeds
+    }
+  }
+}
+
 test "a table is refused just if its store has gained or lost an object since it was added" (
   slot_bits: Bits,
   generation_bits: Bits,
