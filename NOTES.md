@@ -1,7 +1,7 @@
 # Notes
 
 ## Open questions about the spec
-None.
+- Is it acceptable that rules 8, 9 and 15 can fail after going back to a save, if the caller follows a newer move that can't be recognized? That's one whose new handles the loaded store has since handed out, or one that took nothing. The table takes it for the loaded store's own move of that number, so that move's values can be overwritten while they wait. If the newer move took objects, the table can also be saved without those values. To tell every such move, each loading would need an identity of its own, which the caller would have to supply.
 
 ## Rules that must always hold
 1. A handle to a removed object never finds anything again, in its store or in a side table.

@@ -95,7 +95,7 @@ fn main() {
 
 **Each loading is another registry.** It gives out the same identities and handles as the saved one, and as any other loading of those bytes. So handles that were made after the save mustn't be used with it.
 
-**After going back to a save, drop the moves that were made since.** A table refuses such a move with `UnknownMove`, and keeps its values. But the move **can't be recognized once the loaded store has handed out its new handles,** or skipped them in a trim. It's then taken for a move of the loaded store's, and values can be lost or go to the wrong objects.
+**After going back to a save, drop the moves that were made since.** A table refuses such a move with `UnknownMove`, and keeps its values. But the move **can't be recognized once the loaded store has handed out its new handles,** or skipped them in a trim, nor if it took nothing. It's then taken for the loaded store's own move of the same number, so values can be lost or go to the wrong objects, and unless it took nothing, a save may not notice one that's waiting.
 
 **Add a table after its store, and once it has followed every move out of it,** even one that took nothing. Moves that are older than the table don't count, unless following a move has brought it a value for an object that had already left its store, and it still has that value. To skip a move, `sweep` the table. When loading, you may change a store before you ask for its tables, and they act as if they had been there all along.
 
@@ -218,6 +218,7 @@ proved.stet has the laws that span several calls, with those about walks in proo
 - That a side table that has only had a few values stays small, that one with a value in every thousand slots needs no search, that a full one ends up dense, and that one that has caught up with its store's moves keeps nothing more for them.
 - That after any other mix of moves that are followed late, such as there and back, each object has its latest value, or none if it had none, unless a table refused (tests/late_values.tests).
 - That moves older than a table stop it from being saved whenever a value is waiting for one, and otherwise only while it has a value that came after its object had left (tests/late_values.tests).
+- That following an empty move from after a save doesn't let a loaded table be saved with a value that's waiting (tests/reloads.tests).
 - That a save loads, and that its registry, stores and tables then answer later calls as the saved ones do, even if the tables are loaded late, and that a loaded table refuses earlier moves (tests/reloads.tests).
 - A save's exact bytes, which error each refusal gives, that a store is refused a second time, and that a table is refused before its store or after that has gained or lost an object, but not after a trim.
 - That a trimmed store's save and its links are small. That a trim gives the rest of its memory back was only measured by hand.

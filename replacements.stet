@@ -8,7 +8,8 @@ import ./sieve { Sieve }
 pub type Replacements<T> {
   internal readonly source: Span,
   internal readonly target: Span,
-  internal readonly number: Size,  // How many moves the source had made before this one.
+  internal readonly number: Size,       // How many moves the source had made before this one.
+  internal readonly takings_end: Size,  // The source's, before this move.
   internal readonly new_handles: Map<Handle<T>, Handle<T>>,
   old_words: Sieve,  // Most handles that are asked about didn't move, and this spares them the Map.
 }
@@ -28,6 +29,7 @@ internal fn Replacements.new(
   source: Span,
   target: Span,
   number: Size,
+  takings_end: Size,
   take new_handles: Map<Handle<T>, Handle<T>>,
 ) -> Replacements<T> {
   proved require are_replacements(source, target, new_handles)
@@ -41,7 +43,7 @@ internal fn Replacements.new(
     old_words.add(old_handle.word)
   }
 
-  Replacements { source, target, number, new_handles, old_words }
+  Replacements { source, target, number, takings_end, new_handles, old_words }
 }
 
 pub fn Replacements.size(self) -> Size { @new_handles.size }

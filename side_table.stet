@@ -7,6 +7,7 @@ import ./layout { Handle }
 import ./replacements { Replacements }
 import ./rows { Row, Rows, get_finds_value, rows_are_listed }
 import ./store { Store, live_handles_differ_in_slot, lookahead }
+import ./takings { Takings }
 
 // Holds at most one V for each object of one store. Each call is given that store, so that a value
 // can't be found once its object is gone, and the store needn't know who has attached what. Passing
@@ -14,7 +15,9 @@ import ./store { Store, live_handles_differ_in_slot, lookahead }
 pub type SideTable<T: Owned, V: Owned> {
   rows: Rows<T, V>,
   internal readonly backlog: Backlog<T, V>,
-  internal readonly older_moves: Size,  // How many moves the store had made before the table was.
+  // How many moves the store had made when the table was made.
+  internal readonly older_moves: Size,
+  takings: Takings,
 }
   claim every method except [get] {
     @rows.span == old @rows.span and @older_moves == old @older_moves
@@ -50,7 +53,12 @@ pub fn SideTable.new(store: Store<T>) -> SideTable<T, V> {
   claim result.backlog.given_up == 0 and result.older_moves == store.move_count
   claim not result.has_move_to_follow(store)
 
-  SideTable { rows: Rows(store.span()), backlog: Backlog(0), older_moves: store.move_count }
+  SideTable {
+    rows: Rows(store.span()),
+    backlog: Backlog(0),
+    older_moves: store.move_count,
+    takings: Takings(store.move_count),
+  }
 }
 
 // Makes an empty table that refuses the first `move_count` of its store's moves.
@@ -59,7 +67,12 @@ internal fn SideTable.after_moves(store: Store<T>, move_count: Size) -> SideTabl
   claim result.backlog.is_within(move_count) and result.backlog.given_up == move_count
   claim result.backlog.values.is_empty() and result.older_moves == move_count
 
-  SideTable { rows: Rows(store.span()), backlog: Backlog(move_count), older_moves: move_count }
+  SideTable {
+    rows: Rows(store.span()),
+    backlog: Backlog(move_count),
+    older_moves: move_count,
+    takings: Takings(move_count),
+  }
 }
 
 // Puts back a saved value. Its object may have left the store since, and then the value waits to
@@ -110,7 +123,11 @@ pub fn SideTable.set(edit self, store: Store<T>, handle: Handle<T>, take value: 
   @attach(store, handle, value)
 
   // The moves so far can no longer be followed, so nothing more is kept for one that was skipped.
-  if @backlog.given_up != store.move_count { @backlog = Backlog(store.move_count) }
+  if @backlog.given_up != store.move_count {
+    @backlog = Backlog(store.move_count)
+    @takings = Takings(store.move_count)
+  }
+
   proof lookups_follow_rows(self, store)
 }
 
@@ -191,6 +208,7 @@ pub fn SideTable.sweep(edit self, store: Store<T>) {
   proof lookups_follow_rows(self, store)
   @rows.retain(handle => store.has(handle))
   @backlog = Backlog(store.move_count)
+  @takings = Takings(store.move_count)
   proof lookups_follow_rows(self, store)
 }
 
@@ -395,6 +413,7 @@ pub fn SideTable.move_to(
   }
 
   @backlog.mark_followed(moved.number)
+  if not pairs.is_empty() { @takings.cover(moved.takings_end, moved.number + 1) }
   proof lookups_follow_rows(target, target_store)
 }
 
@@ -407,7 +426,7 @@ internal inline fn SideTable.is_behind(self, store: Store<T>) -> Bool {
 // counts while a value may be waiting for it.
 internal fn SideTable.has_move_to_follow(self, store: Store<T>) -> Bool {
   first = if @backlog.latecomers.is_empty() { @older_moves } else { 0 }
-  @backlog.is_behind_from(first, store.move_count)
+  @backlog.is_behind_from(first, store.move_count) or @takings.covered < store.takings_end
 }
 
 // Takes out a moved object's value, wherever it has been waiting.

@@ -64,6 +64,7 @@ pub fn Registry.new_store<T: Owned>(edit self) -> Store<T> fails OutOfIdentities
     trimmed: none,
     trimmed_wear: 0,
     move_count: 0,
+    takings_end: 0,
     layout: @layout,
     owner,
   }
@@ -88,10 +89,13 @@ pub unique type Store<T: Owned> {
   internal readonly trimmed: Handle<T>?,
   trimmed_wear: u64,                   // What the slots that were given up had added to `wear`.
   internal readonly move_count: Size,  // The moves out of this store, for side tables to follow.
-  internal readonly layout: Layout,    // The span doesn't say how wide the owner is.
+  // The move count after the last move that took objects, or 0 if none has since it was loaded.
+  internal readonly takings_end: Size,
+  internal readonly layout: Layout,  // The span doesn't say how wide the owner is.
   internal readonly owner: u64,
 }
   claim @objects.size <= @usable <= @roster.handles.size
+  claim @takings_end <= @move_count
   claim is_span_of(@roster.span, @layout, @owner)
   claim is_past_slots(@trimmed, @roster.span, @roster.handles.size)
   // A slot is only retired when its generation has run out.
@@ -146,7 +150,17 @@ internal fn Store.restore(
     if roster.span.successor(handle.word) is not none { return none }
   }
 
-  Store { objects, roster, usable, trimmed, trimmed_wear: 0, move_count, layout, owner }
+  Store {
+    objects,
+    roster,
+    usable,
+    trimmed,
+    trimmed_wear: 0,
+    move_count,
+    takings_end: 0,
+    layout,
+    owner,
+  }
 }
 
 // Whether the handle, if there is one, is the span's, and for none of the first `count` slots.
@@ -456,7 +470,9 @@ pub fn Store.move_to(edit self, edit target: Store<T>, handles: [Handle<T>]) -> 
   @hand_over(edit target, handles, edit new_handles)
   number = @move_count
   @move_count += 1
-  Replacements(@span(), target.span(), number, new_handles)
+  takings_end = @takings_end
+  if not new_handles.is_empty() { @takings_end = @move_count }
+  Replacements(@span(), target.span(), number, takings_end, new_handles)
 }
 
 // Moves the object of each key, and makes its new handle that key's value. `handles` only says what
