@@ -29,7 +29,8 @@
 ## Other rules
 - The slot is the word's lowest field and the owner its highest. The word 0 is a real handle, the first of a registry's first store, so "no handle" is `none`.
 - An insert uses a vacant slot if there is one, and only otherwise a new one.
-- A trim gives up every vacant slot above the highest that's live, retired or worn, or every slot if none is. A worn slot is a vacant one that has used more than half of its generations. The vacant slots that it keeps are reused first, in the order that they would have been.
+- A trim gives up every vacant slot above the highest that's live, retired or worn, or every slot if none is. A worn slot is a vacant one that has used more than half of its generations. The vacant slots that it keeps are reused first, and the trim itself keeps their order.
+- A slot's retirement can change the order in which the vacant slots are reused, trim or no trim.
 - Slots that were given up come back from the lowest up, at the highest generation reached by any that was given up and hadn't come back by the last trim. A slot that has never been used starts at generation 0, trim or no trim.
 - A save from an earlier version can have slots that were given up when worn. They come back as they would have, and until they all have, a trim gives up nothing.
 - Objects iterate in the order they were inserted until one is removed, when the last takes its position. `retain` visits them from last to first.

@@ -57,7 +57,7 @@ demo/main.stet is a longer example, in which references and a side table follow 
 
 **Choose the widths for the program's whole life.** A store holds 2^slot_bits objects at once, and accepts 2^(slot_bits + generation_bits) inserts in all, or as few as half of that if it's trimmed. A registry makes 2^owner_bits stores, and never reuses an identity. Each slot that has been used costs 8 bytes for its handle and 4 for its link until a trim gives it up or the store is dropped, even once it's retired. Links are allocated for a power of two of slots, and all of a store's grow to 8 bytes once a slot and its generation need over 32 bits, which with the default widths is at generation 256.
 
-**Trim a store that has shrunk.** Nothing is trimmed unless you ask. Every object keeps its handle, its place in the order and its side values, old handles stay stale, and the store has the same room. Its memory and its part of a save then depend on the slots that it kept, but **one object in a high slot keeps all the slots below it**, and so does one retired or worn slot. The vacant slots that it kept are reused first, in the same order. Side tables aren't trimmed, and can still follow a move that was made before the trim.
+**Trim a store that has shrunk.** Nothing is trimmed unless you ask. Every object keeps its handle, its place in the order and its side values, old handles stay stale, and the store has the same room. Its memory and its part of a save then depend on the slots that it kept, but **one object in a high slot keeps all the slots below it**, and so does one retired or worn slot. The vacant slots that it kept are reused first. A trim itself keeps their order, but a slot's retirement can change it, trim or no trim. Side tables aren't trimmed, and can still follow a move that was made before the trim.
 
 **A trim can use up generations, but only half of them.** The store remembers one generation for all the slots that it has given up, the highest that any had reached, and they come back at that. So a trim keeps a *worn* slot, a vacant one that has used more than half of its generations, and every slot that it gives up comes back with at least half left. That has two costs: **trimming can halve the inserts that a store accepts, and one worn slot keeps all the slots below it.** A worn slot is still reused. Slots that were kept, or have never been used, lose nothing.
 

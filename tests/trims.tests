@@ -85,6 +85,23 @@ test "the vacant slots that are kept are reused in the same order, and then the 
   expect next_words(edit a, 8) == [258, 256, 259, 257, 261, 262, 263, 8]
 }
 
+test "a retirement can change the order of reuse, whether or not there has been a trim" {
+  is_trimmed = each(false, true)
+  is_retired = each(false, true)
+  var a = numbers(4, Layout { slot_bits: 3, generation_bits: 1, owner_bits: 2 })
+  remove_words(edit a, [2])
+  expect a.insert(0).word == 10
+  remove_words(edit a, [3, 1, 0])
+  if is_trimmed { expect a.trim() == 1 }
+  if is_retired { remove_words(edit a, [10]) }
+
+  expect next_words(edit a, 3) == match (is_trimmed, is_retired) {
+    (_, false) => [8, 9, 11]
+    (true, true) => [9, 8, 11]
+    (false, true) => [11, 8, 9]
+  }
+}
+
 test "slots come back at the highest generation among them, but kept and new ones don't" {
   var a = numbers(4)
   remove_words(edit a, [2])
