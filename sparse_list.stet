@@ -115,13 +115,7 @@ fn SparseList.fill_gaps(edit self) {
     invariant @pages.size * page_size == before.end_before(@numbers.near + rank)
     invariant before.is_spread_in(@pages, @numbers.near + rank)
 
-    while @pages.size < @numbers.far[rank] {
-      invariant before.end_before(@numbers.near + rank) <= @pages.size * page_size
-      invariant @pages.size <= @numbers.far[rank]
-      invariant before.is_spread_in(@pages, @numbers.near + rank)
-
-      @pages.push(Page { filled: 0, items: [] })
-    }
+    while @pages.size < @numbers.far[rank] { @pages.push(Page { filled: 0, items: [] }) }
 
     @pages.push(page)
   }

@@ -28,10 +28,7 @@ proof fn gap_has_no_items<Item: Owned>(list: SparseList<Item>, position: Int, en
 
   claim identical(list.items_below(end), list.items_before(position))
 
-  if end > list.end_before(position) {
-    prove list.at(end - 1) is none
-    gap_has_no_items(list, position, end - 1)
-  }
+  if end > list.end_before(position) { gap_has_no_items(list, position, end - 1) }
 }
 
 proof fn places_are_listed<Item: Owned>(list: SparseList<Item>, position: Int, end: Int) {
