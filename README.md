@@ -197,7 +197,7 @@ That a save loads, and gives back what you saved, is only tested. These are prov
 - If `load` accepts some bytes, it refuses them when they're cut short, lengthened or have any one byte changed.
 - The fields that the format lists for a store are enough to rebuild it. The rebuilt store has the same objects under the same handles, in the same order, and gives the same answers to any inserts, removals and trims.
 - A store only gets into a save if it has the registry's widths, and an identity that the registry has given out.
-- A table doesn't get in after a move out of its store until it has followed that move, or has had a `set` or a `sweep`. Nor does a table that was made after an object had passed through its store, straight after it's brought that object's value. Other mixes of moves that are older than a table are only tested. Values that have yet to arrive from another table aren't noticed, and are left out.
+- If its store makes a move while a table exists, the table doesn't get in until it has followed that move, or has had a `set` or a `sweep`. Nor does a table that was made after an object had passed through its store, straight after it's brought that object's value. Other mixes of moves that are older than a table are only tested. Values that have yet to arrive from another table aren't noticed, and are left out.
 - Once a step of saving or loading has failed, so does every later one, and `finish` gives no bytes.
 
 A store's `has`, `insert`, `remove`, `clear` and `trim` never panic, and nor do a side table's `get`, `set`, `remove` and `sweep` when they're given its own store.
