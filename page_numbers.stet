@@ -1,7 +1,5 @@
 // Which pages a sparse list has, and where it keeps each.
 
-import hint
-
 // Indexes have 64 bits, and a page has 2^6 of them.
 internal type PageNumber = Int where 0 <= it < 1 << 58
 
@@ -37,9 +35,6 @@ internal inline fn PageNumbers.find(self, number: PageNumber) -> Int? {
 
   if number < @near { return number }
   if @far.is_empty() { return none }
-
-  // Without this, the search takes registers from the lookups that never need it.
-  hint.cold_path()
   rank = @far_rank(number)
   if @far.get(rank) == number { @near + rank } else { none }
 }
