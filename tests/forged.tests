@@ -2,7 +2,7 @@
 import crc
 import handles { Handle, LoadError, Registry, Save, SaveError, SideTable, Store, load }
 import sim
-import ./saving { small }
+import ./support/world { small }
 
 type Blob = List<u8>
 

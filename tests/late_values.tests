@@ -1,83 +1,29 @@
 // Several moves are made before their side values follow, as when a frame moves all of its objects
 // and then lets each system bring its own table along.
-import handles {
-  FollowedTooLate, Handle, NoSuchObject, Registry, Replacements, Save, SaveError, SideTable, Store,
-}
-import ./saving { number_bytes }
+import handles { FollowedTooLate, Layout, NoSuchObject, Save, SaveError }
+import ./support/codecs { text_bytes }
+import ./support/world { Key, Move, World }
 
-type Key = Handle<Int>
 type Zone = Int where 0 <= it < 3
 
-type World { registry: Registry, stores: List<Store<Int>>, tables: List<SideTable<Int, Int>> }
-type Move { from: Zone, to: Zone, moved: Replacements<Int> }
-
-fn World.new() -> World {
-  var registry = Registry()
-  stores = List.filled_by(3, _ => registry.new_store<Int>())
-  tables = stores.map(store => SideTable<Int, Int>.new(store))
-  World { registry, stores, tables }
-}
-
-fn World.spawn(edit self, zone: Zone, value: Int?) -> Key {
-  handle = @stores[zone].insert(0)
-  if value is some(given) { @set(zone, handle, given) }
-  handle
-}
-
-fn World.move(edit self, from: Zone, to: Zone, handles: [Key]) -> Move {
-  moved = @stores.edit_two(from, to, (edit source, edit target) => {
-    source.move_to(edit target, handles)
-  })
-
-  Move { from, to, moved }
-}
-
-fn World.follow(edit self, move: Move) {
-  @tables.edit_two(move.from, move.to, (edit source, edit target) => {
-    source.move_to(edit target, @stores[move.to], move.moved)
-  })
-}
-
-fn World.set(edit self, zone: Zone, handle: Key, value: Int) {
-  @tables[zone].set(@stores[zone], handle, value)
-}
-
-fn World.unset(edit self, zone: Zone, handle: Key) -> Int? {
-  @tables[zone].remove(@stores[zone], handle)
-}
-
-fn World.sweep(edit self, zone: Zone) { @tables[zone].sweep(@stores[zone]) }
-
-fn World.value(self, zone: Zone, handle: Key) -> Int? { @tables[zone].get(@stores[zone], handle) }
-
-fn World.zone_of(self, handle: Key) -> Int { Int(@registry.layout.fields(handle).owner) }
-
-fn World.can_save(self, zone: Zone) -> Bool {
-  var save = Save(@registry)
-  save.add_store(@stores[zone], number_bytes)
-  save.add_table(@tables[zone], @stores[zone], number_bytes) catch SaveError.move_not_followed {
-    return false
-  }
-
-  true
-}
+fn three_zones() -> World { World(3, Layout {}) }
 
 test "a value catches up with an object that has moved on, or moved back" {
   end = each(2, 0)
-  var world = World()
+  var world = three_zones()
   ash = world.spawn(0, 12)
   first = world.move(0, 1, [ash])
   second = world.move(1, end, [first.moved.updated(ash)])
 
   // The table in the middle needn't be older than the moves.
-  if each(false, true) { world.tables[1] = SideTable<Int, Int>.new(world.stores[1]) }
+  if each(false, true) { world.replace_table(1) }
   world.follow(first)
   world.follow(second)
   expect world.value(end, second.moved.updated(first.moved.updated(ash))) == 12
 }
 
 test "objects that change places keep their values, whichever table goes first" {
-  var world = World()
+  var world = three_zones()
   ash = world.spawn(0, 12)
   elm = world.spawn(1, 30)
   moves = [world.move(0, 1, [ash]), world.move(1, 0, [elm])]  // The elm gets the ash's slot.
@@ -87,7 +33,7 @@ test "objects that change places keep their values, whichever table goes first" 
 }
 
 test "a value that was set after a move stays, and the source gives up its own" {
-  var world = World()
+  var world = three_zones()
   ash = world.spawn(0, 12)
   elm = world.spawn(0, 5)
   move = world.move(0, 1, [ash, elm])
@@ -102,7 +48,7 @@ test "a value that was set after a move stays, and the source gives up its own" 
 }
 
 test "a value that was set after a move stays, even if its object has moved on" {
-  var world = World()
+  var world = three_zones()
   ash = world.spawn(0, 12)
   first = world.move(0, 1, [ash])
   world.set(1, first.moved.updated(ash), 99)
@@ -116,7 +62,7 @@ test "a value that was set after a move stays, even if its object has moved on" 
 }
 
 test "a value arrives in place of one that was set and then removed" {
-  var world = World()
+  var world = three_zones()
   ash = world.spawn(0, 12)
   move = world.move(0, 1, [ash])
   world.set(1, move.moved.updated(ash), 99)
@@ -126,7 +72,7 @@ test "a value arrives in place of one that was set and then removed" {
 }
 
 test "a table refuses to follow a move after a set has dropped its value" {
-  var world = World()
+  var world = three_zones()
   ash = world.spawn(0, 12)
   move = world.move(0, 1, [ash])
   elm = world.spawn(0, 5)  // The elm gets the ash's slot.
@@ -135,7 +81,7 @@ test "a table refuses to follow a move after a set has dropped its value" {
 }
 
 test "a sweep is too late after a move, and harmless before it" {
-  var world = World()
+  var world = three_zones()
   ash = world.spawn(0, 12)
   if each(true, false) {
     move = world.move(0, 1, [ash])
@@ -150,7 +96,7 @@ test "a sweep is too late after a move, and harmless before it" {
 }
 
 test "a set in any slot is too late for a move, and a later move can still be followed" {
-  var world = World()
+  var world = three_zones()
   ash = world.spawn(0, 12)
   elm = world.spawn(0, none)
   first = world.move(0, 1, [ash])
@@ -164,7 +110,7 @@ test "a set in any slot is too late for a move, and a later move can still be fo
 }
 
 test "a refused set, a removal and a sweep of the target don't make a table late" {
-  var world = World()
+  var world = three_zones()
   ash = world.spawn(0, 12)
   elm = world.spawn(0, 5)
   move = world.move(0, 1, [ash])
@@ -176,7 +122,7 @@ test "a refused set, a removal and a sweep of the target don't make a table late
 }
 
 test "a move can be followed again, until a set or a sweep" {
-  var world = World()
+  var world = three_zones()
   ash = world.spawn(0, 12)
   move = world.move(0, 1, [ash])
   for _ in 0..2 {
@@ -190,7 +136,7 @@ test "a move can be followed again, until a set or a sweep" {
 }
 
 test "a table in the middle refuses if it was swept, before or after the value came to it" {
-  var world = World()
+  var world = three_zones()
   ash = world.spawn(0, 12)
   first = world.move(0, 1, [ash])
   second = world.move(1, 2, [first.moved.updated(ash)])
@@ -203,10 +149,10 @@ test "a table in the middle refuses if it was swept, before or after the value c
 }
 
 test "a table that was made after a move may follow it, until its own first set or sweep" {
-  var world = World()
+  var world = three_zones()
   move = world.move(0, 1, [])
   world.sweep(0)
-  world.tables[0] = SideTable<Int, Int>.new(world.stores[0])
+  world.replace_table(0)
   world.follow(move)
   if each(true, false) { world.sweep(0) } else { _ = world.spawn(0, 5) }
   expect world.follow(move) fails FollowedTooLate {}
@@ -234,7 +180,7 @@ type Step =
 
 // Where an object is now, the handles that it has had, and the last value that it was given. It's
 // excused from ending with that value if the caller removed one, or was told of a loss.
-data Tracked { zone: Zone, trail: List<Key>, value: Int?, is_excused: Bool = false }
+data Tracked { zone: Size, trail: List<Key>, value: Int?, is_excused: Bool = false }
 
 fn Tracked.handle(self) -> Key { @trail[@trail.size - 1] }
 
@@ -252,9 +198,18 @@ type Run {
   done: List<Made> = [],
 }
 
-fn Move.brings(self, handle: Key) -> Bool {
+fn zone_of(handle: Key) -> Int { Int(Layout {}.fields(handle).owner) }
+
+fn Run.can_save(self, zone: Zone) -> Bool {
+  var save = Save(@world.registry)
+  save.add_store(@world.stores[zone], text_bytes)
+  @world.add_table(edit save, zone) catch SaveError.move_not_followed { return false }
+  true
+}
+
+fn brings(move: Move, handle: Key) -> Bool {
   var is_brought = false
-  @moved.each((_, new_handle) => { is_brought = is_brought or new_handle == handle })
+  move.moved.each((_, new_handle) => { is_brought = is_brought or new_handle == handle })
   is_brought
 }
 
@@ -262,7 +217,7 @@ fn Move.brings(self, handle: Key) -> Bool {
 fn Run.is_blocked(self, index: Size) -> Bool {
   var is_blocked = false
   @late[index].move.moved.each((old_handle, _) => {
-    is_blocked = is_blocked or @late[..index].any(earlier => earlier.move.brings(old_handle))
+    is_blocked = is_blocked or @late[..index].any(earlier => brings(earlier.move, old_handle))
   })
 
   is_blocked
@@ -297,8 +252,8 @@ fn Run.follow(edit self, index: Size) {
 }
 
 fn Run.replace_table(edit self, zone: Zone) {
-  @world.tables[zone] = SideTable<Int, Int>.new(@world.stores[zone])
-  for handle in @values.keys().filter(handle => @world.zone_of(handle) == zone) {
+  @world.replace_table(zone)
+  for handle in @values.keys().filter(handle => zone_of(handle) == zone) {
     @values.swap_remove(handle)
     @brought_late.swap_remove(handle)
     for edit object in @objects {
@@ -318,7 +273,7 @@ fn Made.note_new_table(edit self, zone: Zone) {
 }
 
 fn Run.note_set_or_sweep(edit self, zone: Zone) {
-  @brought_late.retain(handle => @world.zone_of(handle) != zone)
+  @brought_late.retain(handle => zone_of(handle) != zone)
   for edit made in @late {
     made.is_too_late = made.is_too_late or made.move.from == zone
   }
@@ -345,12 +300,13 @@ fn Run.apply(edit self, step: Step) {
         @note_set_or_sweep(zone)
       }
     }
-    :remove(zone, pick) => for handle in @picked(zone, [pick]) {
+    :remove(zone, pick) => for handle in @world.picked(zone, [pick]) {
       _ = @world.stores[zone].remove(handle)
       @objects.retain(object => object.handle() != handle)
     }
     :move(from, is_forward, picks) => {
-      move = @world.move(from, (from + if is_forward { 1 } else { 2 }) % 3, @picked(from, picks))
+      move =
+        @world.move(from, (from + if is_forward { 1 } else { 2 }) % 3, @world.picked(from, picks))
       for edit object in @objects {
         if move.moved.get(object.handle()) is some(handle) {
           object.zone = move.to
@@ -372,7 +328,7 @@ fn Run.apply(edit self, step: Step) {
       @note_set_or_sweep(zone)
     }
     :new_table(zone) => @replace_table(zone)
-    :set(zone, pick, value) => for handle in @picked(zone, [pick]) {
+    :set(zone, pick, value) => for handle in @world.picked(zone, [pick]) {
       @world.set(zone, handle, value)
       @note_value(handle, value)
       @note_set_or_sweep(zone)
@@ -380,14 +336,14 @@ fn Run.apply(edit self, step: Step) {
     :refused_set(zone) => {
       expect @world.set(zone, Key.from_word(u64.max_value()), 0) fails NoSuchObject {}
     }
-    :edit_value(zone, pick, new_value) => for handle in @picked(zone, [pick]) {
+    :edit_value(zone, pick, new_value) => for handle in @world.picked(zone, [pick]) {
       if edit @world.tables[zone].get(@world.stores[zone], handle) is some(value) {
         value = new_value
       }
 
       if @values.has(handle) { @note_value(handle, new_value) }
     }
-    :remove_value(zone, pick) => for handle in @picked(zone, [pick]) {
+    :remove_value(zone, pick) => for handle in @world.picked(zone, [pick]) {
       removed = @world.unset(zone, handle)
       expect removed == @values.swap_remove(handle)
       for edit object in @objects {
@@ -395,11 +351,6 @@ fn Run.apply(edit self, step: Step) {
       }
     }
   }
-}
-
-fn Run.picked(self, zone: Zone, picks: [u8]) -> List<Key> {
-  live = @world.stores[zone].handles()
-  if live.is_empty() { [] } else { picks.map(pick => live[Int(pick) % live.size]) }
 }
 
 fn Run.expect_values(self) {
@@ -417,9 +368,9 @@ fn Run.expect_saves(self) {
     is_waiting =
       due.any(made => @values.any((handle, _) => made.move.moved.get(handle) is not none))
     if is_waiting or due.any(made => not made.is_older) {
-      expect not @world.can_save(zone)
-    } else if not @brought_late.any(handle => @world.zone_of(handle) == zone) {
-      expect @world.can_save(zone)
+      expect not @can_save(zone)
+    } else if not @brought_late.any(handle => zone_of(handle) == zone) {
+      expect @can_save(zone)
     }
   }
 }
@@ -436,7 +387,7 @@ fn Run.is_careful(self, step: Step) -> Bool {
 
 test "each object ends with its latest value, unless a table refuses" (steps: List<Step>) {
   is_careful = each(true, false)
-  var run = Run { world: World() }
+  var run = Run { world: three_zones() }
   for n in 0..6 { run.apply(:spawn(n % 3, u8(n))) }
   for step in steps {
     if not is_careful or run.is_careful(step) { run.apply(step) }
@@ -454,7 +405,7 @@ test "a table is saved unless it has a later move to follow, or a value that may
   before: List<Step>,
   after: List<Step>,
 ) {
-  var run = Run { world: World() }
+  var run = Run { world: three_zones() }
   for n in 0..9 { run.apply(:spawn(n % 3, u8(n))) }
 
   // An object passes through the middle zone, whose table is then replaced. So it has older moves.

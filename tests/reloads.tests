@@ -1,10 +1,8 @@
 // Saves a world after random steps, and takes the same later steps in the original and in the one
 // that's loaded. The layouts are tiny, so that slots are soon reused, retired and exhausted.
-import handles {
-  FollowedTooLate, Handle, Layout, Registry, Replacements, Save, SaveError, SideTable, Store,
-  UnknownMove, load,
-}
-import ./saving { bytes_number, number_bytes }
+import handles { FollowedTooLate, Layout, Save, SaveError, UnknownMove, load }
+import ./support/codecs { bytes_number, bytes_text, text_bytes }
+import ./support/world { Key, Move, World }
 
 type Bits = Int where 0 <= it <= 2
 type Side = Int where 0 <= it <= 1
@@ -21,77 +19,56 @@ type StoreStep =
 type Step = store(StoreStep) | set(Side, u8, u8) | unset(Side, u8) | sweep(Side) | follow(u8)
 
 // A move is due until its table has followed it, or has had a set or a sweep.
-type Move { from: Side, moved: Replacements<Int>, is_due: Bool = true }
+type Made { move: Move, is_due: Bool = true }
 
-type World {
-  registry: Registry,
-  stores: List<Store<Int>>,
-  tables: List<SideTable<Int, Int>>,
-  moves: List<Move> = [],
+// A world, and the moves that have been made in it.
+type Session { world: World, moves: List<Made> = [] }
+
+fn Session.new(slot_bits: Bits, generation_bits: Bits) -> Session {
+  Session { world: World(2, Layout { slot_bits, generation_bits, owner_bits: 2 }) }
 }
 
-fn World.new(slot_bits: Bits, generation_bits: Bits) -> World {
-  var registry = Registry(Layout { slot_bits, generation_bits, owner_bits: 2 })
-  stores = List.filled_by(2, _ => registry.new_store<Int>())
-  tables = stores.map(store => SideTable<Int, Int>.new(store))
-  World { registry, stores, tables }
-}
+fn Session.load(bytes: [u8]) -> Session { Session { world: World.load(bytes) } }
 
-fn World.picked(self, side: Side, picks: [u8]) -> List<Handle<Int>> {
-  live = @stores[side].handles()
-  if live.is_empty() { [] } else { picks.map(pick => live[Int(pick) % live.size]) }
-}
-
-fn World.give_up_moves(edit self, side: Side) {
-  for edit move in @moves { move.is_due = move.is_due and move.from != side }
-}
-
-fn World.follow(edit self, move: Move) {
-  @tables.edit_two(move.from, 1 - move.from, (edit source, edit target) => {
-    source.move_to(edit target, @stores[1 - move.from], move.moved)
-  })
+fn Session.note_set_or_sweep(edit self, side: Side) {
+  for edit made in @moves { made.is_due = made.is_due and made.move.from != side }
 }
 
 // Returns the words or the count that the step gave, which the state may not show.
-fn World.apply(edit self, step: Step) -> List<u64> {
+fn Session.apply(edit self, step: Step) -> List<u64> {
   var words = List<u64>()
   match step {
-    :store(:insert(side, object)) => _ = @stores[side].insert(object)
+    :store(:insert(side, object)) => _ = @world.stores[side].insert("{object}")
     :store(:churn(side)) => {
-      handle = @stores[side].insert(0)
-      _ = @stores[side].remove(handle)
+      handle = @world.stores[side].insert("")
+      _ = @world.stores[side].remove(handle)
       words.push(handle.word)
     }
-    :store(:remove(side, pick)) => for handle in @picked(side, [pick]) {
-      _ = @stores[side].remove(handle)
+    :store(:remove(side, pick)) => for handle in @world.picked(side, [pick]) {
+      _ = @world.stores[side].remove(handle)
     }
     :store(:move(from, picks)) => {
-      handles = @picked(from, picks)
-      moved = @stores.edit_two(from, 1 - from, (edit source, edit target) => {
-        source.move_to(edit target, handles)
-      })
-
-      @moves.push(Move { from, moved })
+      @moves.push(Made { move: @world.move(from, 1 - from, @world.picked(from, picks)) })
     }
-    :store(:trim(side)) => words.push(u64(@stores[side].trim()))
+    :store(:trim(side)) => words.push(u64(@world.stores[side].trim()))
     :store(:new_store) => {
-      var store = @registry.new_store<Int>()
-      words.push(store.insert(0).word)
+      var store = @world.registry.new_store<Text>()
+      words.push(store.insert("").word)
     }
-    :set(side, pick, value) => for handle in @picked(side, [pick]) {
-      @tables[side].set(@stores[side], handle, value)
-      @give_up_moves(side)
+    :set(side, pick, value) => for handle in @world.picked(side, [pick]) {
+      @world.set(side, handle, value)
+      @note_set_or_sweep(side)
     }
-    :unset(side, pick) => for handle in @picked(side, [pick]) {
-      _ = @tables[side].remove(@stores[side], handle)
+    :unset(side, pick) => for handle in @world.picked(side, [pick]) {
+      _ = @world.unset(side, handle)
     }
     :sweep(side) => {
-      @tables[side].sweep(@stores[side])
-      @give_up_moves(side)
+      @world.sweep(side)
+      @note_set_or_sweep(side)
     }
     :follow(pick) => if not @moves.is_empty() {
       index = Int(pick) % @moves.size
-      @follow(copy @moves[index])
+      @world.follow(@moves[index].move)
       @moves[index].is_due = false
     }
   }
@@ -99,40 +76,26 @@ fn World.apply(edit self, step: Step) -> List<u64> {
   words
 }
 
-fn World.answer(edit self, step: Step) -> Text {
+fn Session.answer(edit self, step: Step) -> Text {
   words = @apply(step) catch error { return "{error}" }
   "{words}"
 }
 
 // All that a caller can see, for every word that the layout has.
-fn World.state(self) -> Text {
+fn Session.state(self) -> Text {
   var state = ""
-  for side, store in @stores {
+  for side, store in @world.stores {
     state.add("{store.handles().map(handle => handle.word)} {store.objects()}")
     state.add(" {store.retired_count()} {store.is_full()}")
-    @tables[side].each(store, (handle, value) => state.add(" {handle.word}={value}"))
+    @world.tables[side].each(store, (handle, value) => state.add(" {handle.word}={value}"))
     for word in 0..64 {
-      handle = Handle<Int>.from_word(u64(word))
+      handle = Key.from_word(u64(word))
       if store.get(handle) is some(object) { state.add(" {word}:{object}") }
-      if @tables[side].get(store, handle) is some(value) { state.add(" {word}:={value}") }
+      if @world.tables[side].get(store, handle) is some(value) { state.add(" {word}:={value}") }
     }
   }
 
   state
-}
-
-fn World.saved(self) -> List<u8> {
-  var save = Save(@registry)
-  for store in @stores { save.add_store(store, number_bytes) }
-  for side, table in @tables { save.add_table(table, @stores[side], number_bytes) }
-  save.finish()
-}
-
-fn World.load(bytes: [u8]) -> World {
-  var (registry, loading) = load(bytes)
-  stores = List.filled_by(2, _ => loading.next_store(bytes_number))
-  tables = stores.map(store => loading.next_table(store, bytes_number))
-  World { registry, stores, tables }
 }
 
 test "what's loaded answers every later call as what was saved does" (
@@ -142,50 +105,54 @@ test "what's loaded answers every later call as what was saved does" (
   between: List<StoreStep>,
   after: List<Step>,
 ) {
-  var world = World(slot_bits, generation_bits)
+  var original = Session(slot_bits, generation_bits)
   for side in 0..2 {
-    _ = world.answer(:store(:insert(side, 1)))
-    _ = world.answer(:set(side, 0, 2))
+    _ = original.answer(:store(:insert(side, 1)))
+    _ = original.answer(:set(side, 0, 2))
   }
 
-  for step in before { _ = world.answer(step) }
-  if world.moves.any(move => move.is_due) { expect world.saved() fails SaveError.move_not_followed }
-
-  earlier_moves = replace(edit world.moves, [])
-  for move in earlier_moves {
-    if move.is_due { world.follow(move) }
+  for step in before { _ = original.answer(step) }
+  if original.moves.any(made => made.is_due) {
+    expect original.world.saved() fails SaveError.move_not_followed
   }
 
-  bytes = world.saved()
+  earlier_moves = replace(edit original.moves, [])
+  for made in earlier_moves {
+    if made.is_due { original.world.follow(made.move) }
+  }
+
+  bytes = original.world.saved()
   var (registry, loading) = load(bytes)
-  stores = List.filled_by(2, _ => loading.next_store(bytes_number))
-  var loaded = World { registry, stores, tables: [] }
+  stores = List.filled_by(2, _ => loading.next_store(bytes_text))
+  var loaded = Session { world: World { registry, stores, tables: [] } }
   for step in between {
-    expect loaded.answer(:store(step)) == world.answer(:store(step))
+    expect loaded.answer(:store(step)) == original.answer(:store(step))
   }
 
-  loaded.tables = loaded.stores.map(store => loading.next_table(store, bytes_number))
-  expect not between.is_empty() or loaded.saved() == bytes
-  for move in earlier_moves { expect loaded.follow(move) fails FollowedTooLate {} }
+  loaded.world.tables = loaded.world.stores.map(store => loading.next_table(store, bytes_number))
+  expect not between.is_empty() or loaded.world.saved() == bytes
+  for made in earlier_moves {
+    expect loaded.world.follow(made.move) fails FollowedTooLate {}
+  }
 
-  expect loaded.state() == world.state()
+  expect loaded.state() == original.state()
   for step in after + List.filled_by(8, pick => Step.follow(u8(pick))) {
-    expect loaded.answer(step) == world.answer(step)
-    expect loaded.state() == world.state()
+    expect loaded.answer(step) == original.answer(step)
+    expect loaded.state() == original.state()
   }
 }
 
 // Whether the move's target has yet to hand out one of its new handles. That's found by wearing out
 // a copy of the store.
-fn World.is_before(self, move: Move) -> Bool {
-  var save = Save(@registry)
-  save.add_store(@stores[1 - move.from], number_bytes)
+fn Session.is_before(self, move: Move) -> Bool {
+  var save = Save(@world.registry)
+  save.add_store(@world.stores[move.to], text_bytes)
   bytes = save.finish()
   var (_, loading) = load(bytes)
-  var store = loading.next_store(bytes_number), is_before = false
+  var store = loading.next_store(bytes_text), is_before = false
   store.clear()
   while not store.is_full() {
-    handle = store.insert(0)
+    handle = store.insert("")
     move.moved.each((_, new_handle) => { is_before = is_before or new_handle == handle })
     _ = store.remove(handle)
   }
@@ -193,8 +160,8 @@ fn World.is_before(self, move: Move) -> Bool {
   is_before
 }
 
-fn World.save_answer(self) -> Text {
-  bytes = @saved() catch error { return "{error}" }
+fn Session.save_answer(self) -> Text {
+  bytes = @world.saved() catch error { return "{error}" }
   "{bytes.map(byte => Int(byte))}"
 }
 
@@ -205,23 +172,23 @@ test "a newer move is refused just if it has a handle that's to come, and then c
   redone: List<StoreStep>,
   after: List<Step>,
 ) {
-  var world = World(slot_bits, generation_bits)
-  _ = world.answer(:store(:insert(0, 1)))
-  _ = world.answer(:set(0, 0, 2))
-  bytes = world.saved()
-  for step in undone + [:move(0, [0, 1])] { _ = world.answer(:store(step)) }
+  var original = Session(slot_bits, generation_bits)
+  _ = original.answer(:store(:insert(0, 1)))
+  _ = original.answer(:set(0, 0, 2))
+  bytes = original.world.saved()
+  for step in undone + [:move(0, [0, 1])] { _ = original.answer(:store(step)) }
 
   // The twin is spared the moves that should be refused.
-  var loaded = World.load(bytes), twin = World.load(bytes)
+  var loaded = Session.load(bytes), twin = Session.load(bytes)
   for step in redone {
     expect loaded.answer(:store(step)) == twin.answer(:store(step))
   }
 
-  for move in world.moves {
+  for made in original.moves {
     var is_refused = false
-    loaded.follow(move) catch UnknownMove {} { is_refused = true }
-    expect is_refused == loaded.is_before(move)
-    if not is_refused { twin.follow(move) }
+    loaded.world.follow(made.move) catch UnknownMove {} { is_refused = true }
+    expect is_refused == loaded.is_before(made.move)
+    if not is_refused { twin.world.follow(made.move) }
   }
 
   for step in [Step.store(:move(0, [0]))] + after {
@@ -234,19 +201,19 @@ test "whichever newer moves took nothing, a table is only saved once it has foll
   undone: List<Side>,
   steps: List<Step>,
 ) {
-  var world = World(2, 2)
-  for step in List.filled_by(6, n => Step.store(:insert(n % 2, 1))) { _ = world.apply(step) }
-  var loaded = World.load(world.saved())
-  for side in undone { _ = world.apply(:store(:move(side, []))) }
-  for move in world.moves { loaded.follow(move) }
+  var original = Session(2, 2)
+  for step in List.filled_by(6, n => Step.store(:insert(n % 2, 1))) { _ = original.apply(step) }
+  var loaded = Session { world: original.world.reloaded() }
+  for side in undone { _ = original.apply(:store(:move(side, []))) }
+  for made in original.moves { loaded.world.follow(made.move) }
 
   for step in steps {
     _ = loaded.answer(step)
-    due = loaded.moves.filter(move => move.is_due)
-    if due.any(move => move.moved.size() > 0) {
-      expect loaded.saved() fails SaveError.move_not_followed
+    due = loaded.moves.filter(made => made.is_due)
+    if due.any(made => made.move.moved.size() > 0) {
+      expect loaded.world.saved() fails SaveError.move_not_followed
     } else if due.is_empty() {
-      expect loaded.saved() succeeds
+      expect loaded.world.saved() succeeds
     }
   }
 }
@@ -257,45 +224,41 @@ test "a table is refused just if its store has gained or lost an object since it
   before: List<StoreStep>,
   between: (StoreStep, StoreStep, StoreStep),
 ) {
-  var world = World(slot_bits, generation_bits)
-  for step in before { _ = world.answer(:store(step)) }
+  var session = Session(slot_bits, generation_bits)
+  for step in before { _ = session.answer(:store(step)) }
 
-  var save = Save(world.registry), has_changed = false
-  save.add_store(world.stores[0], number_bytes)
+  var save = Save(session.world.registry), has_changed = false
+  save.add_store(session.world.stores[0], text_bytes)
   for step in [between.0, between.1, between.2, :trim(0)] {
-    size = world.stores[0].size()
-    has_changed = has_changed or (step is :churn(0) and not world.stores[0].is_full())
-    _ = world.answer(:store(step))
-    has_changed = has_changed or world.stores[0].size() != size
+    size = session.world.stores[0].size()
+    has_changed = has_changed or (step is :churn(0) and not session.world.stores[0].is_full())
+    _ = session.answer(:store(step))
+    has_changed = has_changed or session.world.stores[0].size() != size
   }
 
   var refusal: SaveError? = none
-  world.tables[0].sweep(world.stores[0])
-  save.add_table(world.tables[0], world.stores[0], number_bytes) catch error { refusal = error }
+  session.world.sweep(0)
+  session.world.add_table(edit save, 0) catch error { refusal = error }
   expect refusal == if has_changed { some(SaveError.store_changed) } else { none }
 }
 
 test "generations and slots that are kept in other ways when they're large come back too" {
-  var world = World(0, 0)
-  world.registry = Registry()
-  world.stores = List.filled_by(2, _ => world.registry.new_store<Int>())
-  world.tables = world.stores.map(store => SideTable<Int, Int>.new(store))
+  var original = Session { world: World(2, Layout {}) }
 
   // Past 256 generations a store's links are wide, and past 65,536 a table's row is aged.
-  for _ in 0..70_000 { _ = world.apply(:store(:churn(0))) }
+  for _ in 0..70_000 { _ = original.apply(:store(:churn(0))) }
   for number in 0..2000 {
-    handle = world.stores[0].insert(number)
-    if number % 100 == 0 { world.tables[0].set(world.stores[0], handle, -number) }
+    _ = original.world.spawn(0, if number % 100 == 0 { -number } else { none }, "{number}")
   }
 
-  world.stores[0].retain((_, edit number) => number % 3 != 1)
-  var loaded = World.load(world.saved())
-  expect loaded.state() == world.state()
-  for (handle, number) in world.stores[0].entries() {
-    expect loaded.stores[0].get(handle) == number
+  original.world.stores[0].retain((_, edit name) => name.to_int().map(number => number % 3) != 1)
+  var loaded = Session { world: original.world.reloaded() }
+  expect loaded.state() == original.state()
+  for (handle, name) in original.world.stores[0].entries() {
+    expect loaded.world.stores[0].get(handle) == name
   }
 
   for _ in 0..700 {
-    expect loaded.stores[0].insert(0) == world.stores[0].insert(0)
+    expect loaded.world.spawn(0, none) == original.world.spawn(0, none)
   }
 }

@@ -2,7 +2,7 @@
 // to which handle comes next and the order of each walk. These stores are larger than the model's.
 import handles { FollowedTooLate, Layout, MoveError, Registry, Replacements, SideTable, Store }
 import random
-import ./plain { Key, PlainStore, PlainTable }
+import ./support/plain { Key, PlainStore, PlainTable }
 
 type Side {
   store: Store<Int>,

@@ -2,7 +2,8 @@ import handles {
   FollowedTooLate, Handle, Layout, LoadError, Registry, Replacements, Save, SaveError, SideTable,
   Store, UnknownMove, load,
 }
-import ./saving { Unreadable, bytes_number, bytes_text, number_bytes, small, text_bytes }
+import ./support/codecs { Unreadable, bytes_number, bytes_text, number_bytes, text_bytes }
+import ./support/world { small }
 
 type Table = SideTable<Text, Int>
 

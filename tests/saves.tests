@@ -1,7 +1,8 @@
 import handles {
   Handle, Layout, LoadError, OutOfIdentities, Registry, Save, SaveError, Store, load,
 }
-import ./saving { Unreadable, bytes_text, small, text_bytes }
+import ./support/codecs { Unreadable, bytes_text, text_bytes }
+import ./support/world { small }
 
 fn reloaded(registry: Registry, store: Store<Text>) -> (Registry, Store<Text>) {
   var save = Save(registry)

@@ -1,5 +1,5 @@
 import handles { Full, Handle, Layout, Registry, SideTable, Store }
-import ./saving { small }
+import ./support/world { small }
 
 // The numbers from 0 up, each of which gets its own word.
 fn numbers(count: Size, layout: Layout = small) -> Store<Int> {

@@ -1,7 +1,4 @@
-// What the tests of saving and loading share.
-import handles { Layout }
-
-pub const small = Layout { slot_bits: 8, generation_bits: 8, owner_bits: 2 }
+// How the tests' objects and values become bytes, and back.
 
 pub data Unreadable {}
 
