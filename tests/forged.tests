@@ -78,31 +78,31 @@ test "a trimmed store takes one more word, until all of its slots have come back
 }
 
 // Loads two stores and then a table for each, for as far as the save goes.
-type World { registry: Registry, stores: List<Store<Blob>>, tables: List<SideTable<Blob, Blob>> }
+type Loaded { registry: Registry, stores: List<Store<Blob>>, tables: List<SideTable<Blob, Blob>> }
 
-fn World.load(body: [u8], edit refusal: LoadError?) -> World? {
+fn Loaded.from(body: [u8], edit refusal: LoadError?) -> Loaded? {
   bytes = sealed(body)
   var (registry, loading) = load(bytes) catch error {
     refusal = error
     return none
   }
 
-  var world = World { registry, stores: [], tables: [] }
+  var loaded = Loaded { registry, stores: [], tables: [] }
   {
-    for _ in 0..2 { world.stores.push(loading.next_store(blob => copy blob)) }
-    for store in world.stores {
-      world.tables.push(loading.next_table(store, blob => copy blob))
+    for _ in 0..2 { loaded.stores.push(loading.next_store(blob => copy blob)) }
+    for store in loaded.stores {
+      loaded.tables.push(loading.next_table(store, blob => copy blob))
     }
   } catch error {
     refusal = error
   }
 
-  world
+  loaded
 }
 
 fn refusal_of(parts: [List<u8>]) -> LoadError? {
   var refusal: LoadError? = none
-  _ = World.load(parts.flatten(), edit refusal)
+  _ = Loaded.from(parts.flatten(), edit refusal)
   refusal
 }
 
@@ -153,17 +153,17 @@ test "a trimmed store isn't taken for a table" {
 test "a store that says it has given up 2^62 slots takes no memory for them" {
   var refusal: LoadError? = none
   body = concat([[62, 2, 0, 0], trimmed(u64.max_value(), store_part(0, 0, 0, 0, []))])
-  var world = try World.load(body, edit refusal)
-  expect world.stores[0].insert([]).word == 3 << 62
+  var loaded = try Loaded.from(body, edit refusal)
+  expect loaded.stores[0].insert([]).word == 3 << 62
 }
 
 // Before a trim kept worn slots, it could give them up at any generation.
 test "slots that an older save gave up when worn don't pass their age on in a later trim" {
   var refusal: LoadError? = none
   body = registry_part() + trimmed(200 * 256 + 2, store_part(0, 0, 0, 0, [256, 257]))
-  var world = try World.load(body, edit refusal)
-  expect world.stores[0].trim() == 0
-  expect List.filled_by(4, _ => world.stores[0].insert([]).word) == [256, 257, 200 * 256 + 2, 3]
+  var loaded = try Loaded.from(body, edit refusal)
+  expect loaded.stores[0].trim() == 0
+  expect List.filled_by(4, _ => loaded.stores[0].insert([]).word) == [256, 257, 200 * 256 + 2, 3]
 }
 
 test "a table that can't have been saved is refused" {
@@ -237,15 +237,15 @@ test "wherever a table's values are, each part loads in memory in proportion to 
 test "a store with the most moves that load can still move, and then says that it can't be saved" {
   var refusal: LoadError? = none
   body = registry_part() + store_part(0, 1 << 55, 1, 0, [0]) + store_part(1, 0, 0, 0, [])
-  var world = try World.load(body, edit refusal)
-  expect Save(world.registry).add_store(world.stores[0], blob => blob) succeeds
-  world.stores.edit_two(0, 1, (edit a, edit b) => { _ = a.move_all_to(edit b) })
-  var save = Save(world.registry)
-  expect save.add_store(world.stores[0], blob => blob) fails SaveError.too_many_moves
+  var loaded = try Loaded.from(body, edit refusal)
+  expect Save(loaded.registry).add_store(loaded.stores[0], blob => blob) succeeds
+  loaded.stores.edit_two(0, 1, (edit a, edit b) => { _ = a.move_all_to(edit b) })
+  var save = Save(loaded.registry)
+  expect save.add_store(loaded.stores[0], blob => blob) fails SaveError.too_many_moves
 }
 
 // Uses what was loaded, and expects it to keep the rules in NOTES.md.
-fn World.expect_rules(edit self, is_trimmed: Bool) {
+fn Loaded.expect_rules(edit self, is_trimmed: Bool) {
   var seen = Set<Handle<Blob>>()
   for side, edit store in @stores {
     live = copy store.handles()
@@ -294,8 +294,8 @@ fn sample(is_trimmed: Bool) -> List<u8> {
 
 fn expect_refusal_or_rules(body: [u8], is_trimmed: Bool) {
   var refusal: LoadError? = none
-  var world = World.load(body, edit refusal) else return
-  world.expect_rules(is_trimmed)
+  var loaded = Loaded.from(body, edit refusal) else return
+  loaded.expect_rules(is_trimmed)
 }
 
 test "whichever byte is forged, or wherever the parts are cut, what loads keeps the rules" {

@@ -113,20 +113,21 @@ fn Model.picked(self, pick: u8) -> Handle<u8> {
   if @issued.is_empty() { Handle.from_word(pick) } else { @issued[Int(pick) % @issued.size].handle }
 }
 
-type World { stores: List<Store<u8>>, tags: List<SideTable<u8, u8>>, model: Model }
+// The real stores and tables, beside the model.
+type Comparison { stores: List<Store<u8>>, tags: List<SideTable<u8, u8>>, model: Model }
 
-fn World.new(slot_bits: Bits, generation_bits: Bits) -> World {
+fn Comparison.new(slot_bits: Bits, generation_bits: Bits) -> Comparison {
   var registry = Registry(Layout { slot_bits, generation_bits, owner_bits: 1 })
   stores = List.filled_by(2, _ => registry.new_store<u8>())
   tags = stores.map(store => SideTable<u8, u8>.new(store))
-  World {
+  Comparison {
     stores,
     tags,
     model: Model { slots: 2.pow(slot_bits), generations: 2.pow(generation_bits) },
   }
 }
 
-fn World.insert(edit self, side: Side, object: u8) -> Handle<u8>? {
+fn Comparison.insert(edit self, side: Side, object: u8) -> Handle<u8>? {
   if @model.free_slots(side) == 0 {
     expect @stores[side].insert(object) fails Full {}
     return none
@@ -137,12 +138,12 @@ fn World.insert(edit self, side: Side, object: u8) -> Handle<u8>? {
   handle
 }
 
-fn World.remove(edit self, side: Side, handle: Handle<u8>) {
+fn Comparison.remove(edit self, side: Side, handle: Handle<u8>) {
   expect @stores[side].remove(handle) == @model.object(side, handle)
   @model.set(side, handle, none)
 }
 
-fn World.move(edit self, side: Side, handles: [Handle<u8>]) {
+fn Comparison.move(edit self, side: Side, handles: [Handle<u8>]) {
   other = 1 - side
   var moved: Replacements<u8>? = none, refusal: MoveError? = none
   @stores.edit_two(side, other, (edit source, edit target) => {
@@ -168,7 +169,7 @@ fn World.move(edit self, side: Side, handles: [Handle<u8>]) {
   }
 }
 
-fn World.apply(edit self, step: Step) {
+fn Comparison.apply(edit self, step: Step) {
   match step {
     :insert(side, object) => _ = @insert(side, object)
     :churn(side) => if @insert(side, 0) is some(handle) { @remove(side, handle) }
@@ -232,7 +233,7 @@ fn World.apply(edit self, step: Step) {
   }
 }
 
-fn World.expect_agreement(self, side: Side) {
+fn Comparison.expect_agreement(self, side: Side) {
   store = @stores[side]
 
   // This tries every word that the layout has, and as many that it doesn't.
@@ -259,9 +260,9 @@ fn World.expect_agreement(self, side: Side) {
 }
 
 test "stores agree with the model" (slot_bits: Bits, generation_bits: Bits, steps: List<Step>) {
-  var world = World(slot_bits, generation_bits)
+  var comparison = Comparison(slot_bits, generation_bits)
   for step in steps {
-    world.apply(step)
-    for side in 0..2 { world.expect_agreement(side) }
+    comparison.apply(step)
+    for side in 0..2 { comparison.expect_agreement(side) }
   }
 }

@@ -1,50 +1,9 @@
 import handles {
-  FollowedTooLate, Handle, Layout, LoadError, Registry, Replacements, Save, SaveError, SideTable,
-  Store, UnknownMove, load,
+  FollowedTooLate, Handle, Layout, LoadError, Registry, Save, SaveError, SideTable, Store,
+  UnknownMove, load,
 }
 import ./support/codecs { Unreadable, bytes_number, bytes_text, number_bytes, text_bytes }
-import ./support/world { small }
-
-type Table = SideTable<Text, Int>
-
-// Two stores, with a table each.
-type World { registry: Registry, a: Store<Text>, b: Store<Text>, a_table: Table, b_table: Table }
-
-const ash = Handle<Text>.from_word(0)
-
-// A has an ash, whose value is 12.
-fn World.new() -> World {
-  var registry = Registry(small), a = registry.new_store<Text>(), b = registry.new_store<Text>()
-  var a_table = Table.new(a), b_table = Table.new(b)
-  expect a.insert("ash") == ash
-  a_table.set(a, ash, 12)
-  World { registry, a, b, a_table, b_table }
-}
-
-fn World.save_stores(self) -> Save {
-  var save = Save(@registry)
-  save.add_store(@a, text_bytes)
-  save.add_store(@b, text_bytes)
-  save
-}
-
-fn World.saved(self) -> List<u8> {
-  var save = @save_stores()
-  save.add_table(@a_table, @a, number_bytes)
-  save.add_table(@b_table, @b, number_bytes)
-  save.finish()
-}
-
-fn World.load(bytes: [u8]) -> World {
-  var (registry, loading) = load(bytes)
-  a = loading.next_store(bytes_text)
-  b = loading.next_store(bytes_text)
-  a_table = loading.next_table(a, bytes_number)
-  b_table = loading.next_table(b, bytes_number)
-  World { registry, a, b, a_table, b_table }
-}
-
-fn World.follow(edit self, moved: Replacements<Text>) { @a_table.move_to(edit @b_table, @b, moved) }
+import ./support/world { Table, World, ash, small }
 
 data Reference { to: Handle<Text> }
 
@@ -89,184 +48,169 @@ test "references, objects and values of any types come back, but no value of a r
 }
 
 test "a table is saved once it has followed its moves, and when loaded refuses just those" {
-  var world = World()
-  moved = world.a.move_to(edit world.b, [ash])
+  var world = World.with_ash()
+  move = world.move(0, 1, [ash])
   var save = world.save_stores()
-  save.add_table(world.b_table, world.b, number_bytes)
-  expect save.add_table(world.a_table, world.a, number_bytes) fails SaveError.move_not_followed
+  world.add_table(edit save, 1)
+  expect world.add_table(edit save, 0) fails SaveError.move_not_followed
   expect save.finish() fails :earlier_failure
 
-  world.follow(moved)
-  var loaded = World.load(world.saved())
-  expect loaded.b_table.get(loaded.b, moved.updated(ash)) == 12
-  expect loaded.follow(moved) fails FollowedTooLate {}
-  expect world.follow(moved) succeeds
+  world.follow(move)
+  var loaded = world.reloaded()
+  expect loaded.value(1, move.moved.updated(ash)) == 12
+  expect loaded.follow(move) fails FollowedTooLate {}
+  expect world.follow(move) succeeds
 
-  back = loaded.b.move_to(edit loaded.a, [moved.updated(ash)])
-  loaded.b_table.move_to(edit loaded.a_table, loaded.a, back)
-  expect loaded.a_table.get(loaded.a, back.updated(moved.updated(ash))) == 12
+  back = loaded.move(1, 0, [move.moved.updated(ash)])
+  loaded.follow(back)
+  expect loaded.value(0, back.moved.updated(move.moved.updated(ash))) == 12
 }
 
 test "a loaded table's refusal speaks of loading, as well as of a set or a sweep" {
-  var world = World()
-  moved = world.a.move_to(edit world.b, [ash])
-  world.follow(moved)
-  var loaded = World.load(world.saved()), message = ""
-  loaded.follow(moved) catch error { message = "{error}" }
+  var world = World.with_ash()
+  move = world.move(0, 1, [ash])
+  world.follow(move)
+  var loaded = world.reloaded(), message = ""
+  loaded.follow(move) catch error { message = "{error}" }
   expect message.contains("loaded") and message.contains("a set or a sweep")
 }
 
 test "after going back to a save, a newer move is refused and the values stay" {
-  var world = World()
+  var world = World.with_ash()
   bytes = world.saved()
-  newer = world.a.move_to(edit world.b, [ash])
+  newer = world.move(0, 1, [ash])
   var loaded = World.load(bytes), message = ""
   expect loaded.follow(newer) fails UnknownMove {}
   loaded.follow(newer) catch error { message = "{error}" }
-  expect loaded.a_table.get(loaded.a, ash) == 12 and loaded.saved() == bytes
+  expect loaded.value(0, ash) == 12 and loaded.saved() == bytes
   expect message.contains("never handed out")
 
   // The loaded store's own move has the same number, and mustn't count as followed.
-  moved = loaded.a.move_to(edit loaded.b, [ash])
+  move = loaded.move(0, 1, [ash])
   expect loaded.saved() fails SaveError.move_not_followed
-  loaded.follow(moved)
-  expect loaded.b_table.get(loaded.b, moved.updated(ash)) == 12
+  loaded.follow(move)
+  expect loaded.value(1, move.moved.updated(ash)) == 12
 }
 
 test "a newer move that took nothing doesn't stand in for the loaded store's own" {
-  var world = World()
+  var world = World.with_ash()
   bytes = world.saved()
-  newer = world.a.move_to(edit world.b, [])
+  newer = world.move(0, 1, [])
   var loaded = World.load(bytes)
   loaded.follow(newer)
-  moved = loaded.a.move_to(edit loaded.b, [ash])
+  move = loaded.move(0, 1, [ash])
   expect loaded.saved() fails SaveError.move_not_followed
 
-  loaded.follow(moved)
-  again = World.load(loaded.saved())
-  expect again.b_table.get(again.b, moved.updated(ash)) == 12
+  loaded.follow(move)
+  again = loaded.reloaded()
+  expect again.value(1, move.moved.updated(ash)) == 12
 }
 
 test "a move can be followed after its object has been removed, and its slot given up" {
-  var world = World()
-  moved = world.a.move_to(edit world.b, [ash])
-  _ = world.b.remove(moved.updated(ash))
-  expect world.b.trim() == 1
-  world.follow(moved)
-  elm = world.b.insert("elm")
-  expect elm.word == 65792 and world.b_table.get(world.b, elm) is none
+  var world = World.with_ash()
+  move = world.move(0, 1, [ash])
+  _ = world.stores[1].remove(move.moved.updated(ash))
+  expect world.stores[1].trim() == 1
+  world.follow(move)
+  elm = world.stores[1].insert("elm")
+  expect elm.word == 65792 and world.value(1, elm) is none
 }
 
 test "a move that took nothing keeps a table out, until it's followed or can't be" {
-  var world = World()
-  if each(true, false) { world.a_table = Table.new(world.a) }
-  moves = List.filled_by(2, _ => world.a.move_to(edit world.b, []))
+  var world = World.with_ash()
+  if each(true, false) { world.replace_table(0) }
+  moves = List.filled_by(2, _ => world.move(0, 1, []))
   world.follow(moves[1])
   expect world.saved() fails SaveError.move_not_followed
 
   match each(0..3) {
     0 => world.follow(moves[0])
-    1 => world.a_table.sweep(world.a)
-    else => world.a_table.set(world.a, ash, 12)
+    1 => world.sweep(0)
+    else => world.set(0, ash, 12)
   }
 
-  var loaded = World.load(world.saved())
-  for moved in moves { expect loaded.follow(moved) fails FollowedTooLate {} }
+  var loaded = world.reloaded()
+  for move in moves { expect loaded.follow(move) fails FollowedTooLate {} }
 }
 
 test "a table that's made after loading is saved, though its store once made a move" {
-  var world = World()
-  moved = world.a.move_to(edit world.b, [ash])
-  world.follow(moved)
-  var loaded = World.load(world.saved())
-  loaded.a_table = Table.new(loaded.a)
+  var world = World.with_ash()
+  move = world.move(0, 1, [ash])
+  world.follow(move)
+  var loaded = world.reloaded()
+  loaded.replace_table(0)
 
-  again = World.load(loaded.saved())
-  again.a_table.each(again.a, (_, _) => panic("the table is empty"))
+  again = loaded.reloaded()
+  again.tables[0].each(again.stores[0], (_, _) => panic("the table is empty"))
 }
 
 test "a new table is saved after a value has come for an object that's in its store" {
-  var registry = Registry(small), a = registry.new_store<Text>(), b = registry.new_store<Text>()
-  expect a.insert("ash") == ash
-  _ = b.move_to(edit a, [b.insert("elm")])
-  var a_table = Table.new(a), b_table = Table.new(b)
-  var world = World { registry, a, b, a_table, b_table }
+  var world = World()
+  expect world.spawn(0, none) == ash
+  _ = world.move(1, 0, [world.spawn(1, none)])
+  for zone in 0..2 { world.replace_table(zone) }
 
-  world.a_table.set(world.a, ash, 12)
-  moved = world.a.move_to(edit world.b, [ash])
-  world.follow(moved)
-  loaded = World.load(world.saved())
-  expect loaded.b_table.get(loaded.b, moved.updated(ash)) == 12
+  world.set(0, ash, 12)
+  move = world.move(0, 1, [ash])
+  world.follow(move)
+  expect world.reloaded().value(1, move.moved.updated(ash)) == 12
 }
 
 test "a new table needn't follow older moves once the value that was waiting has moved on" {
-  var world = World()
-  _ = world.b.move_to(edit world.a, [])
-  there = world.a.move_to(edit world.b, [ash])
-  back = world.b.move_to(edit world.a, [there.updated(ash)])
-  world.b_table = Table.new(world.b)
+  var world = World.with_ash()
+  _ = world.move(1, 0, [])
+  there = world.move(0, 1, [ash])
+  back = world.move(1, 0, [there.moved.updated(ash)])
+  world.replace_table(1)
   world.follow(there)
   expect world.saved() fails SaveError.move_not_followed
-  if each(true, false) {
-    world.b_table.move_to(edit world.a_table, world.a, back)
-  } else {
-    world.b_table.sweep(world.b)
-  }
+  if each(true, false) { world.follow(back) } else { world.sweep(1) }
 
   expect world.saved() succeeds
 }
 
 test "a new table is saved after a removed object's value has given its row to another's" {
-  var world = World()
-  _ = world.b.move_to(edit world.a, [])
-  world.b_table = Table.new(world.b)
+  var world = World.with_ash()
+  _ = world.move(1, 0, [])
+  world.replace_table(1)
   for height in 0..2 {
-    world.b.clear()
-    elm = world.a.insert("elm")
-    world.a_table.set(world.a, elm, height)
-    moved = world.a.move_to(edit world.b, [elm])
-    world.follow(moved)
+    world.stores[1].clear()
+    elm = world.stores[0].insert("elm")
+    world.set(0, elm, height)
+    move = world.move(0, 1, [elm])
+    world.follow(move)
   }
 
-  loaded = World.load(world.saved())
-  expect loaded.b_table.get(loaded.b, loaded.b.handles()[0]) == 1
+  loaded = world.reloaded()
+  expect loaded.value(1, loaded.stores[1].handles()[0]) == 1
 }
 
 test "a new table isn't saved while it has a value that's waiting to follow an older move" {
-  var world = World(), c = world.registry.new_store<Text>(), c_table = Table.new(c), message = ""
-  first = world.a.move_to(edit world.b, [ash])
-  second = world.b.move_to(edit c, [first.updated(ash)])
-  world.b_table = Table.new(world.b)
+  var world = World.with_ash(3), message = ""
+  first = world.move(0, 1, [ash])
+  second = world.move(1, 2, [first.moved.updated(ash)])
+  world.replace_table(1)
   world.follow(first)
   expect world.saved() fails SaveError.move_not_followed
   _ = world.saved() catch error { message = "{error}" }
   expect message.contains("sweep")
 
-  world.b_table.move_to(edit c_table, c, second)
-  var save = world.save_stores()
-  save.add_store(c, text_bytes)
-  save.add_table(world.a_table, world.a, number_bytes)
-  save.add_table(world.b_table, world.b, number_bytes)
-  save.add_table(c_table, c, number_bytes)
-  bytes = save.finish()
-  var (_, loading) = load(bytes)
-  stores = List.filled_by(3, _ => loading.next_store(bytes_text))
-  tables = stores.map(store => loading.next_table(store, bytes_number))
-  expect tables[2].get(stores[2], second.updated(first.updated(ash))) == 12
+  world.follow(second)
+  expect world.reloaded().value(2, second.moved.updated(first.moved.updated(ash))) == 12
 }
 
 test "a loaded table refuses an empty move that came between adding its store and adding it" {
-  var world = World(), save = world.save_stores()
-  moved = world.a.move_to(edit world.b, [])
-  world.follow(moved)
-  save.add_table(world.a_table, world.a, number_bytes)
-  save.add_table(world.b_table, world.b, number_bytes)
+  var world = World.with_ash(), save = world.save_stores()
+  move = world.move(0, 1, [])
+  world.follow(move)
+  world.add_table(edit save, 0)
+  world.add_table(edit save, 1)
   var loaded = World.load(save.finish())
-  expect loaded.follow(moved) fails FollowedTooLate {}
+  expect loaded.follow(move) fails FollowedTooLate {}
 }
 
 test "a table that's loaded after its store has changed acts as if it had been there" {
-  bytes = World().saved()
+  bytes = World.with_ash().saved()
   var (_, loading) = load(bytes)
   var a = loading.next_store(bytes_text), b = loading.next_store(bytes_text)
   moved = a.move_to(edit b, [ash])
@@ -279,7 +223,7 @@ test "a table that's loaded after its store has changed acts as if it had been t
 }
 
 test "a table can be loaded after its store has given up the slots of its values" {
-  bytes = World().saved()
+  bytes = World.with_ash().saved()
   var (_, loading) = load(bytes)
   var a = loading.next_store(bytes_text), b = loading.next_store(bytes_text)
   moved = a.move_to(edit b, [ash])
@@ -293,63 +237,63 @@ test "a table can be loaded after its store has given up the slots of its values
 }
 
 test "a table is refused before its store, and with another store" {
-  world = World()
+  world = World.with_ash()
   var early = Save(world.registry), mixed = world.save_stores()
-  early.add_store(world.b, text_bytes)
-  expect early.add_table(world.a_table, world.a, number_bytes) fails SaveError.store_not_added
-  expect early.add_table(world.b_table, world.b, number_bytes) fails SaveError.earlier_failure
-  expect mixed.add_table(world.a_table, world.b, number_bytes) fails SaveError.wrong_store
+  early.add_store(world.stores[1], text_bytes)
+  expect world.add_table(edit early, 0) fails SaveError.store_not_added
+  expect world.add_table(edit early, 1) fails SaveError.earlier_failure
+  expect mixed.add_table(world.tables[0], world.stores[1], number_bytes) fails SaveError.wrong_store
 }
 
 test "a table is refused if its store has gained or lost an object since it was added" {
-  var world = World()
+  var world = World.with_ash()
 
   // The new object takes a new slot, a vacant one, or one whose last generation it is.
   for _ in 0..each(0, 1, 255) {
-    fir = world.a.insert("fir")
-    _ = world.a.remove(fir)
+    fir = world.stores[0].insert("fir")
+    _ = world.stores[0].remove(fir)
   }
 
   var save = world.save_stores()
   (gains, loses) = each((true, true), (true, false), (false, true))
-  handle = if gains { world.a.insert("elm") } else { ash }
-  if loses { _ = world.a.remove(handle) }
-  expect save.add_table(world.a_table, world.a, number_bytes) fails SaveError.store_changed
+  handle = if gains { world.stores[0].insert("elm") } else { ash }
+  if loses { _ = world.stores[0].remove(handle) }
+  expect world.add_table(edit save, 0) fails SaveError.store_changed
 }
 
 test "a trim between adding a store and its table isn't a change, and doesn't hide one" {
-  var world = World()
+  var world = World.with_ash()
 
   // Slot 1 is the next to be used, and slot 2 is at a generation that it won't reach.
-  elm = world.a.insert("elm")
+  elm = world.stores[0].insert("elm")
   for _ in 0..5 {
-    fir = world.a.insert("fir")
-    _ = world.a.remove(fir)
+    fir = world.stores[0].insert("fir")
+    _ = world.stores[0].remove(fir)
   }
 
-  _ = world.a.remove(elm)
-  if each(false, true) { expect world.a.trim() == 2 }
+  _ = world.stores[0].remove(elm)
+  if each(false, true) { expect world.stores[0].trim() == 2 }
 
   var save = world.save_stores()
   has_changed = each(false, true)
   if has_changed {
-    oak = world.a.insert("oak")
-    _ = world.a.remove(oak)
+    oak = world.stores[0].insert("oak")
+    _ = world.stores[0].remove(oak)
   }
 
-  _ = world.a.trim()
+  _ = world.stores[0].trim()
   if has_changed {
-    expect save.add_table(world.a_table, world.a, number_bytes) fails SaveError.store_changed
+    expect world.add_table(edit save, 0) fails SaveError.store_changed
   } else {
-    save.add_table(world.a_table, world.a, number_bytes)
-    save.add_table(world.b_table, world.b, number_bytes)
+    world.add_table(edit save, 0)
+    world.add_table(edit save, 1)
     loaded = World.load(save.finish())
-    expect loaded.a_table.get(loaded.a, ash) == 12
+    expect loaded.value(0, ash) == 12
   }
 }
 
 test "bytes that are cut short, lengthened or changed in one place are refused at the start" {
-  var bytes = World().saved()
+  var bytes = World.with_ash().saved()
   for size in 0..bytes.size { expect load(bytes[..size]) fails :damaged }
 
   for more in 0..256 { expect load(bytes + [u8(more)]) fails :damaged }
@@ -369,11 +313,11 @@ test "bytes that are cut short, lengthened or changed in one place are refused a
 }
 
 test "asking for the wrong kind of part fails, and so does every later step" {
-  world = World()
+  world = World.with_ash()
   bytes = world.saved()
   var (_, loading) = load(bytes)
   if each(true, false) {
-    expect loading.next_table(world.a, bytes_number) fails LoadError.wrong_kind
+    expect loading.next_table(world.stores[0], bytes_number) fails LoadError.wrong_kind
   } else {
     for _ in 0..2 { _ = loading.next_store(bytes_text) }
     expect loading.next_store(bytes_text) fails LoadError.wrong_kind
@@ -383,7 +327,7 @@ test "asking for the wrong kind of part fails, and so does every later step" {
 }
 
 test "asking for a table with a store that isn't its own fails" {
-  bytes = World().saved()
+  bytes = World.with_ash().saved()
   var (_, loading) = load(bytes)
   _ = loading.next_store(bytes_text)
   b = loading.next_store(bytes_text)
@@ -396,7 +340,7 @@ test "asking for a table with a store that isn't its own fails" {
 }
 
 test "asking for a part past the last fails" {
-  bytes = World().saved()
+  bytes = World.with_ash().saved()
   var (_, loading) = load(bytes)
   stores = List.filled_by(2, _ => loading.next_store(bytes_text))
   for store in stores { _ = loading.next_table(store, bytes_number) }
@@ -408,9 +352,13 @@ test "asking for a part past the last fails" {
 }
 
 test "a failure of the caller's code for values is passed on, and what was loaded stays usable" {
-  world = World()
+  world = World.with_ash()
   var save = world.save_stores()
-  expect save.add_table(world.a_table, world.a, _ => fail Unreadable {}) fails Unreadable {}
+  expect save.add_table(
+    world.tables[0],
+    world.stores[0],
+    _ => fail Unreadable {},
+  ) fails Unreadable {}
   expect save.finish() fails :earlier_failure
 
   bytes = world.saved()

@@ -89,3 +89,13 @@ pub fn World.load(bytes: [u8], zones: Size = 2) -> World {
 }
 
 pub fn World.reloaded(self) -> World { World.load(@saved(), @stores.size) }
+
+// The first object of a world's first store.
+pub const ash = Key.from_word(0)
+
+// Zone 0 has an ash, whose value is 12.
+pub fn World.with_ash(zones: Size = 2) -> World {
+  var world = World(zones)
+  expect world.spawn(0, 12, "ash") == ash
+  world
+}
