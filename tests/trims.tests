@@ -1,5 +1,5 @@
 import handles { Full, Handle, Layout, Registry, SideTable, Store }
-import ./support/world { small }
+import ./support/world { World, ash, small }
 
 // The numbers from 0 up, each of which gets its own word.
 fn numbers(count: Size, layout: Layout = small) -> Store<Int> {
@@ -61,7 +61,7 @@ test "a retired slot is kept, and stays retired" {
 test "a move that was made before a trim can be followed after it" {
   var registry = Registry(small), a = registry.new_store<Text>(), b = registry.new_store<Text>()
   var a_table = SideTable<Text, Int>.new(a), b_table = SideTable<Text, Int>.new(b)
-  ash = a.insert("ash")
+  expect a.insert("ash") == ash
   a_table.set(a, ash, 7)
   elm = a.insert("elm")
   a_table.set(a, elm, 12)
@@ -76,6 +76,16 @@ test "a move that was made before a trim can be followed after it" {
 
   a_table.move_to(edit b_table, b, moved)
   expect b_table.get(b, moved.updated(elm)) == 12 and a_table.get(a, ash) == 7
+}
+
+test "a move can be followed after its object has been removed, and its slot given up" {
+  var world = World.with_ash()
+  move = world.move(0, 1, [ash])
+  _ = world.stores[1].remove(move.moved.updated(ash))
+  expect world.stores[1].trim() == 1
+  world.follow(move)
+  elm = world.stores[1].insert("elm")
+  expect elm.word == 65792 and world.value(1, elm) is none
 }
 
 test "the vacant slots that are kept are reused in the same order, and then the store grows" {
