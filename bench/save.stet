@@ -2,26 +2,10 @@
 // back. Its argument is the number of objects, which is a million if it's left out.
 import handles { Registry, Save, SideTable, load }
 import random
-
-data WrongAnswer { about: Text }
-data NotANumber {}
-
-fn number_bytes(number: u64) -> List<u8> { copy number.le_bytes()[..] }
-
-fn bytes_number(bytes: [u8]) -> u64 { bytes.le64(0) else fail NotANumber {} }
-
-fn count_asked_for() -> Size {
-  arguments = Env.args()
-  argument = arguments.first() else return 1_000_000
-  if argument.to_int() is some(count) and 0 <= count <= 1 << 24 {
-    count
-  } else {
-    fail NotANumber {}
-  }
-}
+import ./common { WrongAnswer, bytes_number, count_asked_for, number_bytes }
 
 fn main() {
-  count = count_asked_for()
+  count = count_asked_for(0)
   var registry = Registry()
   var store = registry.new_store<u64>(), table = SideTable<u64, u64>.new(store)
 

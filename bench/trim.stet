@@ -1,28 +1,12 @@
 // Undoes an import of 8-byte objects that each have a side value, keeping the first 1,000. It times
 // the trim, and checks the save. Its argument is the number of objects, a million if it's left out.
 import handles { Registry, Save, SideTable, load }
-
-data WrongAnswer { about: Text }
-data NotANumber {}
+import ./common { WrongAnswer, bytes_number, count_asked_for, number_bytes }
 
 const kept_count = 1000
 
-fn number_bytes(number: u64) -> List<u8> { copy number.le_bytes()[..] }
-
-fn bytes_number(bytes: [u8]) -> u64 { bytes.le64(0) else fail NotANumber {} }
-
-fn count_asked_for() -> Size {
-  arguments = Env.args()
-  argument = arguments.first() else return 1_000_000
-  if argument.to_int() is some(count) and kept_count <= count <= 1 << 24 {
-    count
-  } else {
-    fail NotANumber {}
-  }
-}
-
 fn main() {
-  count = count_asked_for()
+  count = count_asked_for(kept_count)
   var registry = Registry()
   var store = registry.new_store<u64>(), table = SideTable<u64, u64>.new(store)
   imported = List.filled_by(count, number => store.insert(u64(number)))
