@@ -2,7 +2,7 @@
 // and then lets each system bring its own table along.
 import handles { FollowedTooLate, Layout, NoSuchObject, Save, SaveError }
 import ./support/codecs { text_bytes }
-import ./support/world { Key, Move, World }
+import ./support/world { Key, Move, Table, World }
 
 type Zone = Int where 0 <= it < 3
 
@@ -119,6 +119,19 @@ test "a refused set, a removal and a sweep of the target don't make a table late
   world.sweep(1)
   world.follow(move)
   expect world.value(1, move.moved.updated(ash)) == 12
+}
+
+test "a sweep of one table doesn't make another table of the same store late" {
+  var world = World(3)
+  var a_ages = Table.new(world.stores[0]), b_ages = Table.new(world.stores[1])
+  ash = world.spawn(0, 12)
+  a_ages.set(world.stores[0], ash, 7)
+  move = world.move(0, 1, [ash])
+  world.sweep(0)
+  expect world.follow(move) fails FollowedTooLate {}
+  a_ages.move_to(edit b_ages, world.stores[1], move.moved)
+  expect b_ages.get(world.stores[1], move.moved.updated(ash)) == 7
+  expect world.value(1, move.moved.updated(ash)) is none
 }
 
 test "a move can be followed again, until a set or a sweep" {

@@ -89,3 +89,23 @@ test "a move between registries goes ahead if no handle could belong to both sto
   moved = nursery.move_to(edit park, [ash])
   expect park.get(moved.updated(ash)) == "ash" and nursery.is_empty()
 }
+
+fn refusal<E: Shown>(call: fn() fails E) -> Text {
+  call() catch error { return "{error}" }
+  "no refusal"
+}
+
+test "the refusals of a store, an insert and a move can be printed" {
+  var registry = Registry(Layout { slot_bits: 0, generation_bits: 8, owner_bits: 1 })
+  var a = registry.new_store<Text>(), b = registry.new_store<Text>()
+  ash = a.insert("ash")
+  elm = b.insert("elm")
+  expect refusal(() => { _ = registry.new_store<Text>() })
+    == "the registry has made every store that 1 owner bits allow"
+  expect refusal(() => { _ = a.insert("oak") })
+    == "the store is full: every slot is in use or retired"
+  expect refusal(() => { _ = a.move_to(edit b, [ash]) })
+    == "the target store doesn't have room for every object of the move"
+  expect refusal(() => { _ = a.move_to(edit b, [ash, elm]) })
+    == "handle 1 of the move doesn't refer to an object in the store"
+}

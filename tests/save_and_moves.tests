@@ -57,6 +57,22 @@ test "a move that took nothing keeps a table out, until it's followed or can't b
   for move in moves { expect loaded.follow(move) fails FollowedTooLate {} }
 }
 
+test "a table that follows its moves out of order is saved once it has followed them all" {
+  var world = World.with_ash(3)
+  elm = world.spawn(0, 5, "elm")
+  moves = [world.move(0, 1, [ash]), world.move(0, 1, []), world.move(0, 2, [elm])]
+  for index in [2, 0] {
+    world.follow(moves[index])
+    var save = world.save_stores()
+    expect world.add_table(edit save, 0) fails SaveError.move_not_followed
+  }
+
+  world.follow(moves[1])
+  loaded = world.reloaded()
+  expect loaded.value(1, moves[0].moved.updated(ash)) == 12
+  expect loaded.value(2, moves[2].moved.updated(elm)) == 5
+}
+
 test "a table that's made after loading is saved, though its store once made a move" {
   var world = World.with_ash()
   move = world.move(0, 1, [ash])
@@ -121,4 +137,21 @@ test "a new table isn't saved while it has a value that's waiting to follow an o
 
   world.follow(second)
   expect world.reloaded().value(2, second.moved.updated(first.moved.updated(ash))) == 12
+}
+
+test "a removed object's value only stops a new table's save if there's an older move" {
+  has_older_move = each(true, false)
+  var world = World(3)
+  if has_older_move { _ = world.move(1, 2, []) }
+  world.replace_table(1)
+  move = world.move(0, 1, [world.spawn(0, 12, "ash")])
+  expect world.stores[1].remove(move.moved.updated(ash)) == "ash"
+  world.follow(move)
+  if has_older_move {
+    var save = world.save_stores()
+    expect world.add_table(edit save, 1) fails SaveError.move_not_followed
+    world.sweep(1)
+  }
+
+  expect world.saved() succeeds
 }

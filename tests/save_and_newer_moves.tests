@@ -1,5 +1,5 @@
 // After going back to a save, a caller follows a move that was made since, which it mustn't.
-import handles { Save, SaveError, UnknownMove, load }
+import handles { FollowedTooLate, Save, SaveError, UnknownMove, load }
 import ./support/codecs { bytes_text, text_bytes }
 import ./support/session { Bits, Session, Side, Step, StoreStep }
 import ./support/world { Move, World, ash }
@@ -19,6 +19,18 @@ test "after going back to a save, a newer move is refused and the values stay" {
   expect loaded.saved() fails SaveError.move_not_followed
   loaded.follow(move)
   expect loaded.value(1, move.moved.updated(ash)) == 12
+}
+
+test "a newer move is unknown whatever its number, and too late after a sweep" {
+  var world = World.with_ash(3)
+  bytes = world.saved()
+  newer = world.move(0, 1, [ash])
+  var loaded = World.load(bytes, 3)
+  _ = loaded.move(0, 1, [])
+  expect loaded.follow(newer) fails UnknownMove {}
+  loaded.sweep(0)
+  expect loaded.follow(newer) fails FollowedTooLate {}
+  expect loaded.value(0, ash) == 12
 }
 
 test "a newer move that took nothing doesn't stand in for the loaded store's own" {

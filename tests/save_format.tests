@@ -55,3 +55,16 @@ test "slots that an older save gave up when worn don't pass their age on in a la
   expect loaded.stores[0].trim() == 0
   expect List.filled_by(4, _ => loaded.stores[0].insert([]).word) == [256, 257, 200 * 256 + 2, 3]
 }
+
+test "a trim gives up slots again once an older save's worn slots have all come back" {
+  var refusal: LoadError? = none
+  body = registry_part() + trimmed(51459, store_part(0, 0, 0, 0, []))
+  var loaded = try Loaded.from(body, edit refusal)
+  edit a = loaded.stores[0]
+  for _ in 0..2 { _ = a.insert([]) }
+  a.clear()
+  expect a.trim() == 0
+  expect List.filled_by(6, _ => a.insert([]).word) == [51712, 51713, 51458, 51459, 4, 5]
+  a.clear()
+  expect a.trim() == 2
+}

@@ -1,5 +1,5 @@
 // What a save refuses. save_and_moves.tests has the tables that are refused for a move.
-import handles { Layout, LoadError, Registry, Save, SaveError, load }
+import handles { Layout, LoadError, Registry, Save, SaveError, SideTable, load }
 import ./support/codecs { Unreadable, bytes_number, bytes_text, number_bytes, text_bytes }
 import ./support/session { Bits, Session, StoreStep }
 import ./support/world { World, ash, small }
@@ -50,6 +50,21 @@ test "a table is refused before its store, and with another store" {
   expect mixed.add_table(world.tables[0], world.stores[1], number_bytes) fails SaveError.wrong_store
 }
 
+test "a table's store with other widths hasn't been added, even if its identity has" {
+  var save = World().save_stores()
+  wider = World(2, Layout { ..small, owner_bits: 3 })
+  expect wider.add_table(edit save, 0) fails SaveError.store_not_added
+}
+
+test "a table is refused if its store only has the identity and the counts of one that was added" {
+  var world = World(), other = World()
+  trees = List.filled_by(2, _ => (world.spawn(0, 12), other.spawn(0, 12)))
+  _ = world.stores[0].remove(trees[0].0)
+  _ = other.stores[0].remove(trees[1].1)
+  var save = world.save_stores()
+  expect other.add_table(edit save, 0) fails SaveError.store_changed
+}
+
 test "a table is refused if its store has gained or lost an object since it was added" {
   var world = World.with_ash()
 
@@ -95,6 +110,31 @@ test "a trim between adding a store and its table isn't a change, and doesn't hi
     loaded = World.load(save.finish())
     expect loaded.value(0, ash) == 12
   }
+}
+
+test "an edit, a removal of nothing and a refused move don't get a table refused" {
+  var registry = Registry(small), a = registry.new_store<Int>(), b = registry.new_store<Int>()
+  var table = SideTable<Int, Int>.new(a)
+  one = a.insert(1)
+  table.set(a, one, 12)
+  stale = a.insert(0)
+  _ = a.remove(stale)
+
+  var save = Save(registry)
+  save.add_store(a, number_bytes)
+  a.retain((_, edit number) => {
+    number = 2
+    true
+  })
+
+  expect a.remove(stale) is none
+  expect a.move_to(edit b, [one, stale]) fails :no_such_object(1)
+  save.add_table(table, a, number_bytes)
+
+  bytes = save.finish()
+  var (_, loading) = load(bytes)
+  loaded = loading.next_store(bytes_number)
+  expect loaded.get(one) == 1 and loading.next_table(loaded, bytes_number).get(loaded, one) == 12
 }
 
 test "a table is refused just if its store has gained or lost an object since it was added" (
