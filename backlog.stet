@@ -1,75 +1,104 @@
-// What a side table keeps while its store has made moves that the table has yet to follow.
+// All that a side table knows about the moves out of its store, and the values that it keeps for
+// those that it has yet to follow.
 
 import ./layout { Handle }
+import ./move_log { MoveLog }
+import ./progress { Progress }
 
-// A table has one row for each slot, but a slot can have had several objects since the table last
-// caught up. Their values wait here. A table can't tell a moved object from a removed one, so it
-// keeps them all, and drops what's left once it has followed every move that it has heard of.
-//
-// A store numbers the moves out of it from 0.
+// A store doesn't know its tables, so each keeps its own account of the moves, by their numbers.
 internal type Backlog<T, V: Owned> {
-  internal readonly values: Map<Handle<T>, V>,
-  // The keys of those values that came after their objects had left. Only these can be waiting for
-  // a move that's older than the table.
-  internal readonly latecomers: Set<Handle<T>>,
-  internal readonly heard: Size,  // How many moves the store is known to have made.
-  internal readonly given_up: Size,  // How many it had made at the table's last `set` or `sweep`.
-  next: Size,  // The first move that the table has neither followed nor given up on.
-  followed_early: Set<Size>,
-}
-  claim @given_up <= @next and not @followed_early.has(@next)
+  // The moves below this are refused. They came before a `set` or a `sweep`, which may have dropped
+  // their values, or before the save that the table was loaded from.
+  internal readonly refused_moves: Size,
 
-// Makes a backlog that has given up on this many moves.
-internal fn Backlog.new(move_count: Size) -> Backlog<T, V> {
+  // The moves that have been followed or are refused. The table *awaits* all the others.
+  followed: Progress,
+
+  // A second account, which only saving reads. An empty move that was made after a save can't be
+  // recognized, so in `followed` it would pass for the loaded store's own move of that number, and
+  // the table would be saved without that move's values. Here following an empty move counts for
+  // nothing. Its number is covered along with the next move that took objects, and the older moves
+  // are covered from the start.
+  takings: Progress,
+
+  // The moves below this were made before the table was, or before the save that it was loaded
+  // from. They needn't be followed before a save, unless there's a latecomer.
+  internal readonly older_moves: Size,
+
+  // How many moves the store had made when the table last took in values or refused moves.
+  // Following a move isn't given this store, so it goes by this to tell when it has caught up.
+  internal readonly known_moves: Size,
+
+  // A table has one row for each slot, but a slot can have had several objects since the table last
+  // caught up. Their values wait here. A table can't tell a moved object from a removed one, so it
+  // keeps them all, and drops what's left once it awaits none of the known moves.
+  internal readonly values: Map<Handle<T>, V> = Map(),
+
+  // The keys of those values that came after their objects had left. Only these can be waiting for
+  // one of the older moves.
+  internal readonly latecomers: Set<Handle<T>> = Set(),
+}
+  claim @refused_moves <= @followed.first_gap and @followed.has_single_runs()
+
+// A new table may follow any of the moves that its store has made, but has no values for them.
+internal fn Backlog.of_new_table(move_count: Size) -> Backlog<T, V> {
   Backlog {
-    values: Map(),
-    latecomers: Set(),
-    heard: move_count,
-    given_up: move_count,
-    next: move_count,
-    followed_early: Set(),
+    refused_moves: 0,
+    followed: Progress(0),
+    takings: Progress(move_count),
+    older_moves: move_count,
+    known_moves: 0,
   }
 }
 
-// Whether the table may still follow this move, even if the store has yet to make it.
-internal inline fn Backlog.awaits(self, move: Size) -> Bool {
-  move >= @next and not @followed_early.has(move)
+// A save has no values of objects that had left, so a loaded table refuses the moves before it.
+internal fn Backlog.of_loaded_table(saved_move_count: Size) -> Backlog<T, V> {
+  var backlog = Backlog<T, V>.of_new_table(saved_move_count)
+  backlog.refuse_moves(saved_move_count)
+  backlog
 }
 
+// Refuses the first `move_count` moves from now on, and so drops all that was kept for them.
+internal fn Backlog.refuse_moves(edit self, move_count: Size) {
+  self = Backlog {
+    refused_moves: move_count,
+    followed: Progress(move_count),
+    takings: Progress(move_count),
+    older_moves: @older_moves,
+    known_moves: move_count,
+  }
+}
+
+// Whether the table has yet to follow this move, even if the store has yet to make it.
+internal inline fn Backlog.awaits(self, move: Size) -> Bool { not @followed.has(move) }
+
 // Whether `values` is being kept for this move.
-internal inline fn Backlog.serves(self, move: Size) -> Bool { move < @heard and @awaits(move) }
+internal inline fn Backlog.serves(self, move: Size) -> Bool {
+  move < @known_moves and @awaits(move)
+}
 
 // Whether it awaits any of the first `move_count` moves.
-internal inline fn Backlog.is_behind(self, move_count: Size) -> Bool { @next < move_count }
+internal inline fn Backlog.is_behind(self, move_count: Size) -> Bool {
+  @followed.first_gap < move_count
+}
 
-// Whether it awaits any of those from `first` on. It only passes over moves that were followed
-// early.
-internal fn Backlog.is_behind_from(self, first: Size, move_count: Size) -> Bool {
-  claim result == any move in first..move_count { @awaits(move) }
+// Whether the table has to follow one of these moves before it's saved.
+internal fn Backlog.has_move_to_follow(self, moves: MoveLog) -> Bool {
+  claim result
+    == (@takings.first_gap < moves.takings_end or any move in 0..moves.count {
+      @awaits(move) and (move >= @older_moves or not @latecomers.is_empty())
+    })
 
-  for move in max(first, @next)..move_count {
+  // The loop only passes over moves that were followed early.
+  first = if @latecomers.is_empty() { @older_moves } else { 0 }
+  for move in max(first, @followed.first_gap)..moves.count {
     if @awaits(move) { return true }
   }
 
-  false
+  @takings.first_gap < moves.takings_end
 }
 
-// Whether it has heard of no more than this many moves, and awaits all those to come.
-internal spec fn Backlog.is_within(self, move_count: Size) -> Bool {
-  @heard <= move_count
-    and @given_up <= move_count
-    and every move: Size { move < move_count or @awaits(move) }
-}
-
-// Whether it differs from an earlier state in its values at most.
-internal spec fn Backlog.has_moves_of(self, earlier: Backlog<T, V>) -> Bool {
-  @heard == earlier.heard
-    and @given_up == earlier.given_up
-    and @next == earlier.next
-    and identical(@followed_early, earlier.followed_early)
-}
-
-internal inline fn Backlog.hear_of(edit self, move_count: Size) { @heard = move_count }
+internal inline fn Backlog.hear_of(edit self, move_count: Size) { @known_moves = move_count }
 
 internal inline fn Backlog.put(edit self, handle: Handle<T>, take value: V) {
   @values[handle] = value
@@ -86,35 +115,42 @@ internal inline fn Backlog.remove(edit self, handle: Handle<T>, move: Size) -> V
   @values.swap_remove(handle)
 }
 
-internal fn Backlog.mark_followed(edit self, move: Size) {
-  claim @heard == old @heard and @given_up == old @given_up
-  claim every other: Size {
-    @awaits(other) == (other != move and (old self).awaits(other))
+// Notes that the move that came after `earlier` has been followed.
+internal fn Backlog.mark_followed(edit self, earlier: MoveLog, took_objects: Bool) {
+  claim @known_moves == old @known_moves
+    and @refused_moves == old @refused_moves
+    and @older_moves == old @older_moves
+  claim every move: Size {
+    @awaits(move) == (move != earlier.count and (old self).awaits(move))
   }
 
-  claim if @is_behind(@heard) { identical(@values, old @values) } else { @values.is_empty() }
-  claim if @is_behind(@heard) {
-    identical(@latecomers, old @latecomers)
+  claim if @is_behind(@known_moves) {
+    identical(@values, old @values) and identical(@latecomers, old @latecomers)
   } else {
-    @latecomers.is_empty()
+    @values.is_empty() and @latecomers.is_empty()
   }
 
-  if move > @next { @followed_early.add(move) }
-  if move == @next {
-    @next += 1
-    while @followed_early.has(@next) {
-      invariant every other: Size {
-        (other >= @next and not @followed_early.has(other))
-          == (other != move and (old self).awaits(other))
-      }
-
-      @followed_early.swap_remove(@next)
-      @next += 1
-    }
-  }
-
-  if not @is_behind(@heard) {
+  @followed.cover(earlier.count, earlier.count + 1)
+  if took_objects { @takings.cover(earlier.takings_end, earlier.count + 1) }
+  if not @is_behind(@known_moves) {
     @values = Map()
     @latecomers = Set()
   }
+}
+
+// Whether it has heard of no more than this many moves, and awaits all those to come.
+internal spec fn Backlog.is_within(self, move_count: Size) -> Bool {
+  @known_moves <= move_count
+    and @refused_moves <= move_count
+    and @older_moves <= move_count
+    and every move: Size { move < move_count or @awaits(move) }
+}
+
+// Whether it differs from an earlier state in its values at most.
+internal spec fn Backlog.has_moves_of(self, earlier: Backlog<T, V>) -> Bool {
+  @refused_moves == earlier.refused_moves
+    and identical(@followed, earlier.followed)
+    and identical(@takings, earlier.takings)
+    and @older_moves == earlier.older_moves
+    and @known_moves == earlier.known_moves
 }

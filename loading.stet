@@ -1,5 +1,6 @@
 // Reads a save back. Nothing in its bytes is trusted, since anyone can forge a checksum.
 
+import ./backlog { Backlog }
 import ./format {
   LoadError, Reader, is_sealed, most_moves, store_tag, table_tag, trimmed_store_tag, unseal,
 }
@@ -32,7 +33,7 @@ inline fn SavedStore.handle<T>(self, position: Size) -> Handle<T> {
 fn SavedStore.can_become<T: Owned>(self, store: Store<T>) -> Bool {
   claim never panics
   claim result
-    == (@move_count <= store.move_count and every position in 0..@size() {
+    == (@move_count <= store.moves.count and every position in 0..@size() {
       store.span().has(@handle<T>(position).word) and store.has_issued(@handle<T>(position))
     })
 
@@ -41,7 +42,7 @@ fn SavedStore.can_become<T: Owned>(self, store: Store<T>) -> Bool {
     if not store.span().has(handle.word) or not store.has_handed_out(handle) { return false }
   }
 
-  @move_count <= store.move_count
+  @move_count <= store.moves.count
 }
 
 internal fn begin(bytes: [u8]) -> (Registry, Loading) fails LoadError {
@@ -79,7 +80,7 @@ pub fn Loading.next_store<T: Owned, E>(edit self, decode: fn([u8]) -> T fails E)
     if (old self).has_loaded(owner) { @has_loaded(owner) }
   }
 
-  claim if succeeds { result.move_count <= most_moves }
+  claim if succeeds { result.moves.count <= most_moves }
 
   tag = @begin_part()
   if tag == table_tag { fail LoadError.wrong_kind }
@@ -120,7 +121,7 @@ pub fn Loading.next_table<T: Owned, V: Owned, E>(
   }
 
   claim if succeeds {
-    result.backlog.given_up == @stores.get(store.owner)?.move_count
+    result.backlog.refused_moves == @stores.get(store.owner)?.move_count
   }
 
   if @begin_part() != table_tag { fail LoadError.wrong_kind }
@@ -131,10 +132,10 @@ pub fn Loading.next_table<T: Owned, V: Owned, E>(
   }
 
   // A value names its object by position, so none can be for a stale handle or one that's to come.
-  var table = SideTable<T, V>.after_moves(store, saved.move_count), lowest = 0
+  var table = SideTable<T, V>.empty(store, Backlog.of_loaded_table(saved.move_count)), lowest = 0
   for _ in 0..@reader.count(saved.size()) {
     invariant table.is_in_step_with(store) and table.backlog.values.is_empty()
-    invariant table.backlog.given_up == saved.move_count
+    invariant table.backlog.refused_moves == saved.move_count
 
     position = @reader.count(saved.size() - 1)
     if position < lowest { fail LoadError.malformed }

@@ -1,6 +1,7 @@
 // The table of replacements that a move returns.
 
 import ./layout { Handle, Span }
+import ./move_log { MoveLog }
 import ./sieve { Sieve }
 
 // Gives the new handle of each object that a move took to another store. It's a record of that
@@ -8,8 +9,7 @@ import ./sieve { Sieve }
 pub type Replacements<T> {
   internal readonly source: Span,
   internal readonly target: Span,
-  internal readonly number: Size,       // How many moves the source had made before this one.
-  internal readonly takings_end: Size,  // The source's, before this move.
+  internal readonly earlier_moves: MoveLog,  // The source's, before this move.
   internal readonly new_handles: Map<Handle<T>, Handle<T>>,
   old_words: Sieve,  // Most handles that are asked about didn't move, and this spares them the Map.
 }
@@ -28,13 +28,14 @@ spec fn are_replacements<T>(source: Span, target: Span, pairs: Map<Handle<T>, Ha
 internal fn Replacements.new(
   source: Span,
   target: Span,
-  number: Size,
-  takings_end: Size,
+  earlier_moves: MoveLog,
   take new_handles: Map<Handle<T>, Handle<T>>,
 ) -> Replacements<T> {
   proved require are_replacements(source, target, new_handles)
   claim identical(result.new_handles, old new_handles)
-  claim result.source == source and result.target == target and result.number == number
+  claim result.source == source
+    and result.target == target
+    and result.earlier_moves == earlier_moves
 
   var old_words = Sieve(new_handles.size)
   for old_handle, _ in new_handles {
@@ -43,8 +44,11 @@ internal fn Replacements.new(
     old_words.add(old_handle.word)
   }
 
-  Replacements { source, target, number, takings_end, new_handles, old_words }
+  Replacements { source, target, earlier_moves, new_handles, old_words }
 }
+
+// The move's number among those out of its source.
+internal inline fn Replacements.number(self) -> Size { @earlier_moves.count }
 
 pub fn Replacements.size(self) -> Size { @new_handles.size }
 

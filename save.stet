@@ -107,9 +107,9 @@ pub fn Save.add_table<T: Owned, V: Owned, E>(
 
   // No value that's waiting to follow a move is left behind.
   claim if succeeds {
-    every move in 0..store.move_count {
+    every move in 0..store.moves.count {
       not table.backlog.awaits(move)
-        or (move < table.older_moves and table.backlog.latecomers.is_empty())
+        or (move < table.backlog.older_moves and table.backlog.latecomers.is_empty())
     }
   }
 
@@ -118,7 +118,7 @@ pub fn Save.add_table<T: Owned, V: Owned, E>(
   if store.layout != @layout { fail SaveError.store_not_added }
   added = @stores.get(store.owner) else fail SaveError.store_not_added
   if @has_changed(added, store) { fail SaveError.store_changed }
-  if table.has_move_to_follow(store) { fail SaveError.move_not_followed }
+  if table.backlog.has_move_to_follow(store.moves) { fail SaveError.move_not_followed }
 
   // The store may have made moves that took nothing since it was added.
   @bytes.store_le64(added.moves_at, max(@bytes.load_le64(added.moves_at), moves_of(store)))
@@ -164,6 +164,6 @@ fn Save.has_changed<T: Owned>(self, added: AddedStore, store: Store<T>) -> Bool 
 }
 
 fn moves_of<T: Owned>(store: Store<T>) -> u64 fails SaveError {
-  if store.move_count > most_moves { fail :too_many_moves }
-  u64(store.move_count)
+  if store.moves.count > most_moves { fail :too_many_moves }
+  u64(store.moves.count)
 }

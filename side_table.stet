@@ -7,7 +7,6 @@ import ./layout { Handle }
 import ./replacements { Replacements }
 import ./rows { Row, Rows, get_finds_value, rows_are_listed }
 import ./store { Store, live_handles_differ_in_slot, lookahead }
-import ./takings { Takings }
 
 // Holds at most one V for each object of one store. Each call is given that store, so that a value
 // can't be found once its object is gone, and the store needn't know who has attached what. Passing
@@ -15,14 +14,13 @@ import ./takings { Takings }
 pub type SideTable<T: Owned, V: Owned> {
   rows: Rows<T, V>,
   internal readonly backlog: Backlog<T, V>,
-  // How many moves the store had made when the table was made.
-  internal readonly older_moves: Size,
-  takings: Takings,
 }
   claim every method except [get] {
-    @rows.span == old @rows.span and @older_moves == old @older_moves
+    @rows.span == old @rows.span and @backlog.older_moves == old @backlog.older_moves
   }
-  claim every method except [get, set, sweep] { @backlog.given_up == old @backlog.given_up }
+  claim every method except [get, set, sweep] {
+    @backlog.refused_moves == old @backlog.refused_moves
+  }
 
 pub data NoSuchObject {}
 
@@ -50,29 +48,17 @@ UnknownMove is Shown {
 
 pub fn SideTable.new(store: Store<T>) -> SideTable<T, V> {
   claim result.is_for(store) and every handle: Handle<T> { result.kept_for(handle) is none }
-  claim result.backlog.given_up == 0 and result.older_moves == store.move_count
-  claim not result.has_move_to_follow(store)
+  claim result.backlog.refused_moves == 0 and result.backlog.older_moves == store.moves.count
+  claim not result.backlog.has_move_to_follow(store.moves)
 
-  SideTable {
-    rows: Rows(store.span()),
-    backlog: Backlog(0),
-    older_moves: store.move_count,
-    takings: Takings(store.move_count),
-  }
+  SideTable.empty(store, Backlog.of_new_table(store.moves.count))
 }
 
-// Makes an empty table that refuses the first `move_count` of its store's moves.
-internal fn SideTable.after_moves(store: Store<T>, move_count: Size) -> SideTable<T, V> {
+internal fn SideTable.empty(store: Store<T>, take backlog: Backlog<T, V>) -> SideTable<T, V> {
   claim result.is_for(store) and every handle: Handle<T> { result.kept_for(handle) is none }
-  claim result.backlog.is_within(move_count) and result.backlog.given_up == move_count
-  claim result.backlog.values.is_empty() and result.older_moves == move_count
+  claim identical(result.backlog, old backlog)
 
-  SideTable {
-    rows: Rows(store.span()),
-    backlog: Backlog(move_count),
-    older_moves: move_count,
-    takings: Takings(move_count),
-  }
+  SideTable { rows: Rows(store.span()), backlog }
 }
 
 // Puts back a saved value. Its object may have left the store since, and then the value waits to
@@ -112,7 +98,7 @@ pub fn SideTable.set(edit self, store: Store<T>, handle: Handle<T>, take value: 
   claim if fails { identical(self, old self) }
   claim if (old self).is_in_step_with(store) { @is_in_step_with(store) }
   claim if succeeds { identical(@get(store, handle), some(old value)) }
-  claim if succeeds { @backlog.given_up == store.move_count }
+  claim if succeeds { @backlog.refused_moves == store.moves.count }
   claim every other: Handle<T> {
     other == handle or identical(@get(store, other), (old self).get(store, other))
   }
@@ -123,10 +109,7 @@ pub fn SideTable.set(edit self, store: Store<T>, handle: Handle<T>, take value: 
   @attach(store, handle, value)
 
   // The moves so far can no longer be followed, so nothing more is kept for one that was skipped.
-  if @backlog.given_up != store.move_count {
-    @backlog = Backlog(store.move_count)
-    @takings = Takings(store.move_count)
-  }
+  if @backlog.refused_moves != store.moves.count { @backlog.refuse_moves(store.moves.count) }
 
   proof lookups_follow_rows(self, store)
 }
@@ -202,13 +185,12 @@ pub fn SideTable.sweep(edit self, store: Store<T>) {
   }
 
   claim every handle: Handle<T> { store.has(handle) or @held_for(handle) is none }
-  claim @backlog.given_up == store.move_count
+  claim @backlog.refused_moves == store.moves.count
   claim if (old self).is_in_step_with(store) { @is_in_step_with(store) }
 
   proof lookups_follow_rows(self, store)
   @rows.retain(handle => store.has(handle))
-  @backlog = Backlog(store.move_count)
-  @takings = Takings(store.move_count)
+  @backlog.refuse_moves(store.moves.count)
   proof lookups_follow_rows(self, store)
 }
 
@@ -231,7 +213,7 @@ pub fn SideTable.move_to(
 ) fails FollowedTooLate | UnknownMove {
   require target.is_for(target_store)
   require moved.source == @rows.span and moved.target == target.rows.span
-  claim if moved.number < old @backlog.given_up {
+  claim if moved.number() < old @backlog.refused_moves {
     fails FollowedTooLate
   } else if target_store.has_received(moved) {
     succeeds
@@ -240,8 +222,9 @@ pub fn SideTable.move_to(
   }
 
   claim if fails { identical(self, old self) and identical(target, old target) }
-  claim target.is_for(target_store) and target.backlog.given_up == old target.backlog.given_up
-  claim target.older_moves == old target.older_moves
+  claim target.is_for(target_store)
+    and target.backlog.refused_moves == old target.backlog.refused_moves
+  claim target.backlog.older_moves == old target.backlog.older_moves
   claim if (old target).is_in_step_with(target_store) { target.is_in_step_with(target_store) }
 
   // Only the moved objects, and those that had rows in the target, can join a backlog.
@@ -266,14 +249,14 @@ pub fn SideTable.move_to(
   }
 
   // It goes on waiting for its store's other moves, with their values.
-  claim @backlog.heard == old @backlog.heard
+  claim @backlog.known_moves == old @backlog.known_moves
   claim every move: Size {
-    @backlog.awaits(move) == ((fails or move != moved.number) and (old self).backlog.awaits(move))
+    @backlog.awaits(move) == ((fails or move != moved.number()) and (old self).backlog.awaits(move))
   }
 
   claim every move: Size {
     every handle: Handle<T> {
-      if move != moved.number and moved.get(handle) is none {
+      if move != moved.number() and moved.get(handle) is none {
         identical(@waiting_for(handle, move), (old self).waiting_for(handle, move))
       }
     }
@@ -300,7 +283,7 @@ pub fn SideTable.move_to(
       identical(
         target.get(target_store, new_handle),
         (old target).get(target_store, new_handle)
-          else (old self).waiting_for(old_handle, moved.number),
+          else (old self).waiting_for(old_handle, moved.number()),
       )
     }
   }
@@ -312,7 +295,7 @@ pub fn SideTable.move_to(
 
   // An object that has left that store may have moved on. So while the target has a move to follow,
   // it holds such an object's value, whether that has just been brought or was there before.
-  claim if succeeds { target.backlog.heard == target_store.move_count }
+  claim if succeeds { target.backlog.known_moves == target_store.moves.count }
   claim every move: Size {
     target.backlog.awaits(move) == (old target).backlog.awaits(move)
   }
@@ -322,7 +305,7 @@ pub fn SideTable.move_to(
       target_store.has(new_handle)
         or identical(
           target.held_for(new_handle),
-          (old target).held_for(new_handle) else (old self).waiting_for(old_handle, moved.number),
+          (old target).held_for(new_handle) else (old self).waiting_for(old_handle, moved.number()),
         )
     }
   }
@@ -338,16 +321,15 @@ pub fn SideTable.move_to(
     every _, handle in moved.new_handles { target.is_noted_since(old target, target_store, handle) }
   }
 
-  if moved.number < @backlog.given_up { fail FollowedTooLate {} }
+  if moved.number() < @backlog.refused_moves { fail FollowedTooLate {} }
   if not target_store.has_handed_out_all(moved) { fail UnknownMove {} }
   proof lookups_follow_rows(target, target_store)
-  target.backlog.hear_of(target_store.move_count)
+  target.backlog.hear_of(target_store.moves.count)
   spec told = target.backlog
   pairs = moved.new_handles
   spec entries = pairs.entry_list()
   for index in 0..pairs.size {
     invariant @rows.span == old @rows.span and target.rows.span == old target.rows.span
-    invariant @older_moves == old @older_moves and target.older_moves == old target.older_moves
     invariant @backlog.has_moves_of(old @backlog) and target.backlog.has_moves_of(told)
     invariant if (old target).is_in_step_with(target_store) { target.is_in_step_with(target_store) }
     invariant every handle: Handle<T> {
@@ -366,7 +348,8 @@ pub fn SideTable.move_to(
         identical(
           target.kept_for(entry.value),
           if at < index {
-            (old target).kept_for(entry.value) else (old self).waiting_for(entry.key, moved.number)
+            (old target).kept_for(entry.value)
+              else (old self).waiting_for(entry.key, moved.number())
           } else {
             (old target).kept_for(entry.value)
           },
@@ -387,7 +370,7 @@ pub fn SideTable.move_to(
             target.held_for(entry.value),
             if at < index {
               (old target).held_for(entry.value)
-                else (old self).waiting_for(entry.key, moved.number)
+                else (old self).waiting_for(entry.key, moved.number())
             } else {
               (old target).held_for(entry.value)
             },
@@ -408,25 +391,17 @@ pub fn SideTable.move_to(
       target.rows.prefetch(pairs.value_at(index + lookahead))
     }
 
-    value = @release(pairs.key_at(index), moved.number) else continue
+    value = @release(pairs.key_at(index), moved.number()) else continue
     target.receive(target_store, pairs.value_at(index), value)
   }
 
-  @backlog.mark_followed(moved.number)
-  if not pairs.is_empty() { @takings.cover(moved.takings_end, moved.number + 1) }
+  @backlog.mark_followed(moved.earlier_moves, not pairs.is_empty())
   proof lookups_follow_rows(target, target_store)
 }
 
 // Whether the store has made a move that the table has yet to follow.
 internal inline fn SideTable.is_behind(self, store: Store<T>) -> Bool {
-  @backlog.is_behind(store.move_count)
-}
-
-// Whether the table has to follow a move before it's saved. One that's older than the table only
-// counts while a value may be waiting for it.
-internal fn SideTable.has_move_to_follow(self, store: Store<T>) -> Bool {
-  first = if @backlog.latecomers.is_empty() { @older_moves } else { 0 }
-  @backlog.is_behind_from(first, store.move_count) or @takings.covered < store.takings_end
+  @backlog.is_behind(store.moves.count)
 }
 
 // Takes out a moved object's value, wherever it has been waiting.
@@ -566,8 +541,7 @@ spec fn SideTable.is_same_for(self, earlier: SideTable<T, V>, handle: Handle<T>)
 // that it has yet to make. A table starts so and stays so, which is why a new object has no value.
 pub spec fn SideTable.is_in_step_with(self, store: Store<T>) -> Bool {
   @is_for(store)
-    and @backlog.is_within(store.move_count)
-    and @older_moves <= store.move_count
+    and @backlog.is_within(store.moves.count)
     and every handle: Handle<T> { @kept_for(handle) is none or store.has_issued(handle) }
 }
 

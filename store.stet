@@ -1,6 +1,7 @@
 // The store, and the registry that gives each store its identity.
 
 import ./layout { Handle, Layout, Span, earlier_words_are_in_first_half, higher_words_are_later }
+import ./move_log { MoveLog }
 import ./replacements { Replacements }
 import ./roster { Roster, are_slots_of, slots_below }
 
@@ -63,8 +64,7 @@ pub fn Registry.new_store<T: Owned>(edit self) -> Store<T> fails OutOfIdentities
     usable: 0,
     trimmed: none,
     trimmed_wear: 0,
-    move_count: 0,
-    takings_end: 0,
+    moves: MoveLog(0),
     layout: @layout,
     owner,
   }
@@ -87,15 +87,12 @@ pub unique type Store<T: Owned> {
   roster: Roster<T>,
   usable: Size,
   internal readonly trimmed: Handle<T>?,
-  trimmed_wear: u64,                   // What the slots that were given up had added to `wear`.
-  internal readonly move_count: Size,  // The moves out of this store, for side tables to follow.
-  // The move count after the last move that took objects, or 0 if none has since it was loaded.
-  internal readonly takings_end: Size,
+  trimmed_wear: u64,  // What the slots that were given up had added to `wear`.
+  internal readonly moves: MoveLog,
   internal readonly layout: Layout,  // The span doesn't say how wide the owner is.
   internal readonly owner: u64,
 }
   claim @objects.size <= @usable <= @roster.handles.size
-  claim @takings_end <= @move_count
   claim is_span_of(@roster.span, @layout, @owner)
   claim is_past_slots(@trimmed, @roster.span, @roster.handles.size)
   // A slot is only retired when its generation has run out.
@@ -138,7 +135,7 @@ internal fn Store.restore(
       and store.slots() == slots
       and store.retired_count() == retired_count
       and store.trimmed == trimmed
-      and store.move_count == move_count
+      and store.moves.count == move_count
       and identical(store.objects, old objects)
   }
 
@@ -156,8 +153,7 @@ internal fn Store.restore(
     usable,
     trimmed,
     trimmed_wear: 0,
-    move_count,
-    takings_end: 0,
+    moves: MoveLog(move_count),
     layout,
     owner,
   }
@@ -294,7 +290,7 @@ pub fn Store.trim(edit self) -> Size {
   // Nothing is lost, and the room is the same.
   claim identical(@objects, old @objects) and @handles() == (old self).handles()
   claim every handle: Handle<T> { identical(@get(handle), (old self).get(handle)) }
-  claim @retired_count() == (old self).retired_count() and @move_count == old @move_count
+  claim @retired_count() == (old self).retired_count() and @moves.count == old @moves.count
   claim every count: Size { @has_room_for(count) == (old self).has_room_for(count) }
 
   // It gives up all the slots at the top that it can, and the others stay in their order.
@@ -442,7 +438,7 @@ pub fn Store.move_to(edit self, edit target: Store<T>, handles: [Handle<T>]) -> 
   claim @size() + target.size() == (old self).size() + (old target).size()
   claim if succeeds { result.source == @span() and result.target == target.span() }
   claim if succeeds {
-    result.number == old @move_count and @move_count == result.number + 1
+    result.number() == old @moves.count and @moves.count == result.number() + 1
   }
 
   claim if succeeds { result.size() == (old self).size() - @size() }
@@ -468,11 +464,9 @@ pub fn Store.move_to(edit self, edit target: Store<T>, handles: [Handle<T>]) -> 
 
   if not target.has_room_for(new_handles.size) { fail :target_full }
   @hand_over(edit target, handles, edit new_handles)
-  number = @move_count
-  @move_count += 1
-  takings_end = @takings_end
-  if not new_handles.is_empty() { @takings_end = @move_count }
-  Replacements(@span(), target.span(), number, takings_end, new_handles)
+  earlier_moves = @moves
+  @moves.record(not new_handles.is_empty())
+  Replacements(@span(), target.span(), earlier_moves, new_handles)
 }
 
 // Moves the object of each key, and makes its new handle that key's value. `handles` only says what
@@ -553,7 +547,7 @@ pub fn Store.move_all_to(edit self, edit target: Store<T>) -> Replacements<T> fa
 
   claim if succeeds { result.source == @span() and result.target == target.span() }
   claim if succeeds {
-    result.number == old @move_count and @move_count == result.number + 1
+    result.number() == old @moves.count and @moves.count == result.number() + 1
   }
 
   claim if succeeds {
@@ -769,7 +763,7 @@ pub spec fn Store.has_received(self, moved: Replacements<T>) -> Bool {
 // Whether this can be a later state of a store: a live handle may have become spent, a spent one
 // has stayed so, and no move has been forgotten.
 pub spec fn Store.follows(self, earlier: Store<T>) -> Bool {
-  @move_count >= earlier.move_count and every handle: Handle<T> {
+  @moves.count >= earlier.moves.count and every handle: Handle<T> {
     if earlier.is_spent(handle) {
       @is_spent(handle)
     } else if earlier.has(handle) {

@@ -80,7 +80,7 @@ inline fn is_saved(edit save: Save, tagged: Tagged) -> Bool {
 }
 
 // A table isn't saved while it owes a moved object its value, whatever has been done since the
-// move, unless a set or a sweep has given that move up.
+// move, unless a set or a sweep has skipped that move.
 pub fn waiting_value_stops_a_save(
   edit source: Tagged,
   edit target: Tagged,
@@ -92,8 +92,8 @@ pub fn waiting_value_stops_a_save(
 
   moved = source.move_objects(edit target, handles)
   for (is_for_source, call) in calls {
-    invariant source.tags.older_moves <= moved.number < source.store.move_count
-    invariant source.tags.backlog.awaits(moved.number)
+    invariant source.tags.backlog.older_moves <= moved.number() < source.store.moves.count
+    invariant source.tags.backlog.awaits(moved.number())
 
     if not is_for_source {
       _ = target.call(edit source, call)
@@ -127,7 +127,7 @@ pub fn passing_value_stops_a_save(
 
   var tags = SideTable<Text, Int>.new(middle)
   source.tags.move_to(edit tags, middle, first)
-  prove tags.backlog.awaits(second.number) and tags.backlog.latecomers.has(between)
+  prove tags.backlog.awaits(second.number()) and tags.backlog.latecomers.has(between)
   save.add_table(tags, middle, _ => []) catch _ { return true }
   false
 }
@@ -165,7 +165,7 @@ pub fn restored_store_is_the_same(store: Store<Text>) -> Store<Text>? {
     store.slots(),
     store.retired_count(),
     store.trimmed,
-    store.move_count,
+    store.moves.count,
     copy store.objects(),
   )
 }

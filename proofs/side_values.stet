@@ -50,7 +50,7 @@ pub fn Tagged.move_all_objects(edit self, edit target: Tagged) {
 }
 
 pub fn Tagged.move_tags(edit self, edit target: Tagged, moved: Replacements<Text>) {
-  require moved.number < @store.move_count
+  require moved.number() < @store.moves.count
 
   // Whichever move it's given, no value leaves for an object that has never been in the target.
   claim if not target.has_received(moved) {
@@ -119,10 +119,11 @@ pub fn value_outlasts_later_arrivals(
   proof lookups_follow_rows(source.tags, source.store)
   moved = source.move_objects(edit target, handles)
   for arriving in arrivals {
-    invariant moved.number < source.store.move_count and source.tags.backlog.awaits(moved.number)
-    invariant source.tags.backlog.given_up <= moved.number
+    invariant moved.number() < source.store.moves.count
+      and source.tags.backlog.awaits(moved.number())
+    invariant source.tags.backlog.refused_moves <= moved.number()
     invariant if moved.get(watched) is not none and value is not none {
-      source.store.is_spent(watched) and source.tags.waiting_for(watched, moved.number) == value
+      source.store.is_spent(watched) and source.tags.waiting_for(watched, moved.number()) == value
     }
 
     invariant target.has_received(moved)
@@ -131,7 +132,7 @@ pub fn value_outlasts_later_arrivals(
     back = target.move_objects(edit source, arriving)
 
     // The move has only just been made, so it can't be refused.
-    prove target.tags.backlog.given_up <= back.number
+    prove target.tags.backlog.refused_moves <= back.number()
     prove if moved.get(watched) is not none and value is not none { not back.leads_to(watched) }
 
     target.move_tags(edit source, back)
@@ -163,21 +164,21 @@ pub fn value_catches_up(
   first = source.move_objects(edit middle, first_handles)
   second = middle.move_objects(edit target, second_handles)
   proof lookups_follow_rows(target.tags, target.store)
-  prove source.tags.backlog.given_up <= first.number
-    and middle.tags.backlog.given_up <= second.number
-  prove middle.tags.backlog.awaits(second.number)
+  prove source.tags.backlog.refused_moves <= first.number()
+    and middle.tags.backlog.refused_moves <= second.number()
+  prove middle.tags.backlog.awaits(second.number())
   prove if first.get(watched) is some(between) and second.get(between) is some(handle) {
     not middle.store.has(between)
       and target.store.has(handle)
       and target.tags.get(target.store, handle) is none
   }
 
-  prove if value is not none { source.tags.waiting_for(watched, first.number) == value }
+  prove if value is not none { source.tags.waiting_for(watched, first.number()) == value }
   source.move_tags(edit middle, first)
   prove if first.get(watched) is some(handle)
       and not middle.store.has(handle)
       and value is not none {
-    middle.tags.waiting_for(handle, second.number) == value
+    middle.tags.waiting_for(handle, second.number()) == value
   }
 
   middle.move_tags(edit target, second)
@@ -198,9 +199,9 @@ pub type Call =
 fn Tagged.call(edit self, edit other: Tagged, call: Call) -> Bool {
   claim @owes_all_of(old self) and other.owes_all_of(old other)
   claim @store.follows((old self).store) and other.store.follows((old other).store)
-  claim @tags.older_moves == old @tags.older_moves
-    and other.tags.older_moves == old other.tags.older_moves
-  claim every move in 0..old @store.move_count {
+  claim @tags.backlog.older_moves == old @tags.backlog.older_moves
+    and other.tags.backlog.older_moves == old other.tags.backlog.older_moves
+  claim every move in 0..old @store.moves.count {
     if succeeds and not result and (old self).tags.backlog.awaits(move) {
       @tags.backlog.awaits(move)
     }
@@ -210,9 +211,10 @@ fn Tagged.call(edit self, edit other: Tagged, call: Call) -> Bool {
     other.tags.backlog.awaits(move) == (old other).tags.backlog.awaits(move)
   }
 
-  claim succeeds and other.tags.backlog.given_up == old other.tags.backlog.given_up
+  claim succeeds and other.tags.backlog.refused_moves == old other.tags.backlog.refused_moves
   claim if succeeds {
-    @tags.backlog.given_up == if result { @store.move_count } else { old @tags.backlog.given_up }
+    @tags.backlog.refused_moves
+      == if result { @store.moves.count } else { old @tags.backlog.refused_moves }
   }
 
   match call {
@@ -240,8 +242,8 @@ fn Tagged.call(edit self, edit other: Tagged, call: Call) -> Bool {
 // be refused.
 spec fn Tagged.owes(self, handle: Handle<Text>, move: Size, value: Int) -> Bool {
   @store.is_spent(handle)
-    and move < @store.move_count
-    and (move < @tags.backlog.given_up
+    and move < @store.moves.count
+    and (move < @tags.backlog.refused_moves
       or (@tags.backlog.awaits(move) and @tags.waiting_for(handle, move) == value))
 }
 
@@ -269,15 +271,15 @@ pub fn only_a_late_table_refuses(
   moved = source.move_objects(edit target, handles) catch _ { return true }
 
   // The move has only just been made, so it can't be refused yet.
-  prove source.tags.backlog.given_up <= moved.number
+  prove source.tags.backlog.refused_moves <= moved.number()
   if is_followed_twice {
     source.move_tags(edit target, moved) catch _ { return false }
   }
 
   var is_too_late = false
   for (is_for_source, call) in calls {
-    invariant moved.number < source.store.move_count and target.has_received(moved)
-    invariant is_too_late == (moved.number < source.tags.backlog.given_up)
+    invariant moved.number() < source.store.moves.count and target.has_received(moved)
+    invariant is_too_late == (moved.number() < source.tags.backlog.refused_moves)
 
     if not is_for_source {
       _ = target.call(edit source, call) catch _ { return false }
@@ -306,14 +308,14 @@ pub fn value_arrives_unless_refused(
   moved = source.move_objects(edit target, handles)
   handle = moved.get(watched) else return true
   for (is_for_source, call) in calls {
-    invariant source.owes(watched, moved.number, value)
+    invariant source.owes(watched, moved.number(), value)
 
     _ = if is_for_source { source.call(edit target, call) } else { target.call(edit source, call) }
   }
 
   latest = target.tags.get(target.store, handle) else value
-  spec waiting = source.tags.waiting_for(watched, moved.number)
-  prove moved.number < source.tags.backlog.given_up or waiting == value
+  spec waiting = source.tags.waiting_for(watched, moved.number())
+  prove moved.number() < source.tags.backlog.refused_moves or waiting == value
   source.move_tags(edit target, moved)
   prove waiting == value
   not target.store.has(handle) or target.tags.get(target.store, handle) == latest
@@ -338,8 +340,8 @@ pub fn newer_value_moves_on(
   middle.set(between, newer)
   second = middle.move_objects(edit target, second_handles)
   proof lookups_follow_rows(target.tags, target.store)
-  prove source.tags.backlog.given_up <= first.number
-  prove middle.tags.backlog.awaits(second.number) and middle.tags.kept_for(between) == newer
+  prove source.tags.backlog.refused_moves <= first.number()
+  prove middle.tags.backlog.awaits(second.number()) and middle.tags.kept_for(between) == newer
   prove if second.get(between) is some(handle) {
     not middle.store.has(between)
       and target.store.has(handle)
@@ -348,7 +350,7 @@ pub fn newer_value_moves_on(
 
   source.move_tags(edit middle, first)
   prove if second.get(between) is not none {
-    middle.tags.waiting_for(between, second.number) == newer
+    middle.tags.waiting_for(between, second.number()) == newer
   }
 
   middle.move_tags(edit target, second)
