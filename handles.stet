@@ -6,6 +6,7 @@ pub module
 import ./format
 import ./layout
 import ./loading
+import ./registry
 import ./replacements
 import ./save
 import ./side_table
@@ -16,8 +17,8 @@ pub type Layout = layout.Layout
 pub type Width = layout.Width
 pub type Fields = layout.Fields
 
-pub type Registry = store.Registry
-pub type OutOfIdentities = store.OutOfIdentities
+pub type Registry = registry.Registry
+pub type OutOfIdentities = registry.OutOfIdentities
 pub type Store<T: Owned> = store.Store<T>
 pub type Full = store.Full
 pub type Entries<T: Owned> = store.Entries<T>

@@ -5,8 +5,9 @@ import ./format {
   LoadError, Reader, is_sealed, most_moves, store_tag, table_tag, trimmed_store_tag, unseal,
 }
 import ./layout { Handle, Layout }
+import ./registry { Registry, is_given_out }
 import ./side_table { SideTable }
-import ./store { Registry, Store, is_given_out }
+import ./store { Store }
 
 // The parts of a save that have yet to be loaded. Once a step has failed, so does every later one.
 // It's unique because a copy would give a second store with the same identity.

@@ -8,12 +8,13 @@ import ./layout {
   Handle, Layout, span_follows_layout, spans_are_apart, successor_is_next_generation,
 }
 import ./loading { Loading, begin }
+import ./registry { Registry }
 import ./replacements { Replacements }
 import ./save { Save }
 import ./side_table {
   FollowedTooLate, SideTable, UnknownMove, edit_through_get, lookups_follow_rows, values_are_listed,
 }
-import ./store { Registry, Store }
+import ./store { Store }
 
 pub type Change =
   | insert(Text)

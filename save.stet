@@ -2,8 +2,9 @@
 
 import ./format { header, most_moves, put_item, seal, store_tag, table_tag, trimmed_store_tag }
 import ./layout { Layout }
+import ./registry { Registry, is_given_out }
 import ./side_table { SideTable }
-import ./store { Registry, Store, is_given_out }
+import ./store { Store }
 
 // A save that's being put together. Change nothing that goes in it until it's finished. Once a
 // step has failed, so does every later one.

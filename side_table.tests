@@ -1,7 +1,7 @@
 import sim
 import tasks
 import ./layout { Layout }
-import ./store { Registry }
+import ./registry { Registry }
 
 fn new_store() -> Store<Text> {
   var registry = Registry()

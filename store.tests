@@ -1,3 +1,5 @@
+import ./registry { OutOfIdentities, Registry }
+
 fn store_with<T: Owned>(layout: Layout = Layout {}) -> Store<T> {
   var registry = Registry(layout)
   registry.new_store<T>()
