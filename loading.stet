@@ -85,7 +85,12 @@ pub fn Loading.next_store<T: Owned, E>(edit self, decode: fn([u8]) -> T fails E)
 
   tag = @begin_part()
   if tag == table_tag { fail LoadError.wrong_kind }
-  trimmed: Handle<T>? = if tag == store_tag { none } else { Handle.from_word(@reader.number()) }
+  highest_given_up: Handle<T>? = if tag == store_tag {
+    none
+  } else {
+    Handle.from_word(@reader.number())
+  }
+
   owner = @reader.number()
   if not is_given_out(owner, @next_owner) or @stores.has(owner) { fail LoadError.malformed }
 
@@ -100,7 +105,7 @@ pub fn Loading.next_store<T: Owned, E>(edit self, decode: fn([u8]) -> T fails E)
   var objects = List<T>()
   for _ in 0..live_count { objects.push(decode(@reader.item())) }
 
-  store = Store.restore(@layout, owner, slots, retired_count, trimmed, move_count, objects)
+  store = Store.restore(@layout, owner, slots, retired_count, highest_given_up, move_count, objects)
     else fail LoadError.malformed
   @stores[owner] = SavedStore { move_count, live_words: words[..8 * live_count] }
   @has_failed = false

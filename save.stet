@@ -19,7 +19,7 @@ pub unique type Save {
   claim every method except [finish] { @layout == old @layout and @next_owner == old @next_owner }
 
 // Where a store's count of moves and its live handles are in the bytes, and how it was then.
-type AddedStore { moves_at: Size, handles_at: Size, size: Size, wear: u64 }
+type AddedStore { moves_at: Size, handles_at: Size, size: Size, removal_tally: u64 }
 
 pub type SaveError =
   | other_widths
@@ -76,8 +76,8 @@ pub fn Save.add_store<T: Owned, E>(edit self, store: Store<T>, encode: fn(T) -> 
   if not is_given_out(store.owner, @next_owner) { fail SaveError.unknown_identity }
   if @stores.has(store.owner) { fail SaveError.store_added_twice }
 
-  @bytes.push(if store.trimmed is none { store_tag } else { trimmed_store_tag })
-  if store.trimmed is some(highest) { @bytes.put_le64(highest.word) }
+  @bytes.push(if store.highest_given_up is none { store_tag } else { trimmed_store_tag })
+  if store.highest_given_up is some(highest) { @bytes.put_le64(highest.word) }
   @bytes.put_le64(store.owner)
   moves_at = @bytes.size
   @bytes.put_le64(moves_of(store))
@@ -88,7 +88,7 @@ pub fn Save.add_store<T: Owned, E>(edit self, store: Store<T>, encode: fn(T) -> 
     moves_at,
     handles_at: @bytes.size,
     size: store.size(),
-    wear: store.wear(),
+    removal_tally: removal_tally(store),
   }
 
   for handle in store.slots() { @bytes.put_le64(handle.word) }
@@ -156,12 +156,18 @@ fn Save.begin_step(edit self) fails SaveError {
 // Whether the store has gained or lost an object since it was added. Its vacant slots can't tell,
 // since a trim changes those, and can hide that one was used.
 fn Save.has_changed<T: Owned>(self, added: AddedStore, store: Store<T>) -> Bool {
-  if store.size() != added.size or store.wear() != added.wear { return true }
+  if store.size() != added.size or removal_tally(store) != added.removal_tally { return true }
   for position, handle in store.handles() {
     if handle.word != @bytes.load_le64(added.handles_at + 8 * position) { return true }
   }
 
   false
+}
+
+// A number that rises with every removal, which spares a store counting them: a removal either
+// raises its slot's generation or retires the slot. It's only compared, so it may wrap.
+fn removal_tally<T: Owned>(store: Store<T>) -> u64 {
+  store.generation_sum() +% u64(store.retired_count())
 }
 
 fn moves_of<T: Owned>(store: Store<T>) -> u64 fails SaveError {

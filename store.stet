@@ -17,21 +17,21 @@ import ./roster { Roster, are_slots_of, slots_below }
 //     usable .. roster.size    retired: the last handle that the slot handed out
 //
 // Slots that a trim has given up still have stale handles, so they can't come back at generation 0.
-// One handle stands for them all: `trimmed` is what the highest of them will hand out next, and the
-// others, from the roster's end up, will come back in the same generation.
+// One handle stands for them all: `highest_given_up` is what the highest of them will hand out
+// next, and the others, from the roster's end up, will come back in the same generation.
 pub unique type Store<T: Owned> {
   objects: List<T>,
   roster: Roster<T>,
   usable: Size,
-  internal readonly trimmed: Handle<T>?,
-  trimmed_wear: u64,  // What the slots that were given up had added to `wear`.
+  internal readonly highest_given_up: Handle<T>?,
+  given_up_generation_sum: u64,  // What trims have taken out of `generation_sum_from(0)`.
   internal readonly moves: MoveLog,
   internal readonly layout: Layout,  // The span doesn't say how wide the owner is.
   internal readonly owner: u64,
 }
   claim @objects.size <= @usable <= @roster.handles.size
   claim is_span_of(@roster.span, @layout, @owner)
-  claim is_past_slots(@trimmed, @roster.span, @roster.handles.size)
+  claim is_past_slots(@highest_given_up, @roster.span, @roster.handles.size)
   // A slot is only retired when its generation has run out.
   claim every position in @usable..@roster.handles.size {
     @roster.span.last - @roster.handles[position].word <= @roster.span.slot_mask
@@ -50,8 +50,8 @@ internal inline fn Store.new(layout: Layout, owner: u64) -> Store<T> {
     objects: [],
     roster: Roster(layout.span(owner)),
     usable: 0,
-    trimmed: none,
-    trimmed_wear: 0,
+    highest_given_up: none,
+    given_up_generation_sum: 0,
     moves: MoveLog(0),
     layout,
     owner,
@@ -153,9 +153,9 @@ fn Store.add_slot(edit self) fails Full {
   if u64(end) > @span().slot_mask { fail Full {} }
 
   var handle = @roster.add_slot()
-  if @trimmed is some(highest) {
+  if @highest_given_up is some(highest) {
     handle = Handle.from_word(@roster.span.in_slot(highest.word, u64(end)))
-    if handle == highest { @trimmed = none }
+    if handle == highest { @highest_given_up = none }
   }
 
   @roster.shift(handle, end, @usable)  // The first retired slot, if there is one, makes way.

@@ -164,7 +164,7 @@ pub fn restored_store_is_the_same(store: Store<Text>) -> Store<Text>? {
     store.owner,
     store.slots(),
     store.retired_count(),
-    store.trimmed,
+    store.highest_given_up,
     store.moves.count,
     copy store.objects(),
   )
@@ -175,7 +175,7 @@ pub spec fn are_alike(one: Store<Text>, other: Store<Text>) -> Bool {
   one.span() == other.span()
     and one.slots() == other.slots()
     and one.retired_count() == other.retired_count()
-    and one.trimmed == other.trimmed
+    and one.highest_given_up == other.highest_given_up
     and one.objects() == other.objects()
 }
 

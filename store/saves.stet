@@ -12,7 +12,7 @@ internal fn Store.restore(
   owner: u64,
   slots: [Handle<T>],
   retired_count: Size,
-  trimmed: Handle<T>?,
+  highest_given_up: Handle<T>?,
   move_count: Size,
   take objects: List<T>,
 ) -> Store<T>? {
@@ -21,7 +21,7 @@ internal fn Store.restore(
     == (owner <= layout.last_owner()
       and old objects.size + retired_count <= slots.size
       and are_slots_of(layout.span(owner), slots)
-      and is_past_slots(trimmed, layout.span(owner), slots.size)
+      and is_past_slots(highest_given_up, layout.span(owner), slots.size)
       and every position in slots.size - retired_count..slots.size {
         layout.span(owner).successor(slots[position].word) is none
       })
@@ -31,14 +31,14 @@ internal fn Store.restore(
       and store.owner == owner
       and store.slots() == slots
       and store.retired_count() == retired_count
-      and store.trimmed == trimmed
+      and store.highest_given_up == highest_given_up
       and store.moves.count == move_count
       and identical(store.objects, old objects)
   }
 
   if owner > layout.last_owner() or objects.size + retired_count > slots.size { return none }
   roster = try Roster<T>.restore(layout.span(owner), slots)
-  if not is_past_slots(trimmed, roster.span, slots.size) { return none }
+  if not is_past_slots(highest_given_up, roster.span, slots.size) { return none }
   usable = slots.size - retired_count
   for handle in roster.handles[usable..] {
     if roster.span.successor(handle.word) is not none { return none }
@@ -48,20 +48,22 @@ internal fn Store.restore(
     objects,
     roster,
     usable,
-    trimmed,
-    trimmed_wear: 0,
+    highest_given_up,
+    given_up_generation_sum: 0,
     moves: MoveLog(move_count),
     layout,
     owner,
   }
 }
 
-// A number that rises with every removal and that a trim leaves alone, so that a store needn't
-// count its removals. It's only compared with an earlier one, so it may wrap.
-internal fn Store.wear(self) -> u64 { @trimmed_wear +% @wear_from(0) +% u64(@retired_count()) }
+// The sum of the slots' generations. A trim leaves it alone, since a slot that's given up goes on
+// counting as it was. It may wrap.
+internal fn Store.generation_sum(self) -> u64 {
+  @given_up_generation_sum +% @generation_sum_from(0)
+}
 
 // The sum of the generations of the slots from `first` up.
-fn Store.wear_from(self, first: Size) -> u64 {
+fn Store.generation_sum_from(self, first: Size) -> u64 {
   var sum: u64 = 0
   for handle in @roster.handles {
     if @span().slot(handle.word) >= first { sum = sum +% @span().generation(handle.word) }

@@ -36,7 +36,12 @@ pub fn Store.trim(edit self) -> Size {
   }
 
   claim @used_slot_count() == (old self).used_slot_count()
-  claim @trimmed == if result == 0 { old @trimmed } else { (old self).trimmed_from(@slots().size) }
+  claim @highest_given_up
+    == if result == 0 {
+      old @highest_given_up
+    } else {
+      (old self).highest_given_up_from(@slots().size)
+    }
 
   var kept = @roster.handles.size
   while kept > 0 and @can_give_up(kept - 1) {
@@ -48,9 +53,9 @@ pub fn Store.trim(edit self) -> Size {
   proof only_vacant_slots_go(self, kept)
   count = @roster.handles.size - kept
   if count > 0 {
-    @trimmed_wear = @trimmed_wear +% @wear_from(kept)
-    proof earlier_words_are_in_first_half(@span(), @trimmed_from(kept).word)
-    @trimmed = @trimmed_from(kept)
+    @given_up_generation_sum = @given_up_generation_sum +% @generation_sum_from(kept)
+    proof earlier_words_are_in_first_half(@span(), @highest_given_up_from(kept).word)
+    @highest_given_up = @highest_given_up_from(kept)
   }
 
   @roster.truncate(kept)
@@ -84,21 +89,22 @@ internal fn Store.can_give_up(self, slot: Size) -> Bool {
 
 // No trim does that, but saves from earlier versions can have such slots.
 inline fn Store.has_given_up_worn_slots(self) -> Bool {
-  @trimmed is some(highest) and @span().is_worn(highest.word)
+  @highest_given_up is some(highest) and @span().is_worn(highest.word)
 }
 
-// What `trimmed` has to become for the slots from `kept` up, which are vacant, to be given up.
-fn Store.trimmed_from(self, kept: Size) -> Handle<T> {
+// What `highest_given_up` has to become for the slots from `kept` up, which are vacant, to be given
+// up.
+fn Store.highest_given_up_from(self, kept: Size) -> Handle<T> {
   proved require kept < @roster.handles.size
   claim @span().has(result.word) and @span().slot(result.word) + 1 == @used_slot_count()
-  claim if @trimmed is some(highest) { highest.word <= result.word }
+  claim if @highest_given_up is some(highest) { highest.word <= result.word }
   claim every position in @objects.size..@usable {
     spec word = @roster.handles[position].word
     @span().slot(word) < kept or word <= @span().in_slot(result.word, @span().slot(word))
   }
 
   // It's in no later a generation than one of them needs.
-  claim result == @trimmed
+  claim result == @highest_given_up
     or @span().in_slot(result.word, 0) == @span().first
     or any position in @objects.size..@usable {
       spec word = @roster.handles[position].word
@@ -110,7 +116,8 @@ fn Store.trimmed_from(self, kept: Size) -> Handle<T> {
     not @span().is_worn(result.word)
   }
 
-  earlier = @trimmed?.word else @span().in_slot(@span().first, u64(@roster.handles.size - 1))
+  earlier =
+    @highest_given_up?.word else @span().in_slot(@span().first, u64(@roster.handles.size - 1))
   var latest = earlier
   for position in @objects.size..@usable {
     invariant earlier <= latest and @span().has(latest)
@@ -137,18 +144,18 @@ fn Store.trimmed_from(self, kept: Size) -> Handle<T> {
 
 // For a handle whose slot isn't in the roster, whether that slot will come back past it.
 fn Store.is_spent_by_trim(self, handle: Handle<T>) -> Bool {
-  highest = @trimmed else return false
+  highest = @highest_given_up else return false
   slot = @span().slot(handle.word)
   slot <= @span().slot(highest.word) and handle.word < @span().in_slot(highest.word, slot)
 }
 
 // Whether the handle, if there is one, is the span's, and for none of the first `count` slots.
-fn is_past_slots<T>(trimmed: Handle<T>?, span: Span, count: Size) -> Bool {
-  highest = trimmed else return true
+fn is_past_slots<T>(highest_given_up: Handle<T>?, span: Span, count: Size) -> Bool {
+  highest = highest_given_up else return true
   span.has(highest.word) and span.slot(highest.word) >= count
 }
 
 // The slots that the store has, and those that it has given up.
 pub spec fn Store.used_slot_count(self) -> Int {
-  if @trimmed is some(highest) { @span().slot(highest.word) + 1 } else { @slots().size }
+  if @highest_given_up is some(highest) { @span().slot(highest.word) + 1 } else { @slots().size }
 }
