@@ -18,7 +18,12 @@ pub fn Store.trim(edit self) -> Size {
   // It gives up all the slots at the top that it can, and the others stay in their order.
   claim result == (old self).slots().size - @slots().size
   claim every slot in @slots().size..(old self).slots().size { (old self).can_give_up(slot) }
-  claim @slots().is_empty() or not (old self).can_give_up(@slots().size - 1)
+  claim if (old self).has_given_up_worn_slots() {
+    result == 0
+  } else {
+    @slots().is_empty() or not (old self).can_give_up(@slots().size - 1)
+  }
+
   claim @slots() == slots_below(@span(), (old self).slots(), @slots().size)
 
   // It only skips generations of slots that have been used, and are now given up.
@@ -43,13 +48,7 @@ pub fn Store.trim(edit self) -> Size {
       (old self).highest_given_up_from(@slots().size)
     }
 
-  var kept = @roster.handles.size
-  while kept > 0 and @can_give_up(kept - 1) {
-    invariant every slot in kept..@roster.handles.size { @can_give_up(slot) }
-
-    kept -= 1
-  }
-
+  kept = @slots_to_keep()
   proof only_vacant_slots_go(self, kept)
   count = @roster.handles.size - kept
   if count > 0 {
@@ -64,15 +63,34 @@ pub fn Store.trim(edit self) -> Size {
   count
 }
 
-// Whether the slot is vacant, and neither it nor those that were given up before are worn.
+// How many slots a trim would keep.
+fn Store.slots_to_keep(self) -> Size {
+  claim result <= @slots().size and every slot in result..@slots().size { @can_give_up(slot) }
+  claim if @has_given_up_worn_slots() {
+    result == @slots().size
+  } else {
+    result == 0 or not @can_give_up(result - 1)
+  }
+
+  // Any more that it gave up would come back as worn as those.
+  var kept = @roster.handles.size
+  if @has_given_up_worn_slots() { return kept }
+
+  while kept > 0 and @can_give_up(kept - 1) {
+    invariant every slot in kept..@roster.handles.size { @can_give_up(slot) }
+
+    kept -= 1
+  }
+
+  kept
+}
+
+// Whether the slot is vacant and isn't worn.
 internal fn Store.can_give_up(self, slot: Size) -> Bool {
   claim never panics
   claim every position, handle in @roster.handles {
     if @span().slot(handle.word) == slot {
-      result
-        == (@objects.size <= position < @usable
-          and not @span().is_worn(handle.word)
-          and not @has_given_up_worn_slots())
+      result == (@objects.size <= position < @usable and not @span().is_worn(handle.word))
     }
   }
 
@@ -84,7 +102,6 @@ internal fn Store.can_give_up(self, slot: Size) -> Bool {
   found is some(position)
     and @objects.size <= position < @usable
     and not @span().is_worn(@roster.handles[position].word)
-    and not @has_given_up_worn_slots()
 }
 
 // No trim does that, but saves from earlier versions can have such slots.
@@ -111,8 +128,9 @@ fn Store.highest_given_up_from(self, kept: Size) -> Handle<T> {
       @span().slot(word) >= kept and word == @span().in_slot(result.word, @span().slot(word))
     }
 
-  // So it isn't worn, if they can all be given up.
-  claim if every slot in kept..@roster.handles.size { @can_give_up(slot) } {
+  // So it isn't worn, if none of them is.
+  claim if not @has_given_up_worn_slots()
+      and every slot in kept..@roster.handles.size { @can_give_up(slot) } {
     not @span().is_worn(result.word)
   }
 
@@ -134,7 +152,7 @@ fn Store.highest_given_up_from(self, kept: Size) -> Handle<T> {
   }
 
   proof higher_words_are_later(@span(), latest)
-  prove if @can_give_up(kept) { not @span().is_worn(earlier) }
+  prove if not @has_given_up_worn_slots() { not @span().is_worn(earlier) }
   prove if latest != earlier and @can_give_up(Int(@span().slot(latest))) {
     not @span().is_worn(latest)
   }
