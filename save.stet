@@ -116,14 +116,11 @@ pub fn Save.add_table<T: Owned, V: Owned, E>(
 
   @begin_step()
   if not table.is_for(store) { fail SaveError.wrong_store }
-  if store.layout != @layout { fail SaveError.store_not_added }
-  added = @stores.get(store.owner) else fail SaveError.store_not_added
+  added = @find_added(store) else fail SaveError.store_not_added
   if @has_changed(added, store) { fail SaveError.store_changed }
   if table.backlog.has_move_to_follow(store.moves) { fail SaveError.move_not_followed }
 
-  // The store may have made moves that took nothing since it was added.
-  @bytes.store_le64(added.moves_at, max(@bytes.load_le64(added.moves_at), moves_of(store)))
-
+  @update_move_count(added, store)
   @bytes.push(table_tag)
   @bytes.put_le64(store.owner)
   count_at = @bytes.size
@@ -153,8 +150,26 @@ fn Save.begin_step(edit self) fails SaveError {
   @has_failed = true
 }
 
-// Whether the store has gained or lost an object since it was added. Its vacant slots can't tell,
-// since a trim changes those, and can hide that one was used.
+// Only stores with the save's widths get in. So one with other widths hasn't been added, even if a
+// store with its identity has.
+inline fn Save.find_added<T: Owned>(self, store: Store<T>) -> AddedStore? {
+  if store.layout == @layout { @stores.get(store.owner) } else { none }
+}
+
+// A loaded table refuses as many moves as its store's part counts, and the store may have made more
+// since it was added, if they took nothing. If the count stayed as it was written, the loaded table
+// would accept those, and take each for the loaded store's own move of that number.
+fn Save.update_move_count<T: Owned>(edit self, added: AddedStore, store: Store<T>) fails SaveError {
+  // Another loading's copy of the store can have made fewer, and mustn't lower the count.
+  @bytes.store_le64(added.moves_at, max(@bytes.load_le64(added.moves_at), moves_of(store)))
+}
+
+// Whether the store has gained or lost an object since it was added. That matters since a table's
+// values are saved by their objects' positions, and would be loaded for other objects.
+//
+// The tally shows any removal, and without one the size shows any insert. Comparing the vacant
+// slots wouldn't do, since a trim changes those, and can hide that one was used. The live handles
+// tell apart another store that has the same identity, size and tally.
 fn Save.has_changed<T: Owned>(self, added: AddedStore, store: Store<T>) -> Bool {
   if store.size() != added.size or removal_tally(store) != added.removal_tally { return true }
   for position, handle in store.handles() {
