@@ -117,13 +117,7 @@ internal inline fn Backlog.remove(edit self, handle: Handle<T>, move: Size) -> V
 
 // Notes that the move that came after `earlier` has been followed.
 internal fn Backlog.mark_followed(edit self, earlier: MoveLog, took_objects: Bool) {
-  claim @known_moves == old @known_moves
-    and @refused_moves == old @refused_moves
-    and @older_moves == old @older_moves
-  claim every move: Size {
-    @awaits(move) == (move != earlier.count and (old self).awaits(move))
-  }
-
+  claim @has_followed(old self, earlier.count)
   claim if @is_behind(@known_moves) {
     identical(@values, old @values) and identical(@latecomers, old @latecomers)
   } else {
@@ -146,11 +140,23 @@ internal spec fn Backlog.is_within(self, move_count: Size) -> Bool {
     and every move: Size { move < move_count or @awaits(move) }
 }
 
-// Whether it differs from an earlier state in its values at most.
-internal spec fn Backlog.has_moves_of(self, earlier: Backlog<T, V>) -> Bool {
+// Whether it has got just as far through the moves as in an earlier state.
+internal spec fn Backlog.has_progress_of(self, earlier: Backlog<T, V>) -> Bool {
   @refused_moves == earlier.refused_moves
     and identical(@followed, earlier.followed)
     and identical(@takings, earlier.takings)
     and @older_moves == earlier.older_moves
+}
+
+// Whether it differs from an earlier state in its values at most.
+internal spec fn Backlog.has_moves_of(self, earlier: Backlog<T, V>) -> Bool {
+  @has_progress_of(earlier) and @known_moves == earlier.known_moves
+}
+
+// Whether it awaits the moves that it did in an earlier state, apart from this one.
+internal spec fn Backlog.has_followed(self, earlier: Backlog<T, V>, move: Size) -> Bool {
+  @refused_moves == earlier.refused_moves
+    and @older_moves == earlier.older_moves
     and @known_moves == earlier.known_moves
+    and every other: Size { @awaits(other) == (other != move and earlier.awaits(other)) }
 }

@@ -1,6 +1,7 @@
-// Extra values that are attached to a store's objects by handle.
+// Extra values that are attached to a store's objects by handle. side_table/moves.stet has how they
+// follow a move, and begins with the terms that the claims use, such as `kept_for`.
 
-part proofs/side_table
+part side_table/moves, proofs/side_table
 
 import ./backlog { Backlog }
 import ./layout { Handle }
@@ -194,287 +195,6 @@ pub fn SideTable.sweep(edit self, store: Store<T>) {
   proof lookups_follow_rows(self, store)
 }
 
-// Lets the values follow their objects after a move, into `target`, which is a table for
-// `target_store`. Other moves may come between, and may be followed in any order, except that one
-// object's moves have to be followed in the order they were made. A value that `target` already has
-// for a moved object is newer, so it stays, and this table's is dropped.
-//
-// To `set` and `sweep`, moved objects look removed. So if this table has had a sweep or a
-// successful set since the move, this fails and changes neither table, even if no value was lost.
-// So does a table that was loaded from a save made since the move.
-//
-// It also fails, and changes neither table, if `target_store` has never handed out one of the new
-// handles, nor skipped it in a trim. That move was made after the save that the store came from.
-pub fn SideTable.move_to(
-  edit self,
-  edit target: SideTable<T, V>,
-  target_store: Store<T>,
-  moved: Replacements<T>,
-) fails FollowedTooLate | UnknownMove {
-  require target.is_for(target_store)
-  require moved.source == @rows.span and moved.target == target.rows.span
-  claim if moved.number() < old @backlog.refused_moves {
-    fails FollowedTooLate
-  } else if target_store.has_received(moved) {
-    succeeds
-  } else {
-    fails UnknownMove
-  }
-
-  claim if fails { identical(self, old self) and identical(target, old target) }
-  claim target.is_for(target_store)
-    and target.backlog.refused_moves == old target.backlog.refused_moves
-  claim target.backlog.older_moves == old target.backlog.older_moves
-  claim if (old target).is_in_step_with(target_store) { target.is_in_step_with(target_store) }
-
-  // Only the moved objects, and those that had rows in the target, can join a backlog.
-  claim every handle: Handle<T> {
-    if @backlog.values.has(handle) { (old self).backlog.values.has(handle) }
-  }
-
-  claim every handle: Handle<T> {
-    if target.backlog.values.has(handle) {
-      moved.leads_to(handle) or (old target).held_for(handle) is not none
-    }
-  }
-
-  // This table gives up the moved objects' values, and no others.
-  claim if succeeds {
-    every handle: Handle<T> {
-      identical(
-        @kept_for(handle),
-        if moved.get(handle) is none { (old self).kept_for(handle) } else { none },
-      )
-    }
-  }
-
-  // It goes on waiting for its store's other moves, with their values.
-  claim @backlog.known_moves == old @backlog.known_moves
-  claim every move: Size {
-    @backlog.awaits(move) == ((fails or move != moved.number()) and (old self).backlog.awaits(move))
-  }
-
-  claim every move: Size {
-    every handle: Handle<T> {
-      if move != moved.number() and moved.get(handle) is none {
-        identical(@waiting_for(handle, move), (old self).waiting_for(handle, move))
-      }
-    }
-  }
-
-  // No value that the target has is replaced, even if it's waiting there to follow another move.
-  claim every handle: Handle<T> {
-    (old target).get(target_store, handle) is none
-      or identical(target.get(target_store, handle), (old target).get(target_store, handle))
-  }
-
-  claim if target.is_behind(target_store) {
-    every handle: Handle<T> {
-      target_store.has(handle)
-        or (old target).held_for(handle) is none
-        or identical(target.held_for(handle), (old target).held_for(handle))
-    }
-  }
-
-  // Each object that's still in the target's store gets its value if it has none there, and the
-  // others there keep theirs.
-  claim every old_handle, new_handle in moved.new_handles {
-    if succeeds and target_store.has(new_handle) {
-      identical(
-        target.get(target_store, new_handle),
-        (old target).get(target_store, new_handle)
-          else (old self).waiting_for(old_handle, moved.number()),
-      )
-    }
-  }
-
-  claim every handle: Handle<T> {
-    moved.leads_to(handle)
-      or identical(target.get(target_store, handle), (old target).get(target_store, handle))
-  }
-
-  // An object that has left that store may have moved on. So while the target has a move to follow,
-  // it holds such an object's value, whether that has just been brought or was there before.
-  claim if succeeds { target.backlog.known_moves == target_store.moves.count }
-  claim every move: Size {
-    target.backlog.awaits(move) == (old target).backlog.awaits(move)
-  }
-
-  claim if succeeds and target.is_behind(target_store) {
-    every old_handle, new_handle in moved.new_handles {
-      target_store.has(new_handle)
-        or identical(
-          target.held_for(new_handle),
-          (old target).held_for(new_handle) else (old self).waiting_for(old_handle, moved.number()),
-        )
-    }
-  }
-
-  claim if target.is_behind(target_store) {
-    every handle: Handle<T> {
-      moved.leads_to(handle) or identical(target.held_for(handle), (old target).held_for(handle))
-    }
-  }
-
-  // It notes each such value that's brought, so that it isn't saved without it.
-  claim if succeeds and target.is_behind(target_store) {
-    every _, handle in moved.new_handles { target.is_noted_since(old target, target_store, handle) }
-  }
-
-  if moved.number() < @backlog.refused_moves { fail FollowedTooLate {} }
-  if not target_store.has_handed_out_all(moved) { fail UnknownMove {} }
-  proof lookups_follow_rows(target, target_store)
-  target.backlog.hear_of(target_store.moves.count)
-  spec told = target.backlog
-  pairs = moved.new_handles
-  spec entries = pairs.entry_list()
-  for index in 0..pairs.size {
-    invariant @rows.span == old @rows.span and target.rows.span == old target.rows.span
-    invariant @backlog.has_moves_of(old @backlog) and target.backlog.has_moves_of(told)
-    invariant if (old target).is_in_step_with(target_store) { target.is_in_step_with(target_store) }
-    invariant every handle: Handle<T> {
-      if @backlog.values.has(handle) { (old self).backlog.values.has(handle) }
-    }
-
-    invariant target.is_behind(target_store) or identical(target.backlog, told)
-    invariant every at, entry in entries {
-      if at < index { @kept_for(entry.key) is none } else { @is_same_for(old self, entry.key) }
-    }
-
-    invariant every handle: Handle<T> { pairs.has(handle) or @is_same_for(old self, handle) }
-
-    invariant every at, entry in entries {
-      if target_store.has(entry.value) {
-        identical(
-          target.kept_for(entry.value),
-          if at < index {
-            (old target).kept_for(entry.value)
-              else (old self).waiting_for(entry.key, moved.number())
-          } else {
-            (old target).kept_for(entry.value)
-          },
-        )
-      }
-    }
-
-    invariant every handle: Handle<T> {
-      if target_store.has(handle) and not moved.leads_to(handle) {
-        identical(target.kept_for(handle), (old target).kept_for(handle))
-      }
-    }
-
-    invariant if target.is_behind(target_store) {
-      every at, entry in entries {
-        target_store.has(entry.value)
-          or identical(
-            target.held_for(entry.value),
-            if at < index {
-              (old target).held_for(entry.value)
-                else (old self).waiting_for(entry.key, moved.number())
-            } else {
-              (old target).held_for(entry.value)
-            },
-          )
-      }
-    }
-
-    invariant if target.is_behind(target_store) {
-      every handle: Handle<T> {
-        moved.leads_to(handle) or identical(target.held_for(handle), (old target).held_for(handle))
-      }
-    }
-
-    invariant every _, handle in pairs { target.is_noted_since(old target, target_store, handle) }
-
-    if index + lookahead < pairs.size {
-      @rows.prefetch(pairs.key_at(index + lookahead))
-      target.rows.prefetch(pairs.value_at(index + lookahead))
-    }
-
-    value = @release(pairs.key_at(index), moved.number()) else continue
-    target.receive(target_store, pairs.value_at(index), value)
-  }
-
-  @backlog.mark_followed(moved.earlier_moves, not pairs.is_empty())
-  proof lookups_follow_rows(target, target_store)
-}
-
-// Whether the store has made a move that the table has yet to follow.
-internal inline fn SideTable.is_behind(self, store: Store<T>) -> Bool {
-  @backlog.is_behind(store.moves.count)
-}
-
-// Takes out a moved object's value, wherever it has been waiting.
-inline fn SideTable.release(edit self, handle: Handle<T>, move: Size) -> V? {
-  proved require @rows.span.has(handle.word)
-  claim identical(result, (old self).waiting_for(handle, move)) and @kept_for(handle) is none
-  claim every other: Handle<T> { other == handle or @is_same_for(old self, other) }
-  claim @backlog.has_moves_of(old @backlog)
-  claim if @backlog.values.has(handle) { (old self).backlog.values.has(handle) }
-
-  @detach(handle) else @backlog.remove(handle, move)
-}
-
-// Takes in the value of an object that was moved to `store`, and may have left it since. If the
-// table has a value for it already, that one stays.
-inline fn SideTable.receive(edit self, store: Store<T>, handle: Handle<T>, take value: V) {
-  proved require @is_for(store) and @rows.span.has(handle.word)
-  claim if store.has(handle) {
-    identical(@kept_for(handle), (old self).kept_for(handle) else some(old value))
-  }
-
-  claim every other: Handle<T> {
-    (other == handle and store.has(handle))
-      or identical(@kept_for(other), (old self).kept_for(other))
-      or (not store.has(other) and @kept_for(other) is none)
-  }
-
-  claim if @is_behind(store) {
-    every other: Handle<T> {
-      other == handle or identical(@held_for(other), (old self).held_for(other))
-    }
-  }
-
-  claim if @is_behind(store) and not store.has(handle) {
-    identical(@held_for(handle), (old self).held_for(handle) else some(old value))
-  }
-
-  claim every other: Handle<T> {
-    @is_noted_since(old self, store, other)
-      and (@backlog.latecomers.has(other) or not (old @backlog.latecomers).has(other))
-  }
-
-  claim @backlog.has_moves_of(old @backlog)
-  claim @is_behind(store) or identical(@backlog, old @backlog)
-
-  proof get_finds_value(@rows, handle)
-  if @rows.get(handle) is not none { return }
-  if store.has(handle) {
-    if @is_behind(store) { @set_aside_stale_row(store, handle) }
-    @attach(store, handle, value)
-  } else if @is_behind(store) and not @backlog.values.has(handle) {
-    @backlog.put_latecomer(handle, value)
-  }
-}
-
-// If the row in this handle's slot is of an object that has left, its value goes to the backlog.
-fn SideTable.set_aside_stale_row(edit self, store: Store<T>, handle: Handle<T>) {
-  claim every other: Handle<T> { identical(@held_for(other), (old self).held_for(other)) }
-  claim every other: Handle<T> {
-    spec is_set_aside =
-      @rows.span.slot(other.word) == @rows.span.slot(handle.word) and not store.has(other)
-    identical(@kept_for(other), if is_set_aside { none } else { (old self).kept_for(other) })
-  }
-
-  claim @backlog.has_moves_of(old @backlog)
-    and identical(@backlog.latecomers, old @backlog.latecomers)
-
-  holder = @rows.holder_of_slot(handle) else return
-  if store.has(holder) { return }
-  value = @detach(holder) else panic("the row is the holder's")
-  @backlog.put(holder, value)
-}
-
 inline fn SideTable.attach(edit self, store: Store<T>, handle: Handle<T>, take value: V) {
   proved require @is_for(store) and store.has(handle)
   claim identical(@kept_for(handle), some(old value))
@@ -499,42 +219,10 @@ inline fn SideTable.detach(edit self, handle: Handle<T>) -> V? {
   @rows.remove(handle)
 }
 
-// The value in the table's row for a handle, even if its object has been removed or moved.
-pub spec fn SideTable.kept_for(self, handle: Handle<T>) -> V? { row_value(@rows, handle) }
-
 spec fn row_value<T, V: Owned>(rows: Rows<T, V>, handle: Handle<T>) -> V? {
   opaque
 
   rows.value_of(handle)
-}
-
-// The value that the table has for a handle, in a row or in the backlog.
-pub spec fn SideTable.held_for(self, handle: Handle<T>) -> V? {
-  @kept_for(handle) else @backlog.values.get(handle)
-}
-
-// The value that following this move would hand over.
-pub spec fn SideTable.waiting_for(self, handle: Handle<T>, move: Size) -> V? {
-  if @backlog.serves(move) { @held_for(handle) } else { @kept_for(handle) }
-}
-
-// Whether a value that has come since an earlier state, for an object that had left, is a
-// latecomer.
-internal spec fn SideTable.is_noted_since(
-  self,
-  earlier: SideTable<T, V>,
-  store: Store<T>,
-  handle: Handle<T>,
-) -> Bool {
-  store.has(handle)
-    or @held_for(handle) is none
-    or earlier.held_for(handle) is not none
-    or @backlog.latecomers.has(handle)
-}
-
-spec fn SideTable.is_same_for(self, earlier: SideTable<T, V>, handle: Handle<T>) -> Bool {
-  identical(@kept_for(handle), earlier.kept_for(handle))
-    and identical(@backlog.values.get(handle), earlier.backlog.values.get(handle))
 }
 
 // Whether the table only has rows for handles that the store has handed out, and awaits the moves

@@ -33,9 +33,9 @@ pub fn Tagged.move_objects(
   edit target: Tagged,
   handles: [Handle<Text>],
 ) -> Replacements<Text> {
-  claim if succeeds { target.has_received(result) }
+  claim if succeeds { target.store.has_received(result) }
   claim every moved: Replacements<Text> {
-    if (old self).has_received(moved) { @has_received(moved) }
+    if (old self).store.has_received(moved) { @store.has_received(moved) }
   }
 
   claim if succeeds {
@@ -53,14 +53,12 @@ pub fn Tagged.move_tags(edit self, edit target: Tagged, moved: Replacements<Text
   require moved.number() < @store.moves.count
 
   // Whichever move it's given, no value leaves for an object that has never been in the target.
-  claim if not target.has_received(moved) {
+  claim if not target.store.has_received(moved) {
     identical(self, old self) and identical(target, old target)
   }
 
   @tags.move_to(edit target.tags, target.store, moved)
 }
-
-spec fn Tagged.has_received(self, moved: Replacements<Text>) -> Bool { @store.has_received(moved) }
 
 // A new object has no value, whatever the earlier objects in its slot had.
 pub fn new_object_has_no_value(edit tagged: Tagged, text: Str) -> Handle<Text> {
@@ -100,6 +98,31 @@ pub fn values_follow_their_objects(
   moved
 }
 
+// Following a move replaces no value that the target has, even one that's waiting there to follow
+// another move.
+pub fn no_value_is_replaced(
+  edit source: SideTable<Text, Int>,
+  edit target: SideTable<Text, Int>,
+  store: Store<Text>,
+  moved: Replacements<Text>,
+) {
+  require target.is_for(store)
+  claim every handle: Handle<Text> {
+    (old target).get(store, handle) is none
+      or target.get(store, handle) == (old target).get(store, handle)
+  }
+
+  claim if target.is_behind(store) {
+    every handle: Handle<Text> {
+      store.has(handle)
+        or (old target).held_for(handle) is none
+        or target.held_for(handle) == (old target).held_for(handle)
+    }
+  }
+
+  source.move_to(edit target, store, moved)
+}
+
 // A value waits for its move to be followed, whichever objects and values come to its store first.
 pub fn value_outlasts_later_arrivals(
   edit source: Tagged,
@@ -126,7 +149,7 @@ pub fn value_outlasts_later_arrivals(
       source.store.is_spent(watched) and source.tags.waiting_for(watched, moved.number()) == value
     }
 
-    invariant target.has_received(moved)
+    invariant target.store.has_received(moved)
     invariant if moved.get(watched) is some(handle) { target.tags.kept_for(handle) is none }
 
     back = target.move_objects(edit source, arriving)
@@ -278,7 +301,7 @@ pub fn only_a_late_table_refuses(
 
   var is_too_late = false
   for (is_for_source, call) in calls {
-    invariant moved.number() < source.store.moves.count and target.has_received(moved)
+    invariant moved.number() < source.store.moves.count and target.store.has_received(moved)
     invariant is_too_late == (moved.number() < source.tags.backlog.refused_moves)
 
     if not is_for_source {
