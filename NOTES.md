@@ -1,7 +1,7 @@
 # Notes
 
 ## Rules that must always hold
-A *newer move* is one that was made after a save. It mustn't be followed with what's loaded from that save. The package can't recognize every such move, and the owner has decided that a loading needs no identity of its own to let it.
+A *newer move* is one that was made after a save. It mustn't be followed with what's loaded from that save. The package can't recognize every such move, since a loading has no identity of its own, and the owner accepts that.
 
 1. A handle finds its object, whatever happens to the others, until that object is removed or moved. After that it never finds anything again, in its store or in a side table.
 2. A handle from one store never finds anything in another store of the same registry. A registry never reuses an identity, and a loaded one doesn't even for a store that was dropped, left out or not loaded.
@@ -23,7 +23,7 @@ A *newer move* is one that was made after a save. It mustn't be followed with wh
 ## Other rules
 - The slot is the word's lowest field and the owner its highest. The word 0 is a real handle, the first of a registry's first store, so "no handle" is `none`.
 - An insert uses a vacant slot if there is one, and only otherwise a new one.
-- Slots that were given up come back from the lowest up. Once they all have, a later trim takes no account of their old generation. A slot that has never been used starts at generation 0.
+- Slots that were given up come back from the lowest up. The generation that they share is the highest among those that hadn't come back by the last trim. A slot that has never been used starts at generation 0.
 - Objects iterate in the order they were inserted until one is removed, when the last takes its position. `retain` visits them from last to first.
 - A visitor's failure stops the walk, and what it had already changed or removed stays so.
 - A move takes objects in the order they're listed, and one that's listed twice moves once.

@@ -1,68 +1,37 @@
 # handles
-A store that hands out one-word handles, each holding a slot, a generation and an owner, so that a reference to something deleted is always caught. It's for editors and games, whose objects refer to others that may since have gone. Objects lie side by side in one list, and a lookup is a few masks and two reads that can miss the cache: the slot's link and the object.
+This package is for editors and games, whose objects refer to others that may since have been deleted. A *store* keeps objects side by side in one list, and gives you a one-word *handle* for each. The handle holds a slot, a generation and the store's identity, so once its object is gone it never finds anything again, even if the slot is reused. A lookup is a few masks and two reads that can miss the cache.
 
-Add it to a program with `stet add PATH/TO/THIS/FOLDER local/handles`, and then:
+## Getting started
+Add the package to your program with `stet add PATH/TO/THIS/FOLDER local/handles`. A *registry* makes the stores, and a *side table* attaches extra values to one store's objects. The comments show what's printed.
 
 ```stet
-import local/handles { Layout, Registry, SideTable }
+import local/handles { Registry, SideTable }
 
 fn main() {
-  // One registry makes all the stores, so that each has its own identity.
-  var registry = Registry(Layout { slot_bits: 20, generation_bits: 32, owner_bits: 12 })
+  var registry = Registry()
   var nursery = registry.new_store<Text>(), park = registry.new_store<Text>()
-  var heights = SideTable<Text, Int>.new(nursery)
 
   ash = nursery.insert("ash")
-  heights.set(nursery, ash, 12)
   _ = nursery.remove(ash)
-  elm = nursery.insert("elm")  // This reuses the ash's slot.
+  // The elm reuses the ash's slot, but the ash's handle doesn't find it.
+  elm = nursery.insert("elm")
   Console.print(nursery.get(ash) else "gone")  // gone
-  Console.print("{heights.get(nursery, ash) is none}")  // true
+  Console.print(nursery.get(elm) else "gone")  // elm
 
+  var nursery_heights = SideTable<Text, Int>.new(nursery)
+  var park_heights = SideTable<Text, Int>.new(park)
+  nursery_heights.set(nursery, elm, 12)
+
+  // A moved object gets a new handle. Let each table follow the move straight away.
   moved = nursery.move_to(edit park, [elm])
-  Console.print(park.get(moved.updated(elm)) else "gone")  // elm
+  nursery_heights.move_to(edit park_heights, park, moved)
+  planted = moved.updated(elm)
+  Console.print(park.get(planted) else "gone")  // elm
+  Console.print("{park_heights.get(park, planted) else 0}")  // 12
 }
 ```
 
-demo/main.stet is a longer example, in which references and a side table follow a move. Build it with `stet build demo/main.stet -o tmp/demo`.
-
-## Calls
-| On | Call | What it does |
-|-|-|-|
-| `Layout` | `slot_bits`, `generation_bits`, `owner_bits` | Any widths that add up to 64 or less. The defaults are 24, 24 and 16. `fields(handle)` takes a handle apart. |
-| `Registry` | `new_store<T>()` | Makes a store with the next identity, or fails with `OutOfIdentities`. |
-| `Store` | `insert(object)` | Returns a new handle, or fails with `Full`. A refused object is dropped, so ask `is_full` first if it's your only copy. |
-| | `get(handle)`, `has(handle)`, `remove(handle)` | Find nothing for a stale handle, or another store's. What `get` returns can be edited in place. |
-| | `size()`, `is_empty()`, `is_full()`, `has_room_for(n)`, `retired_count()` | Say how much is used and left. |
-| | `entries()`, `objects()`, `handles()` | Give the live objects: as pairs for a `for`, or as two slices in the same order. |
-| | `edit_each(visit)`, `retain(keep)`, `clear()` | Change or remove many objects. |
-| | `trim()` | Gives up the vacant slots above the highest that's live, retired or worn, and returns how many. It frees their memory and any spare room for objects. |
-| | `move_to(edit target, handles)`, `move_all_to(edit target)` | Move every one of the objects and return `Replacements`, or fail with `MoveError` and move none. |
-| `Replacements` | `get(old)`, `updated(handle)`, `each(visit)`, `size()` | Give a moved object's new handle. `updated` leaves other handles as they are. |
-| `SideTable` | `set`, `get`, `remove`, `each` | Attach a value to an object. They find nothing for a removed object. Each takes the table's store first, and panics if given another. |
-| | `sweep(store)` | Frees the values of removed objects. |
-| | `move_to(edit table, target_store, moved)` | Takes the values along after a move. It fails with `FollowedTooLate` if this table has had a `sweep` or a successful `set` since the move, or was loaded from a save made since. It fails with `UnknownMove` if the target's store has never handed out one of the move's new handles, nor skipped it in a trim. Either way it changes neither table. |
-| `Handle` | `word`, `Handle.from_word(word)` | Convert to and from a u64. Any word is safe to look up. |
-| `Save` | `Save(registry)`, `add_store(store, encode)`, `add_table(table, store, encode)`, `finish()` | Put a save together and return its bytes, or fail with `SaveError`. |
-| | `load(bytes)` | Returns the save's registry and a `Loading`, or fails with `LoadError`. |
-| `Loading` | `next_store(decode)`, `next_table(store, decode)` | Give the parts back in the order they were added, or fail with `LoadError`. You may stop early. |
-
-**Make all the stores for one type of object from one registry.** Two registries give out the same identities, so their stores would answer to each other's handles. Stores and registries can't be copied, for the same reason.
-
-**Follow a move before the table's next `set` or `sweep`.** Either may drop the moved objects' values, so after one the table refuses every move made so far. It does so even if no value would have been lost, the move took nothing or it has followed that move before, so that the mistake shows on the first run. No other call counts, and nothing that's done to the target's table, though a loaded table refuses every move made before its save. A table may skip a move and follow later ones, and one that was made after a move may follow it until its own first `set` or `sweep`.
-
-**A newer value stays.** If the target's table already has a value for a moved object, following the move leaves it there, even if the object has since moved on, and drops the source's. Where the target has none, or had one that was removed, the source's arrives.
-
-**Side tables can follow several moves later on,** in any order, except that an object that has moved twice needs its first move followed first. Otherwise its value is lost without warning. While a table has a move to follow, it keeps the values that incoming ones would overwrite, until its next `set` or `sweep`. So if a table takes in values but skips a move out of its store, even one from before the table was made, `sweep` it now and then.
-
-**Choose the widths for the program's whole life.** A store holds 2^slot_bits objects at once, and accepts 2^(slot_bits + generation_bits) inserts in all, or as few as half of that if it's trimmed. A registry makes 2^owner_bits stores, and never reuses an identity. Each slot that has been used costs 8 bytes for its handle and 4 for its link until a trim gives it up or the store is dropped, even once it's retired. Links are allocated for a power of two of slots, and all of a store's grow to 8 bytes once a slot and its generation need over 32 bits, which with the default widths is at generation 256.
-
-**Trim a store that has shrunk.** Nothing is trimmed unless you ask. Every object keeps its handle, its place in the order and its side values, old handles stay stale, and the store has the same room. Its memory and its part of a save then depend on the slots that it kept, but **one object in a high slot keeps all the slots below it**, and so does one retired or worn slot. The vacant slots that it kept are reused first. A trim itself keeps their order, but a slot's retirement can change it, trim or no trim. Side tables aren't trimmed, and can still follow a move that was made before the trim.
-
-**A trim can use up generations, but only half of them.** The store remembers one generation for all the slots that it has given up, the highest that any had reached, and they come back at that. So a trim keeps a *worn* slot, a vacant one that has used more than half of its generations, and every slot that it gives up comes back with at least half left. That has two costs: **trimming can halve the inserts that a store accepts, and one worn slot keeps all the slots below it.** A worn slot is still reused. Slots that were kept, or have never been used, lose nothing.
-
-## Saving and loading
-A save is one run of bytes, with a registry and any of its stores and side tables. Every handle means the same once it's loaded, so no reference needs rewriting. You say how an object or a value becomes bytes and back, and a failure of that code is passed on.
+A *save* holds a registry and any of its stores and tables. Every handle means the same once it's loaded, so no reference needs rewriting. You say how an object or a value becomes bytes and back, and a failure of that code is passed on.
 
 ```stet
 import local/handles { Registry, Save, SideTable, load }
@@ -72,10 +41,8 @@ data Unreadable {}
 fn main() {
   var registry = Registry()
   var park = registry.new_store<Text>(), heights = SideTable<Text, u64>.new(park)
-  ash = park.insert("ash")
   oak = park.insert("oak")
   heights.set(park, oak, 12)
-  _ = park.remove(ash)
 
   var save = Save(registry)
   save.add_store(park, name => copy name.bytes)
@@ -87,51 +54,96 @@ fn main() {
   trees = loading.next_store<Text, Unreadable>(bytes => bytes.utf8() else fail Unreadable {})
   tall = loading.next_table(trees, bytes => bytes.le64(0) else fail Unreadable {})
   Console.print("{trees.get(oak) else "gone"} {tall.get(trees, oak) else 0}")  // oak 12
-  Console.print(trees.get(ash) else "gone")  // gone
 }
 ```
 
-**Change nothing while saving.** Each part is written as it is when it's added. A table is refused if its store has gained or lost an object since then, though not for a trim, and other changes aren't caught: an object that's moved between adding one store and the next is saved twice, or not at all.
+demo/main.stet is a longer example, which `stet run demo/main.stet` runs. Before you rely on the package, read [Limits and costs](#limits-and-costs).
 
-**Each loading is another registry.** It gives out the same identities and handles as the saved one, and as any other loading of those bytes. So handles that were made after the save mustn't be used with it.
+## What's proved
+- **Handles.** A removed object's handle never finds anything again, in the store or in a side table. No handle is handed out twice, or finds something in two stores of one registry. The fields have the widths that you asked for.
+- **Stores.** An insert's handle finds its object, a removal returns it, and neither affects any other handle. An insert fails exactly when every slot is in use or retired, and a removal retires a slot exactly when its generations have run out. Each walk visits every live object exactly once.
+- **Moves.** Each listed object ends up in the target under the handle that the replacements give, and the other objects stay as they were. A move fails exactly when a handle finds nothing, the target lacks room or some word could be a handle of both stores, and then changes nothing.
+- **Side tables.** A new object has no value. `set` fails exactly when the handle finds nothing, and neither it nor `remove` affects any other handle. `each` visits just the values that `get` finds, and `sweep` changes none of them.
+- **Following a move.** Unless the table refuses, an object that's still in the target's store gets its value or keeps a newer one, and no value that the target has is replaced. A value also catches up with an object that has moved twice, if the moves are followed in order. A table refuses a move that its stores made exactly when it has had a `sweep` or a successful `set` since, and it refuses any move with a new handle that the target's store has neither handed out nor skipped in a trim. A refusal changes neither table.
+- **Trims.** A trim changes nothing that any handle finds, nor the order or the room. It gives up just the slots described below, and each comes back with at least half of its generations left.
+- **Saving.** If a store makes a move, the tables that it has by then can't be saved until they've followed that move, or had a `set` or a `sweep`. A store's saved fields are enough to rebuild one that gives the same answers to inserts, removals and trims. Once a step of saving or loading has failed, so does every later one.
+- **Loading.** No bytes make loading panic, unless your decoder does, and whatever loads keeps the laws above. If `load` accepts some bytes, it refuses them when they're cut short, lengthened or have any one byte changed.
+- **Panics.** A store's `has`, `insert`, `remove`, `clear` and `trim` never panic, and nor do a table's `get`, `set`, `remove` and `sweep` when they're given its own store.
 
-**After going back to a save, drop the moves that were made since.** A table refuses such a move with `UnknownMove`, and keeps its values. But the move **can't be recognized once the loaded store has handed out its new handles,** or skipped them in a trim, nor if it took nothing. It's then taken for the loaded store's own move of the same number, so values can be lost or go to the wrong objects, and unless it took nothing, a save may not notice one that's waiting.
+The laws are about one registry, and don't cover running out of memory. Generic code is proved for the types that this package gives it, such as Int and Text, and a walk for a visitor that notes what it's shown and doesn't fail. Following a move late is proved for any calls on its two stores and their tables in between, as long as their other moves are followed at once or never, but the law about two moves has nothing else happen in between. proved.stet and proofs/ have the laws that span several calls.
 
-**Add a table after its store, and once it has followed every move out of it,** even one that took nothing. Moves that are older than the table don't count, unless following a move has brought it a value for an object that had already left its store, and it still has that value. To skip a move, `sweep` the table. When loading, you may change a store before you ask for its tables, and they act as if they had been there all along.
+## What's only tested
+- A save loads and gives back what you saved, in the format below, and a loaded table refuses earlier moves.
+- Values arrive after other mixes of late moves, such as there and back.
+- A table isn't saved while a value is waiting for a move that's older than the table (one such case is proved), even after following an empty move that was made after a save.
+- A save refuses a table that comes before its store, or whose store has changed.
+- The other calls don't panic, and a visitor's failure stops a walk.
+- Which error a refused move, save or loading gives, which slot an insert uses, and the order of walks and moves.
+- Sparse tables and trimmed stores' saves and links are small, and loading takes memory in proportion to the bytes. That a trim gives the rest of its memory back was only measured by hand.
 
-**A failure ends the save or the loading.** Every later step fails with `earlier_failure`, so half a save gives no bytes. Parts that are already loaded stay usable.
+The files in tests/ are named for their subjects, and share the helpers in tests/support/. Two of them compare the package with plain models. The scripts in test/ run a million objects, and the examples above.
+
+Three things are checked at run time, and panic if they're wrong: a layout has to fit in 64 bits, a table has to be given its own store, and its `move_to` has to be given a move from its store to the target's.
+
+## Calls
+| On | Call | What it does |
+|-|-|-|
+| `Layout` | `slot_bits`, `generation_bits`, `owner_bits` | Are any widths that add up to 64 or less, for `Registry(layout)`. The defaults are 24, 24 and 16. `fields(handle)` takes a handle apart. |
+| `Registry` | `new_store<T>()` | Makes a store, or fails with `OutOfIdentities`. |
+| `Store` | `insert(object)` | Returns a new handle, or fails with `Full`. A refused object is dropped, so ask `is_full` first if it's your only copy. |
+| | `get(handle)`, `has(handle)`, `remove(handle)` | Find nothing for a stale handle, or another store's. What `get` returns can be edited in place. |
+| | `size()`, `is_empty()`, `is_full()`, `has_room_for(n)`, `retired_count()` | Say how much is used and left. |
+| | `entries()`, `objects()`, `handles()` | Give the live objects, as pairs or as two slices in the same order. |
+| | `edit_each(visit)`, `retain(keep)`, `clear()` | Change or remove many objects. |
+| | `trim()` | Frees vacant slots and spare room, and returns how many slots it gave up. |
+| | `move_to(edit target, handles)`, `move_all_to(edit target)` | Return `Replacements`, or fail with `MoveError` and move nothing. |
+| `Replacements` | `get(old)`, `updated(handle)`, `each(visit)`, `size()` | Give the new handles. `updated` leaves other handles as they are. |
+| `SideTable` | `set`, `get`, `remove`, `each`, `sweep` | Each takes the table's store first. `sweep` frees the values of removed objects. |
+| | `move_to(edit table, target_store, moved)` | Follows a move, or fails with `FollowedTooLate` or `UnknownMove`. |
+| `Handle` | `word`, `Handle.from_word(word)` | Convert to and from a u64. Any word is safe to look up. |
+| `Save` | `add_store`, `add_table`, `finish` | Put a save together, or fail with `SaveError`. |
+| `Loading` | `next_store`, `next_table` | Give the parts in the order they were added, or fail with `LoadError`. You may stop early. |
 
 | Error | Case | When |
 |-|-|-|
-| `SaveError` | `other_widths`, `unknown_identity`, `store_added_twice` | A store's widths aren't the registry's, the registry hadn't given out its identity when the save began, or it's already in the save. |
+| `SaveError` | `other_widths`, `unknown_identity`, `store_added_twice` | A store's widths aren't the registry's, its identity hadn't been given out when the save began, or it's already in the save. |
 | | `too_many_moves` | A store has made over 2^55 moves, which takes a forged save. |
 | | `wrong_store`, `store_not_added`, `store_changed`, `move_not_followed` | A table is given with another store, comes before its own, comes after that has gained or lost an object, or has a move to follow. |
-| `LoadError` | `damaged`, `unknown_version` | The bytes aren't a save, are cut short, lengthened or changed, or have another version. `load` says so before your code sees any. |
-| | `malformed` | The checksum is sound, but the registry or the part can't have been saved. |
-| | `wrong_kind`, `wrong_store`, `no_more_parts` | You ask for the wrong kind of part, for a table with a store that isn't its own, or for a part past the last. |
+| `LoadError` | `damaged`, `unknown_version` | The bytes aren't a whole save, or have another version. Your code sees none of them. |
+| | `malformed` | The checksum is sound, but the contents can't have been saved. |
+| | `wrong_kind`, `wrong_store`, `no_more_parts` | You ask for the wrong kind of part, a table with another store, or a part past the last. |
+| Both | `earlier_failure` | An earlier step failed. Half a save gives no bytes, but parts that were loaded stay usable. |
 
-A save doesn't record types, and anyone can forge a checksum, so have your decoders fail on bytes that they can't read. A store with the right widths and identity is taken for a table's own if it has handed out the saved handles, or skipped them in a trim, and made the saved moves, as the original or another loading's has.
+## Limits and costs
+### Registries and widths
+- **Make all the stores for one type of object from one registry.** Two registries give out the same identities, so their stores answer to each other's handles, and a table can't tell them apart. For the same reason, stores and registries can't be copied.
+- **Choose the widths for the program's whole life.** A store holds 2^slot_bits objects at once, and accepts 2^(slot_bits + generation_bits) inserts in all. A registry makes 2^owner_bits stores, and never reuses an identity.
+- Each slot that has been used, even a retired one, costs 8 bytes for its handle and 4 for a link until a trim gives it up. Links are allocated for a power of two of slots. They all grow to 8 bytes once a slot and its generation need over 32 bits, which by default is at generation 256.
 
-### The format
-Numbers are unsigned and little-endian, and take 8 bytes unless a size is given. An *item* is a size and then that many of the caller's bytes.
+### Side tables and moves
+- **Follow a move before the table's next `set` or `sweep`.** After a sweep or a successful set, the table refuses every earlier move with `FollowedTooLate`, even one that took nothing, lost nothing or was already followed. No other call counts, and nothing that's done to the target. A new table may follow moves that are older than itself.
+- Moves can be followed late, in any order, or skipped. But **if an object has moved twice, follow its first move first,** or its value is lost without warning.
+- A value that the target already has for a moved object stays, and the source's is dropped. If the target's was removed, the source's arrives.
+- While a table has a move to follow, it keeps the values that incoming ones would overwrite. So if it takes in values but skips a move, even one that's older than itself, `sweep` it now and then.
+- A table keeps rows side by side for as far as about one slot in eight has had a value. A slot past that costs half a byte, for as far as about one in a thousand has. Beyond that only the values take memory, but they're found by a binary search. A lookup is then about three times as slow, and a `set` takes up to a few microseconds among 16 million slots. A table never shrinks, even in a trim.
 
-| Piece | Fields, in order |
-|-|-|
-| Header | `HNDL`; the version, which is 1 (4 bytes); the size of the whole save |
-| Registry | The slot, generation and owner widths (1 byte each); then the byte 1 and the next identity, or the byte 0 if none is left |
-| Each store | The byte 1; its identity; how many moves it has made; how many slots it has, how many of those are live, and how many retired; a handle's word for each slot; an item for each object |
-| Each store with slots given up | The byte 3; the word that the highest of those slots will give out, whose generation the others share; then as above, from its identity on |
-| Each table | The byte 2; its store's identity; how many values it has; for each, its object's position in the store's order, rising, and an item |
-| Checksum | The CRC-32 (as in gzip) of all that comes before it (4 bytes) |
+### Trims
+- Nothing is trimmed unless you ask. A trim gives up the vacant slots above the highest that's live, retired or *worn*, which means that it has used more than half of its generations. The store's memory and its part of a save then depend on the slots that it kept, but **one such slot keeps all those below it.**
+- The slots that were given up all come back at the highest generation that any had reached, so **trimming can halve the inserts that a store accepts.** Other slots lose no generations.
+- The vacant slots that were kept, worn or not, are reused first. A trim keeps their order, but a slot's retirement can change it, trim or no trim.
+- A trim that gives up any slot takes a few passes over all of them. **A trim that frees nothing still copies the objects.** For a million of 256 bytes, that took about 100 ms and twice the memory.
 
-The parts are in the order they were added. A store's words are first the live handles, in the order that the objects iterate, then the handles that its vacant slots will give out, in that order, and then the last handle of each retired slot.
-
-So beside the caller's bytes a save takes at most 32 for the whole, 49 for a store, 17 for a table, 16 for each live object or value, and 8 for each other slot that hasn't been given up.
-
-Saves from before there was trimming still load. A program from then refuses a store with slots given up, as `malformed`. Saves from before a trim kept worn slots load too. If one has given up such a slot, its slots come back at the saved generation, and a trim gives up no more until they all have.
+### Saves
+- **Change nothing while saving,** since each part is written as it is when it's added. A table is refused if its store has gained or lost an object since then, though not for a trim. Other changes aren't caught, so an object that's moved between adding one store and the next is saved twice, or not at all.
+- **Add a table after its store, and once it has followed every move out of it,** even one that took nothing, or skipped it with a `sweep`. Moves that are older than the table only count while it holds a value that came after its object had left. Values that have yet to arrive from another table are left out unnoticed.
+- **Each loading is another registry,** with the same identities and handles as the saved one. A handle that was made after the save can find the wrong object in it.
+- **Moves that were made after a save mustn't be followed with what's loaded from it.** A table refuses one with `UnknownMove`, but can't recognize it if it took nothing, or once the loaded store has handed out its new handles or skipped them in a trim. It then passes for the loaded store's own move, so values can be lost or go to the wrong objects, and unless it took nothing, a save may miss one that's waiting. A loaded table also refuses the moves from before its save, with `FollowedTooLate`.
+- You may change a loaded store before you ask for its tables. Any store with the right widths and identity is taken for a table's own if it has made the saved moves, and has handed out or skipped the saved handles.
+- A save doesn't record types, and anyone can forge a checksum, so have your decoders fail on bytes that they can't read.
+- Beside your own bytes, a save takes at most 32 for the whole, 49 for a store, 17 for a table, 16 for each live object or value, and 8 for each other slot that hasn't been given up. Each table takes a pass over its store, however few values it has.
 
 ## Speed
-`stet build bench/main.stet -o tmp/bench && tmp/bench 16` fills a store of 2^16 slots with Ints, and times it. These are nanoseconds for each object, from one run on a shared machine, where they were several times higher when it was busy. The large store's are mostly cache misses.
+To time a program in bench/, build it, as in `stet build bench/main.stet -o tmp/bench && tmp/bench 16`. That one fills a store of 2^16 slots with Ints. These are its nanoseconds for each object on a shared machine, where they were several times higher when it was busy. The large store's are mostly cache misses.
 
 | | 65,536 objects | 16,777,216 objects |
 |-|-:|-:|
@@ -147,84 +159,22 @@ Saves from before there was trimming still load. A program from then refuses a s
 | get, stale | 1 | 9 |
 | move | 58 | 150 |
 
-`stet build bench/world.stet -o tmp/world && tmp/world` runs a game's world of a million 32-byte objects, in two stores with side tables, for 200 frames. It takes 3.5 to 5 s on that machine, and 73 MB. Seven tenths of the time is lookups at random, which wait for memory.
+- bench/world.stet runs a game's world of a million 32-byte objects for 200 frames, in 3.5 to 5 s and 73 MB. Seven tenths of that time is lookups at random.
+- bench/save.stet saves a million 8-byte objects with a side value each in about 40 ms, and loads them in about 80 ms.
+- bench/trim.stet removes all but 1,000 of those, and trims the store in under 10 ms. Its save then takes 48,098 bytes.
 
-`stet build bench/save.stet -o tmp/save && tmp/save` saves a million 8-byte objects with a side value each in about 40 ms, and loads them in about 80 ms. Each table takes a pass over its store, however few values it has.
+## The format
+Numbers are unsigned and little-endian, and take 8 bytes unless a size is given. An *item* is a size and then that many of the caller's bytes.
 
-`stet build bench/trim.stet -o tmp/trim && tmp/trim` removes all but 1,000 of a million such objects, and trims the store in under 10 ms. Its save then takes 48,098 bytes. A trim that gives up any slot takes a few passes over all of them.
+| Piece | Fields, in order |
+|-|-|
+| Header | `HNDL`; the version, which is 1 (4 bytes); the size of the whole save |
+| Registry | The slot, generation and owner widths (1 byte each); then the byte 1 and the next identity, or the byte 0 if none is left |
+| Each store | The byte 1; its identity; how many moves it has made; how many slots it has, how many of those are live, and how many retired; a handle's word for each slot; an item for each object |
+| Each store with slots given up | The byte 3; the word that the highest of those slots will give out, whose generation the others share; then as above, from its identity on |
+| Each table | The byte 2; its store's identity; how many values it has; for each, its object's position in the store's order, rising, and an item |
+| Checksum | The CRC-32 (as in gzip) of all that comes before it (4 bytes) |
 
-A side table keeps rows side by side for as far as about one slot in eight has had a value, and a slot past that costs half a byte, for as far as about one in a thousand has. Beyond that only the values take memory, and they're found by a binary search, which makes a lookup about three times as slow, and a `set` take up to a few microseconds in the largest store above. So a full table is read in one step, one with few values is small and quick to walk, and loading takes memory in proportion to the save's bytes. A table doesn't shrink when its values are removed.
+The parts are in the order they were added. A store's words are first the live handles, in the order that the objects iterate, then the handles that its vacant slots will give out, in that order, and then the last handle of each retired slot.
 
-## What's proved
-**Handles**
-- A removed object's handle finds nothing, in the store or in a side table, whatever is done to the store later. No insert returns a handle that has been in use before.
-- No handle finds something in two stores of one registry.
-- The three fields have the widths that were asked for, and `fields` reads them back. A registry makes exactly 2^owner_bits stores, and a handle's owner is its store's number among them.
-
-**Stores**
-- An insert's handle finds its object, and a removal returns that object. Neither changes what any other handle finds.
-- An insert fails exactly when all 2^slot_bits slots are in use or retired, and then changes nothing. `insert` and `remove` skip no generation, and `remove` retires a slot exactly when its generation is the last that fits.
-- `handles()` lists every live handle exactly once and no others, and `objects()` has each one's object at the same position.
-- `entries`, `edit_each` and `retain` visit every live object exactly once, with its handle, and keep the visitor's edits. `retain` removes just the objects that it's told to.
-
-**Trimming**
-- A trim changes nothing that any handle finds, in the store or in a side table, nor the order of the objects, the retired count or how many more objects fit. Stale handles stay stale.
-- It gives up just the vacant slots above the highest that's live, retired or worn, counting any that an older save had given up, and returns how many. It leaves the other vacant slots in their order, but which one an insert takes is only tested.
-- A slot that's kept, or has never been used, loses no generations. Those given up can lose some: they come back at a generation no higher than one of them had reached, and with at least half of their generations left.
-
-**Moves**
-- A move fails exactly when a handle finds nothing, the target lacks room or some word could be a handle of both stores, and then changes nothing. Otherwise each listed object is in the target under a new handle of its own, its old handle is stale, and both stores' other objects are as they were. `move_all_to` does that for every object.
-- The replacements' `updated` gives a moved object's new handle, and leaves any other as it is. Their `each` visits every pair exactly once.
-
-**Side tables**
-- `set` fails exactly when the handle finds nothing, and then changes nothing. Otherwise it stores its value. `remove` returns the value and drops it. Neither changes what any other handle finds.
-- A new object has no value, whatever the earlier objects in its slot had.
-- `each` visits exactly the values that `get` finds, once each. `sweep` drops the values of all removed objects, and changes nothing that `get` finds.
-
-**Following a move, with a side table's `move_to`**
-- It fails exactly when the table has had a `sweep` or a successful `set` since the move, or the target's store has neither handed out nor skipped one of the new handles, and then changes neither table. The second never happens to a move that those very stores made. That a loaded table also refuses the moves from before its save is only tested.
-- It never replaces a value that the target has, and the source gives up its own all the same. It changes no other object's value.
-- Straight after the move, it leaves each moved object with the value that it had, or with none if it had none.
-- Later on, unless it refuses, an object that's still in the target's store gets the value that the source table had for it when it moved, or keeps a newer one.
-- A value that's waiting to follow a move isn't lost when the table takes in other values, or follows other moves.
-- If an object moves on to a third store, and its two moves are then followed in order, it ends with its value. If it was given a new one between the moves, it ends with that. In the wrong order, the value can be lost without warning.
-
-**Saving and loading**
-
-That a save loads, and gives back what you saved, is only tested. These are proved:
-- No bytes make loading panic, unless your decoder does.
-- Whatever the bytes, a store or a table that loads is one that all of the laws above hold for, even if its store was changed first. No handle finds something in two stores of one loading, or in one of them and a store that the loaded registry makes.
-- If `load` accepts some bytes, it refuses them when they're cut short, lengthened or have any one byte changed.
-- The fields that the format lists for a store are enough to rebuild it. The rebuilt store has the same objects under the same handles, in the same order, and gives the same answers to any inserts, removals and trims.
-- A store only gets into a save if it has the registry's widths, and an identity that the registry has given out.
-- If its store makes a move while a table exists, the table doesn't get in until it has followed that move, or has had a `set` or a `sweep`. Nor does a table that was made after an object had passed through its store, straight after it's brought that object's value. Other mixes of moves that are older than a table are only tested. Values that have yet to arrive from another table aren't noticed, and are left out.
-- Once a step of saving or loading has failed, so does every later one, and `finish` gives no bytes.
-
-A store's `has`, `insert`, `remove`, `clear` and `trim` never panic, and nor do a side table's `get`, `set`, `remove` and `sweep` when they're given its own store.
-
-### Where the proofs stop
-- For the other calls, the laws above hold when they return. That they don't panic is only tested. No proof covers running out of memory.
-- The prover checks generic code for the types that this package gives it, such as Int, Text and the demo's Shape.
-- A walk is proved for a visitor that writes down what it's shown and doesn't fail. For `edit_each` and `retain`, it may make any edits and keep any objects.
-- Following a move late is proved for any calls on its two stores and their tables in the meantime, as long as other moves between the two are followed at once or never. The law about a third store has nothing else happen in between. Other mixes of late moves are only tested.
-- The laws are about one registry, and each loading is another. A handle from another registry, or one that was made after the save, can find the wrong object. Nor can a side table tell its store from another registry's that has the same widths and identity.
-
-proved.stet has the laws that span several calls, with those about walks in proofs/walks.stet, those about side values in proofs/side_values.stet and those about saves in proofs/saves.stet. The other files in proofs/ have lemmas.
-
-## What's only tested
-- That a visitor's failure stops a walk, and what it leaves behind.
-- Which slot an insert uses, where an object goes in the order of iteration, and the order of a move, of its replacements and of a side table's `each`.
-- Which `MoveError` a refused move gives.
-- That a side table that has only had a few values stays small, that one with a value in every thousand slots needs no search, that a full one ends up dense, and that one that has caught up with its store's moves keeps nothing more for them.
-- That after any other mix of moves that are followed late, such as there and back, each object has its latest value, or none if it had none, unless a table refused (tests/late_values.tests).
-- That moves older than a table stop it from being saved whenever a value is waiting for one, and otherwise only while it has a value that came after its object had left (tests/late_values.tests).
-- That following an empty move from after a save doesn't let a loaded table be saved with a value that's waiting (tests/reloads.tests).
-- That a save loads, and that its registry, stores and tables then answer later calls as the saved ones do, even if the tables are loaded late, and that a loaded table refuses earlier moves (tests/reloads.tests).
-- A save's exact bytes, which error each refusal gives, that a store is refused a second time, and that a table is refused before its store or after that has gained or lost an object, but not after a trim.
-- That a trimmed store's save and its links are small. That a trim gives the rest of its memory back was only measured by hand.
-- That loading takes memory in proportion to the bytes, wherever a table's values are, and that forged counts and sizes are refused before memory is taken for them (tests/forged.tests).
-
-tests/model.tests compares all of the stores' and tables' answers with a plain model's, on layouts small enough to run out. tests/same_answers.tests compares larger ones with the package as it was before it was tuned, with a plain trim added, down to the order of each walk. test/large_store.sh checks a store of a million objects, test/large_save.sh saves and loads one, test/large_trim.sh trims one, and test/world.sh checks the game's world.
-
-## What's checked at run time
-That a layout fits in 64 bits, that a side table is given its own store, and that a table's `move_to` is given the replacements of a move from its store to the target's. Each panics otherwise.
+Saves from before there was trimming still load. A program from then refuses a store with slots given up, as `malformed`. Saves from before a trim kept worn slots load too. If one has given up such a slot, its slots come back at the saved generation, and a trim gives up no more until they all have.
