@@ -2,8 +2,8 @@
 
 part of side_table
 
-// A value is in a row or, if its object has left, perhaps in the backlog. These three terms say
-// where for the claims.
+// A live object's value is in a row. Once the object has left, its value may be set aside in the
+// backlog. The claims speak of values in these three terms.
 
 // The value in the table's row for a handle, even if its object has been removed or moved.
 pub spec fn SideTable.kept_for(self, handle: Handle<T>) -> V? { row_value(@rows, handle) }
@@ -29,6 +29,7 @@ pub spec fn SideTable.waiting_for(self, handle: Handle<T>, move: Size) -> V? {
 //
 // It also fails, and changes neither table, if `target_store` has never handed out one of the new
 // handles, nor skipped it in a trim. That move was made after the save that the store came from.
+// Such moves mustn't be followed, since not all of them can be recognized.
 pub fn SideTable.move_to(
   edit self,
   edit target: SideTable<T, V>,
@@ -226,6 +227,13 @@ inline fn SideTable.receive(edit self, store: Store<T>, handle: Handle<T>, take 
     @attach(store, handle, value)
   } else if @is_behind(store) and not @backlog.values.has(handle) {
     @backlog.put_latecomer(handle, value)
+  }
+
+  // Without this step, proving `has_same_value` takes the longer search.
+  prove every other: Handle<T> {
+    if other != handle and (store.has(other) or @is_behind(store)) {
+      identical(@held_for(other), (old self).held_for(other))
+    }
   }
 
   proof lookups_follow_rows(self, store)
