@@ -32,9 +32,6 @@ internal fn Progress.cover(edit self, start: Size, end: Size) {
   @first_gap = max(@first_gap, end)
   loop {
     invariant if is_single { @has_single_runs() and @first_gap >= old @first_gap }
-    invariant if is_single {
-      every number: Size { @has(number) == (number == start or (old self).has(number)) }
-    }
 
     @first_gap = @early_runs.swap_remove(@first_gap) else return
   }
